@@ -1,0 +1,43 @@
+# Notes
+
+## Open questions
+- **Which month does a week belong to?** A bottle counts, whole, in the month that it was collected. A researcher can also tick a bottle from the seven days before or after. No flow is divided between two months.
+- **Who sets a reserve?** The brief doesn't say. The manager gives each stream a usual reserve, which each new bottle starts with, and can change any one bottle's.
+- **Should a request hold its water?** It doesn't, since the brief refuses a pouring that would *now* break a reserve. The planner warns when waiting requests want the same water.
+- **Can a pouring be undone?** No, since water can't be unmixed. One that's recorded by mistake stays on the record.
+- **What unit is a flow in?** Cubic meters for the week, to one decimal place. Only the ratios matter to the pours.
+
+## Rules that always hold
+### Who may do what
+Only people whom a manager has invited can sign in, and a visitor sees nothing. Everyone in the lab sees every stream, bottle and mixture.
+
+| | Researcher | Field staff | Manager |
+|-|-|-|-|
+| Log a bottle, correct it or remove it | | yes | yes |
+| Request a mixture | yes | | yes |
+| Change a request's amount | their own | | their own |
+| Cancel a request, or update its pours | their own | | any |
+| Record a pouring | | | yes |
+| Set a reserve, or record a spill | | | yes |
+| Add and edit streams | | | yes |
+| Invite people, give roles and see email addresses | | | yes |
+
+### Mixtures
+- The pours are whole milliliters, and add up to exactly the amount requested.
+- The pours follow the flows as closely as rounding allows. Each is less than 1 mL from its exact share, and moving a milliliter from one bottle to another never brings them closer.
+- A wetter week never gives less than a drier one, and a week with no flow gives nothing.
+- The largest mixture can be poured, and no larger one can. The bottle that limits it is one that a milliliter more would take below its reserve.
+- A mixture has water from one stream, and no week counts twice in it.
+
+### Pouring
+- Only a manager records a pouring.
+- No pouring takes a bottle below its reserve. If one bottle is short, nothing is taken from any.
+- A pouring takes exactly its pour from each of its bottles, and nothing from any other.
+- A mixture is poured only once. One that's been poured or canceled never changes.
+- Nothing is poured by a flow that has since been corrected.
+
+### Bottles
+- A stream has at most one bottle for each week, Monday to Sunday.
+- What's left in a bottle is what was collected, less what was poured and spilled. It's never below zero.
+- Once water has left a bottle, it can't be removed, and its date and collected volume can't be changed.
+- Every change to a bottle is in its history, with who made it, and that's never rewritten.
