@@ -1,0 +1,8 @@
+// What the lab measures. A form shows the message that follows each `where`.
+
+// This is a large carboy. The limit catches a slipped digit, and keeps the sums small.
+pub const max_bottle_ml = 20_000
+
+// Some of a bottle's water, in whole milliliters.
+pub type Milliliters = Int
+  where 0 <= it <= max_bottle_ml, "Enter whole milliliters, from 0 to 20,000."
