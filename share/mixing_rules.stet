@@ -1,0 +1,121 @@
+// What it means for pours to be right, and what follows from that. None of this runs: mixing.stet
+// claims to meet it, and the prover checks that for every set of bottles.
+import ./mixing { Source }
+
+pub spec fn all_flow(sources: [Source]) -> Int { sources.sum(source => source.flow.units) }
+
+// How far bottle i's pour is below its exact share. To keep to whole numbers, it's multiplied by
+// the total flow, so a shortfall of `all_flow` is one milliliter.
+pub spec fn shortfall(sources: [Source], total_ml: Int, pours: [Int], i: Int) -> Int {
+  sources[i].flow.units * total_ml - pours[i] * all_flow(sources)
+}
+
+// The pours add up, each is less than a milliliter from its exact share, and moving a milliliter
+// from one bottle to another wouldn't bring them closer.
+pub spec fn is_closest(sources: [Source], total_ml: Int, pours: [Int]) -> Bool {
+  milliliter = all_flow(sources)
+  pours.size == sources.size
+    and pours.sum() == total_ml
+    and every i in 0..pours.size {
+      pours[i] >= 0 and -milliliter < shortfall(sources, total_ml, pours, i) < milliliter
+    }
+    and every i in 0..pours.size {
+      every j in 0..pours.size {
+        shortfall(sources, total_ml, pours, i) - shortfall(sources, total_ml, pours, j)
+          <= milliliter
+      }
+    }
+}
+
+pub spec fn is_within_reserves(sources: [Source], pours: [Int]) -> Bool {
+  every i in 0..sources.size { pours[i] <= sources[i].spare_ml }
+}
+
+// Whether there's any way at all to pour this amount, however ties are settled.
+pub spec fn is_possible(sources: [Source], total_ml: Int) -> Bool {
+  any pours: List<Int> {
+    is_closest(sources, total_ml, pours) and is_within_reserves(sources, pours)
+  }
+}
+
+pub proof fn wetter_weeks_count_for_more(
+  sources: [Source],
+  total_ml: Size,
+  pours: [Int],
+  i: Size,
+  j: Size,
+) {
+  require all_flow(sources) > 0 and i < sources.size and j < sources.size
+  require is_closest(sources, total_ml, pours)
+  claim if sources[i].flow > sources[j].flow { pours[i] >= pours[j] }
+  claim if sources[i].flow.units == 0 { pours[i] == 0 }
+}
+
+// ## Steps of the proofs in mixing.stet
+
+// Where a milliliter could as well have come from bottle i as from j, i had no more room for it.
+pub spec fn spares_the_emptier(sources: [Source], total_ml: Int, pours: [Int]) -> Bool {
+  every i in 0..sources.size {
+    every j in 0..sources.size {
+      gap = shortfall(sources, total_ml, pours, i) - shortfall(sources, total_ml, pours, j)
+      if gap == all_flow(sources) {
+        sources[i].spare_ml - pours[i] <= sources[j].spare_ml - pours[j] + 1
+      }
+    }
+  }
+}
+
+pub proof fn fits_if_any_rounding_does(sources: [Source], total_ml: Int, pours: [Int]) {
+  require all_flow(sources) > 0 and is_closest(sources, total_ml, pours)
+  require spares_the_emptier(sources, total_ml, pours)
+  claim is_within_reserves(sources, pours) == is_possible(sources, total_ml)
+
+  prove every other: List<Int> {
+    if is_closest(sources, total_ml, other) and is_within_reserves(sources, other) {
+      is_within_reserves(sources, pours)
+    }
+  } by {
+    if is_closest(sources, total_ml, other) and is_within_reserves(sources, other) {
+      prove every j in 0..sources.size { pours[j] <= sources[j].spare_ml } by {
+        fits_one_bottle(sources, total_ml, pours, other, j)
+      }
+    }
+  }
+}
+
+// If bottle j gave too much, `other` would have to take that milliliter from a bottle that ties
+// with it, and none of those has room.
+proof fn fits_one_bottle(sources: [Source], total_ml: Int, pours: [Int], other: [Int], j: Int) {
+  require all_flow(sources) > 0 and 0 <= j < sources.size
+  require is_closest(sources, total_ml, pours) and spares_the_emptier(sources, total_ml, pours)
+  require is_closest(sources, total_ml, other) and is_within_reserves(sources, other)
+  claim pours[j] <= sources[j].spare_ml
+
+  if pours[j] > sources[j].spare_ml {
+    prove every i in 0..pours.size { other[i] <= pours[i] } by {
+      if other[i] > pours[i] {
+        prove shortfall(sources, total_ml, other, j)
+          >= shortfall(sources, total_ml, pours, j) + all_flow(sources)
+        prove shortfall(sources, total_ml, other, i)
+          <= shortfall(sources, total_ml, pours, i) - all_flow(sources)
+      }
+    }
+
+    smaller_sum(other, pours, j)
+  }
+}
+
+proof fn smaller_sum(smaller: [Int], larger: [Int], j: Int) {
+  require smaller.size == larger.size and every i in 0..larger.size { smaller[i] <= larger[i] }
+  claim smaller.sum() <= larger.sum()
+  claim if 0 <= j < larger.size and smaller[j] < larger[j] { smaller.sum() < larger.sum() }
+
+  if larger.size > 0 { smaller_sum(smaller[1..], larger[1..], j - 1) }
+}
+
+pub proof fn too_much_for_one_bottle(sources: [Source], total_ml: Int, i: Size) {
+  require all_flow(sources) > 0 and i < sources.size
+  claim if sources[i].flow.units * total_ml >= (sources[i].spare_ml + 1) * all_flow(sources) {
+    not is_possible(sources, total_ml)
+  }
+}
