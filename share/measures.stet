@@ -7,8 +7,13 @@ pub const max_bottle_ml = 20_000
 pub type Milliliters = Int
   where 0 <= it <= max_bottle_ml, "Enter whole milliliters, from 0 to 20,000."
 
+// The same, where there has to be some.
+pub type Volume = Int where 1 <= it <= max_bottle_ml, "Enter whole milliliters, from 1 to 20,000."
+
 pub type CubicMeters = Decimal(1)
 
 // How much a stream flowed in a week. The limit is that of a large river.
 pub type Flow = CubicMeters
   where 0 <= it <= 1_000_000_000, "Enter the week's flow in cubic meters, such as 1250.5."
+
+pub type Note = Text where it.char_count() <= 500, "Keep the note to 500 characters."

@@ -1,9 +1,10 @@
 // What the server saves, and the rules that it follows. Rows are held in memory, and each change is
 // synced to a log on disk before the reply is sent.
+import time
 import server/members
 import server/saved_state
 import server/store
-import ../share/measures { Milliliters }
+import ../share/measures { Flow, Milliliters, Note, Volume }
 import ./roles { Role }
 
 // A form shows the message that follows each `where`.
@@ -16,11 +17,34 @@ pub type StreamName = Text
 // Each new bottle from a stream starts with its usual reserve.
 pub data Stream { name: StreamName, usual_reserve_ml: Milliliters }
 
+// What field staff write down. `flow` is for the week that the bottle stands for.
+pub data Sample { collected_on: time.Date, volume_ml: Volume, flow: Flow, note: Note }
+
+pub data Bottle {
+  stream_id: Text,
+  sample: Sample,
+  reserve_ml: Milliliters,
+  poured_ml: Milliliters = 0,
+  spilled_ml: Milliliters = 0,
+} where poured_ml + spilled_ml <= sample.volume_ml
+
+pub fn Bottle.remaining_ml(self) -> Milliliters { @sample.volume_ml - @poured_ml - @spilled_ml }
+
+// A week is known by its Monday. The store refuses a second bottle for a stream's week.
+pub data BottleIndexes { week: store.Index<(Text, time.Date)> }
+
+pub BottleIndexes is store.Indexes<Text, Bottle> {
+  fn add_keys(edit self, _id: Text, bottle: Bottle) {
+    @week.add_unique((bottle.stream_id, bottle.sample.collected_on.monday()))
+  }
+}
+
 // Everyone in the lab may see all of these rows, so none is private.
 pub type State {
   // By user id. Show these to others, and not email addresses.
   pub names: store.Table<Text, UserName> = store.Table(),
-  pub streams: store.Table<Text, Stream> = store.Table(),  // by id
+  pub streams: store.Table<Text, Stream> = store.Table(),                                 // by id
+  pub bottles: store.Table<Text, Bottle, store.InMemory, BottleIndexes> = store.Table(),  // by id
 }
 
 pub State is store.Tables
@@ -44,7 +68,7 @@ pub State is saved_state.Stored {
   // This runs after every change, and if a rule is broken, nothing is saved. Each `proved require`
   // also has the prover show that no mutation can break its rule.
   fn rules(before: State, after: State, edit tx: saved_state.Tx) {
-    State { names, streams } = after
+    State { names, streams, bottles } = after
     is_manager = tx.role >= Role.manager.rank()
 
     only_own_name = names.all_changes(before.names, (member_id, _, _) => member_id == tx.user_id)
@@ -55,5 +79,11 @@ pub State is saved_state.Stored {
       streams.all_changes(before.streams, (_, _, stream) => is_manager and stream is not none),
     )
     proved require kept_streams
+
+    kept_samples = tx.keeps_rule(
+      "only field staff and managers log, correct or remove a bottle",
+      bottles.all_changes(before.bottles, (_, _, _) => tx.role >= Role.field_staff.rank()),
+    )
+    proved require kept_samples
   }
 }

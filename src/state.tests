@@ -3,9 +3,17 @@
 
 const brook = Stream { name: "Bear Brook", usual_reserve_ml: 100 }
 
+fn bottle_of(day: time.Day) -> Bottle {
+  collected_on = time.Date { year: 2027, month: 2, day }
+  sample = Sample { collected_on, volume_ml: 500, flow: 10.0, note: "" }
+  Bottle { stream_id: "brook", sample, reserve_ml: 100 }
+}
+
 fn sample_state() -> State {
   var sample = State {}
   sample.streams.insert("brook", brook)
+  sample.bottles.insert("first", bottle_of(1))
+  sample.bottles.insert("second", bottle_of(8))
   sample
 }
 
@@ -29,4 +37,11 @@ test "only a manager adds or edits a stream, and nobody removes one" {
   expect broken_rule(:manager, db => db.streams.put(id, creek)) == ""
   expect broken_rule(:field_staff, db => db.streams.put(id, creek)).contains("edits a stream")
   expect broken_rule(:manager, db => db.streams.remove("brook")).contains("nobody removes one")
+}
+
+test "only field staff and managers log, correct or remove a bottle" {
+  id = each("first", "third")
+  expect broken_rule(:field_staff, db => db.bottles.put(id, bottle_of(15))) == ""
+  expect broken_rule(:researcher, db => db.bottles.put(id, bottle_of(15))).contains("field staff")
+  expect broken_rule(:researcher, db => db.bottles.remove("first")).contains("field staff")
 }

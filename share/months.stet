@@ -1,0 +1,24 @@
+// How weekly bottles fall into months.
+import time { Date, YearMonth }
+
+// Whether a bottle may go in a month's mixture. Weeks straddle months, so that includes the seven
+// days on either side.
+pub fn is_near(month: YearMonth, collected_on: Date) -> Bool {
+  time.days_between(month.first_day(), collected_on) >= -7
+    and time.days_between(month.last_day(), collected_on) <= 7
+}
+
+// Returns the days in a month when a bottle was due, but whose week has none. A bottle is due on
+// the same weekday as the month's first. `collected` has to include the days near the month.
+pub fn uncovered_days(month: YearMonth, collected: [Date]) -> List<Date> {
+  first = collected.filter(day => day.year_month() == month).min() else return []
+  month.first_day().through(month.last_day()).filter(day => {
+    day.weekday() == first.weekday() and not collected.any(other => other.monday() == day.monday())
+  })
+}
+
+// A date for a refusal's message, such as "Mar 1, 2027". The server doesn't know the reader's
+// locale.
+pub fn written(day: Date) -> Text {
+  "{time.month_names[day.month - 1].first_bytes(3)} {day.day}, {day.year}"
+}

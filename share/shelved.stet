@@ -1,0 +1,28 @@
+// A bottle as it stands on the shelf, which is how both the page and the server plan with it.
+import time
+import ./measures { Flow, Milliliters, Volume }
+import ./mixing { Source }
+
+pub data ShelfBottle {
+  key id: Text,
+  collected_on: time.Date,
+  flow: Flow,
+  volume_ml: Volume,
+  remaining_ml: Milliliters,
+  reserve_ml: Milliliters,
+}
+
+// What it can give to mixtures. A dry week or a spill can leave a bottle below its reserve.
+pub fn ShelfBottle.spare_ml(self) -> Milliliters {
+  claim if @remaining_ml > @reserve_ml {
+    @remaining_ml - result == @reserve_ml
+  } else {
+    result == 0
+  }
+
+  max(0, @remaining_ml - @reserve_ml)
+}
+
+pub fn sources(bottles: [ShelfBottle]) -> List<Source> {
+  bottles.map(bottle => Source { flow: bottle.flow, spare_ml: bottle.spare_ml() })
+}

@@ -1,0 +1,56 @@
+// The lab that most scenes start from. A scene begins on Monday, March 1, 2027.
+import time { Date, YearMonth }
+import server/scenarios { TestClient }
+import ../share/measures { Flow, Volume }
+import ./account { signed_in }
+import ./bottles { Sample }
+import ./people { invited }
+import ./shelf
+import ./streams { StreamDetails }
+
+pub const february = YearMonth { year: 2027, month: 2 }
+
+pub fn day(text: Str) -> Date { Date.parse(text) else panic("that's a date") }
+
+pub fn sample(collected_on: Str, volume_ml: Volume, flow: Flow) -> Sample {
+  Sample { collected_on: day(collected_on), volume_ml, flow, note: "" }
+}
+
+// Finn is field staff, and Rosa is a researcher.
+pub data Lab {
+  manager: TestClient,
+  finn: TestClient,
+  rosa: TestClient,
+  stream_id: Text,
+  bottle_ids: List<Text> = [],
+}
+
+// It has one stream, whose bottles keep 100 mL in reserve.
+pub fn empty_lab() -> Lab {
+  manager = signed_in("manager")
+  details = StreamDetails { name: "Bear Brook", usual_reserve_ml: 100 }
+  stream_id = manager.send(Server.streams.add(details))
+  Lab { manager, finn: invited("finn", :field_staff).0, rosa: invited("rosa").0, stream_id }
+}
+
+// February's flows add up to 1,010 m³. The second bottle limits a mixture to 1,263 mL, though the
+// fourth has less water.
+pub fn stocked_lab() -> Lab {
+  var lab = empty_lab()
+  lab.bottle_ids = [
+    lab.log(sample("2027-02-01", 1_000, 120.0)),
+    lab.log(sample("2027-02-08", 700, 480.0)),
+    lab.log(sample("2027-02-15", 950, 300.0)),
+    lab.log(sample("2027-02-22", 400, 110.0)),
+  ]
+
+  lab
+}
+
+pub fn Lab.log(self, logged: Sample) -> Text { @finn.send(Server.bottles.log(@stream_id, logged)) }
+
+// What's left in each of the stream's bottles, oldest first.
+pub fn Lab.remaining(self) -> List<Int> {
+  found = @rosa.send(Server.shelf.year(@stream_id, none)) else panic("there's a stream")
+  found.bottles.map(bottle => Int(bottle.remaining_ml))
+}

@@ -1,0 +1,55 @@
+// Reading a stream's shelf.
+import time { YearMonth }
+import server/backend { User }
+import ../share/months
+import ../share/shelved { ShelfBottle }
+import ./access
+import ./state { Bottle, State }
+
+pub fn shelved(id: Str, bottle: Bottle) -> ShelfBottle {
+  ShelfBottle {
+    id,
+    collected_on: bottle.sample.collected_on,
+    flow: bottle.sample.flow,
+    volume_ml: bottle.sample.volume_ml,
+    remaining_ml: bottle.remaining_ml(),
+    reserve_ml: bottle.reserve_ml,
+  }
+}
+
+// Gives the oldest first.
+pub fn bottles_of(db: State, stream_id: Str) -> List<ShelfBottle> {
+  db.bottles.all_by(it => it.week).under(stream_id).map(row => shelved(row.key(), row.value()))
+}
+
+// Twelve months of one stream. `bottles` also has those that are near the first and last month.
+// `earlier` and `later` are what to pass as `until` to see more.
+pub data Shelf {
+  stream_id: Text,
+  months: List<YearMonth> = [],
+  bottles: List<ShelfBottle> = [],
+  earlier: YearMonth? = none,
+  later: YearMonth? = none,
+}
+
+// The defaults are the first stream, and its newest bottle's month. It's none if there are no
+// streams yet.
+export query year(_user: User, db: State, stream: Text?, until: YearMonth?) -> Shelf? {
+  stream_id = stream else try db.streams.all().keys().first()
+  _ = access.stream(db, stream_id)
+  bottles = bottles_of(db, stream_id)
+  stocked = bottles.map(bottle => bottle.collected_on.year_month())
+  newest = stocked.last() else return Shelf { stream_id }
+  last = until else newest
+  first = last.plus_months(-11) else last
+  shown = first.through(last)
+  Shelf {
+    stream_id,
+    bottles: bottles.filter(
+      bottle => shown.any(month => months.is_near(month, bottle.collected_on))
+    ),
+    months: shown,
+    earlier: stocked.last_where(month => month < first),
+    later: if last < newest { min(last.plus_months(12) else newest, newest) } else { none },
+  }
+}
