@@ -5,9 +5,18 @@
 
 :root {
   --font-heading: "Iowan Old Style", "Palatino Linotype", Palatino, Georgia, serif;
+  --water-spare: light-dark(#6cbccb, #4aa3b5);
+  --water-reserve: light-dark(#1d5d6c, #205f6e);
+  --water-gone: light-dark(#e4eeef, #2a3436);
+  --glass: light-dark(#8c9b9c, #7d8b8d);
+  --cap: light-dark(#3f6b4a, #6d9c78);
+  --wood: light-dark(#c9a26f, #8a6a43);
+  --wood-edge: light-dark(#a37c4c, #634a2c);
 }
 
 .me { display: flex; align-items: center; gap: 0.5rem; color: inherit; text-decoration: none }
+.pair { display: grid; grid-template-columns: 1fr 1fr; gap: 1rem; align-items: start }
+.months { display: grid; grid-template-columns: repeat(auto-fill, minmax(min(22rem, 100%), 1fr)); gap: 1.25rem }
 .narrow-form { max-width: 28rem }
 
 /* A main column, and a card beside it that drops below on a narrow screen. */

@@ -6,6 +6,7 @@ import ./layout { Entrance }
 import ./account_screen
 import ./people_screen
 import ./reset_screens
+import ./shelf_screen
 import ./sign_in { SignInForm }
 import ./streams_screen
 

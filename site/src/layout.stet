@@ -44,6 +44,10 @@ pub view Shell(children: view()) in Layout {
     <header>
       <a class="brand" href="/"><Icon name={icons.droplets}/>"Bottles From the Stream"</a>
       <nav>
+        <a href="/" aria-current={if @section is "" | "bottles" | "plan" { "page" }}>
+          <Icon name={icons.milk}/>
+          "Shelf"
+        </a>
         if @me.may.has(:manage_shelf) {
           <a href="/streams" aria-current={if @section == "streams" { "page" }}>
             <Icon name={icons.trees}/>

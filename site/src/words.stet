@@ -1,5 +1,7 @@
 // How the screens write their values.
 import locale
+import time { Date, YearMonth }
+import ../../share/measures { Flow }
 import ../../src/roles { Role }
 
 pub fn ml(volume: Int) -> Text { "{locale.number(volume)} mL" }
@@ -9,3 +11,13 @@ pub table role(role: Role) -> Str {
   :field_staff => "Field staff"
   :manager     => "Lab manager"
 }
+
+pub fn flow(amount: Flow) -> Text { "{locale.number(amount, max_decimals: 1)} m³" }
+
+// A bottle goes by the day that it was collected, as in "Feb 8".
+pub fn day(date: Date) -> Text { locale.date(date, :month_and_day) }
+
+pub fn month(of: YearMonth) -> Text { locale.date(of.first_day(), :month_and_year) }
+
+// The date where the reader is.
+pub fn today() -> Date { locale.local_date(Clock.now()) else time.date(Clock.now()) }

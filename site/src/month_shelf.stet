@@ -1,0 +1,60 @@
+// One month's bottles on a plank, and the largest mixture that they make together.
+import time { Date, YearMonth }
+import ../../share/mixing
+import ../../share/months
+import ../../share/shelved { ShelfBottle }
+import ./bottle_drawing { BottleDrawing, MissingBottle }
+import ./words
+
+// A place on the plank. It has no bottle if that week was missed, or is still to come.
+data Place { day: Date, bottle: ShelfBottle? }
+
+fn places(month: YearMonth, bottles: [ShelfBottle]) -> List<Place> {
+  own = bottles.filter(bottle => bottle.collected_on.year_month() == month)
+  gaps = months.uncovered_days(month, bottles.map(bottle => bottle.collected_on))
+  filled = own.map(bottle => Place { day: bottle.collected_on, bottle })
+  (filled + gaps.map(day => Place { day, bottle: none })).sorted_by(place => place.day)
+}
+
+// `bottles` may have other months' too.
+pub view MonthShelf(month: YearMonth, bottles: List<ShelfBottle>, full_ml: Int) {
+  var today = words.today()
+  live own = bottles.filter(bottle => bottle.collected_on.year_month() == month)
+  live sources = shelved.sources(@own)
+  live limit = if mixing.total_flow(@sources) > 0 { some(mixing.limit(@sources)) } else { none }
+
+  <section class="card month" aria-label={words.month(month)}>
+    <header><h2>{words.month(month)}</h2></header>
+    <ul class="plank">
+      for place in places(month, bottles) key "{place.day}" {
+        <li>
+          if place.bottle is some(bottle) {
+            <div class="place">
+              <BottleDrawing bottle={bottle} full_ml={full_ml}/>
+              <strong>{words.day(place.day)}</strong>
+              <span>{words.ml(bottle.remaining_ml)}</span>
+              <small>{words.flow(bottle.flow)}</small>
+            </div>
+          } else {
+            <div class="place muted">
+              <MissingBottle/>
+              <strong>{words.day(place.day)}</strong>
+              <span>
+                if place.day < @today { "No bottle" } else { "To come" }
+              </span>
+            </div>
+          }
+        </li>
+      }
+    </ul>
+    <p class="limit">
+      if @limit is some(limit) {
+        "Makes up to "
+        <strong>{words.ml(limit.total_ml)}</strong>
+        ", limited by {words.day(@own[limit.bottle].collected_on)}"
+      } else {
+        "The stream didn't flow, so there's nothing to mix."
+      }
+    </p>
+  </section>
+}
