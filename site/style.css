@@ -9,11 +9,12 @@
   --water-reserve: light-dark(#1d5d6c, #205f6e);
   --water-gone: light-dark(#e4eeef, #2a3436);
   --glass: light-dark(#8c9b9c, #7d8b8d);
-  --cap: light-dark(#3f6b4a, #6d9c78);
+  --moss: light-dark(#3f6b4a, #6d9c78);
   --wood: light-dark(#c9a26f, #8a6a43);
   --wood-edge: light-dark(#a37c4c, #634a2c);
 }
 
+h2 { font-family: var(--font-heading); font-size: 1.25rem }
 .me { display: flex; align-items: center; gap: 0.5rem; color: inherit; text-decoration: none }
 .pair { display: grid; grid-template-columns: 1fr 1fr; gap: 1rem; align-items: start }
 .months { display: grid; grid-template-columns: repeat(auto-fill, minmax(min(22rem, 100%), 1fr)); gap: 1.25rem }

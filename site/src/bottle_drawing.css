@@ -1,7 +1,7 @@
 .bottle { display: block; width: 100%; overflow: visible }
 .glass { fill: var(--card); stroke: var(--glass); stroke-width: 1.5 }
 .missing { fill: none; stroke: var(--glass); stroke-width: 1.2; stroke-dasharray: 3 4 }
-.cap { fill: var(--cap) }
+.cap { fill: var(--moss) }
 .shine { stroke: white; stroke-opacity: 0.4; stroke-width: 2.5; stroke-linecap: round }
 
 .spare { --water: var(--water-spare) }
@@ -9,7 +9,9 @@
 .gone { --water: var(--water-gone) }
 rect:not(.cap) { fill: var(--water) }
 
-.legend { display: flex; flex-wrap: wrap; gap: 0.25rem 1rem; font-size: 0.8125rem; color: var(--muted-foreground) }
+.ornament { display: flex; gap: 1.25rem; margin-bottom: 1.5rem; padding-inline: 1.25rem; border-bottom: 0.6rem solid var(--wood) }
+
+.legend { display: flex; justify-content: end; flex-wrap: wrap; gap: 0.25rem 1rem; font-size: 0.8125rem; color: var(--muted-foreground) }
 .legend span::before {
   content: "";
   display: inline-block;

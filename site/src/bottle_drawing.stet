@@ -44,8 +44,22 @@ view Water(from_ml: Int, to_ml: Int, full_ml: Int, ...rect) {
   />
 }
 
+// An ornament for the sign-in screen.
+pub view SampleShelf() {
+  <div class="ornament" aria-hidden="true">
+    for level in [55, 90, 35, 72] key level {
+      <svg class="bottle" viewBox="0 0 60 101">
+        <path class="glass" d={outline}/>
+        <rect class="cap" x="19" y="2" width="22" height="11" rx="2"/>
+        <Water class="spare" from_ml={0} to_ml={level} full_ml={100}/>
+      </svg>
+    }
+  </div>
+}
+
 pub view Legend() {
   <p class="legend">
+    "In the bottles:"
     <span class="spare">"Free to pour"</span>
     <span class="reserve">"Reserve"</span>
     <span class="gone">"Used"</span>

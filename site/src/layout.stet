@@ -5,6 +5,7 @@ import router
 import widgets/dialog
 import widgets/toasts
 import ../../src/account
+import ./bottle_drawing { SampleShelf }
 import ./sign_in { SignInAgain }
 
 // Goes around every screen.
@@ -21,10 +22,11 @@ pub view Layout(children: view()) {
   if Server.session_ended { <title>"Sign in again"</title> }
 }
 
-// Goes around the screens that a visitor can reach.
-pub view Entrance(children: view()) in Layout {
+// Frames what a visitor can see, such as the sign-in form.
+pub view Entrance(children: view()) {
   <main class="entrance">
     <div>
+      <SampleShelf/>
       <h1>"Bottles From the Stream"</h1>
       <p>"A bottle each week, and a mixture that stands for the whole month."</p>
     </div>

@@ -1,6 +1,6 @@
 .month { display: grid; gap: 0.75rem; align-content: start; margin: 0; padding: 1.125rem 1.25rem }
 header { display: flex; align-items: center; justify-content: space-between; gap: 1rem }
-h2 { margin: 0; font-size: 1.2rem }
+h2 { margin: 0 }
 
 /* The plank is painted across the list, just under the row of drawings. */
 .plank {
