@@ -17,3 +17,6 @@ pub type Flow = CubicMeters
   where 0 <= it <= 1_000_000_000, "Enter the week's flow in cubic meters, such as 1250.5."
 
 pub type Note = Text where it.char_count() <= 500, "Keep the note to 500 characters."
+
+pub type Reason = Text
+  where not it.is_blank() and it.char_count() <= 200, "Say why, in up to 200 characters."

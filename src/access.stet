@@ -4,7 +4,7 @@ import calls
 import server/backend { Tx, User }
 import ./roles
 import ./roles { Role }
-import ./state { State, Stream }
+import ./state { Bottle, State, Stream }
 
 pub table Action   | refusal: Str {
   log_bottles      | "Only field staff and the lab manager can log or correct a bottle."
@@ -31,4 +31,9 @@ pub fn permit(tx: Tx, action: Action) {
 
 pub fn stream(db: State, id: Str) -> Stream {
   db.streams.get(id) else fail calls.not_found("There's no such stream.")
+}
+
+pub fn bottle(db: State, id: Str) -> Bottle {
+  db.bottles.get(id)
+    else fail calls.not_found("That bottle isn't on the shelf. It may have been removed.")
 }

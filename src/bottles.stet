@@ -1,9 +1,12 @@
-// Logging a bottle.
-import calls
+// Logging a bottle, and everything but a pouring that can happen to it afterward.
+import calls { Edit, Seen }
 import time
 import server/backend { Tx }
+import ../share/measures { Milliliters, Reason, Volume }
 import ../share/months
+import ../share/shelved { ShelfBottle }
 import ./access
+import ./shelf
 import ./state { Bottle, State }
 
 pub type Sample = state.Sample
@@ -14,8 +17,75 @@ export mutation log(edit db: State, edit tx: Tx, stream_id: Text, sample: Sample
   stream = access.stream(db, stream_id)
   id = tx.new_id()
   check_date(db, tx.now, stream_id, id, sample.collected_on)
-  db.bottles.insert(id, Bottle { stream_id, sample, reserve_ml: stream.usual_reserve_ml })
+  db.add_bottle(edit tx, id, Bottle { stream_id, sample, reserve_ml: stream.usual_reserve_ml })
   id
+}
+
+export mutation correct(edit db: State, edit tx: Tx, id: Text, change: Edit<Sample>) -> Sample {
+  access.permit(tx, :log_bottles)
+  bottle = access.bottle(db, id)
+  (was, now) = (bottle.sample, change.over(bottle.sample))
+  if now == was { return now }
+  if not bottle.is_untouched()
+      and (now.collected_on != was.collected_on or now.volume_ml != was.volume_ml) {
+    fail calls.invalid(
+      "Water has left this bottle, so only its flow and its note can be corrected."
+    )
+  }
+
+  check_date(db, tx.now, bottle.stream_id, id, now.collected_on)
+  db.put_bottle(edit tx, id, Bottle { ..bottle, sample: now }, :corrected(was, now))
+  now
+}
+
+// For a bottle that was logged by mistake.
+export mutation remove(edit db: State, edit tx: Tx, seen: Seen<ShelfBottle>) {
+  access.permit(tx, :log_bottles)
+  id = seen.value.id
+  bottle = access.bottle(db, id)
+  if not bottle.is_untouched() {
+    fail calls.invalid("Water has left this bottle, so it has to stay on the record.")
+  }
+
+  seen.check_unchanged(shelf.shelved(id, bottle))
+  db.remove_bottle(edit tx, id)
+}
+
+export mutation set_reserve(
+  edit db: State,
+  edit tx: Tx,
+  id: Text,
+  change: Edit<Milliliters>,
+) -> Milliliters {
+  access.permit(tx, :manage_shelf)
+  bottle = access.bottle(db, id)
+  reserve_ml = change.over(bottle.reserve_ml)
+  if reserve_ml != bottle.reserve_ml {
+    db.put_bottle(edit tx, id, Bottle { ..bottle, reserve_ml }, :reserve_set(reserve_ml))
+  }
+
+  reserve_ml
+}
+
+// The water is already gone, so the reserve doesn't stop this. `seen` keeps two managers from both
+// recording one spill.
+export mutation record_spill(
+  edit db: State,
+  edit tx: Tx,
+  seen: Seen<ShelfBottle>,
+  lost_ml: Volume,
+  reason: Reason,
+) {
+  access.permit(tx, :manage_shelf)
+  id = seen.value.id
+  bottle = access.bottle(db, id)
+  seen.check_unchanged(shelf.shelved(id, bottle))
+  if lost_ml > bottle.remaining_ml() {
+    fail calls.invalid("It has only {bottle.remaining_ml().with_commas()} mL.", field: "lost_ml")
+  }
+
+  spilled = Bottle { ..bottle, spilled_ml: bottle.spilled_ml + lost_ml }
+  db.put_bottle(edit tx, id, spilled, :spilled(lost_ml, reason))
 }
 
 // The server doesn't know the forest's time zone, so it allows the date in the earliest of them.

@@ -62,3 +62,63 @@ test "a researcher or a stranger can't log a bottle" {
     expect lab.remaining().is_empty()
   })
 }
+
+test "a correction can't move a bottle into another's week, or undo someone else's" {
+  play(() => {
+    lab = stocked_lab()
+    (id, was) = (lab.bottle_ids[0], sample("2027-02-01", 1_000, 120.0))
+    clash = Edit.of(was, sample("2027-02-09", 1_000, 120.0))
+    expect lab.finn.send(Server.bottles.correct(id, clash)) fails e
+      and e.message.contains("that week")
+    change = Edit.of(was, sample("2027-02-02", 990, 120.0))
+    _ = lab.finn.send(Server.bottles.correct(id, change))
+    late = Edit.of(was, sample("2027-02-01", 1_000, 125.0))
+    expect lab.manager.send(Server.bottles.correct(id, late)) fails e
+      and e.code == "changed_elsewhere"
+    expect lab.remaining() == [990, 700, 950, 400]
+  })
+}
+
+test "once water has left a bottle, only its flow and its note can change" {
+  play(() => {
+    lab = stocked_lab()
+    lab.spill(0, 10)
+    (id, was) = (lab.bottle_ids[0], sample("2027-02-01", 1_000, 120.0))
+    locked = each(sample("2027-02-01", 5, 120.0), sample("2027-02-02", 1_000, 120.0))
+    expect lab.finn.send(Server.bottles.correct(id, Edit.of(was, locked))) fails e
+      and e.message.contains("only its flow and its note")
+    expect lab.finn.send(Server.bottles.remove(Seen.of(lab.shelved()[0]))) fails e
+      and e.message.contains("stay on the record")
+    _ = lab.finn.send(Server.bottles.correct(id, Edit.of(was, sample("2027-02-01", 1_000, 7.5))))
+    expect lab.shelved()[0].flow == 7.5 and lab.remaining()[0] == 990
+  })
+}
+
+test "a spill can take the reserve but no more than is there, and isn't recorded twice" {
+  play(() => {
+    lab = stocked_lab()
+    expect lab.spill(3, 401) fails e and e.message == "It has only 400 mL."
+    spilling = Server.bottles.record_spill(Seen.of(lab.shelved()[3]), 150, "Cracked")
+    lab.manager.send(spilling)
+    expect lab.manager.send(spilling) fails e and e.code == "changed_elsewhere"
+    lab.spill(3, 250)
+    expect lab.remaining() == [1_000, 700, 950, 0]
+  })
+}
+
+test "each role is refused what it may not do to a bottle" {
+  play(() => {
+    lab = stocked_lab()
+    (id, seen) = (lab.bottle_ids[0], Seen.of(lab.shelved()[0]))
+    for person in [copy lab.finn, copy lab.rosa] {
+      expect person.send(Server.bottles.set_reserve(id, Edit.of(100, 0))) fails e
+        and e.kind is :forbidden
+      expect person.send(Server.bottles.record_spill(seen, 5, "Oops")) fails e
+        and e.kind is :forbidden
+    }
+
+    change = Edit.of(sample("2027-02-01", 1_000, 120.0), sample("2027-02-01", 2_000, 120.0))
+    expect lab.rosa.send(Server.bottles.correct(id, change)) fails e and e.kind is :forbidden
+    expect lab.rosa.send(Server.bottles.remove(seen)) fails e and e.kind is :forbidden
+  })
+}

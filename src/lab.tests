@@ -1,7 +1,9 @@
 // The lab that most scenes start from. A scene begins on Monday, March 1, 2027.
+import calls { Seen }
 import time { Date, YearMonth }
 import server/scenarios { TestClient }
 import ../share/measures { Flow, Volume }
+import ../share/shelved { ShelfBottle }
 import ./account { signed_in }
 import ./bottles { Sample }
 import ./people { invited }
@@ -49,8 +51,13 @@ pub fn stocked_lab() -> Lab {
 
 pub fn Lab.log(self, logged: Sample) -> Text { @finn.send(Server.bottles.log(@stream_id, logged)) }
 
-// What's left in each of the stream's bottles, oldest first.
-pub fn Lab.remaining(self) -> List<Int> {
-  found = @rosa.send(Server.shelf.year(@stream_id, none)) else panic("there's a stream")
-  found.bottles.map(bottle => Int(bottle.remaining_ml))
+// The stream's bottles, oldest first.
+pub fn Lab.shelved(self) -> List<ShelfBottle> {
+  @rosa.send(Server.shelf.year(@stream_id, none))?.bottles else panic("there's a stream")
+}
+
+pub fn Lab.remaining(self) -> List<Int> { @shelved().map(bottle => Int(bottle.remaining_ml)) }
+
+pub fn Lab.spill(self, position: Int, lost_ml: Volume) {
+  @manager.send(Server.bottles.record_spill(Seen.of(@shelved()[position]), lost_ml, "Knocked over"))
 }

@@ -4,8 +4,9 @@ import time
 import server/members
 import server/saved_state
 import server/store
-import ../share/measures { Flow, Milliliters, Note, Volume }
+import ../share/measures { Flow, Milliliters, Note, Reason, Volume }
 import ./roles { Role }
+import ./rules
 
 // A form shows the message that follows each `where`.
 pub type UserName = Text
@@ -30,6 +31,8 @@ pub data Bottle {
 
 pub fn Bottle.remaining_ml(self) -> Milliliters { @sample.volume_ml - @poured_ml - @spilled_ml }
 
+pub fn Bottle.is_untouched(self) -> Bool { @poured_ml == 0 and @spilled_ml == 0 }
+
 // A week is known by its Monday. The store refuses a second bottle for a stream's week.
 pub data BottleIndexes { week: store.Index<(Text, time.Date)> }
 
@@ -39,12 +42,23 @@ pub BottleIndexes is store.Indexes<Text, Bottle> {
   }
 }
 
+pub type Event =
+  | logged(Sample)
+  | corrected(was: Sample, now: Sample)
+  | reserve_set(ml: Milliliters)
+  | spilled(ml: Volume, reason: Reason)
+  | removed
+
+// A line of a bottle's history. `remaining_ml` is what was left afterward.
+pub data Entry { at: Moment, user_id: Text, event: Event, remaining_ml: Milliliters }
+
 // Everyone in the lab may see all of these rows, so none is private.
 pub type State {
   // By user id. Show these to others, and not email addresses.
   pub names: store.Table<Text, UserName> = store.Table(),
-  pub streams: store.Table<Text, Stream> = store.Table(),                                 // by id
+  pub streams: store.Table<Text, Stream> = store.Table(),  // by id
   pub bottles: store.Table<Text, Bottle, store.InMemory, BottleIndexes> = store.Table(),  // by id
+  pub history: store.Table<(Text, Text), Entry> = store.Table(),  // by bottle, oldest first
 }
 
 pub State is store.Tables
@@ -68,7 +82,7 @@ pub State is saved_state.Stored {
   // This runs after every change, and if a rule is broken, nothing is saved. Each `proved require`
   // also has the prover show that no mutation can break its rule.
   fn rules(before: State, after: State, edit tx: saved_state.Tx) {
-    State { names, streams, bottles } = after
+    State { names, streams, bottles, history: _ } = after
     is_manager = tx.role >= Role.manager.rank()
 
     only_own_name = names.all_changes(before.names, (member_id, _, _) => member_id == tx.user_id)
@@ -85,5 +99,51 @@ pub State is saved_state.Stored {
       bottles.all_changes(before.bottles, (_, _, _) => tx.role >= Role.field_staff.rank()),
     )
     proved require kept_samples
+
+    kept_reserves = tx.keeps_rule(
+      "only a manager changes a reserve, or takes water from a bottle",
+      is_manager or rules.leaves_reserves_and_water(before, after),
+    )
+    proved require kept_reserves
+
+    kept_used_bottles = tx.keeps_rule(
+      "once water has left a bottle, it stays gone, and the bottle keeps its date and volume",
+      rules.keeps_used_bottles(before, after),
+    )
+    proved require kept_used_bottles
+
+    tx.guard_rule(
+      "every change to a bottle is in its history, which is never rewritten",
+      rules.keeps_history(before, after, tx.user_id),
+    )
   }
+}
+
+// ## Changing a bottle
+// Each of these also adds a line to its history.
+
+pub fn State.add_bottle(edit self, edit tx: saved_state.Tx, id: Str, bottle: Bottle) {
+  @add_entry(edit tx, id, :logged(bottle.sample), bottle.remaining_ml())
+  @bottles.insert(id, bottle)
+}
+
+pub fn State.put_bottle(edit self, edit tx: saved_state.Tx, id: Str, bottle: Bottle, event: Event) {
+  @add_entry(edit tx, id, event, bottle.remaining_ml())
+  @bottles.put(id, bottle)
+}
+
+pub fn State.remove_bottle(edit self, edit tx: saved_state.Tx, id: Str) {
+  @add_entry(edit tx, id, :removed, 0)
+  @bottles.remove(id)
+}
+
+fn State.add_entry(
+  edit self,
+  edit tx: saved_state.Tx,
+  bottle_id: Str,
+  event: Event,
+  remaining_ml: Milliliters,
+) {
+  entry = Entry { at: tx.now, user_id: tx.user_id, event, remaining_ml }
+  @history.insert((bottle_id, tx.new_id()), entry)
 }

@@ -9,11 +9,23 @@ fn bottle_of(day: time.Day) -> Bottle {
   Bottle { stream_id: "brook", sample, reserve_ml: 100 }
 }
 
+fn entry_by(user_id: Str) -> Entry {
+  Entry { at: Moment.epoch(), user_id, event: :removed, remaining_ml: 0 }
+}
+
+// Saves or removes a bottle as Ann, with none of a mutation's checks.
+fn force(edit db: State, id: Str, bottle: Bottle?) {
+  db.history.insert((id, "1"), entry_by("ann"))
+  if bottle is some(saved) { db.bottles.put(id, saved) } else { db.bottles.remove(id) }
+}
+
+// The first bottle is untouched, and 50 mL of the second has been spilled.
 fn sample_state() -> State {
   var sample = State {}
   sample.streams.insert("brook", brook)
   sample.bottles.insert("first", bottle_of(1))
-  sample.bottles.insert("second", bottle_of(8))
+  sample.bottles.insert("second", Bottle { ..bottle_of(8), spilled_ml: 50 })
+  sample.history.insert(("first", "0"), entry_by("bo"))
   sample
 }
 
@@ -41,7 +53,37 @@ test "only a manager adds or edits a stream, and nobody removes one" {
 
 test "only field staff and managers log, correct or remove a bottle" {
   id = each("first", "third")
-  expect broken_rule(:field_staff, db => db.bottles.put(id, bottle_of(15))) == ""
-  expect broken_rule(:researcher, db => db.bottles.put(id, bottle_of(15))).contains("field staff")
-  expect broken_rule(:researcher, db => db.bottles.remove("first")).contains("field staff")
+  expect broken_rule(:field_staff, db => force(edit db, id, bottle_of(15))) == ""
+  expect broken_rule(:researcher, db => force(edit db, id, bottle_of(15))).contains("field staff")
+  expect broken_rule(:researcher, db => force(edit db, "first", none)).contains("field staff")
+}
+
+test "only a manager changes a reserve, or takes water from a bottle" {
+  id = each("first", "third")
+  changed =
+    each(Bottle { ..bottle_of(15), reserve_ml: 0 }, Bottle { ..bottle_of(15), spilled_ml: 1 })
+  expect broken_rule(:manager, db => force(edit db, id, changed)) == ""
+  expect broken_rule(:field_staff, db => force(edit db, id, changed)).contains("changes a reserve")
+}
+
+test "once water has left a bottle, it stays gone, and the bottle keeps its date and volume" {
+  used = Bottle { ..bottle_of(8), spilled_ml: 50 }
+  new_flow = Bottle { ..used, sample: Sample { ..used.sample, flow: 99.0 } }
+  expect broken_rule(:field_staff, db => force(edit db, "second", new_flow)) == ""
+  changed: Bottle? = each(
+    none,
+    some(bottle_of(8)),
+    some(Bottle { ..bottle_of(9), spilled_ml: 50 }),
+    some(Bottle { ..used, sample: Sample { ..used.sample, volume_ml: 900 } }),
+  )
+  expect broken_rule(:manager, db => force(edit db, "second", changed)).contains("stays gone")
+}
+
+test "every change to a bottle is in its history, which is never rewritten" {
+  expect broken_rule(:manager, db => db.bottles.put("first", bottle_of(2))).contains("history")
+  expect broken_rule(:manager, db => db.history.remove(("first", "0"))).contains("history")
+  expect broken_rule(:manager, db => db.history.put(("first", "0"), entry_by("ann")))
+    .contains("history")
+  expect broken_rule(:manager, db => db.history.put(("first", "1"), entry_by("bo")))
+    .contains("history")
 }

@@ -1,0 +1,39 @@
+// The longer tests that `State.rules` makes of every change. It gives each its name.
+import ./state { State }
+
+// A new bottle has its stream's usual reserve and all its water, and any other keeps what it had.
+pub fn leaves_reserves_and_water(before: State, after: State) -> Bool {
+  after.bottles.all_changes(before.bottles, (_, old_bottle, new_bottle) => {
+    now = new_bottle else return true
+    if old_bottle is some(was) {
+      now.reserve_ml == was.reserve_ml
+        and now.poured_ml == was.poured_ml
+        and now.spilled_ml == was.spilled_ml
+    } else {
+      now.is_untouched() and after.streams.get(now.stream_id)?.usual_reserve_ml == now.reserve_ml
+    }
+  })
+}
+
+pub fn keeps_used_bottles(before: State, after: State) -> Bool {
+  after.bottles.all_changes(before.bottles, (_, old_bottle, new_bottle) => {
+    was = old_bottle else return true
+    if was.is_untouched() { return true }
+    now = new_bottle else return false
+    now.poured_ml >= was.poured_ml
+      and now.spilled_ml >= was.spilled_ml
+      and now.stream_id == was.stream_id
+      and now.sample.collected_on == was.sample.collected_on
+      and now.sample.volume_ml == was.sample.volume_ml
+  })
+}
+
+pub fn keeps_history(before: State, after: State, user_id: Str) -> Bool {
+  is_only_added_to = after.history.all_changes(before.history, (_, old_entry, new_entry) => {
+    old_entry is none and new_entry?.user_id == user_id
+  })
+
+  is_only_added_to and after.bottles.all_changes(before.bottles, (id, _, _) => {
+    after.history.count_under(id) > before.history.count_under(id)
+  })
+}
