@@ -18,6 +18,7 @@ h2 { font-family: var(--font-heading); font-size: 1.25rem }
 .me { display: flex; align-items: center; gap: 0.5rem; color: inherit; text-decoration: none }
 .pair { display: grid; grid-template-columns: 1fr 1fr; gap: 1rem; align-items: start }
 .months { display: grid; grid-template-columns: repeat(auto-fill, minmax(min(22rem, 100%), 1fr)); gap: 1.25rem }
+.note { padding-inline-start: 0.75rem; border-inline-start: 3px solid var(--wood); white-space: pre-line; overflow-wrap: anywhere }
 .narrow-form { max-width: 28rem }
 
 /* A main column, and a card beside it that drops below on a narrow screen. */

@@ -22,6 +22,9 @@ h2 { margin: 0 }
   text-decoration: none;
 }
 .place :global(svg) { width: 3.4rem; max-width: 90%; height: var(--drawing); margin-bottom: 1rem }
+a.place { color: inherit }
+a.place :global(svg) { transition: translate 120ms }
+a.place:hover :global(svg) { translate: 0 -4px }
 .place small { font-size: 0.75rem; color: var(--muted-foreground) }
 .limit { padding-top: 0.75rem; border-top: 1px solid var(--border); font-size: 0.875rem; color: var(--muted-foreground) }
 .limit strong { color: var(--foreground) }

@@ -1,4 +1,5 @@
 // One month's bottles on a plank, and the largest mixture that they make together.
+import locale
 import time { Date, YearMonth }
 import ../../share/mixing
 import ../../share/months
@@ -29,12 +30,16 @@ pub view MonthShelf(month: YearMonth, bottles: List<ShelfBottle>, full_ml: Int) 
       for place in places(month, bottles) key "{place.day}" {
         <li>
           if place.bottle is some(bottle) {
-            <div class="place">
+            <a
+              class="place"
+              href="/bottles/{bottle.id}"
+              aria-label="Bottle of {locale.date(place.day)}, {words.ml(bottle.remaining_ml)}"
+            >
               <BottleDrawing bottle={bottle} full_ml={full_ml}/>
               <strong>{words.day(place.day)}</strong>
               <span>{words.ml(bottle.remaining_ml)}</span>
               <small>{words.flow(bottle.flow)}</small>
-            </div>
+            </a>
           } else {
             <div class="place muted">
               <MissingBottle/>

@@ -10,7 +10,7 @@ import ./bottle_drawing { Legend }
 import ./hydrograph { Hydrograph }
 import ./layout { Shell }
 import ./month_shelf { MonthShelf }
-import ./sample_forms { LogDialog }
+import ./bottle_forms { LogDialog }
 
 view ShelfScreen(stream: Text? = none, until: YearMonth? = none) at "/" in Shell {
   live me = await Server.account.me()

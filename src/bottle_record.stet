@@ -1,0 +1,44 @@
+// Reading one bottle, and all that has happened to it.
+import server/backend { User }
+import ../share/shelved { ShelfBottle }
+import ./access
+import ./account
+import ./shelf
+import ./state { Event, Sample, State }
+
+pub data Line { key id: Text, at: Moment, person: Text, event: Event, remaining_ml: Int }
+
+pub data BottleRecord {
+  stream_id: Text,
+  stream_name: Text,
+  shelved: ShelfBottle,
+  sample: Sample,
+  is_untouched: Bool,
+  history: List<Line>,  // newest first
+}
+
+export query one(_user: User, db: State, id: Text) -> BottleRecord {
+  bottle = access.bottle(db, id)
+  BottleRecord {
+    stream_id: bottle.stream_id,
+    stream_name: access.stream(db, bottle.stream_id).name,
+    shelved: shelf.shelved(id, bottle),
+    sample: bottle.sample,
+    is_untouched: bottle.is_untouched(),
+    history: history_of(db, id),
+  }
+}
+
+fn history_of(db: State, bottle_id: Str) -> List<Line> {
+  db.history.all().under(bottle_id).reversed().map(row => {
+    entry = row.value()
+    person = account.name_of(db, entry.user_id)
+    Line {
+      id: row.key().1,
+      at: entry.at,
+      person,
+      event: entry.event,
+      remaining_ml: entry.remaining_ml,
+    }
+  })
+}

@@ -1,0 +1,52 @@
+import test_tabs { css }
+import server/scenarios
+import ./lab { stocked_lab }
+import ./main { play }
+
+with scenarios, test_tabs
+
+test "a bottle's figures and history follow a correction, a new reserve and a spill" {
+  play(() => {
+    tab = stocked_lab().manager.open_tab("/")
+    tab.click("Bottle of Feb 8, 2027, 700 mL")
+    tab.click("Correct")
+    tab.type("Volume (mL)", "720")
+    tab.type("The week's flow (m³)", "475.5")
+    tab.click("Save")
+    tab.click("Set the reserve")
+    tab.type("Reserve (mL)", "150")
+    tab.click("Save")
+    tab.click("Record a spill")
+    tab.type("Amount lost (mL)", "30")
+    tab.type("What happened", "A loose cap")
+    tab.click("Record the loss")
+
+    expect tab.texts(css(".stats dd"))
+      == ["690 mL", "of 720 mL collected", "150 mL", "540 mL", "475.5 m³"]
+    expect tab.texts(css(".history p")) == [
+      "Lost 30 mL: A loose cap",
+      "Reserve set to 150 mL",
+      "Corrected the volume from 700 mL to 720 mL and the flow from 480 m³ to 475.5 m³",
+      "Logged with 700 mL and a flow of 480 m³",
+    ]
+    expect tab.texts(css(".history .number"))
+      == ["690 mL left", "720 mL left", "720 mL left", "700 mL left"]
+    expect tab.texts(css(".history small"))[3].starts_with("finn, Mar 1, 2027")
+    expect not tab.is_visible("Remove")
+  })
+}
+
+test "field staff remove a bottle that was a mistake, and a researcher gets no buttons" {
+  play(() => {
+    lab = stocked_lab()
+    address = "/bottles/{lab.bottle_ids[1]}"
+    (finn, rosa) = (lab.finn.open_tab(address), lab.rosa.open_tab(address))
+    expect finn.texts(css("main button")) == ["Correct", "Remove"]
+    expect rosa.count(css("main button")) == 0
+    finn.click("Remove")
+    finn.click("Remove it")
+    expect finn.texts(css(".place span")) == ["1,000 mL", "No bottle", "950 mL", "400 mL"]
+    rosa.reload()
+    expect rosa.is_visible("That bottle isn't on the shelf. It may have been removed.")
+  })
+}
