@@ -10,6 +10,10 @@ pub type Milliliters = Int
 // The same, where there has to be some.
 pub type Volume = Int where 1 <= it <= max_bottle_ml, "Enter whole milliliters, from 1 to 20,000."
 
+// The size of a mixture. A month and the days near it touch at most eight weeks.
+pub type Amount = Int
+  where 1 <= it <= 8 * max_bottle_ml, "Enter whole milliliters, from 1 to 160,000."
+
 pub type CubicMeters = Decimal(1)
 
 // How much a stream flowed in a week. The limit is that of a large river.
@@ -20,3 +24,6 @@ pub type Note = Text where it.char_count() <= 500, "Keep the note to 500 charact
 
 pub type Reason = Text
   where not it.is_blank() and it.char_count() <= 200, "Say why, in up to 200 characters."
+
+pub type Purpose = Text
+  where not it.is_blank() and it.char_count() <= 100, "Say what it's for, in up to 100 characters."

@@ -2,8 +2,11 @@ import server/access_test { Customer }
 import server/scenarios { anonymous }
 import server/two_worlds
 import ./account { joined, signed_in }
+import ./lab { february }
 import ./main { play }
 import ./people { invited }
+import ./planning
+import ./streams { StreamDetails }
 
 // This fails if a user can see or change what's another's, or use what's only for managers. It
 // finds each export by itself, so list here whatever the whole lab is meant to share.
@@ -14,6 +17,7 @@ test "each route keeps users apart" with scenarios {
     :shared("/_calls/reset/*"),
     :shared("/_calls/bottle_record/one"),
     :shared("/_calls/bottles/*"),
+    :shared("/_calls/planning/*"),
     :shared("/_calls/shelf/*"),
     :shared("/_calls/streams/list"),
   ])
@@ -25,12 +29,15 @@ test "only a manager can tell what a member's email address is" with scenarios {
   set_time_limit(5m)
   two_worlds.run(play, worlds => {
     (manager, (bo, _)) = (signed_in("manager"), invited("bo"))
+    stream_id =
+      manager.send(Server.streams.add(StreamDetails { name: "Brook", usual_reserve_ml: 0 }))
     _ = worlds.secretly_either(
       owner: manager,
       outsiders: [bo, anonymous()],
       () => manager.post_call(Server.people.invite("Ann", "ann@example.com", :researcher)),
       () => manager.post_call(Server.people.invite("Ann", "amy@example.com", :researcher)),
     )
+    _ = bo.send(Server.planning.choices(stream_id, february))
   })
 }
 

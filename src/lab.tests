@@ -2,11 +2,12 @@
 import calls { Seen }
 import time { Date, YearMonth }
 import server/scenarios { TestClient }
-import ../share/measures { Flow, Volume }
+import ../share/measures { Amount, Flow, Volume }
 import ../share/shelved { ShelfBottle }
 import ./account { signed_in }
 import ./bottles { Sample }
 import ./people { invited }
+import ./planning { Choice }
 import ./shelf
 import ./streams { StreamDetails }
 
@@ -60,4 +61,14 @@ pub fn Lab.remaining(self) -> List<Int> { @shelved().map(bottle => Int(bottle.re
 
 pub fn Lab.spill(self, position: Int, lost_ml: Volume) {
   @manager.send(Server.bottles.record_spill(Seen.of(@shelved()[position]), lost_ml, "Knocked over"))
+}
+
+// A mixture of all February's bottles.
+pub fn Lab.choice(self, total_ml: Amount) -> Choice {
+  Choice { stream_id: @stream_id, month: february, bottle_ids: @bottle_ids, total_ml }
+}
+
+// Has Rosa request one, and returns its id.
+pub fn Lab.request(self, total_ml: Amount) -> Text {
+  @rosa.send(Server.planning.request(@choice(total_ml), "Nitrate"))
 }

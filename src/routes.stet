@@ -6,6 +6,7 @@ import ./account_mail
 import ./bottle_record
 import ./bottles
 import ./people
+import ./planning
 import ./reset
 import ./shelf
 import ./state { database }
@@ -24,6 +25,7 @@ pub fn add(edit router: backend.Router) {
   bottle_record.add_routes(edit router)
   bottles.add_routes(edit router)
   people.add_routes(edit router)
+  planning.add_routes(edit router)
   reset.add_routes(edit router)
   shelf.add_routes(edit router)
   streams.add_routes(edit router)

@@ -1,4 +1,6 @@
 // The longer tests that `State.rules` makes of every change. It gives each its name.
+import server/saved_state { Tx }
+import ./roles { Role }
 import ./state { State }
 
 // A new bottle has its stream's usual reserve and all its water, and any other keeps what it had.
@@ -36,4 +38,25 @@ pub fn keeps_history(before: State, after: State, user_id: Str) -> Bool {
   is_only_added_to and after.bottles.all_changes(before.bottles, (id, _, _) => {
     after.history.count_under(id) > before.history.count_under(id)
   })
+}
+
+pub fn requests_as_oneself(before: State, after: State, tx: Tx) -> Bool {
+  may_request = tx.role < Role.field_staff.rank() or tx.role >= Role.manager.rank()
+  after.mixtures.all_new_values(
+    before.mixtures,
+    mixture => mixture.requested.user_id,
+    user_id => may_request and user_id == tx.user_id,
+  )
+}
+
+pub fn works_from_the_shelf(before: State, after: State) -> Bool {
+  after.mixtures.all_new_values(
+    before.mixtures,
+    mixture => (mixture.stream_id, mixture.recipe),
+    ((stream_id, recipe)) => recipe.pours.all(pour => {
+      after.bottles.get(pour.bottle_id) is some(bottle)
+        and bottle.stream_id == stream_id
+        and bottle.sample.flow == pour.flow
+    }),
+  )
 }

@@ -4,7 +4,8 @@ import time
 import server/members
 import server/saved_state
 import server/store
-import ../share/measures { Flow, Milliliters, Note, Reason, Volume }
+import ../share/measures { Flow, Milliliters, Note, Purpose, Reason, Volume }
+import ../share/recipes { Recipe }
 import ./roles { Role }
 import ./rules
 
@@ -52,6 +53,30 @@ pub type Event =
 // A line of a bottle's history. `remaining_ml` is what was left afterward.
 pub data Entry { at: Moment, user_id: Text, event: Event, remaining_ml: Milliliters }
 
+// Who did something, and when.
+pub data Stamp { user_id: Text, at: Moment }
+
+pub fn Stamp.of(tx: saved_state.Tx) -> Stamp { Stamp { user_id: tx.user_id, at: tx.now } }
+
+pub type Status = waiting | poured(Stamp) | canceled(by: Stamp, reason: Reason)
+
+pub data Mixture {
+  stream_id: Text,
+  month: time.YearMonth,
+  purpose: Purpose,
+  recipe: Recipe,
+  requested: Stamp,
+  status: Status = :waiting,
+}
+
+pub data MixtureIndexes { waiting: store.Index<Text> }  // by stream
+
+pub MixtureIndexes is store.Indexes<Text, Mixture> {
+  fn add_keys(edit self, _id: Text, mixture: Mixture) {
+    if mixture.status is :waiting { @waiting.add(mixture.stream_id) }
+  }
+}
+
 // Everyone in the lab may see all of these rows, so none is private.
 pub type State {
   // By user id. Show these to others, and not email addresses.
@@ -59,6 +84,8 @@ pub type State {
   pub streams: store.Table<Text, Stream> = store.Table(),  // by id
   pub bottles: store.Table<Text, Bottle, store.InMemory, BottleIndexes> = store.Table(),  // by id
   pub history: store.Table<(Text, Text), Entry> = store.Table(),  // by bottle, oldest first
+  // by id
+  pub mixtures: store.Table<Text, Mixture, store.InMemory, MixtureIndexes> = store.Table(),
 }
 
 pub State is store.Tables
@@ -82,7 +109,7 @@ pub State is saved_state.Stored {
   // This runs after every change, and if a rule is broken, nothing is saved. Each `proved require`
   // also has the prover show that no mutation can break its rule.
   fn rules(before: State, after: State, edit tx: saved_state.Tx) {
-    State { names, streams, bottles, history: _ } = after
+    State { names, streams, bottles, history: _, mixtures: _ } = after
     is_manager = tx.role >= Role.manager.rank()
 
     only_own_name = names.all_changes(before.names, (member_id, _, _) => member_id == tx.user_id)
@@ -115,6 +142,17 @@ pub State is saved_state.Stored {
     tx.guard_rule(
       "every change to a bottle is in its history, which is never rewritten",
       rules.keeps_history(before, after, tx.user_id),
+    )
+
+    kept_requests = tx.keeps_rule(
+      "only researchers and managers request a mixture, and in their own name",
+      rules.requests_as_oneself(before, after, tx),
+    )
+    proved require kept_requests
+
+    tx.guard_rule(
+      "a mixture's pours come from its stream's bottles, and their flows",
+      rules.works_from_the_shelf(before, after),
     )
   }
 }

@@ -1,6 +1,8 @@
 // These tests break each rule in `State.rules` on purpose. The mutations never do, so nothing else
 // would notice if a rule were weakened or removed.
 
+import ../share/recipes { Pour }
+
 const brook = Stream { name: "Bear Brook", usual_reserve_ml: 100 }
 
 fn bottle_of(day: time.Day) -> Bottle {
@@ -11,6 +13,21 @@ fn bottle_of(day: time.Day) -> Bottle {
 
 fn entry_by(user_id: Str) -> Entry {
   Entry { at: Moment.epoch(), user_id, event: :removed, remaining_ml: 0 }
+}
+
+// A mixture of equal parts of the two bottles.
+fn mixture_for(user_id: Str, each_ml: Milliliters = 200) -> Mixture {
+  pours = [("first", bottle_of(1)), ("second", bottle_of(8))].map(((bottle_id, bottle)) => {
+    Pour { bottle_id, collected_on: bottle.sample.collected_on, flow: 10.0, ml: each_ml }
+  })
+
+  Mixture {
+    stream_id: "brook",
+    month: time.YearMonth { year: 2027, month: 2 },
+    purpose: "Nitrate",
+    recipe: Recipe { total_ml: 2 * each_ml, pours },
+    requested: Stamp { user_id, at: Moment.epoch() },
+  }
 }
 
 // Saves or removes a bottle as Ann, with none of a mutation's checks.
@@ -86,4 +103,23 @@ test "every change to a bottle is in its history, which is never rewritten" {
     .contains("history")
   expect broken_rule(:manager, db => db.history.put(("first", "1"), entry_by("bo")))
     .contains("history")
+}
+
+test "only researchers and managers request a mixture, and in their own name" {
+  (own, other) = (mixture_for("ann"), mixture_for("bo"))
+  expect broken_rule(each(:researcher, :manager), db => db.mixtures.put("new", own)) == ""
+  expect broken_rule(:field_staff, db => db.mixtures.put("new", own)).contains("request a mixture")
+  expect broken_rule(:manager, db => db.mixtures.put("new", other)).contains("their own name")
+}
+
+test "a mixture's pours come from its stream's bottles, and their flows" {
+  elsewhere = Mixture { ..mixture_for("ann"), stream_id: "creek" }
+  expect broken_rule(:manager, db => db.mixtures.put("new", elsewhere)).contains("stream's bottles")
+  wetter = Bottle { ..bottle_of(1), sample: Sample { ..bottle_of(1).sample, flow: 99.0 } }
+  broken = broken_rule(:manager, db => {
+    force(edit db, "first", each(none, some(wetter)))
+    db.mixtures.put("new", mixture_for("ann"))
+  })
+
+  expect broken.contains("stream's bottles")
 }

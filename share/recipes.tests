@@ -1,0 +1,32 @@
+fn bottle(day: time.Day, flow: Flow, remaining_ml: Milliliters) -> ShelfBottle {
+  collected_on = time.Date { year: 2027, month: 2, day }
+  ShelfBottle { id: "{day}", collected_on, flow, volume_ml: 1_000, remaining_ml, reserve_ml: 100 }
+}
+
+fn pour(id: Str, flow: Flow, ml: Milliliters) -> Pour {
+  Pour { bottle_id: id, collected_on: time.Date { year: 2027, month: 2, day: 1 }, flow, ml }
+}
+
+test "a refusal says what stands in the way" {
+  expect why_not([], 10) == "Choose at least one bottle."
+  expect why_not([bottle(1, 0.0, 500)], 10).contains("didn't flow")
+
+  month = [bottle(1, 6.0, 150), bottle(8, 6.0, 150), bottle(15, 2.0, 101)]
+  expect work_out(month, each(9, 11)) is not none and work_out(month, each(10, 12)) is none
+  expect why_not(month, 12)
+    == "These bottles can make at most 11 mL. Any more would take the bottle of Feb 15, 2027 below its reserve."
+  expect why_not(month, 10)
+    == "At just this amount, rounding would take the bottle of Feb 15, 2027 below its reserve. Try 9 mL or 11 mL."
+}
+
+test "a bottle that's below its reserve doesn't stop a mixture that takes nothing from it" {
+  recipe = work_out([bottle(1, 0.0, 40), bottle(8, 6.0, 150)], 50)
+  expect recipe is some(found) and found.pours[0].ml == 0 and found.pours[1].ml == 50
+}
+
+test "pours that stray from the flows, or repeat a bottle, aren't a recipe's" {
+  expect follows_the_flows([pour("a", 1.0, 3), pour("b", 2.0, 7)], 10)
+  expect not follows_the_flows([pour("a", 1.0, 4), pour("b", 2.0, 6)], 10)
+  expect not follows_the_flows([pour("a", 0.0, 10)], 10)
+  expect not has_each_bottle_once([pour("a", 1.0, 5), pour("b", 1.0, 5), pour("a", 1.0, 5)])
+}
