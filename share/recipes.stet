@@ -1,17 +1,18 @@
 // A mixture's pours, as they're saved and shown.
 import time
-import ./measures { Amount, Flow, Milliliters }
+import ./measures { Amount, Flow }
 import ./mixing
 import ./mixing_rules
 import ./months
 import ./shelved { ShelfBottle }
 
 // It keeps the date and the flow that it was worked out from, which may be corrected later.
-pub data Pour { key bottle_id: Text, collected_on: time.Date, flow: Flow, ml: Milliliters }
+pub data Pour { key bottle_id: Text, collected_on: time.Date, flow: Flow, ml: Size }
 
 // No other kind of recipe can be made, saved or sent.
 pub data Recipe { total_ml: Amount, pours: List<Pour> }
-  where pours.sum(pour => pour.ml) == total_ml
+  where pours.all(pour => pour.ml <= total_ml)
+    and pours.sum(pour => pour.ml) == total_ml
     and has_each_bottle_once(pours)
     and follows_the_flows(pours, total_ml)
 
@@ -57,14 +58,21 @@ pub fn work_out(bottles: [ShelfBottle], total_ml: Amount) -> Recipe? {
   if mixing.total_flow(sources) <= 0 { return none }
   amounts = mixing.split(sources, total_ml)
   if mixing.first_short(sources, amounts) is not none { return none }
-  pours = List.filled_by(bottles.size, i => Pour {
+  Recipe { total_ml, pours: labeled(bottles, amounts) }
+}
+
+// The pours for an amount, even if they're more than the bottles can give.
+pub fn pours_for(bottles: [ShelfBottle], total_ml: Amount) -> List<Pour> {
+  labeled(bottles, mixing.split(shelved.sources(bottles), total_ml))
+}
+
+fn labeled(bottles: [ShelfBottle], amounts: [Int]) -> List<Pour> {
+  List.filled_by(bottles.size, i => Pour {
     bottle_id: bottles[i].id,
     collected_on: bottles[i].collected_on,
     flow: bottles[i].flow,
     ml: amounts[i],
   })
-
-  Recipe { total_ml, pours }
 }
 
 // Says why `work_out` gave none.

@@ -1,3 +1,5 @@
+import ./measures { Milliliters }
+
 fn bottle(day: time.Day, flow: Flow, remaining_ml: Milliliters) -> ShelfBottle {
   collected_on = time.Date { year: 2027, month: 2, day }
   ShelfBottle { id: "{day}", collected_on, flow, volume_ml: 1_000, remaining_ml, reserve_ml: 100 }

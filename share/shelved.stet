@@ -1,7 +1,7 @@
 // A bottle as it stands on the shelf, which is how both the page and the server plan with it.
 import time
 import ./measures { Flow, Milliliters, Volume }
-import ./mixing { Source }
+import ./mixing { Limit, Source }
 
 pub data ShelfBottle {
   key id: Text,
@@ -25,4 +25,10 @@ pub fn ShelfBottle.spare_ml(self) -> Milliliters {
 
 pub fn sources(bottles: [ShelfBottle]) -> List<Source> {
   bottles.map(bottle => Source { flow: bottle.flow, spare_ml: bottle.spare_ml() })
+}
+
+// It's none if the stream didn't flow in any of their weeks.
+pub fn limit_of(bottles: [ShelfBottle]) -> Limit? {
+  chosen = sources(bottles)
+  if mixing.total_flow(chosen) > 0 { mixing.limit(chosen) } else { none }
 }

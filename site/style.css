@@ -8,6 +8,7 @@
   --water-spare: light-dark(#6cbccb, #4aa3b5);
   --water-reserve: light-dark(#1d5d6c, #205f6e);
   --water-gone: light-dark(#e4eeef, #2a3436);
+  --water-poured: light-dark(#e9a93a, #d99a2b);
   --glass: light-dark(#8c9b9c, #7d8b8d);
   --moss: light-dark(#3f6b4a, #6d9c78);
   --wood: light-dark(#c9a26f, #8a6a43);
@@ -24,6 +25,41 @@ h2 { font-family: var(--font-heading); font-size: 1.25rem }
 /* A main column, and a card beside it that drops below on a narrow screen. */
 .with-aside { display: grid; grid-template-columns: minmax(0, 1fr) 21rem; gap: 2rem; align-items: start }
 @media (width < 60rem) { .with-aside { grid-template-columns: minmax(0, 1fr) } }
+
+/* The plank is painted across the list, just under the row of drawings. */
+.plank {
+  --drawing: 5.75rem;
+  display: flex;
+  overflow-x: auto;
+  margin: 0;
+  padding: 0;
+  list-style: none;
+  background: linear-gradient(var(--wood) 65%, var(--wood-edge) 65%) 0 var(--drawing) / 100% 0.55rem no-repeat local;
+}
+.plank li { flex: 1 0 3.5rem; margin: 0 }
+.place {
+  display: grid;
+  justify-items: center;
+  gap: 0;
+  font-weight: normal;
+  font-size: 0.8125rem;
+  line-height: 1.35;
+  font-variant-numeric: tabular-nums;
+  white-space: nowrap;
+  text-decoration: none;
+}
+.place svg { width: calc(var(--drawing) * 0.594); height: var(--drawing); padding-top: 4px; margin-bottom: 1rem }
+a.place { color: inherit }
+a.place svg { transition: translate 120ms }
+a.place:hover svg { translate: 0 -4px }
+.place small { font-size: 0.75rem; color: var(--muted-foreground) }
+.plank.large li { flex-basis: 4.75rem }
+@media (width >= 48rem) { .plank.large { --drawing: 8.5rem } }
+label.place { cursor: pointer }
+.place strong { display: flex; align-items: center; gap: 0.375rem }
+.place .badge { margin-top: 0.25rem; font-style: normal }
+.left-out { color: var(--muted-foreground) }
+.left-out svg { opacity: 0.35; filter: grayscale(0.7) }
 
 /* Signing in */
 .entrance {

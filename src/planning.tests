@@ -1,5 +1,6 @@
+import test_tabs { BrowserTab, css }
 import server/scenarios
-import ./lab { february, sample, stocked_lab }
+import ./lab { Lab, february, sample, stocked_lab }
 import ./main { play }
 import ./streams { StreamDetails }
 import ./bottles
@@ -46,5 +47,74 @@ test "field staff can't request a mixture" {
     lab = stocked_lab()
     expect lab.finn.send(Server.planning.request(lab.choice(10), "Nitrate")) fails e
       and e.message == "Only researchers and the lab manager can request a mixture."
+  })
+}
+
+// ## Through the page
+
+fn open_planner(lab: Lab) -> BrowserTab {
+  tab = lab.rosa.open_tab("/")
+  tab.click("Plan a mixture for February 2027")
+  tab
+}
+
+test "the planner shows each pour, the largest mixture and its limit" with test_tabs {
+  play(() => {
+    tab = open_planner(stocked_lab())
+    tab.type("Amount (mL)", "500")
+    expect tab.texts(css(".share")) == ["11.9%", "47.5%", "29.7%", "10.9%"]
+    expect tab.texts(css(".exact")) == ["59.41", "237.62", "148.51", "54.46"]
+    expect tab.texts(css(".pour")) == ["59 mL", "238 mL", "149 mL", "54 mL"]
+    expect tab.texts(css(".left")) == ["941 mL", "462 mL", "801 mL", "346 mL"]
+    expect tab.texts(css(".total strong")) == ["500 mL"] and tab.count(css(".alert")) == 0
+    expect tab.attribute(css(".plank li:nth-child(2) .poured"), "height") == "15.2"
+    expect tab.texts(css(".largest strong")) == ["1,263 mL"]
+    expect tab.is_visible("Limited by the bottle of Feb 8, which has 600 mL above its reserve.")
+    expect tab.count(css(".plank li:nth-child(2) .badge")) == 1
+
+    tab.click("Use the largest")
+    expect tab.texts(css(".left")) == ["850 mL", "100 mL", "575 mL", "262 mL"]
+    tab.type("Amount (mL)", "1264")
+    expect tab.texts(css(".left"))[1] == "1 mL short" and tab.is_disabled("Request this mixture")
+    expect tab.has_text(css(".alert"), "can make at most 1,263 mL")
+    tab.type("Amount (mL)", "160000")
+    expect tab.texts(css(".pour")) == ["19,010 mL", "76,039 mL", "47,525 mL", "17,426 mL"]
+    tab.type("Amount (mL)", "2.5")
+    expect tab.is_disabled("Request this mixture") and tab.count(css(".pour")) == 0
+  })
+}
+
+test "a researcher swaps a bottle for next month's first, and requests that" with test_tabs {
+  play(() => {
+    lab = stocked_lab()
+    _ = lab.log(sample("2027-03-01", 300, 470.0))
+    tab = open_planner(lab)
+    expect not tab.is_checked("Use Mar 1")
+    tab.click("Use Feb 8")
+    tab.click("Use Mar 1")
+    tab.type("Amount (mL)", "100")
+    expect tab.texts(css(".pour")) == ["12 mL", "30 mL", "11 mL", "47 mL"]
+    expect tab.texts(css(".largest strong")) == ["426 mL"]
+    expect tab.texts(css(".alert"))
+      == ["This won't stand for the whole month, since it has no bottle for Feb 8."]
+    tab.type("What it's for", "Nitrate")
+    tab.click("Request this mixture")
+    wanted = lab.rosa.send(Server.planning.choices(lab.stream_id, february)).wanted
+    expect wanted.map(pour => Int(pour.ml)) == [12, 30, 11, 47]
+  })
+}
+
+test "the planner warns of other requests, tiny shares and an empty choice" with test_tabs {
+  play(() => {
+    lab = stocked_lab()
+    _ = lab.request(1_000)
+    tab = open_planner(lab)
+    expect tab.count(css(".alert")) == 0
+    tab.type("Amount (mL)", "300")
+    expect tab.has_text(css(".alert"), "Waiting requests also want water from Feb 8, and")
+    tab.type("Amount (mL)", "2")
+    expect tab.is_visible("At this amount, the share from Feb 1 and Feb 22 rounds down to nothing.")
+    for day in [1, 8, 15, 22] { tab.click("Use Feb {day}") }
+    expect tab.is_visible("Choose at least one bottle.") and tab.is_disabled("Request this mixture")
   })
 }

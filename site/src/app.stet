@@ -6,6 +6,7 @@ import ./layout { Entrance, Layout }
 import ./account_screen
 import ./bottle_screen
 import ./people_screen
+import ./planner_screen
 import ./reset_screens
 import ./shelf_screen
 import ./sign_in { SignInForm }

@@ -6,6 +6,8 @@
 
 .spare { --water: var(--water-spare) }
 .reserve { --water: var(--water-reserve) }
+.poured { --water: var(--water-poured) }
+.too-much { --water: var(--destructive) }
 .gone { --water: var(--water-gone) }
 rect:not(.cap) { fill: var(--water) }
 

@@ -12,7 +12,8 @@ pub fn scale_for(bottles: [ShelfBottle]) -> Int {
   bottles.map(it => Int(it.volume_ml)).max() else 1
 }
 
-pub view BottleDrawing(bottle: ShelfBottle, full_ml: Int) {
+// `pour_ml` marks that much at the top of its water.
+pub view BottleDrawing(bottle: ShelfBottle, full_ml: Int, pour_ml: Int = 0) {
   live kept_ml = min(bottle.reserve_ml, bottle.remaining_ml)
 
   <svg class="bottle" viewBox="0 0 60 101" aria-hidden="true">
@@ -21,6 +22,14 @@ pub view BottleDrawing(bottle: ShelfBottle, full_ml: Int) {
     <Water class="gone" from_ml={bottle.remaining_ml} to_ml={bottle.volume_ml} full_ml={full_ml}/>
     <Water class="spare" from_ml={@kept_ml} to_ml={bottle.remaining_ml} full_ml={full_ml}/>
     <Water class="reserve" from_ml={0} to_ml={@kept_ml} full_ml={full_ml}/>
+    if pour_ml > 0 {
+      <Water
+        class={if pour_ml > bottle.spare_ml() { "too-much" } else { "poured" }}
+        from_ml={max(0, bottle.remaining_ml - pour_ml)}
+        to_ml={bottle.remaining_ml}
+        full_ml={full_ml}
+      />
+    }
     <path class="shine" d="M13 40v46"/>
   </svg>
 }
@@ -57,9 +66,10 @@ pub view SampleShelf() {
   </div>
 }
 
-pub view Legend() {
+pub view Legend(has_pours: Bool = false) {
   <p class="legend">
     "In the bottles:"
+    if has_pours { <span class="poured">"This mixture"</span> }
     <span class="spare">"Free to pour"</span>
     <span class="reserve">"Reserve"</span>
     <span class="gone">"Used"</span>

@@ -1,7 +1,6 @@
 // One month's bottles on a plank, and the largest mixture that they make together.
 import locale
 import time { Date, YearMonth }
-import ../../share/mixing
 import ../../share/months
 import ../../share/shelved { ShelfBottle }
 import ./bottle_drawing { BottleDrawing, MissingBottle }
@@ -18,14 +17,22 @@ fn places(month: YearMonth, bottles: [ShelfBottle]) -> List<Place> {
 }
 
 // `bottles` may have other months' too.
-pub view MonthShelf(month: YearMonth, bottles: List<ShelfBottle>, full_ml: Int) {
+pub view MonthShelf(stream_id: Text, month: YearMonth, bottles: List<ShelfBottle>, full_ml: Int) {
   var today = words.today()
   live own = bottles.filter(bottle => bottle.collected_on.year_month() == month)
-  live sources = shelved.sources(@own)
-  live limit = if mixing.total_flow(@sources) > 0 { some(mixing.limit(@sources)) } else { none }
+  live limit = shelved.limit_of(@own)
 
   <section class="card month" aria-label={words.month(month)}>
-    <header><h2>{words.month(month)}</h2></header>
+    <header>
+      <h2>{words.month(month)}</h2>
+      <a
+        class="button small"
+        href="/plan/{stream_id}/{month}"
+        aria-label="Plan a mixture for {words.month(month)}"
+      >
+        "Plan a mixture"
+      </a>
+    </header>
     <ul class="plank">
       for place in places(month, bottles) key "{place.day}" {
         <li>

@@ -70,6 +70,7 @@ view Year(year: Shelf) {
     <div class="months">
       for month in @stocked.reversed() key "{month}" {
         <MonthShelf
+          stream_id={year.stream_id}
           month={month}
           bottles={year.bottles}
           full_ml={bottle_drawing.scale_for(@shown)}
