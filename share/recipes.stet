@@ -16,6 +16,9 @@ pub data Recipe { total_ml: Amount, pours: List<Pour> }
     and has_each_bottle_once(pours)
     and follows_the_flows(pours, total_ml)
 
+// A mixture as someone saw it, when they chose to pour, change or cancel it.
+pub data Order { key id: Text, recipe: Recipe }
+
 fn has_each_bottle_once(pours: [Pour]) -> Bool {
   claim result == every i in 0..pours.size {
     every j in 0..i { pours[i].bottle_id != pours[j].bottle_id }

@@ -4,7 +4,7 @@ import calls
 import server/backend { Tx, User }
 import ./roles
 import ./roles { Role }
-import ./state { Bottle, State, Stream }
+import ./state { Bottle, Mixture, State, Stream }
 
 pub table Action   | refusal: Str {
   log_bottles      | "Only field staff and the lab manager can log or correct a bottle."
@@ -36,4 +36,17 @@ pub fn stream(db: State, id: Str) -> Stream {
 pub fn bottle(db: State, id: Str) -> Bottle {
   db.bottles.get(id)
     else fail calls.not_found("That bottle isn't on the shelf. It may have been removed.")
+}
+
+pub fn mixture(db: State, id: Str) -> Mixture {
+  db.mixtures.get(id) else fail calls.not_found("There's no such mixture.")
+}
+
+pub fn waiting_mixture(db: State, id: Str) -> Mixture {
+  found = mixture(db, id)
+  match found.status {
+    :waiting => found
+    :poured(_) => fail calls.invalid("That mixture has already been poured.")
+    :canceled(_, _) => fail calls.invalid("That request has been canceled.")
+  }
 }

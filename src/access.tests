@@ -17,6 +17,7 @@ test "each route keeps users apart" with scenarios {
     :shared("/_calls/reset/*"),
     :shared("/_calls/bottle_record/one"),
     :shared("/_calls/bottles/*"),
+    :shared("/_calls/mixtures/*"),
     :shared("/_calls/planning/*"),
     :shared("/_calls/shelf/*"),
     :shared("/_calls/streams/list"),
@@ -50,7 +51,9 @@ fn set_up_users(name: Str) -> Customer {
   Customer {
     people: [user],
     staff: [copy manager],  // They may see every user's data.
-    staff_only: ["/_calls/people/*", "/_calls/streams/add", "/_calls/streams/update"],
+    staff_only: [
+      "/_calls/people/*", "/_calls/pouring/*", "/_calls/streams/add", "/_calls/streams/update",
+    ],
     refused: [(signed_out, "/_calls/account/me")],
     leavers: [(leaver, manager.new_call(Server.people.set_disabled(leaver_id, true)))],
   }

@@ -1,13 +1,16 @@
 // The lab that most scenes start from. A scene begins on Monday, March 1, 2027.
-import calls { Seen }
+import calls { Edit, Seen }
 import time { Date, YearMonth }
 import server/scenarios { TestClient }
 import ../share/measures { Amount, Flow, Volume }
+import ../share/recipes { Order }
 import ../share/shelved { ShelfBottle }
 import ./account { signed_in }
 import ./bottles { Sample }
+import ./mixtures
 import ./people { invited }
 import ./planning { Choice }
+import ./pouring
 import ./shelf
 import ./streams { StreamDetails }
 
@@ -71,4 +74,16 @@ pub fn Lab.choice(self, total_ml: Amount) -> Choice {
 // Has Rosa request one, and returns its id.
 pub fn Lab.request(self, total_ml: Amount) -> Text {
   @rosa.send(Server.planning.request(@choice(total_ml), "Nitrate"))
+}
+
+pub fn Lab.order(self, mixture_id: Str) -> Seen<Order> {
+  Seen.of(@manager.send(Server.mixtures.sheet(mixture_id)).order)
+}
+
+pub fn Lab.pour(self, mixture_id: Str) { @manager.send(Server.pouring.record(@order(mixture_id))) }
+
+// February's flows then add up to 1,000 m³.
+pub fn Lab.correct_first_flow(self) {
+  change = Edit.of(sample("2027-02-01", 1_000, 120.0), sample("2027-02-01", 1_000, 110.0))
+  _ = @finn.send(Server.bottles.correct(@bottle_ids[0], change))
 }

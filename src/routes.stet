@@ -5,8 +5,10 @@ import ./account
 import ./account_mail
 import ./bottle_record
 import ./bottles
+import ./mixtures
 import ./people
 import ./planning
+import ./pouring
 import ./reset
 import ./shelf
 import ./state { database }
@@ -24,8 +26,10 @@ pub fn add(edit router: backend.Router) {
   account.add_routes(edit router)
   bottle_record.add_routes(edit router)
   bottles.add_routes(edit router)
+  mixtures.add_routes(edit router)
   people.add_routes(edit router)
   planning.add_routes(edit router)
+  pouring.add_routes(edit router)
   reset.add_routes(edit router)
   shelf.add_routes(edit router)
   streams.add_routes(edit router)

@@ -60,3 +60,32 @@ pub fn works_from_the_shelf(before: State, after: State) -> Bool {
     }),
   )
 }
+
+pub fn only_a_manager_pours(before: State, after: State, tx: Tx) -> Bool {
+  after.mixtures.all_changes(before.mixtures, (_, _, mixture) => {
+    some(:poured(stamp)) = mixture?.status else return true
+    tx.role >= Role.manager.rank() and stamp.user_id == tx.user_id
+  })
+}
+
+// Lowering the reserve in the same change doesn't get round this.
+pub fn stays_above_reserves(before: State, after: State) -> Bool {
+  after.bottles.all_changes(before.bottles, (_, old_bottle, new_bottle) => {
+    now = new_bottle else return true
+    was = old_bottle else return now.poured_ml == 0
+    now.poured_ml <= was.poured_ml or now.remaining_ml() >= max(was.reserve_ml, now.reserve_ml)
+  })
+}
+
+pub fn takes_exact_pours(before: State, after: State) -> Bool {
+  after.mixtures.all_changes(before.mixtures, (_, old_mixture, new_mixture) => {
+    mixture = new_mixture else return true
+    if mixture.status is not :poured(_) { return true }
+    old_mixture?.recipe == mixture.recipe and mixture.recipe.pours.all(pour => {
+      before.bottles.get(pour.bottle_id) is some(was)
+        and after.bottles.get(pour.bottle_id) is some(now)
+        and was.sample.flow == pour.flow
+        and now.remaining_ml() == was.remaining_ml() - pour.ml
+    })
+  })
+}

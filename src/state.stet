@@ -48,6 +48,7 @@ pub type Event =
   | corrected(was: Sample, now: Sample)
   | reserve_set(ml: Milliliters)
   | spilled(ml: Volume, reason: Reason)
+  | poured(ml: Volume, mixture_id: Text)
   | removed
 
 // A line of a bottle's history. `remaining_ml` is what was left afterward.
@@ -67,6 +68,10 @@ pub data Mixture {
   recipe: Recipe,
   requested: Stamp,
   status: Status = :waiting,
+}
+
+pub fn Mixture.poured_ml(self) -> Int {
+  if @status is :poured(_) { @recipe.total_ml } else { 0 }
 }
 
 pub data MixtureIndexes { waiting: store.Index<Text> }  // by stream
@@ -154,6 +159,40 @@ pub State is saved_state.Stored {
       "a mixture's pours come from its stream's bottles, and their flows",
       rules.works_from_the_shelf(before, after),
     )
+
+    kept_closed = tx.keeps_rule(
+      "a mixture that's been poured or canceled never changes",
+      after.mixtures.all_old_rows(before.mixtures, mixture => mixture.status is :waiting),
+    )
+    proved require kept_closed
+
+    kept_manager_pours = tx.keeps_rule(
+      "only a manager records a pouring, and in their own name",
+      rules.only_a_manager_pours(before, after, tx),
+    )
+    proved require kept_manager_pours
+
+    kept_above_reserves = tx.keeps_rule(
+      "no pouring takes a bottle below its reserve",
+      rules.stays_above_reserves(before, after),
+    )
+    proved require kept_above_reserves
+
+    kept_exact_pours = tx.keeps_rule(
+      "a pouring takes exactly its pour from each bottle, by flows that are up to date",
+      rules.takes_exact_pours(before, after),
+    )
+    proved require kept_exact_pours
+  }
+
+  // This is also tested on the rows that a new release starts with.
+  fn invariants(before: State, after: State, edit checks: saved_state.Checks) {
+    kept_water = checks.keeps_rule(
+      "all the water that's been poured from bottles is in poured mixtures",
+      after.bottles.total_change(before.bottles, bottle => bottle.poured_ml)
+        == after.mixtures.total_change(before.mixtures, mixture => mixture.poured_ml()),
+    )
+    proved require kept_water
   }
 }
 

@@ -15,6 +15,8 @@ fn entry_by(user_id: Str) -> Entry {
   Entry { at: Moment.epoch(), user_id, event: :removed, remaining_ml: 0 }
 }
 
+fn by(user_id: Str) -> Stamp { Stamp { user_id, at: Moment.epoch() } }
+
 // A mixture of equal parts of the two bottles.
 fn mixture_for(user_id: Str, each_ml: Milliliters = 200) -> Mixture {
   pours = [("first", bottle_of(1)), ("second", bottle_of(8))].map(((bottle_id, bottle)) => {
@@ -26,7 +28,7 @@ fn mixture_for(user_id: Str, each_ml: Milliliters = 200) -> Mixture {
     month: time.YearMonth { year: 2027, month: 2 },
     purpose: "Nitrate",
     recipe: Recipe { total_ml: 2 * each_ml, pours },
-    requested: Stamp { user_id, at: Moment.epoch() },
+    requested: by(user_id),
   }
 }
 
@@ -43,6 +45,13 @@ fn sample_state() -> State {
   sample.bottles.insert("first", bottle_of(1))
   sample.bottles.insert("second", Bottle { ..bottle_of(8), spilled_ml: 50 })
   sample.history.insert(("first", "0"), entry_by("bo"))
+  sample.mixtures.insert("small", mixture_for("bo"))
+  sample.mixtures.insert("large", mixture_for("bo", each_ml: 351))
+  sample.mixtures.insert("old", Mixture {
+    ..mixture_for("ann"),
+    status: :canceled(by("ann"), "Oops"),
+  })
+
   sample
 }
 
@@ -122,4 +131,52 @@ test "a mixture's pours come from its stream's bottles, and their flows" {
   })
 
   expect broken.contains("stream's bottles")
+}
+
+// Marks a mixture as poured, and takes these amounts from the two bottles.
+fn force_pour(
+  edit db: State,
+  id: Str,
+  first_ml: Milliliters,
+  second_ml: Milliliters,
+  user_id: Str = "ann",
+) {
+  _ = db.mixtures.update(id, mixture => { mixture.status = :poured(by(user_id)) })
+  force(edit db, "first", Bottle { ..bottle_of(1), poured_ml: first_ml })
+  force(edit db, "second", Bottle { ..bottle_of(8), spilled_ml: 50, poured_ml: second_ml })
+}
+
+test "a mixture that's been poured or canceled never changes" {
+  expect broken_rule(:manager, db => force_pour(edit db, "old", 200, 200)).contains("never changes")
+  expect broken_rule(:manager, db => db.mixtures.remove("old")).contains("never changes")
+}
+
+test "only a manager records a pouring, and in their own name" {
+  expect broken_rule(:manager, db => force_pour(edit db, "small", 200, 200)) == ""
+  expect broken_rule(:manager, db => force_pour(edit db, "small", 200, 200, user_id: "bo"))
+    .contains("records a pouring")
+  broken = broken_rule(each(:researcher, :field_staff), db => {
+    _ = db.mixtures.update("small", mixture => { mixture.status = :poured(by("ann")) })
+  })
+
+  expect broken.contains("records a pouring")
+}
+
+test "no pouring takes a bottle below its reserve, even by lowering that" {
+  broken = broken_rule(:manager, db => {
+    force_pour(edit db, "large", 351, 351)
+    _ = db.bottles.update("second", bottle => { bottle.reserve_ml = each(100, 0) })
+  })
+
+  expect broken.contains("below its reserve")
+}
+
+test "a pouring takes exactly its pour from each bottle" {
+  expect broken_rule(:manager, db => force_pour(edit db, "small", 199, 201))
+    .contains("exactly its pour")
+}
+
+test "all the water that's been poured from bottles is in poured mixtures" {
+  lower = Bottle { ..bottle_of(1), poured_ml: 10 }
+  expect broken_rule(:manager, db => force(edit db, "first", lower)).contains("in poured mixtures")
 }

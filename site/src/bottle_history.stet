@@ -17,6 +17,9 @@ pub view History(lines: List<Line>) {
               :corrected(was, now) => "Corrected {locale.list(differences(was, now))}"
               :reserve_set(ml) => "Reserve set to {words.ml(ml)}"
               :spilled(ml, reason) => "Lost {words.ml(ml)}: {reason}"
+              :poured(ml, mixture_id) => {
+                "Poured {words.ml(ml)} into " <a href="/mixtures/{mixture_id}">"a mixture"</a>
+              }
               :removed => "Removed"
             }
           </p>

@@ -1,0 +1,80 @@
+// Reading the mixtures that have been requested.
+import time { YearMonth }
+import server/backend { User }
+import ../share/recipes { Order }
+import ../share/shelved { ShelfBottle }
+import ./access
+import ./account
+import ./pouring
+import ./shelf
+import ./state { Mixture, Stamp, State }
+
+// A waiting mixture is `ready` if it could be poured now, and otherwise `blocked`.
+pub type Stage = ready | blocked | poured | canceled
+
+pub data Signature { person: Text, at: Moment }
+
+// `closed` says who poured or canceled it.
+pub data Summary {
+  key id: Text,
+  purpose: Text,
+  stream_name: Text,
+  month: YearMonth,
+  total_ml: Int,
+  stage: Stage,
+  requested: Signature,
+  closed: Signature?,
+}
+
+// `bottles` and `obstacles` are empty unless it's waiting.
+pub data Sheet { summary: Summary, order: Order, bottles: List<ShelfBottle>, obstacles: List<Text> }
+
+// Gives the oldest first.
+export query list(_user: User, db: State) -> List<Summary> {
+  db.mixtures.all().map(row => summary(db, row.key(), row.value()))
+}
+
+export query sheet(_user: User, db: State, id: Text) -> Sheet {
+  mixture = access.mixture(db, id)
+  is_waiting = mixture.status is :waiting
+  Sheet {
+    summary: summary(db, id, mixture),
+    order: Order { id, recipe: mixture.recipe },
+    bottles: if is_waiting { bottles_in(db, mixture) } else { [] },
+    obstacles: if is_waiting { pouring.obstacles(db, mixture.recipe) } else { [] },
+  }
+}
+
+fn bottles_in(db: State, mixture: Mixture) -> List<ShelfBottle> {
+  mixture.recipe.pours.filter_map(pour => {
+    shelf.shelved(pour.bottle_id, try db.bottles.get(pour.bottle_id))
+  })
+}
+
+fn summary(db: State, id: Str, mixture: Mixture) -> Summary {
+  Summary {
+    id,
+    purpose: mixture.purpose,
+    stream_name: db.streams.get(mixture.stream_id)?.name else panic("no stream is ever removed"),
+    month: mixture.month,
+    total_ml: mixture.recipe.total_ml,
+    stage: stage_of(db, mixture),
+    requested: signature(db, mixture.requested),
+    closed: match mixture.status {
+      :waiting => none
+      :poured(stamp) | :canceled(stamp, _) => signature(db, stamp)
+    },
+  }
+}
+
+fn stage_of(db: State, mixture: Mixture) -> Stage {
+  match mixture.status {
+    :waiting => if pouring.obstacles(db, mixture.recipe).is_empty() { :ready } else { :blocked }
+    :poured(_) => :poured
+    :canceled(_, _) => :canceled
+  }
+}
+
+fn signature(db: State, stamp: Stamp) -> Signature {
+  Signature { person: account.name_of(db, stamp.user_id), at: stamp.at }
+}
