@@ -57,10 +57,39 @@ fn obstacle(db: State, pour: Pour) -> Text? {
 }
 
 fn take_water(edit db: State, edit tx: Tx, mixture_id: Str, recipe: Recipe) {
-  for pour in recipe.pours {
-    if pour.ml == 0 { continue }
+  claim identical(db, State { ..old db, bottles: db.bottles, history: db.history })
+  claim tx.role == old tx.role and tx.user_id == old tx.user_id
+  claim has_given(old db, db, recipe.pours, recipe.pours.size)
+  claim db.bottles.sum_change(old db.bottles, state.poured_from) == recipe.total_ml
+
+  for at, pour in recipe.pours {
+    invariant identical(db, State { ..old db, bottles: db.bottles, history: db.history })
+    invariant tx.role == old tx.role and tx.user_id == old tx.user_id
+    invariant has_given(old db, db, recipe.pours, at)
+    invariant db.bottles.sum_change(old db.bottles, state.poured_from)
+      == recipe.pours[..at].sum(it => it.ml)
+
     bottle = db.bottles.get(pour.bottle_id) else panic("there were no obstacles")
+    if pour.ml == 0 { continue }
     lower = Bottle { ..bottle, poured_ml: bottle.poured_ml + pour.ml }
     db.put_bottle(edit tx, pour.bottle_id, lower, :poured(pour.ml, mixture_id))
   }
+}
+
+// The first `count` pours have been taken from their bottles, and nothing else about any bottle
+// has changed.
+spec fn has_given(before: State, after: State, pours: [Pour], count: Int) -> Bool {
+  every i in 0..count {
+    before.bottles.row(pours[i].bottle_id) is some(was)
+      and after.bottles.row(pours[i].bottle_id) is some(now)
+      and now.poured_ml == was.poured_ml + pours[i].ml
+      and now.stream_id == was.stream_id
+      and now.sample == was.sample
+      and now.reserve_ml == was.reserve_ml
+      and now.spilled_ml == was.spilled_ml
+  }
+    and every id: Text {
+      after.bottles.row(id) == before.bottles.row(id)
+        or any i in 0..count { pours[i].bottle_id == id }
+    }
 }

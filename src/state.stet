@@ -70,9 +70,9 @@ pub data Mixture {
   status: Status = :waiting,
 }
 
-pub fn Mixture.poured_ml(self) -> Int {
-  if @status is :poured(_) { @recipe.total_ml } else { 0 }
-}
+pub fn poured_from(bottle: Bottle) -> Int { bottle.poured_ml }
+
+fn poured_into(mixture: Mixture) -> Int { if mixture.status is :poured(_) { mixture.recipe.total_ml } else { 0 } }
 
 pub data MixtureIndexes { waiting: store.Index<Text> }  // by stream
 
@@ -189,8 +189,8 @@ pub State is saved_state.Stored {
   fn invariants(before: State, after: State, edit checks: saved_state.Checks) {
     kept_water = checks.keeps_rule(
       "all the water that's been poured from bottles is in poured mixtures",
-      after.bottles.total_change(before.bottles, bottle => bottle.poured_ml)
-        == after.mixtures.total_change(before.mixtures, mixture => mixture.poured_ml()),
+      after.bottles.total_change(before.bottles, poured_from)
+        == after.mixtures.total_change(before.mixtures, poured_into),
     )
     proved require kept_water
   }
