@@ -2,7 +2,7 @@ import server/access_test { Customer }
 import server/scenarios { anonymous }
 import server/two_worlds
 import ./account { joined, signed_in }
-import ./lab { february }
+import ./lab { Lab, february, sample }
 import ./main { play }
 import ./people { invited }
 import ./planning
@@ -42,19 +42,44 @@ test "only a manager can tell what a member's email address is" with scenarios {
   })
 }
 
+// What each role may use is listed after `except`, so that a route that's added later is refused.
+const for_everyone = """
+  /_calls/account/* /_calls/reset/* /_calls/session /_calls/sign_out /_calls/streams/list
+  /_calls/shelf/year /_calls/bottle_record/one /_calls/planning/choices /_calls/mixtures/*
+  """
+
+const for_field_staff = "/_calls/bottles/log /_calls/bottles/correct /_calls/bottles/remove"
+const for_researchers = "/_calls/planning/request"
+
 // This is called for each of two users, on one server. If the test can't make an export work, it
 // prints a line to add here, and a release waits for that.
 fn set_up_users(name: Str) -> Customer {
-  (user, signed_out, manager) = (joined(name), joined("old-{name}"), signed_in("manager"))
+  (researcher, signed_out, manager) = (joined(name), joined("old-{name}"), signed_in("manager"))
   expect signed_out.post("/_calls/sign_out", "").status() == 204
-  (leaver, leaver_id) = invited("left-{name}", :manager)
+  ((collector, _), (leaver, leaver_id)) =
+    (invited("field-{name}", :field_staff), invited("left-{name}", :manager))
+  stream_id =
+    manager.send(Server.streams.add(StreamDetails { name: "{name} brook", usual_reserve_ml: 100 }))
+  var lab = Lab { manager, finn: collector, rosa: researcher, stream_id }
+  lab.bottle_ids = [lab.log(sample("2027-02-01", 1_000, 120.0))]
+  _ = [lab.log(sample("2027-02-08", 700, 480.0)), lab.request(20)]
+  lab.pour(lab.request(10))
   Customer {
-    people: [user],
+    people: [copy researcher, copy collector],
     staff: [copy manager],  // They may see every user's data.
     staff_only: [
-      "/_calls/people/*", "/_calls/pouring/*", "/_calls/streams/add", "/_calls/streams/update",
+      "/_calls/people/*",
+      "/_calls/pouring/*",
+      "/_calls/streams/add",
+      "/_calls/streams/update",
+      "/_calls/bottles/set_reserve",
+      "/_calls/bottles/record_spill",
     ],
-    refused: [(signed_out, "/_calls/account/me")],
+    refused: [
+      (signed_out, "/_calls/account/me"),
+      (researcher, "/_calls/* except {for_everyone} {for_researchers}"),
+      (collector, "/_calls/* except {for_everyone} {for_field_staff}"),
+    ],
     leavers: [(leaver, manager.new_call(Server.people.set_disabled(leaver_id, true)))],
   }
 }

@@ -34,6 +34,10 @@ export query list(_user: User, db: State) -> List<Summary> {
   db.mixtures.all().map(row => summary(db, row.key(), row.value()))
 }
 
+export query waiting_count(_user: User, db: State) -> Int {
+  db.mixtures.all_by(it => it.waiting).count()
+}
+
 export query sheet(_user: User, db: State, id: Text) -> Sheet {
   mixture = access.mixture(db, id)
   is_waiting = mixture.status is :waiting

@@ -72,7 +72,9 @@ pub data Mixture {
 
 pub fn poured_from(bottle: Bottle) -> Int { bottle.poured_ml }
 
-fn poured_into(mixture: Mixture) -> Int { if mixture.status is :poured(_) { mixture.recipe.total_ml } else { 0 } }
+fn poured_into(mixture: Mixture) -> Int {
+  if mixture.status is :poured(_) { mixture.recipe.total_ml } else { 0 }
+}
 
 pub data MixtureIndexes { waiting: store.Index<Text> }  // by stream
 

@@ -5,9 +5,11 @@ import site
 import ./layout { Entrance, Layout }
 import ./account_screen
 import ./bottle_screen
+import ./mixtures_screen
 import ./people_screen
 import ./planner_screen
 import ./reset_screens
+import ./sheet_screen
 import ./shelf_screen
 import ./sign_in { SignInForm }
 import ./streams_screen

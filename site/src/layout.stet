@@ -5,6 +5,7 @@ import router
 import widgets/dialog
 import widgets/toasts
 import ../../src/account
+import ../../src/mixtures
 import ./bottle_drawing { SampleShelf }
 import ./sign_in { SignInAgain }
 
@@ -37,6 +38,7 @@ pub view Entrance(children: view()) {
 // Goes around the screens that need an account.
 pub view Shell(children: view()) in Layout {
   live me = await Server.account.me()
+  live waiting_count = await Server.mixtures.waiting_count()
   live section = router.segments().first() else ""
 
   // Shows what the rest of the lab has done meanwhile.
@@ -49,6 +51,15 @@ pub view Shell(children: view()) in Layout {
         <a href="/" aria-current={if @section is "" | "bottles" | "plan" { "page" }}>
           <Icon name={icons.milk}/>
           "Shelf"
+        </a>
+        <a href="/mixtures" aria-current={if @section == "mixtures" { "page" }}>
+          <Icon name={icons.flask_conical}/>
+          "Mixtures"
+          if @waiting_count > 0 {
+            <span class="badge primary" aria-label="{@waiting_count} waiting">
+              "{@waiting_count}"
+            </span>
+          }
         </a>
         if @me.may.has(:manage_shelf) {
           <a href="/streams" aria-current={if @section == "streams" { "page" }}>

@@ -105,9 +105,9 @@ view RequestForm(stream_id: Text, month: YearMonth, chosen: List<ShelfBottle>, t
         bottle_ids: chosen.map(it => copy it.id),
         total_ml: amount,
       }
-      _ = await Server.planning.request(choice, form)
+      id = await Server.planning.request(choice, form)
       form.reset()
-      router.push("/?stream={stream_id}")
+      router.push("/mixtures/{id}")
     }
   >
     <Field

@@ -2,9 +2,19 @@
 import locale
 import time { Date, YearMonth }
 import ../../share/measures { Flow }
+import ../../src/mixtures { Signature, Stage }
 import ../../src/roles { Role }
 
 pub fn ml(volume: Int) -> Text { "{locale.number(volume)} mL" }
+
+pub table stage(stage: Stage) -> Str {
+  :ready    => "Ready to pour"
+  :blocked  => "Can't be poured"
+  :poured   => "Poured"
+  :canceled => "Canceled"
+}
+
+pub fn signature(signed: Signature) -> Text { "{signed.person} on {locale.moment_date(signed.at)}" }
 
 pub table role(role: Role) -> Str {
   :researcher  => "Researcher"

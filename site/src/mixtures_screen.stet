@@ -1,0 +1,109 @@
+// The requests that are waiting to be poured, and the record of those that no longer are.
+import fields
+import locale
+import time
+import extra/data_table { DataTable }
+import ../../src/mixtures { Stage, Summary }
+import ./layout { Shell }
+import ./words
+
+view MixturesScreen() at "/mixtures" in Shell {
+  live everything = await Server.mixtures.list()
+  live waiting = @everything.filter(mixture => mixture.closed is none)
+  live closed = @everything.filter(mixture => mixture.closed is not none)
+
+  <title>"Mixtures"</title>
+  <header>
+    <hgroup>
+      <h1>"Mixtures"</h1>
+      <p>"To request one, choose a month on " <a href="/">"the shelf"</a> "."</p>
+    </hgroup>
+  </header>
+  <h2>"Waiting to be poured"</h2>
+  if @waiting.is_empty() {
+    <p class="empty">"Nothing is waiting."</p>
+  } else {
+    <ul class="queue">
+      for mixture in @waiting { <li><WaitingCard mixture={mixture}/></li> }
+    </ul>
+  }
+  if not @closed.is_empty() {
+    <h2>"Poured and canceled"</h2>
+    <ClosedTable closed={@closed}/>
+  }
+}
+
+table tone(stage: Stage) -> Literal {
+  :ready    => "primary"
+  :blocked  => "warning"
+  :poured   => "success"
+  :canceled => ""
+}
+
+pub view StageBadge(stage: Stage) {
+  <span class="badge {tone(stage)}">{words.stage(stage)}</span>
+}
+
+view WaitingCard(mixture: Summary) {
+  <a class="card" href="/mixtures/{mixture.id}" aria-label={mixture.purpose}>
+    <h3>{mixture.purpose}</h3>
+    <StageBadge stage={mixture.stage}/>
+    <p>"{words.ml(mixture.total_ml)} of {mixture.stream_name}, {words.month(mixture.month)}"</p>
+    <small class="muted">"Requested by {words.signature(mixture.requested)}"</small>
+  </a>
+}
+
+data Row {
+  id: Text,
+  purpose: Text,
+  stream: Text,
+  month: time.Date,
+  total_ml: Int,
+  requester: Text,
+  status: Text,
+  stage: Stage,
+  closed_at: Moment?,
+}
+
+Row is fields.Fields
+
+fn row_of(mixture: Summary) -> Row {
+  Row {
+    id: mixture.id,
+    purpose: mixture.purpose,
+    stream: mixture.stream_name,
+    month: mixture.month.first_day(),
+    total_ml: mixture.total_ml,
+    requester: mixture.requested.person,
+    status: words.stage(mixture.stage),
+    stage: mixture.stage,
+    closed_at: mixture.closed?.at,
+  }
+}
+
+view ClosedTable(closed: List<Summary>) {
+  live rows = closed.map(row_of)
+  live columns = [
+    data_table.column("purpose", "Purpose", cell_class: "wrap"),
+    data_table.column("stream", "Stream", filter: true),
+    data_table.column("month", "Month"),
+    data_table.column("total_ml", "Amount"),
+    data_table.column("requester", "Requested by", filter: true),
+    data_table.column("status", "Status", filter: true, cell_class: "card-top"),
+    data_table.column("closed_at", "On"),
+  ]
+  live table = data_table.table(@rows, row => row.id, @columns, default_sort: "-closed_at")
+
+  <DataTable table={@table} label="Poured and canceled mixtures">
+    view cell(row, field) {
+      match field {
+        "purpose" => <a class="row-link" href="/mixtures/{row.id}">{row.purpose}</a>
+        "month" => "{words.month(row.month.year_month())}"
+        "total_ml" => "{words.ml(row.total_ml)}"
+        "status" => <StageBadge stage={row.stage}/>
+        "closed_at" => if row.closed_at is some(at) { {locale.moment_date(at)} }
+        else => "{@table.cell_text(row, field)}"
+      }
+    }
+  </DataTable>
+}

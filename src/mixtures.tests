@@ -1,0 +1,81 @@
+import test_tabs { css }
+import server/scenarios { becomes_true, wait }
+import ./lab { stocked_lab }
+import ./main { play }
+
+with scenarios, test_tabs
+
+test "a request goes from the planner to the manager's bench, and the shelf goes down" {
+  play(() => {
+    lab = stocked_lab()
+    (rosa, manager) =
+      (lab.rosa.open_tab("/plan/{lab.stream_id}/2027-02"), lab.manager.open_tab("/mixtures"))
+    expect manager.is_visible("Nothing is waiting.")
+    rosa.type("Amount (mL)", "500")
+    rosa.type("What it's for", "Sulfate")
+    rosa.click("Request this mixture")
+    expect rosa.is_visible("Ready to pour") and not rosa.is_visible("Record the pouring")
+
+    expect becomes_true(15s, () => manager.is_visible("500 mL of Bear Brook, February 2027"))
+    expect manager.texts(css("nav .badge")) == ["1"]
+    manager.click("Sulfate")
+    expect manager.texts(css(".pour")) == ["59 mL", "238 mL", "149 mL", "54 mL"]
+    expect manager.attribute(css(".cylinder div:nth-child(2)"), "style")?.contains("47.6%") == true
+    manager.click("Record the pouring")
+    manager.click("Record it")
+    expect manager.count(css(".left")) == 0 and manager.count(css("nav .badge")) == 0
+    expect becomes_true(15s, () => rosa.is_visible("Poured by Lab manager on Mar 1, 2027"))
+
+    rosa.visit("/")
+    expect rosa.texts(css(".place span")) == ["941 mL", "462 mL", "801 mL", "346 mL"]
+    expect rosa.texts(css(".limit")) == ["Makes up to 763 mL, limited by Feb 8"]
+    rosa.click("Bottle of Feb 8, 2027, 462 mL")
+    expect rosa.texts(css(".history p"))[0] == "Poured 238 mL into a mixture"
+  })
+}
+
+test "the list says which requests can still be poured, and keeps a record of the rest" {
+  play(() => {
+    lab = stocked_lab()
+    (first, _, _) = (lab.request(1_000), lab.request(300), lab.request(200))
+    lab.pour(first)
+    tab = lab.finn.open_tab("/mixtures")
+    expect tab.texts(css(".queue p"))
+      == ["300 mL of Bear Brook, February 2027", "200 mL of Bear Brook, February 2027"]
+    expect tab.texts(css(".queue .badge")) == ["Can't be poured", "Ready to pour"]
+    expect tab.texts(css("tbody td"))
+      == ["Nitrate", "Bear Brook", "February 2027", "1,000 mL", "rosa", "Poured", "Mar 1, 2027"]
+  })
+}
+
+test "a manager whose screen is out of date is told which bottle is short" {
+  play(() => {
+    lab = stocked_lab()
+    (first, second) = (lab.request(1_000), lab.request(300))
+    tab = lab.manager.open_tab("/mixtures/{second}")
+    tab.click("Record the pouring")
+    tab.set_network(:late_request(2s))
+    tab.click("Record it")
+    lab.pour(first)
+    expect becomes_true(
+      15s,
+      () => tab.has_text(css("body"), "Nothing was recorded. The bottle of Feb 8"),
+    )
+    expect becomes_true(15s, () => tab.is_disabled("Record the pouring"))
+    expect tab.texts(css(".left")) == ["845 mL", "17 mL short", "564 mL", "258 mL"]
+    expect lab.remaining() == [881, 225, 653, 291]
+  })
+}
+
+test "a pouring is recorded once, whatever the network does" {
+  play(() => {
+    lab = stocked_lab()
+    tab = lab.manager.open_tab("/mixtures/{lab.request(500)}")
+    tab.click("Record the pouring")
+    tab.set_network(each(:lost_request(1), :lost_reply(1), :repeat(5s)))
+    tab.click("Record it")
+    wait(45s)
+    expect tab.is_visible("Poured") and not tab.has_text(css("body"), "already been poured")
+    expect lab.remaining() == [941, 462, 801, 346]
+  })
+}
