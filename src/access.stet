@@ -50,3 +50,30 @@ pub fn waiting_mixture(db: State, id: Str) -> Mixture {
     :canceled(_, _) => fail calls.invalid("That request has been canceled.")
   }
 }
+
+// Whoever may cancel a request may also update its pours.
+pub fn may_cancel(user_id: Str, rank: Int, request: Mixture) -> Bool {
+  request.requested.user_id == user_id or may(roles.with_rank(rank), :record_pouring)
+}
+
+pub fn may_change_amount(user_id: Str, request: Mixture) -> Bool {
+  request.requested.user_id == user_id
+}
+
+// Returns a waiting mixture that the user may cancel.
+pub fn request_to_change(db: State, tx: Tx, id: Str) -> Mixture {
+  request = waiting_mixture(db, id)
+  if not may_cancel(tx.user_id, tx.role, request) {
+    fail calls.forbidden(
+      "Only the person who requested a mixture, or the lab manager, can do that."
+    )
+  }
+
+  request
+}
+
+pub fn permit_new_amount(tx: Tx, request: Mixture) {
+  if not may_change_amount(tx.user_id, request) {
+    fail calls.forbidden("Only the person who requested a mixture can change its amount.")
+  }
+}

@@ -49,7 +49,7 @@ const for_everyone = """
   """
 
 const for_field_staff = "/_calls/bottles/log /_calls/bottles/correct /_calls/bottles/remove"
-const for_researchers = "/_calls/planning/request"
+const for_researchers = "/_calls/planning/request /_calls/requests/*"
 
 // This is called for each of two users, on one server. If the test can't make an export work, it
 // prints a line to add here, and a release waits for that.
@@ -61,8 +61,11 @@ fn set_up_users(name: Str) -> Customer {
   stream_id =
     manager.send(Server.streams.add(StreamDetails { name: "{name} brook", usual_reserve_ml: 100 }))
   var lab = Lab { manager, finn: collector, rosa: researcher, stream_id }
-  lab.bottle_ids = [lab.log(sample("2027-02-01", 1_000, 120.0))]
-  _ = [lab.log(sample("2027-02-08", 700, 480.0)), lab.request(20)]
+  lab.bottle_ids = [
+    lab.log(sample("2027-02-01", 1_000, 120.0)),
+    lab.log(sample("2027-02-08", 700, 480.0)),
+  ]
+  _ = [lab.log(sample("2027-02-15", 950, 300.0)), lab.request(20)]
   lab.pour(lab.request(10))
   Customer {
     people: [copy researcher, copy collector],

@@ -27,7 +27,15 @@ pub data Summary {
 }
 
 // `bottles` and `obstacles` are empty unless it's waiting.
-pub data Sheet { summary: Summary, order: Order, bottles: List<ShelfBottle>, obstacles: List<Text> }
+pub data Sheet {
+  summary: Summary,
+  order: Order,
+  bottles: List<ShelfBottle>,
+  obstacles: List<Text>,
+  why_canceled: Text?,
+  may_cancel: Bool,
+  may_change_amount: Bool,
+}
 
 // Gives the oldest first.
 export query list(_user: User, db: State) -> List<Summary> {
@@ -38,7 +46,7 @@ export query waiting_count(_user: User, db: State) -> Int {
   db.mixtures.all_by(it => it.waiting).count()
 }
 
-export query sheet(_user: User, db: State, id: Text) -> Sheet {
+export query sheet(user: User, db: State, id: Text) -> Sheet {
   mixture = access.mixture(db, id)
   is_waiting = mixture.status is :waiting
   Sheet {
@@ -46,6 +54,9 @@ export query sheet(_user: User, db: State, id: Text) -> Sheet {
     order: Order { id, recipe: mixture.recipe },
     bottles: if is_waiting { bottles_in(db, mixture) } else { [] },
     obstacles: if is_waiting { pouring.obstacles(db, mixture.recipe) } else { [] },
+    why_canceled: if mixture.status is :canceled(_, reason) { reason } else { none },
+    may_cancel: access.may_cancel(user.id, user.role, mixture),
+    may_change_amount: access.may_change_amount(user.id, mixture),
   }
 }
 

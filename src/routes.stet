@@ -9,6 +9,7 @@ import ./mixtures
 import ./people
 import ./planning
 import ./pouring
+import ./requests
 import ./reset
 import ./shelf
 import ./state { database }
@@ -30,6 +31,7 @@ pub fn add(edit router: backend.Router) {
   people.add_routes(edit router)
   planning.add_routes(edit router)
   pouring.add_routes(edit router)
+  requests.add_routes(edit router)
   reset.add_routes(edit router)
   shelf.add_routes(edit router)
   streams.add_routes(edit router)

@@ -89,3 +89,11 @@ pub fn takes_exact_pours(before: State, after: State) -> Bool {
     })
   })
 }
+
+pub fn leaves_others_requests(before: State, after: State, tx: Tx) -> Bool {
+  after.mixtures.all_changes(before.mixtures, (_, old_mixture, new_mixture) => {
+    was = old_mixture else return true
+    was.requested.user_id == tx.user_id
+      or (tx.role >= Role.manager.rank() and new_mixture?.recipe.total_ml == was.recipe.total_ml)
+  })
+}

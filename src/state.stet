@@ -185,6 +185,12 @@ pub State is saved_state.Stored {
       rules.takes_exact_pours(before, after),
     )
     proved require kept_exact_pours
+
+    kept_own_requests = tx.keeps_rule(
+      "only its requester changes a request's amount, and only they or a manager change the rest",
+      rules.leaves_others_requests(before, after, tx),
+    )
+    proved require kept_own_requests
   }
 
   // This is also tested on the rows that a new release starts with.

@@ -176,6 +176,15 @@ test "a pouring takes exactly its pour from each bottle" {
     .contains("exactly its pour")
 }
 
+test "only its requester changes a request's amount, and only they or a manager change the rest" {
+  canceled = Mixture { ..mixture_for("bo"), status: :canceled(by("ann"), "No") }
+  expect broken_rule(:manager, db => db.mixtures.put("small", canceled)) == ""
+  expect broken_rule(:researcher, db => db.mixtures.put("small", canceled))
+    .contains("its requester")
+  smaller = mixture_for("bo", each_ml: 5)
+  expect broken_rule(:manager, db => db.mixtures.put("small", smaller)).contains("its requester")
+}
+
 test "all the water that's been poured from bottles is in poured mixtures" {
   lower = Bottle { ..bottle_of(1), poured_ml: 10 }
   expect broken_rule(:manager, db => force(edit db, "first", lower)).contains("in poured mixtures")

@@ -98,9 +98,9 @@ pub view Field(label: Str, hint: Str = "", ...input) {
 }
 
 // The buttons that end a form in a dialog.
-pub view DialogButtons(accept: Str, on.close) {
+pub view DialogButtons(accept: Str, decline: Str = "Cancel", on.close) {
   <footer>
     <button class="primary">{accept}</button>
-    <button type="button" on.click={on.close()}>"Cancel"</button>
+    <button type="button" on.click={on.close()}>{decline}</button>
   </footer>
 }

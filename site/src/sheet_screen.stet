@@ -1,16 +1,13 @@
 // One mixture's pour sheet, which the manager takes to the bench and then records.
-import calls
 import icons { Icon }
-import widgets/dialog
-import widgets/toasts
 import ../../src/account
 import ../../src/mixtures { Sheet }
-import ../../src/pouring
 import ./layout { Shell }
 import ./limit_summary { LimitSummary }
 import ./mixture_drawing { MixtureDrawing }
 import ./mixtures_screen { StageBadge }
 import ./pour_table { PourTable }
+import ./request_buttons { RequestButtons }
 import ./words
 
 view SheetScreen(id: Text) at "/mixtures/{id}" in Shell {
@@ -41,7 +38,7 @@ view SheetScreen(id: Text) at "/mixtures/{id}" in Shell {
       <Progress sheet={@sheet}/>
       if @summary.closed is none {
         if @sheet.bottles.size == @pours.size { <LimitSummary bottles={@sheet.bottles}/> }
-        if @me.may.has(:record_pouring) { <RecordButton sheet={@sheet}/> }
+        <RequestButtons sheet={@sheet} may_pour={@me.may.has(:record_pouring)}/>
       }
     </aside>
   </div>
@@ -56,24 +53,6 @@ view Progress(sheet: Sheet) {
     if @summary.closed is some(closed) {
       <p>"{words.stage(@summary.stage)} by {words.signature(closed)}"</p>
     }
+    if sheet.why_canceled is some(reason) { <p class="note">{reason}</p> }
   </div>
-}
-
-view RecordButton(sheet: Sheet) {
-  live decision = calls.deciding_on(sheet.order)
-
-  <button
-    class="primary screen-only"
-    disabled={sheet.summary.stage is :blocked}
-    on.click={
-      question = "Record the pouring of {words.ml(sheet.summary.total_ml)}?"
-      detail = "Each bottle goes down by its pour. This can't be undone."
-      if await dialog.confirm(question, detail: detail, accept: "Record it") {
-        await Server.pouring.record(@decision.seen)
-        toasts.show("The pouring is recorded.", kind: :success)
-      }
-    }
-  >
-    "Record the pouring"
-  </button>
 }
