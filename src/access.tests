@@ -13,6 +13,8 @@ import ./streams { StreamDetails }
 test "each route keeps users apart" with scenarios {
   set_time_limit(5m)
   access_test.run(play, set_up_users, [
+    :shared("/bottles.csv"),
+    :shared("/pours.csv"),
     :shared("/_calls/account/join"),
     :shared("/_calls/reset/*"),
     :shared("/_calls/bottle_record/one"),

@@ -21,7 +21,7 @@ export query one(_user: User, db: State, id: Text) -> BottleRecord {
   bottle = access.bottle(db, id)
   BottleRecord {
     stream_id: bottle.stream_id,
-    stream_name: access.stream(db, bottle.stream_id).name,
+    stream_name: db.stream_name(bottle.stream_id),
     shelved: shelf.shelved(id, bottle),
     sample: bottle.sample,
     is_untouched: bottle.is_untouched(),

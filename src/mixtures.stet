@@ -70,7 +70,7 @@ fn summary(db: State, id: Str, mixture: Mixture) -> Summary {
   Summary {
     id,
     purpose: mixture.purpose,
-    stream_name: db.streams.get(mixture.stream_id)?.name else panic("no stream is ever removed"),
+    stream_name: db.stream_name(mixture.stream_id),
     month: mixture.month,
     total_ml: mixture.recipe.total_ml,
     stage: stage_of(db, mixture),

@@ -5,6 +5,7 @@ import ./account
 import ./account_mail
 import ./bottle_record
 import ./bottles
+import ./downloads
 import ./mixtures
 import ./people
 import ./planning
@@ -27,6 +28,7 @@ pub fn add(edit router: backend.Router) {
   account.add_routes(edit router)
   bottle_record.add_routes(edit router)
   bottles.add_routes(edit router)
+  downloads.add_routes(edit router)
   mixtures.add_routes(edit router)
   people.add_routes(edit router)
   planning.add_routes(edit router)

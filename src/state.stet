@@ -204,6 +204,10 @@ pub State is saved_state.Stored {
   }
 }
 
+pub fn State.stream_name(self, id: Str) -> Text {
+  @streams.get(id)?.name else panic("no stream is ever removed")
+}
+
 // ## Changing a bottle
 // Each of these also adds a line to its history.
 

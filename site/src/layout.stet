@@ -104,3 +104,9 @@ pub view DialogButtons(accept: Str, decline: Str = "Cancel", on.close) {
     <button type="button" on.click={on.close()}>{decline}</button>
   </footer>
 }
+
+pub view DownloadLink(href: Href) {
+  <a class="button ghost wide-only" href={href} rel="external">
+    <Icon name={icons.download}/>"Download CSV"
+  </a>
+}

@@ -4,7 +4,7 @@ import locale
 import time
 import extra/data_table { DataTable }
 import ../../src/mixtures { Stage, Summary }
-import ./layout { Shell }
+import ./layout { DownloadLink, Shell }
 import ./words
 
 view MixturesScreen() at "/mixtures" in Shell {
@@ -18,6 +18,7 @@ view MixturesScreen() at "/mixtures" in Shell {
       <h1>"Mixtures"</h1>
       <p>"To request one, choose a month on " <a href="/">"the shelf"</a> "."</p>
     </hgroup>
+    if not @closed.is_empty() { <DownloadLink href="/pours.csv"/> }
   </header>
   <h2>"Waiting to be poured"</h2>
   if @waiting.is_empty() {

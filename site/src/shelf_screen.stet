@@ -8,7 +8,7 @@ import ../../src/shelf { Shelf }
 import ../../src/streams
 import ./bottle_drawing { Legend }
 import ./hydrograph { Hydrograph }
-import ./layout { Shell }
+import ./layout { DownloadLink, Shell }
 import ./month_shelf { MonthShelf }
 import ./bottle_forms { LogDialog }
 
@@ -25,6 +25,7 @@ view ShelfScreen(stream: Text? = none, until: YearMonth? = none) at "/" in Shell
       <h1>"The shelf"</h1>
       <p>"What's left in each week's bottle, and how much the stream flowed."</p>
     </hgroup>
+    if @current is not none { <DownloadLink href="/bottles.csv"/> }
     if @current is not none and @me.may.has(:log_bottles) {
       <button class="primary" on.click={@is_logging = true}>
         <Icon name={icons.plus}/>"Log a bottle"
