@@ -1,6 +1,6 @@
 // A bottle as it stands on the shelf, which is how both the page and the server plan with it.
 import time
-import ./measures { Flow, Milliliters, Volume }
+import ./measures { Flow, Milliliters, Note, Volume }
 import ./mixing { Limit, Source }
 
 pub data ShelfBottle {
@@ -10,6 +10,7 @@ pub data ShelfBottle {
   volume_ml: Volume,
   remaining_ml: Milliliters,
   reserve_ml: Milliliters,
+  note: Note = "",
 }
 
 // What it can give to mixtures. A dry week or a spill can leave a bottle below its reserve.

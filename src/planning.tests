@@ -3,7 +3,7 @@ import server/scenarios
 import ./lab { Lab, february, sample, stocked_lab }
 import ./main { play }
 import ./streams { StreamDetails }
-import ./bottles
+import ./bottles { Sample }
 
 with scenarios
 
@@ -87,11 +87,12 @@ test "the planner shows each pour, the largest mixture and its limit" with test_
 test "a researcher swaps a bottle for next month's first, and requests that" with test_tabs {
   play(() => {
     lab = stocked_lab()
-    _ = lab.log(sample("2027-03-01", 300, 470.0))
+    _ = lab.log(Sample { ..sample("2027-03-01", 300, 470.0), note: "Cloudy" })
     tab = open_planner(lab)
     expect not tab.is_checked("Use Mar 1")
     tab.click("Use Feb 8")
     tab.click("Use Mar 1")
+    expect tab.texts(css(".note")) == ["Mar 1: Cloudy"]
     tab.type("Amount (mL)", "100")
     expect tab.texts(css(".pour")) == ["12 mL", "30 mL", "11 mL", "47 mL"]
     expect tab.texts(css(".largest strong")) == ["426 mL"]

@@ -14,6 +14,7 @@ pub fn shelved(id: Str, bottle: Bottle) -> ShelfBottle {
     volume_ml: bottle.sample.volume_ml,
     remaining_ml: bottle.remaining_ml(),
     reserve_ml: bottle.reserve_ml,
+    note: bottle.sample.note,
   }
 }
 

@@ -43,5 +43,8 @@ pub view BottlePicker(
       }
     </ul>
     <Legend has_pours/>
+    for bottle in chosen if not bottle.note.is_blank() {
+      <p class="note"><strong>"{words.day(bottle.collected_on)}: "</strong>{bottle.note}</p>
+    }
   </div>
 }
