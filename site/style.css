@@ -20,6 +20,7 @@ h2 { font-family: var(--font-heading); font-size: 1.25rem }
 .pair { display: grid; grid-template-columns: 1fr 1fr; gap: 1rem; align-items: start }
 .months { display: grid; grid-template-columns: repeat(auto-fill, minmax(min(22rem, 100%), 1fr)); gap: 1.25rem }
 .note { padding-inline-start: 0.75rem; border-inline-start: 3px solid var(--wood); white-space: pre-line; overflow-wrap: anywhere }
+.alert { max-width: none }
 .narrow-form { max-width: 28rem }
 
 /* A main column, and a card beside it that drops below on a narrow screen. */
@@ -53,10 +54,10 @@ a.place { color: inherit }
 a.place svg { transition: translate 120ms }
 a.place:hover svg { translate: 0 -4px }
 .place small { font-size: 0.75rem; color: var(--muted-foreground) }
-.plank.large li { flex-basis: 4.75rem }
-@media (width >= 48rem) { .plank.large { --drawing: 8.5rem } }
 label.place { cursor: pointer }
 .place strong { display: flex; align-items: center; gap: 0.375rem }
+@media (width >= 48rem) { .plank.large { --drawing: 8.5rem } }
+@media (width < 48rem) { .place strong { flex-direction: column; gap: 0.125rem } }
 .place .badge { margin-top: 0.25rem; font-style: normal }
 .left-out { color: var(--muted-foreground) }
 .left-out svg { opacity: 0.35; filter: grayscale(0.7) }

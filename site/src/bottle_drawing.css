@@ -11,9 +11,9 @@
 .gone { --water: var(--water-gone) }
 rect:not(.cap) { fill: var(--water) }
 
-.ornament { display: flex; gap: 1.25rem; margin-bottom: 1.5rem; padding-inline: 1.25rem; border-bottom: 0.6rem solid var(--wood) }
+.ornament { display: grid; grid-template-columns: repeat(4, minmax(0, 1fr)); gap: 1.25rem; margin-bottom: 1.5rem; padding-inline: 1.25rem; border-bottom: 0.6rem solid var(--wood) }
 
-.legend { display: flex; justify-content: end; flex-wrap: wrap; gap: 0.25rem 1rem; font-size: 0.8125rem; color: var(--muted-foreground) }
+.legend { display: flex; justify-content: center; flex-wrap: wrap; gap: 0.25rem 1rem; font-size: 0.8125rem; color: var(--muted-foreground) }
 .legend span::before {
   content: "";
   display: inline-block;

@@ -54,7 +54,7 @@ view Water(from_ml: Int, to_ml: Int, full_ml: Int, ...rect) {
 }
 
 // An ornament for the sign-in screen.
-pub view SampleShelf() {
+pub view Ornament() {
   <div class="ornament" aria-hidden="true">
     for level in [55, 90, 35, 72] key level {
       <svg class="bottle" viewBox="0 0 60 101">
@@ -68,7 +68,6 @@ pub view SampleShelf() {
 
 pub view Legend(has_pours: Bool = false) {
   <p class="legend">
-    "In the bottles:"
     if has_pours { <span class="poured">"This mixture"</span> }
     <span class="spare">"Free to pour"</span>
     <span class="reserve">"Reserve"</span>

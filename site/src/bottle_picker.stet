@@ -37,7 +37,7 @@ pub view BottlePicker(
             </strong>
             <span>{words.ml(bottle.remaining_ml)}</span>
             <small>{words.flow(bottle.flow)}</small>
-            if limiting_id == bottle.id { <em class="badge warning">"The limit"</em> }
+            if limiting_id == bottle.id { <em class="badge warning">"Limit"</em> }
           </label>
         </li>
       }

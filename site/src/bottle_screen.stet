@@ -66,7 +66,7 @@ view BottleButtons(record: BottleRecord, me: account.Me) {
       <button
         class="ghost"
         on.click={
-          detail = "This is for a bottle that was logged by mistake."
+          detail = "This is for one that was logged by mistake. A waiting request that uses it will have to be made again."
           if await dialog.confirm(
             "Remove this bottle?",
             detail: detail,

@@ -6,7 +6,7 @@ import widgets/dialog
 import widgets/toasts
 import ../../src/account
 import ../../src/mixtures
-import ./bottle_drawing { SampleShelf }
+import ./bottle_drawing { Ornament }
 import ./sign_in { SignInAgain }
 
 // Goes around every screen.
@@ -27,7 +27,7 @@ pub view Layout(children: view()) {
 pub view Entrance(children: view()) {
   <main class="entrance">
     <div>
-      <SampleShelf/>
+      <Ornament/>
       <h1>"Bottles From the Stream"</h1>
       <p>"A bottle each week, and a mixture that stands for the whole month."</p>
     </div>

@@ -12,7 +12,11 @@ pub view LimitSummary(bottles: List<ShelfBottle>) {
       <strong>{words.ml(limit.total_ml)}</strong>
       <p>
         "Limited by the bottle of {words.day(bottle.collected_on)}, which has "
-        if bottle.spare_ml() > 0 { {words.ml(bottle.spare_ml())} } else { "nothing" }
+        if bottle.spare_ml() > 0 {
+          <span class="unbroken">{words.ml(bottle.spare_ml())}</span>
+        } else {
+          "nothing"
+        }
         " above its reserve."
       </p>
     </div>

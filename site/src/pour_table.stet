@@ -37,7 +37,13 @@ pub view PourTable(pours: List<Pour>, bottles: List<ShelfBottle> = []) {
     data_table.column("day", "Bottle", sortable: false),
     data_table.column("flow", "Flow", sortable: false),
     data_table.column("share", "Share", sortable: false),
-    data_table.column("exact", "Exact", numeric: true, cell_class: "wide-only", has_data: false),
+    data_table.column(
+      "exact",
+      "Exact (mL)",
+      numeric: true,
+      cell_class: "wide-only",
+      has_data: false,
+    ),
     data_table.column("ml", "Pour", sortable: false, cell_class: "card-top"),
     data_table.column("left_ml", "Left after", sortable: false, hidden: bottles.is_empty()),
   ]
@@ -57,7 +63,7 @@ pub view PourTable(pours: List<Pour>, bottles: List<ShelfBottle> = []) {
       }
     }
   </data_table.Table>
-  <p class="total">"In all " <strong>{words.ml(@total_ml)}</strong></p>
+  <p class="total">"The pours add up to " <strong>{words.ml(@total_ml)}</strong> "."</p>
 }
 
 view LeftAfter(row: Row) {

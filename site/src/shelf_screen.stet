@@ -67,7 +67,10 @@ view Year(year: Shelf) {
     <p class="empty">"There are no bottles here yet."</p>
   } else {
     <Hydrograph months={year.months} bottles={@shown}/>
-    <Legend/>
+    <div class="row">
+      <strong>"Bottles, by month"</strong>
+      <div class="end"><Legend/></div>
+    </div>
     <div class="months">
       for month in @stocked.reversed() key "{month}" {
         <MonthShelf
