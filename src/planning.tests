@@ -1,8 +1,9 @@
 import test_tabs { BrowserTab, css }
 import server/scenarios
-import ./lab { Lab, february, sample, stocked_lab }
+import ./lab { Lab, empty_lab, february, sample, stocked_lab }
 import ./main { play }
 import ./streams { StreamDetails }
+import ../share/measures { Flow }
 import ./bottles { Sample }
 
 with scenarios
@@ -117,5 +118,36 @@ test "the planner warns of other requests, tiny shares and an empty choice" with
     expect tab.is_visible("At this amount, the share from Feb 1 and Feb 22 rounds down to nothing.")
     for day in [1, 8, 15, 22] { tab.click("Use Feb {day}") }
     expect tab.is_visible("Choose at least one bottle.") and tab.is_disabled("Request this mixture")
+  })
+}
+
+test "the slider sets the amount, and field staff can look but not request" with test_tabs {
+  play(() => {
+    lab = stocked_lab()
+    tab = lab.finn.open_tab("/plan/{lab.stream_id}/2027-02")
+    tab.type("Slide to choose an amount", "1010")
+    expect tab.value("Amount (mL)") == "1010"
+    expect tab.texts(css(".pour")) == ["120 mL", "480 mL", "300 mL", "110 mL"]
+    expect not tab.is_visible("Request this mixture")
+  })
+}
+
+// One bottle has a trickle of flow and nothing to spare, so the search has its furthest to go.
+test "the planner copes with the largest bottles and flows" with test_tabs {
+  play(() => {
+    lab = empty_lab()
+    flows: List<Flow> = [999_999_999.9, 912_345_678.9, 987_654_321.1, 955_555_555.5]
+    for week, flow in flows {
+      _ = lab.log(sample("2026-12-{(1 + 7 * week).zero_pad(2)}", 20_000, flow))
+    }
+
+    _ = lab.log(sample("2026-12-29", 100, 50_000.0))
+    tab = lab.rosa.open_tab("/plan/{lab.stream_id}/2026-12")
+    expect tab.texts(css(".largest strong")) == ["59,337 mL"]
+    expect tab.is_visible("Limited by the bottle of Dec 29, which has nothing above its reserve.")
+    tab.click("Use the largest")
+    tab.type("What it's for", "Everything")
+    tab.click("Request this mixture")
+    expect tab.is_visible("Ready to pour")
   })
 }
