@@ -35,7 +35,8 @@ fn has_each_bottle_once(pours: [Pour]) -> Bool {
   true
 }
 
-// Whether it's so that moving a milliliter between two bottles wouldn't bring them closer.
+// Checks that no milliliter would be better taken from another bottle. This is apart from
+// mixing.stet's own working, so that it also covers a recipe that's read from the disk or a call.
 fn follows_the_flows(pours: [Pour], total_ml: Amount) -> Bool {
   whole = pours.sum(pour => pour.flow.units)
   shortfalls = pours.map(pour => i128(pour.flow.units) * total_ml - i128(pour.ml) * whole)

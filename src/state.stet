@@ -30,7 +30,12 @@ pub data Bottle {
   spilled_ml: Milliliters = 0,
 } where poured_ml + spilled_ml <= sample.volume_ml
 
-pub fn Bottle.remaining_ml(self) -> Milliliters { @sample.volume_ml - @poured_ml - @spilled_ml }
+pub fn Bottle.remaining_ml(self) -> Milliliters {
+  // The rules and the code both call this, so only this claim would notice a mistake in it.
+  claim result + @poured_ml + @spilled_ml == @sample.volume_ml
+
+  @sample.volume_ml - @poured_ml - @spilled_ml
+}
 
 pub fn Bottle.is_untouched(self) -> Bool { @poured_ml == 0 and @spilled_ml == 0 }
 
@@ -70,6 +75,7 @@ pub data Mixture {
   status: Status = :waiting,
 }
 
+// A proof can only match two totals if they add up the same named function.
 pub fn poured_from(bottle: Bottle) -> Int { bottle.poured_ml }
 
 fn poured_into(mixture: Mixture) -> Int {
@@ -88,11 +94,10 @@ pub MixtureIndexes is store.Indexes<Text, Mixture> {
 pub type State {
   // By user id. Show these to others, and not email addresses.
   pub names: store.Table<Text, UserName> = store.Table(),
-  pub streams: store.Table<Text, Stream> = store.Table(),  // by id
-  pub bottles: store.Table<Text, Bottle, store.InMemory, BottleIndexes> = store.Table(),  // by id
-  pub history: store.Table<(Text, Text), Entry> = store.Table(),  // by bottle, oldest first
-  // by id
+  pub streams: store.Table<Text, Stream> = store.Table(),
+  pub bottles: store.Table<Text, Bottle, store.InMemory, BottleIndexes> = store.Table(),
   pub mixtures: store.Table<Text, Mixture, store.InMemory, MixtureIndexes> = store.Table(),
+  pub history: store.Table<(Text, Text), Entry> = store.Table(),  // by bottle, oldest first
 }
 
 pub State is store.Tables
