@@ -5,6 +5,7 @@
 - **Who sets a reserve?** The brief doesn't say. The manager gives each stream a usual reserve, which each new bottle starts with, and can change any one bottle's.
 - **Should a request hold its water?** It doesn't, since the brief refuses a pouring that would *now* break a reserve. The planner warns when waiting requests want the same water.
 - **Can a pouring be undone?** No, since water can't be unmixed. One that's recorded by mistake stays on the record.
+- **Can a stream have two bottles in one week?** No, since that week's flow would count twice. So a bottle that's collected early, on the Sunday before its usual Monday, has to be logged under that Monday, with a note.
 - **What unit is a flow in?** Cubic meters for the week, to one decimal place. Only the ratios matter to the pours.
 
 ## Rules that always hold
@@ -41,3 +42,16 @@ Only people whom a manager has invited can sign in, and a visitor sees nothing. 
 - What's left in a bottle is what was collected, less what was poured and spilled. It's never below zero.
 - Once water has left a bottle, it can't be removed, and its date and collected volume can't be changed.
 - Every change to a bottle is in its history, with who made it, and that's never rewritten.
+
+## Other rules
+- When two bottles are equally owed a leftover milliliter, it comes from the one with more to spare, and then from the earlier.
+- Rounding can ask a bottle for 1 mL more in one mixture than in a slightly larger one. So now and then an amount below the largest is refused, and the refusal names amounts that work.
+- If several bottles limit a mixture at once, the earliest is named.
+- A request that can't be made now is refused at once. One that later stops fitting stays in the list, marked, until it's changed or canceled.
+- A request's pours stay as they were worked out. If one of its bottles has its flow or date corrected, the pours have to be updated before they're recorded. If one is removed, the request has to be made again.
+- A spill, or a raised reserve, can leave a bottle below its reserve. That only stops mixtures that need water from it. A spill can't be undone.
+- A bottle holds 1 to 20,000 mL, and a week's flow is 0 to 1,000,000,000 m³.
+- A bottle can't be dated before 1900, or on a day that hasn't yet begun anywhere.
+- A week is shown as missing if it has no bottle, under the weekday of its month's first bottle.
+- Canceling a request takes a reason, which everyone can read. Someone whose role changes can still change or cancel their own requests.
+- A stream can be renamed but not removed, and no two have the same name, whatever their case or spacing.
