@@ -79,3 +79,17 @@ test "a pouring is recorded once, whatever the network does" {
     expect lab.remaining() == [941, 462, 801, 346]
   })
 }
+
+test "the record has the mixture that was poured last at its top" {
+  play(() => {
+    lab = stocked_lab()
+    ids = [10, 20, 30].map(total_ml => lab.request(total_ml))
+    for i in [1, 2, 0] {
+      lab.pour(ids[i])
+      wait(1m)
+    }
+
+    expect lab.rosa.open_tab("/mixtures").texts(css("tbody td:nth-child(4)"))
+      == ["10 mL", "30 mL", "20 mL"]
+  })
+}

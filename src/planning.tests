@@ -1,3 +1,4 @@
+import calls { Seen }
 import test_tabs { BrowserTab, css }
 import server/scenarios
 import ./lab { Lab, empty_lab, february, sample, stocked_lab }
@@ -111,8 +112,11 @@ test "the planner warns of other requests, tiny shares and an empty choice" with
     lab = stocked_lab()
     _ = lab.request(1_000)
     tab = open_planner(lab)
+
+    // That request leaves 125 mL of the second bottle, which is its pour in 263 mL.
+    tab.type("Amount (mL)", "263")
     expect tab.count(css(".alert")) == 0
-    tab.type("Amount (mL)", "300")
+    tab.type("Amount (mL)", "264")
     expect tab.has_text(css(".alert"), "Waiting requests also want water from Feb 8, and")
     tab.type("Amount (mL)", "2")
     expect tab.is_visible("At this amount, the share from Feb 1 and Feb 22 rounds down to nothing.")
@@ -149,5 +153,26 @@ test "the planner copes with the largest bottles and flows" with test_tabs {
     tab.type("What it's for", "Everything")
     tab.click("Request this mixture")
     expect tab.is_visible("Ready to pour")
+  })
+}
+
+test "a poured mixture is drawn as used, and no longer competes for water" with test_tabs {
+  play(() => {
+    lab = stocked_lab()
+    lab.pour(lab.request(1_000))
+    tab = open_planner(lab)
+    expect tab.count(css(".alert")) == 0
+
+    // 1,000 mL is 64 high, and 475 mL have gone from this bottle.
+    expect tab.attribute(css(".plank li:nth-child(2) .gone"), "height") == "30.4"
+  })
+}
+
+test "the planner warns of a week that has no bottle" with test_tabs {
+  play(() => {
+    lab = stocked_lab()
+    lab.finn.send(Server.bottles.remove(Seen.of(lab.shelved()[2])))
+    expect open_planner(lab).texts(css(".alert"))
+      == ["This won't stand for the whole month, since it has no bottle for Feb 15."]
   })
 }

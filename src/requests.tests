@@ -16,6 +16,7 @@ test "a researcher lowers a request that no longer fits, and it's poured" with t
     expect tab.texts(css("aside button")) == ["Change the amount", "Cancel the request"]
     expect tab.texts(css(".largest strong")) == ["263 mL"]
     tab.click("Change the amount")
+    expect tab.is_visible("These bottles can make up to 263 mL now.")
     tab.type(css("dialog input"), "264")
     tab.click("Work it out again")
     expect tab.has_text(css("dialog"), "can make at most 263 mL")
