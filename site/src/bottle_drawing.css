@@ -13,7 +13,7 @@ rect:not(.cap) { fill: var(--water) }
 
 .ornament { display: grid; grid-template-columns: repeat(4, minmax(0, 1fr)); gap: 1.25rem; margin-bottom: 1.5rem; padding-inline: 1.25rem; border-bottom: 0.6rem solid var(--wood) }
 
-.legend { display: flex; justify-content: center; flex-wrap: wrap; gap: 0.25rem 1rem; font-size: 0.8125rem; color: var(--muted-foreground) }
+.legend { max-width: none; display: flex; justify-content: center; flex-wrap: wrap; gap: 0.25rem 1rem; font-size: 0.8125rem; color: var(--muted-foreground) }
 .legend span::before {
   content: "";
   display: inline-block;
