@@ -85,7 +85,24 @@ pub fn takes_exact_pours(before: State, after: State) -> Bool {
       before.bottles.get(pour.bottle_id) is some(was)
         and after.bottles.get(pour.bottle_id) is some(now)
         and was.sample.flow == pour.flow
+        and was.sample.collected_on == pour.collected_on
         and now.remaining_ml() == was.remaining_ml() - pour.ml
+    })
+  })
+}
+
+// So water can't go missing in a pouring by being written down as a spill or a correction.
+pub fn pours_and_nothing_else(before: State, after: State) -> Bool {
+  after.mixtures.all_changes(before.mixtures, (_, _, new_mixture) => {
+    mixture = new_mixture else return true
+    if mixture.status is not :poured(_) { return true }
+    after.bottles.all_changes(before.bottles, (id, old_bottle, new_bottle) => {
+      (some(was), some(now)) = (old_bottle, new_bottle) else return false
+      mixture.recipe.pours.any(pour => pour.bottle_id == id)
+        and now.stream_id == was.stream_id
+        and now.sample == was.sample
+        and now.reserve_ml == was.reserve_ml
+        and now.spilled_ml == was.spilled_ml
     })
   })
 }

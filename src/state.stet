@@ -186,10 +186,16 @@ pub State is saved_state.Stored {
     proved require kept_above_reserves
 
     kept_exact_pours = tx.keeps_rule(
-      "a pouring takes exactly its pour from each bottle, by flows that are up to date",
+      "a pouring takes exactly its pour from each bottle, by flows and dates that are current",
       rules.takes_exact_pours(before, after),
     )
     proved require kept_exact_pours
+
+    kept_other_bottles = tx.keeps_rule(
+      "a pouring changes no other bottle, and nothing else about its own",
+      rules.pours_and_nothing_else(before, after),
+    )
+    proved require kept_other_bottles
 
     kept_own_requests = tx.keeps_rule(
       "only its requester changes a request's amount, and only they or a manager change the rest",

@@ -34,16 +34,18 @@ fn mixture_for(user_id: Str, each_ml: Milliliters = 200) -> Mixture {
 
 // Saves or removes a bottle as Ann, with none of a mutation's checks.
 fn force(edit db: State, id: Str, bottle: Bottle?) {
-  db.history.insert((id, "1"), entry_by("ann"))
+  db.history.put((id, "1"), entry_by("ann"))
   if bottle is some(saved) { db.bottles.put(id, saved) } else { db.bottles.remove(id) }
 }
 
-// The first bottle is untouched, and 50 mL of the second has been spilled.
+// The first bottle is untouched, and 50 mL of the second has been spilled. No mixture uses the
+// last.
 fn sample_state() -> State {
   var sample = State {}
   sample.streams.insert("brook", brook)
   sample.bottles.insert("first", bottle_of(1))
   sample.bottles.insert("second", Bottle { ..bottle_of(8), spilled_ml: 50 })
+  sample.bottles.insert("last", bottle_of(22))
   sample.history.insert(("first", "0"), entry_by("bo"))
   sample.mixtures.insert("small", mixture_for("bo"))
   sample.mixtures.insert("large", mixture_for("bo", each_ml: 351))
@@ -57,7 +59,10 @@ fn sample_state() -> State {
 
 // Returns the name of the rule that stops Ann from making this edit, or "" if none does.
 fn broken_rule(role: Role, make_edit: fn(edit State)) -> Text {
-  before = sample_state()
+  broken_from(sample_state(), role, make_edit)
+}
+
+fn broken_from(before: State, role: Role, make_edit: fn(edit State)) -> Text {
   var after = copy before, tx = saved_state.fake_tx("ann", Moment.epoch(), role.rank())
   make_edit(edit after)
   saved_state.run_rules(before, after, edit tx)
@@ -174,6 +179,47 @@ test "no pouring takes a bottle below its reserve, even by lowering that" {
 test "a pouring takes exactly its pour from each bottle" {
   expect broken_rule(:manager, db => force_pour(edit db, "small", 199, 201))
     .contains("exactly its pour")
+}
+
+test "nothing is poured by a flow or a date that has been corrected" {
+  var before = sample_state()
+  corrected = each(bottle_of(2).sample, Sample { ..bottle_of(1).sample, flow: 10.1 })
+  before.bottles.put("first", Bottle { ..bottle_of(1), sample: corrected })
+  broken = broken_from(before, :manager, db => {
+    force_pour(edit db, "small", 200, 200)
+    _ = db.bottles.update("first", bottle => { bottle.sample = corrected })
+  })
+
+  expect broken.contains("that are current")
+}
+
+test "a pouring changes no other bottle" {
+  other: Bottle? = each(
+    some(Bottle { ..bottle_of(22), spilled_ml: 1 }),
+    some(Bottle { ..bottle_of(22), sample: Sample { ..bottle_of(22).sample, volume_ml: 499 } }),
+    none,
+  )
+  broken = broken_rule(:manager, db => {
+    force_pour(edit db, "small", 200, 200)
+    force(edit db, "last", other)
+  })
+
+  expect broken.contains("no other bottle")
+}
+
+test "a pouring changes nothing else about its own bottles" {
+  lower = Bottle { ..bottle_of(1), poured_ml: 200 }
+  changed = each(
+    Bottle { ..lower, poured_ml: 199, spilled_ml: 1 },
+    Bottle { ..lower, reserve_ml: 0 },
+    Bottle { ..lower, sample: Sample { ..lower.sample, flow: 99.0 } },
+  )
+  broken = broken_rule(:manager, db => {
+    force_pour(edit db, "small", 200, 200)
+    force(edit db, "first", changed)
+  })
+
+  expect broken.contains("nothing else about its own")
 }
 
 test "only its requester changes a request's amount, and only they or a manager change the rest" {
