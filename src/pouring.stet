@@ -58,14 +58,16 @@ fn obstacle(db: State, pour: Pour) -> Text? {
 
 fn take_water(edit db: State, edit tx: Tx, mixture_id: Str, recipe: Recipe) {
   claim identical(db, State { ..old db, bottles: db.bottles, history: db.history })
-  claim tx.role == old tx.role and tx.user_id == old tx.user_id
+  claim tx.role == old tx.role and tx.user_id == old tx.user_id and tx.now == old tx.now
   claim has_given(old db, db, recipe.pours, recipe.pours.size)
+  claim has_recorded(old db, db, Stamp.of(tx), mixture_id, recipe.pours, recipe.pours.size)
   claim db.bottles.sum_change(old db.bottles, state.poured_from) == recipe.total_ml
 
   for at, pour in recipe.pours {
     invariant identical(db, State { ..old db, bottles: db.bottles, history: db.history })
-    invariant tx.role == old tx.role and tx.user_id == old tx.user_id
+    invariant tx.role == old tx.role and tx.user_id == old tx.user_id and tx.now == old tx.now
     invariant has_given(old db, db, recipe.pours, at)
+    invariant has_recorded(old db, db, Stamp.of(tx), mixture_id, recipe.pours, at)
     invariant db.bottles.sum_change(old db.bottles, state.poured_from)
       == recipe.pours[..at].sum(it => it.ml)
 
@@ -91,5 +93,33 @@ spec fn has_given(before: State, after: State, pours: [Pour], count: Int) -> Boo
     and every id: Text {
       after.bottles.row(id) == before.bottles.row(id)
         or any i in 0..count { pours[i].bottle_id == id }
+    }
+}
+
+// Each of the first `count` pours that took any water has added its line to the history, and
+// nothing else in that has changed.
+spec fn has_recorded(
+  before: State,
+  after: State,
+  by: Stamp,
+  mixture_id: Str,
+  pours: [Pour],
+  count: Int,
+) -> Bool {
+  every id: Text {
+    after.history.count_in(:under(id)) - before.history.count_in(:under(id))
+      == if after.bottles.row(id) == before.bottles.row(id) { 0 } else { 1 }
+  }
+    and every key: (Text, Text) {
+      after.history.row(key) == before.history.row(key)
+        or (before.history.row(key) is none
+          and after.history.row(key) is some(entry)
+          and entry.user_id == by.user_id
+          and entry.at == by.at
+          and after.bottles.row(key.0) is some(now)
+          and entry.remaining_ml == now.remaining_ml()
+          and entry.event is :poured(ml, id)
+          and id == mixture_id
+          and any i in 0..count { pours[i].bottle_id == key.0 and pours[i].ml == ml })
     }
 }

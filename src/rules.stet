@@ -1,7 +1,7 @@
 // The longer tests that `State.rules` makes of every change. It gives each its name.
 import server/saved_state { Tx }
 import ./roles { Role }
-import ./state { State }
+import ./state { Bottle, Event, State }
 
 // A new bottle has its stream's usual reserve and all its water, and any other keeps what it had.
 pub fn leaves_reserves_and_water(before: State, after: State) -> Bool {
@@ -30,14 +30,53 @@ pub fn keeps_used_bottles(before: State, after: State) -> Bool {
   })
 }
 
-pub fn keeps_history(before: State, after: State, user_id: Str) -> Bool {
-  is_only_added_to = after.history.all_changes(before.history, (_, old_entry, new_entry) => {
-    old_entry is none and new_entry?.user_id == user_id
-  })
+pub fn keeps_history(before: State, after: State) -> Bool {
+  after.history.all_old_rows(before.history, _ => false)
+    and after.bottles.all_changes(before.bottles, (id, _, _) => {
+      after.history.count_under(id) == before.history.count_under(id) + 1
+    })
+}
 
-  is_only_added_to and after.bottles.all_changes(before.bottles, (id, _, _) => {
-    after.history.count_under(id) > before.history.count_under(id)
+pub fn writes_true_history(before: State, after: State, tx: Tx) -> Bool {
+  after.history.all_changes(before.history, ((id, _), _, new_entry) => {
+    entry = new_entry else return true
+    (was, now) = (before.bottles.get(id), after.bottles.get(id))
+    entry.user_id == tx.user_id
+      and entry.at == tx.now
+      and entry.remaining_ml == (now?.remaining_ml() else 0)
+      and is_whole_story(entry.event, was, now)
+      and names_its_mixture(entry.event, id, before, after)
   })
+}
+
+// Whether the event happened to the bottle, and nothing else did.
+fn is_whole_story(event: Event, old_bottle: Bottle?, new_bottle: Bottle?) -> Bool {
+  now = new_bottle else return event is :removed and old_bottle is not none
+  was = old_bottle else return event == :logged(now.sample) and now.is_untouched()
+  var sample = was.sample, reserve_ml = was.reserve_ml
+  var poured_ml: Int = was.poured_ml, spilled_ml: Int = was.spilled_ml
+  match event {
+    :corrected(from, to) if from == was.sample => sample = to
+    :reserve_set(ml) => reserve_ml = ml
+    :spilled(ml, _) => spilled_ml += ml
+    :poured(ml, _) => poured_ml += ml
+    else => return false
+  }
+
+  now != was
+    and now.stream_id == was.stream_id
+    and now.sample == sample
+    and now.reserve_ml == reserve_ml
+    and now.poured_ml == poured_ml
+    and now.spilled_ml == spilled_ml
+}
+
+fn names_its_mixture(event: Event, bottle_id: Str, before: State, after: State) -> Bool {
+  :poured(ml, id) = event else return true
+  before.mixtures.get(id)?.status is some(:waiting)
+    and after.mixtures.get(id) is some(mixture)
+    and mixture.status is :poured(_)
+    and mixture.recipe.pours.any(pour => pour.bottle_id == bottle_id and pour.ml == ml)
 }
 
 pub fn requests_as_oneself(before: State, after: State, tx: Tx) -> Bool {

@@ -151,10 +151,11 @@ pub State is saved_state.Stored {
     )
     proved require kept_used_bottles
 
-    tx.guard_rule(
-      "every change to a bottle is in its history, which is never rewritten",
-      rules.keeps_history(before, after, tx.user_id),
+    kept_history = tx.keeps_rule(
+      "every change to a bottle adds one line to its history, which is never rewritten",
+      rules.keeps_history(before, after),
     )
+    proved require kept_history
 
     kept_requests = tx.keeps_rule(
       "only researchers and managers request a mixture, and in their own name",
@@ -202,6 +203,12 @@ pub State is saved_state.Stored {
       rules.leaves_others_requests(before, after, tx),
     )
     proved require kept_own_requests
+
+    kept_true_history = tx.keeps_rule(
+      "a new line of history says just what happened, who did it, when, and what was left",
+      rules.writes_true_history(before, after, tx),
+    )
+    proved require kept_true_history
   }
 
   // This is also tested on the rows that a new release starts with.

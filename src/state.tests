@@ -32,9 +32,11 @@ fn mixture_for(user_id: Str, each_ml: Milliliters = 200) -> Mixture {
   }
 }
 
-// Saves or removes a bottle as Ann, with none of a mutation's checks.
-fn force(edit db: State, id: Str, bottle: Bottle?) {
-  db.history.put((id, "1"), entry_by("ann"))
+// Saves or removes a bottle as Ann, with none of a mutation's checks. The rule that reads the event
+// comes last, so a change that should break another rule can leave it out.
+fn force(edit db: State, id: Str, bottle: Bottle?, event: Event = :removed) {
+  remaining_ml = bottle?.remaining_ml() else 0
+  db.history.put((id, "1"), Entry { ..entry_by("ann"), event, remaining_ml })
   if bottle is some(saved) { db.bottles.put(id, saved) } else { db.bottles.remove(id) }
 }
 
@@ -83,8 +85,9 @@ test "only a manager adds or edits a stream, and nobody removes one" {
 }
 
 test "only field staff and managers log, correct or remove a bottle" {
-  id = each("first", "third")
-  expect broken_rule(:field_staff, db => force(edit db, id, bottle_of(15))) == ""
+  (was, now) = (bottle_of(1).sample, bottle_of(15).sample)
+  (id, event) = each(("first", Event.corrected(was, now)), ("third", Event.logged(now)))
+  expect broken_rule(:field_staff, db => force(edit db, id, bottle_of(15), event: event)) == ""
   expect broken_rule(:researcher, db => force(edit db, id, bottle_of(15))).contains("field staff")
   expect broken_rule(:researcher, db => force(edit db, "first", none)).contains("field staff")
 }
@@ -93,14 +96,22 @@ test "only a manager changes a reserve, or takes water from a bottle" {
   id = each("first", "third")
   changed =
     each(Bottle { ..bottle_of(15), reserve_ml: 0 }, Bottle { ..bottle_of(15), spilled_ml: 1 })
-  expect broken_rule(:manager, db => force(edit db, id, changed)) == ""
   expect broken_rule(:field_staff, db => force(edit db, id, changed)).contains("changes a reserve")
+
+  (fair, event) = each(
+    (Bottle { ..bottle_of(1), reserve_ml: 0 }, Event.reserve_set(0)),
+    (Bottle { ..bottle_of(1), spilled_ml: 1 }, Event.spilled(1, "Oops")),
+  )
+  expect broken_rule(:manager, db => force(edit db, "first", fair, event: event)) == ""
+  expect broken_rule(:field_staff, db => force(edit db, "first", fair, event: event))
+    .contains("changes a reserve")
 }
 
 test "once water has left a bottle, it stays gone, and the bottle keeps its date and volume" {
   used = Bottle { ..bottle_of(8), spilled_ml: 50 }
   new_flow = Bottle { ..used, sample: Sample { ..used.sample, flow: 99.0 } }
-  expect broken_rule(:field_staff, db => force(edit db, "second", new_flow)) == ""
+  event = Event.corrected(used.sample, new_flow.sample)
+  expect broken_rule(:field_staff, db => force(edit db, "second", new_flow, event: event)) == ""
   changed: Bottle? = each(
     none,
     some(bottle_of(8)),
@@ -117,6 +128,79 @@ test "every change to a bottle is in its history, which is never rewritten" {
     .contains("history")
   expect broken_rule(:manager, db => db.history.put(("first", "1"), entry_by("bo")))
     .contains("history")
+}
+
+// The first bottle, once 20 of its 500 mL have been spilled.
+const spilled = Bottle { ..bottle_of(1), spilled_ml: 20 }
+const spill_line = Entry { ..entry_by("ann"), event: :spilled(20, "Oops"), remaining_ml: 480 }
+
+test "a change isn't written in the history twice" {
+  broken = broken_rule(:manager, db => {
+    db.bottles.put("first", spilled)
+    for line in ["1", "2"] { db.history.put(("first", line), spill_line) }
+  })
+
+  expect broken.contains("adds one line")
+}
+
+fn broken_by_line(bottle: Bottle, line: Entry) -> Text {
+  broken_rule(:manager, db => {
+    db.bottles.put("first", bottle)
+    db.history.put(("first", "1"), line)
+  })
+}
+
+test "a line of history has the right person, time, event and volume left" {
+  expect broken_by_line(spilled, spill_line) == ""
+  wrong = each(
+    Entry { ..spill_line, user_id: "bo" },
+    Entry { ..spill_line, at: Moment.epoch() + 1s },
+    Entry { ..spill_line, remaining_ml: 500 },
+    Entry { ..spill_line, event: :spilled(19, "Oops") },
+    Entry { ..spill_line, event: :poured(20, "small") },
+    Entry { ..spill_line, event: :reserve_set(100) },
+    Entry { ..spill_line, event: :corrected(spilled.sample, spilled.sample) },
+    Entry { ..spill_line, event: :logged(spilled.sample) },
+    Entry { ..spill_line, event: :removed },
+  )
+  expect broken_by_line(spilled, wrong).contains("just what happened")
+}
+
+test "a line of history leaves out nothing that changed" {
+  more = each(
+    Bottle { ..spilled, reserve_ml: 0 },
+    Bottle { ..spilled, stream_id: "creek" },
+    Bottle { ..spilled, sample: Sample { ..spilled.sample, note: "Cloudy" } },
+  )
+  expect broken_by_line(more, spill_line).contains("just what happened")
+}
+
+test "the history has the samples, the reserve and the removal that were really saved" {
+  (was, now, other) = (bottle_of(1).sample, bottle_of(2).sample, bottle_of(3).sample)
+  change: (Text, Bottle?, Event) = each(
+    ("first", bottle_of(2), :corrected(other, now)),
+    ("first", bottle_of(2), :corrected(was, other)),
+    ("first", Bottle { ..bottle_of(1), reserve_ml: 5 }, :reserve_set(6)),
+    ("first", bottle_of(1), :reserve_set(100)),
+    ("first", none, :spilled(500, "Oops")),
+    ("third", bottle_of(15), :logged(other)),
+    ("third", Bottle { ..bottle_of(15), spilled_ml: 1 }, :logged(bottle_of(15).sample)),
+    ("third", none, :removed),
+  )
+  (id, bottle, event) = change
+  expect broken_rule(:manager, db => force(edit db, id, bottle, event: event))
+    .contains("just what happened")
+  expect broken_rule(:manager, db => force(edit db, "first", none, event: :removed)) == ""
+}
+
+test "a pour in a bottle's history names the mixture that it went into" {
+  event = Event.poured(200, each("large", "old", "nonsense"))
+  broken = broken_rule(:manager, db => {
+    force_pour(edit db, "small", 200, 200)
+    _ = db.history.update(("first", "1"), entry => { entry.event = event })
+  })
+
+  expect broken.contains("just what happened")
 }
 
 test "only researchers and managers request a mixture, and in their own name" {
@@ -139,16 +223,12 @@ test "a mixture's pours come from its stream's bottles, and their flows" {
 }
 
 // Marks a mixture as poured, and takes these amounts from the two bottles.
-fn force_pour(
-  edit db: State,
-  id: Str,
-  first_ml: Milliliters,
-  second_ml: Milliliters,
-  user_id: Str = "ann",
-) {
+fn force_pour(edit db: State, id: Str, first_ml: Volume, second_ml: Volume, user_id: Str = "ann") {
   _ = db.mixtures.update(id, mixture => { mixture.status = :poured(by(user_id)) })
-  force(edit db, "first", Bottle { ..bottle_of(1), poured_ml: first_ml })
-  force(edit db, "second", Bottle { ..bottle_of(8), spilled_ml: 50, poured_ml: second_ml })
+  first = Bottle { ..bottle_of(1), poured_ml: first_ml }
+  second = Bottle { ..bottle_of(8), spilled_ml: 50, poured_ml: second_ml }
+  force(edit db, "first", first, event: :poured(first_ml, id))
+  force(edit db, "second", second, event: :poured(second_ml, id))
 }
 
 test "a mixture that's been poured or canceled never changes" {
@@ -232,6 +312,18 @@ test "only its requester changes a request's amount, and only they or a manager 
 }
 
 test "all the water that's been poured from bottles is in poured mixtures" {
+  // No true line of history can be written for water that went into no mixture.
   lower = Bottle { ..bottle_of(1), poured_ml: 10 }
-  expect broken_rule(:manager, db => force(edit db, "first", lower)).contains("in poured mixtures")
+  expect broken_rule(:manager, db => force(edit db, "first", lower, event: :poured(10, "small")))
+    .contains("just what happened")
+
+  // Only the total notices two mixtures that claim the same water.
+  var before = sample_state()
+  before.mixtures.insert("twin", mixture_for("bo"))
+  broken = broken_from(before, :manager, db => {
+    force_pour(edit db, "twin", 200, 200)
+    force_pour(edit db, "small", 200, 200)
+  })
+
+  expect broken.contains("in poured mixtures")
 }
