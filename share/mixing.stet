@@ -16,6 +16,7 @@ pub fn split(sources: [Source], total_ml: Size) -> List<Int> {
   require total_flow(sources) > 0
   claim is_closest(sources, total_ml, result)
   claim is_within_reserves(sources, result) == is_possible(sources, total_ml)
+  claim if total_ml == 1 and not is_possible(sources, 1) { mixing_rules.makes_nothing(sources) }
 
   whole = total_flow(sources)
   var pours = List<Int>(), owed = List<Int>()
@@ -50,6 +51,7 @@ pub fn split(sources: [Source], total_ml: Size) -> List<Int> {
   }
 
   proof mixing_rules.fits_if_any_rounding_does(sources, total_ml, pours)
+  proof mixing_rules.nothing_fits_unless_one_milliliter_does(sources, total_ml, pours)
   pours
 }
 
@@ -85,6 +87,9 @@ pub fn first_short(sources: [Source], pours: [Int]) -> Size? {
   require pours.size == sources.size
   claim (result is none) == is_within_reserves(sources, pours)
   claim if result is some(i) { i < sources.size and pours[i] > sources[i].spare_ml }
+  claim if result is some(first) {
+    every i in 0..first { pours[i] <= sources[i].spare_ml }
+  }
 
   for at, source in sources {
     invariant every i in 0..at { pours[i] <= sources[i].spare_ml }
@@ -100,6 +105,7 @@ pub fn first_short(sources: [Source], pours: [Int]) -> Size? {
 pub fn largest_up_to(sources: [Source], limit_ml: Size) -> Size {
   require total_flow(sources) > 0
   claim result <= limit_ml and is_possible(sources, result)
+  claim if result == 0 and limit_ml > 0 { mixing_rules.makes_nothing(sources) }
   claim every larger: Int {
     if result < larger <= limit_ml { not is_possible(sources, larger) }
   }
@@ -107,6 +113,7 @@ pub fn largest_up_to(sources: [Source], limit_ml: Size) -> Size {
   var total_ml: Size = min(limit_ml, upper_bound(sources))
   while first_short(sources, split(sources, total_ml)) is not none {
     invariant total_ml <= limit_ml
+    invariant if total_ml == 0 and limit_ml > 0 { mixing_rules.makes_nothing(sources) }
     invariant every larger: Int {
       if total_ml < larger <= limit_ml { not is_possible(sources, larger) }
     }
@@ -161,6 +168,7 @@ pub fn limit(sources: [Source]) -> Limit {
   claim any pours: List<Int> {
     is_closest(sources, result.total_ml + 1, pours)
       and pours[result.bottle] > sources[result.bottle].spare_ml
+      and every earlier in 0..result.bottle { pours[earlier] <= sources[earlier].spare_ml }
   }
 
   total_ml = largest_up_to(sources, upper_bound(sources))

@@ -119,3 +119,60 @@ pub proof fn too_much_for_one_bottle(sources: [Source], total_ml: Int, i: Size) 
     not is_possible(sources, total_ml)
   }
 }
+
+// So the amount that a refusal falls back to is never 0 mL.
+pub proof fn nothing_fits_unless_one_milliliter_does(
+  sources: [Source],
+  total_ml: Int,
+  pours: [Int],
+) {
+  require all_flow(sources) > 0 and is_closest(sources, total_ml, pours)
+  require spares_the_emptier(sources, total_ml, pours)
+  claim if total_ml == 1 and not is_within_reserves(sources, pours) { makes_nothing(sources) }
+
+  if total_ml == 1 and not is_within_reserves(sources, pours) {
+    prove every larger: Size {
+      every more: List<Int> {
+        if larger >= 1 and is_closest(sources, larger, more) and is_within_reserves(sources, more) {
+          false
+        }
+      }
+    } by {
+      one_milliliter_fits(sources, pours, more, larger)
+    }
+  }
+}
+
+pub spec fn makes_nothing(sources: [Source]) -> Bool {
+  every total_ml: Size {
+    if total_ml >= 1 { not is_possible(sources, total_ml) }
+  }
+}
+
+proof fn one_milliliter_fits(sources: [Source], one: [Int], more: [Int], total_ml: Size) {
+  require all_flow(sources) > 0 and total_ml >= 1
+  require is_closest(sources, 1, one) and spares_the_emptier(sources, 1, one)
+  require is_closest(sources, total_ml, more) and is_within_reserves(sources, more)
+  claim is_within_reserves(sources, one)
+
+  // The milliliter comes from a wettest week, which also gives the most to any larger mixture.
+  prove every j in 0..sources.size { one[j] <= sources[j].spare_ml } by {
+    if one[j] > sources[j].spare_ml {
+      prove every i in 0..sources.size { more[i] <= 0 } by {
+        if i != j {
+          two_items_of_sum(one, i, j)
+          prove one[i] == 0 and one[j] == 1
+          prove sources[i].flow <= sources[j].flow
+          wetter_weeks_count_for_more(sources, total_ml, more, j, i)
+        }
+      }
+
+      prove more.sum() <= 0
+    }
+  }
+}
+
+proof fn two_items_of_sum(pours: [Int], i: Size, j: Size) {
+  require i < pours.size and j < pours.size and every pour in pours { pour >= 0 }
+  claim pours[i] + (if i == j { 0 } else { pours[j] }) <= pours.sum()
+}

@@ -1,10 +1,10 @@
 // A mixture's pours, as they're saved and shown.
 import time
 import ./measures { Amount, Flow }
-import ./mixing
+import ./mixing { Limit }
 import ./mixing_rules
 import ./months
-import ./shelved { ShelfBottle }
+import ./shelved { ShelfBottle, can_make, has_flow }
 
 // It keeps the date and the flow that it was worked out from, which may be corrected later.
 pub data Pour { key bottle_id: Text, collected_on: time.Date, flow: Flow, ml: Size }
@@ -43,20 +43,32 @@ fn follows_the_flows(pours: [Pour], total_ml: Amount) -> Bool {
   whole > 0 and shortfalls.all(a => shortfalls.all(b => a - b <= whole))
 }
 
+// There's a pour for each bottle, in order, with its date and flow. They add up to the amount, and
+// follow the flows as closely as rounding allows.
+pub spec fn are_pours_of(bottles: [ShelfBottle], total_ml: Int, pours: [Pour]) -> Bool {
+  mixing_rules.is_closest(shelved.sources(bottles), total_ml, pours.map(pour => pour.ml))
+    and every i, bottle in bottles {
+      pours[i].bottle_id == bottle.id
+        and pours[i].collected_on == bottle.collected_on
+        and pours[i].flow == bottle.flow
+    }
+}
+
+pub spec fn keeps_reserves(bottles: [ShelfBottle], pours: [Pour]) -> Bool {
+  every i, bottle in bottles { pours[i].ml <= bottle.spare_ml() }
+}
+
 // Returns none unless the bottles can give that amount. No bottle may come twice.
 pub fn work_out(bottles: [ShelfBottle], total_ml: Amount) -> Recipe? {
-  spec chosen = shelved.sources(bottles)
-  claim (result is not none)
-    == (mixing_rules.all_flow(chosen) > 0 and mixing_rules.is_possible(chosen, total_ml))
+  claim (result is not none) == can_make(bottles, total_ml)
   claim if result is some(recipe) {
     recipe.total_ml == total_ml
-      and mixing_rules.is_closest(chosen, total_ml, recipe.pours.map(pour => pour.ml))
-      and every i, bottle in bottles {
-        recipe.pours[i].bottle_id == bottle.id
-          and recipe.pours[i].flow == bottle.flow
-          and recipe.pours[i].ml <= bottle.spare_ml()
-      }
+      and are_pours_of(bottles, total_ml, recipe.pours)
+      and keeps_reserves(bottles, recipe.pours)
   }
+
+  // The planner shows `pours_for`, and the server saves this. Even a tie goes the same way in both.
+  claim if result is some(recipe) { recipe.pours == pours_for(bottles, total_ml) }
 
   sources = shelved.sources(bottles)
   if mixing.total_flow(sources) <= 0 { return none }
@@ -67,6 +79,9 @@ pub fn work_out(bottles: [ShelfBottle], total_ml: Amount) -> Recipe? {
 
 // The pours for an amount, even if they're more than the bottles can give.
 pub fn pours_for(bottles: [ShelfBottle], total_ml: Amount) -> List<Pour> {
+  claim are_pours_of(bottles, total_ml, result)
+  claim keeps_reserves(bottles, result) == can_make(bottles, total_ml)
+
   labeled(bottles, mixing.split(shelved.sources(bottles), total_ml))
 }
 
@@ -79,23 +94,51 @@ fn labeled(bottles: [ShelfBottle], amounts: [Int]) -> List<Pour> {
   })
 }
 
+// `short` is the position of a bottle that can't give its pour, and `smaller_ml` is the nearest
+// amount below that can be made.
+type Refusal =
+  | no_bottles
+  | no_flow
+  | too_much(Limit)
+  | rounding(short: Size, smaller_ml: Size, largest_ml: Size)
+
+// It's none if the bottles can make that amount.
+fn refusal(bottles: [ShelfBottle], total_ml: Amount) -> Refusal? {
+  claim (result is none) == can_make(bottles, total_ml)
+  claim match result {
+    none => true
+    some(:no_bottles) => bottles.is_empty()
+    some(:no_flow) => not bottles.is_empty() and not has_flow(bottles)
+    some(:too_much(limit)) => limit.total_ml < total_ml and shelved.is_limit(bottles, limit)
+    some(:rounding(short, smaller_ml, largest_ml)) => shelved.is_too_much_for(
+      bottles, short, total_ml,
+    )
+      and 1 <= smaller_ml < total_ml < largest_ml
+      and can_make(bottles, smaller_ml)
+      and can_make(bottles, largest_ml)
+  }
+
+  if bottles.is_empty() { return :no_bottles }
+  limit = shelved.limit_of(bottles) else return :no_flow
+  if total_ml > limit.total_ml { return :too_much(limit) }
+
+  sources = shelved.sources(bottles)
+  short = try mixing.first_short(sources, mixing.split(sources, total_ml))
+  :rounding(short, mixing.largest_up_to(sources, total_ml), limit.total_ml)
+}
+
 // Says why `work_out` gave none.
 pub fn why_not(bottles: [ShelfBottle], total_ml: Amount) -> Text {
-  if bottles.is_empty() { return "Choose at least one bottle." }
-  sources = shelved.sources(bottles)
-  if mixing.total_flow(sources) == 0 {
-    return "The stream didn't flow in those weeks, so there's nothing to mix."
+  match refusal(bottles, total_ml) else panic("work_out gave none") {
+    :no_bottles => "Choose at least one bottle."
+    :no_flow => "The stream didn't flow in those weeks, so there's nothing to mix."
+    :too_much(limit) => {
+      day = months.written(bottles[limit.bottle].collected_on)
+      "These bottles can make at most {limit.total_ml.with_commas()} mL. Any more would take the bottle of {day} below its reserve."
+    }
+    :rounding(short, smaller_ml, largest_ml) => {
+      day = months.written(bottles[short].collected_on)
+      "At just this amount, rounding would take the bottle of {day} below its reserve. Try {smaller_ml.with_commas()} mL or {largest_ml.with_commas()} mL."
+    }
   }
-
-  limit = mixing.limit(sources)
-  if total_ml > limit.total_ml {
-    day = months.written(bottles[limit.bottle].collected_on)
-    return "These bottles can make at most {limit.total_ml.with_commas()} mL. Any more would take the bottle of {day} below its reserve."
-  }
-
-  short =
-    mixing.first_short(sources, mixing.split(sources, total_ml)) else panic("work_out found one")
-  day = months.written(bottles[short].collected_on)
-  nearest = mixing.largest_up_to(sources, total_ml)
-  "At just this amount, rounding would take the bottle of {day} below its reserve. Try {nearest.with_commas()} mL or {limit.total_ml.with_commas()} mL."
 }

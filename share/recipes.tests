@@ -21,6 +21,25 @@ test "a refusal says what stands in the way" {
     == "At just this amount, rounding would take the bottle of Feb 15, 2027 below its reserve. Try 9 mL or 11 mL."
 }
 
+type Few = Int where 0 <= it <= 9
+
+// The claims end at `refusal`, so this reads the amounts back from the words. Rounding only refuses
+// an amount if a dry week has little to spare, so the last bottle is always like that.
+test "every amount that a refusal names can be made" (flows: [Few; 2], spare_ml: Few) {
+  month = [
+    bottle(1, Flow.units(6 + flows[0]), 150),
+    bottle(8, Flow.units(6 + flows[1]), 150),
+    bottle(15, 0.2, 100 + spare_ml),
+  ]
+  for total_ml in 1..=110 {
+    if work_out(month, total_ml) is not none { continue }
+    message = why_not(month, total_ml)
+    named = message.split_text(" mL").list().filter_map(part => part.cut_last(' ').1?.to_int())
+    expect named.size == if message.contains("Try") { 2 } else { 1 }
+    for ml in named { expect work_out(month, ml) is not none }
+  }
+}
+
 test "a bottle that's below its reserve doesn't stop a mixture that takes nothing from it" {
   recipe = work_out([bottle(1, 0.0, 40), bottle(8, 6.0, 150)], 50)
   expect recipe is some(found) and found.pours[0].ml == 0 and found.pours[1].ml == 50

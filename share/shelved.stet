@@ -2,6 +2,7 @@
 import time
 import ./measures { Flow, Milliliters, Note, Volume }
 import ./mixing { Limit, Source }
+import ./mixing_rules
 
 pub data ShelfBottle {
   key id: Text,
@@ -25,11 +26,43 @@ pub fn ShelfBottle.spare_ml(self) -> Milliliters {
 }
 
 pub fn sources(bottles: [ShelfBottle]) -> List<Source> {
+  // The claims about bottles and the code both call this, so only these would notice a slip in it.
+  claim result.size == bottles.size
+  claim every i, bottle in bottles {
+    result[i].flow == bottle.flow and result[i].spare_ml == bottle.spare_ml()
+  }
+
   bottles.map(bottle => Source { flow: bottle.flow, spare_ml: bottle.spare_ml() })
+}
+
+pub spec fn has_flow(bottles: [ShelfBottle]) -> Bool { mixing_rules.all_flow(sources(bottles)) > 0 }
+
+// Whether some closest rounding of that amount keeps every bottle's reserve.
+pub spec fn can_make(bottles: [ShelfBottle], total_ml: Int) -> Bool {
+  has_flow(bottles) and mixing_rules.is_possible(sources(bottles), total_ml)
+}
+
+// That amount can be made and no larger one can, and a milliliter more is too much for that bottle.
+pub spec fn is_limit(bottles: [ShelfBottle], limit: Limit) -> Bool {
+  can_make(bottles, limit.total_ml)
+    and every larger: Int {
+      if larger > limit.total_ml { not can_make(bottles, larger) }
+    }
+    and is_too_much_for(bottles, limit.bottle, limit.total_ml + 1)
+}
+
+// Whether a closest rounding of that amount takes the bottle at that position below its reserve.
+pub spec fn is_too_much_for(bottles: [ShelfBottle], at: Size, total_ml: Int) -> Bool {
+  at < bottles.size and any pours: List<Int> {
+    mixing_rules.is_closest(sources(bottles), total_ml, pours)
+      and pours[at] > bottles[at].spare_ml()
+  }
 }
 
 // It's none if the stream didn't flow in any of their weeks.
 pub fn limit_of(bottles: [ShelfBottle]) -> Limit? {
+  claim if result is some(limit) { is_limit(bottles, limit) } else { not has_flow(bottles) }
+
   chosen = sources(bottles)
   if mixing.total_flow(chosen) > 0 { mixing.limit(chosen) } else { none }
 }
