@@ -1,19 +1,29 @@
 // The arithmetic of a flow-weighted mixture. The page uses it to show a plan as it's typed, and the
 // server to work out the pours that it saves. mixing_rules.stet says what a right answer is.
-import ./measures { Flow, Milliliters }
+import ./measures { Flow, Milliliters, max_bottle_ml }
 import ./mixing_rules { all_flow, is_closest, is_possible, is_within_reserves, shortfall }
 
 // A chosen bottle: its week's flow, and the water that it has above its reserve.
 pub data Source { flow: Flow, spare_ml: Milliliters }
 
+// A month has at most eight bottles to choose from. Up to this many, no sum can overflow.
+pub const max_sources = 100
+const max_total_ml = max_sources * max_bottle_ml
+
 // In tenths of a cubic meter. There's no mixture to make unless it's more than 0.
-pub fn total_flow(sources: [Source]) -> Int { sources.sum(source => source.flow.units) }
+pub fn total_flow(sources: [Source]) -> Int {
+  require sources.size <= max_sources
+  claim never panics
+
+  sources.sum(source => source.flow.units)
+}
 
 // Returns the pour from each bottle. Each gets its exact share, rounded down, and the milliliters
 // that are left go to those that lost the most by that. In a tie, they go to the bottle with more
 // to spare, and then to the earlier one.
 pub fn split(sources: [Source], total_ml: Size) -> List<Int> {
-  require total_flow(sources) > 0
+  require sources.size <= max_sources and total_flow(sources) > 0 and total_ml <= max_total_ml + 1
+  claim never panics
   claim is_closest(sources, total_ml, result)
   claim is_within_reserves(sources, result) == is_possible(sources, total_ml)
   claim if total_ml == 1 and not is_possible(sources, 1) { mixing_rules.makes_nothing(sources) }
@@ -103,7 +113,8 @@ pub fn first_short(sources: [Source], pours: [Int]) -> Size? {
 // Returns the largest amount up to `limit_ml` that the bottles can give. It tries each in turn,
 // since rounding can ask a bottle for more in one mixture than in a slightly larger one.
 pub fn largest_up_to(sources: [Source], limit_ml: Size) -> Size {
-  require total_flow(sources) > 0
+  require sources.size <= max_sources and total_flow(sources) > 0
+  claim never panics
   claim result <= limit_ml and is_possible(sources, result)
   claim if result == 0 and limit_ml > 0 { mixing_rules.makes_nothing(sources) }
   claim every larger: Int {
@@ -124,20 +135,23 @@ pub fn largest_up_to(sources: [Source], limit_ml: Size) -> Size {
   total_ml
 }
 
-// Beyond this, some bottle's share is more than it can spare even when it's rounded down.
+// Beyond this there isn't the water, or some bottle's share is more than it can spare even when
+// it's rounded down.
 fn upper_bound(sources: [Source]) -> Size {
-  require total_flow(sources) > 0
+  require sources.size <= max_sources and total_flow(sources) > 0
+  claim never panics
+  claim result <= max_total_ml
   claim every larger: Int {
     if larger > result { not is_possible(sources, larger) }
   }
 
   whole = total_flow(sources)
-  var bound: Size? = none
+  var bound: Size = sources.sum(source => source.spare_ml)
+  proof mixing_rules.no_more_than_is_spare(sources)
   for at, source in sources {
-    invariant if bound is some(most) {
-      every larger: Int {
-        if larger > most { not is_possible(sources, larger) }
-      }
+    invariant bound <= max_total_ml
+    invariant every larger: Int {
+      if larger > bound { not is_possible(sources, larger) }
     }
 
     if source.flow.units == 0 { continue }
@@ -148,17 +162,18 @@ fn upper_bound(sources: [Source]) -> Size {
       mixing_rules.too_much_for_one_bottle(sources, larger, at)
     }
 
-    bound = min(own, bound else own)
+    bound = min(own, bound)
   }
 
-  bound else panic("some week has flow")
+  bound
 }
 
 // The largest mixture, and the position of the bottle that can't give its part of a larger one.
 pub data Limit { total_ml: Size, bottle: Size }
 
 pub fn limit(sources: [Source]) -> Limit {
-  require total_flow(sources) > 0
+  require sources.size <= max_sources and total_flow(sources) > 0
+  claim never panics
   claim is_possible(sources, result.total_ml)
   claim every larger: Int {
     if larger > result.total_ml { not is_possible(sources, larger) }

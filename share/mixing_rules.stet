@@ -120,6 +120,20 @@ pub proof fn too_much_for_one_bottle(sources: [Source], total_ml: Int, i: Size) 
   }
 }
 
+pub proof fn no_more_than_is_spare(sources: [Source]) {
+  claim every total_ml: Int {
+    if total_ml > sources.sum(source => source.spare_ml) { not is_possible(sources, total_ml) }
+  }
+
+  prove every pours: List<Int> {
+    if pours.size == sources.size and is_within_reserves(sources, pours) {
+      pours.sum() <= sources.sum(source => source.spare_ml)
+    }
+  } by {
+    smaller_sum(pours, sources.map(source => Int(source.spare_ml)), 0)
+  }
+}
+
 // So the amount that a refusal falls back to is never 0 mL.
 pub proof fn nothing_fits_unless_one_milliliter_does(
   sources: [Source],

@@ -37,7 +37,7 @@ fn has_each_bottle_once(pours: [Pour]) -> Bool {
 
 // Checks that no milliliter would be better taken from another bottle. This is apart from
 // mixing.stet's own working, so that it also covers a recipe that's read from the disk or a call.
-fn follows_the_flows(pours: [Pour], total_ml: Amount) -> Bool {
+inline fn follows_the_flows(pours: [Pour], total_ml: Amount) -> Bool {
   whole = pours.sum(pour => pour.flow.units)
   shortfalls = pours.map(pour => i128(pour.flow.units) * total_ml - i128(pour.ml) * whole)
   whole > 0 and shortfalls.all(a => shortfalls.all(b => a - b <= whole))
@@ -60,6 +60,13 @@ pub spec fn keeps_reserves(bottles: [ShelfBottle], pours: [Pour]) -> Bool {
 
 // Returns none unless the bottles can give that amount. No bottle may come twice.
 pub fn work_out(bottles: [ShelfBottle], total_ml: Amount) -> Recipe? {
+  require bottles.size <= mixing.max_sources
+  require every i in 0..bottles.size {
+    every j in 0..i { bottles[i].id != bottles[j].id }
+  }
+
+  claim never panics
+  claim terminates
   claim (result is not none) == can_make(bottles, total_ml)
   claim if result is some(recipe) {
     recipe.total_ml == total_ml
@@ -79,6 +86,9 @@ pub fn work_out(bottles: [ShelfBottle], total_ml: Amount) -> Recipe? {
 
 // The pours for an amount, even if they're more than the bottles can give.
 pub fn pours_for(bottles: [ShelfBottle], total_ml: Amount) -> List<Pour> {
+  require bottles.size <= mixing.max_sources and mixing.total_flow(shelved.sources(bottles)) > 0
+  claim never panics
+  claim terminates
   claim are_pours_of(bottles, total_ml, result)
   claim keeps_reserves(bottles, result) == can_make(bottles, total_ml)
 
@@ -86,6 +96,8 @@ pub fn pours_for(bottles: [ShelfBottle], total_ml: Amount) -> List<Pour> {
 }
 
 fn labeled(bottles: [ShelfBottle], amounts: [Int]) -> List<Pour> {
+  require amounts.size == bottles.size and amounts.all(ml => 0 <= ml <= Size.max_items())
+
   List.filled_by(bottles.size, i => Pour {
     bottle_id: bottles[i].id,
     collected_on: bottles[i].collected_on,
@@ -104,6 +116,9 @@ type Refusal =
 
 // It's none if the bottles can make that amount.
 fn refusal(bottles: [ShelfBottle], total_ml: Amount) -> Refusal? {
+  require bottles.size <= mixing.max_sources
+  claim never panics
+  claim terminates
   claim (result is none) == can_make(bottles, total_ml)
   claim match result {
     none => true
@@ -129,6 +144,11 @@ fn refusal(bottles: [ShelfBottle], total_ml: Amount) -> Refusal? {
 
 // Says why `work_out` gave none.
 pub fn why_not(bottles: [ShelfBottle], total_ml: Amount) -> Text {
+  require bottles.size <= mixing.max_sources
+  proved require not can_make(bottles, total_ml)
+  claim never panics
+  claim terminates
+
   match refusal(bottles, total_ml) else panic("work_out gave none") {
     :no_bottles => "Choose at least one bottle."
     :no_flow => "The stream didn't flow in those weeks, so there's nothing to mix."

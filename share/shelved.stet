@@ -61,6 +61,9 @@ pub spec fn is_too_much_for(bottles: [ShelfBottle], at: Size, total_ml: Int) -> 
 
 // It's none if the stream didn't flow in any of their weeks.
 pub fn limit_of(bottles: [ShelfBottle]) -> Limit? {
+  require bottles.size <= mixing.max_sources
+  claim never panics
+  claim terminates
   claim if result is some(limit) { is_limit(bottles, limit) } else { not has_flow(bottles) }
 
   chosen = sources(bottles)

@@ -55,8 +55,8 @@ view PlannerScreen(stream_id: Text, month: YearMonth) at "/plan/{stream_id}/{mon
     <aside class="card stack">
       <LimitSummary bottles={@chosen}/>
       <AmountFields total_ml={edit @total_ml} largest_ml={@limit?.total_ml else 0}/>
-      if @total_ml is some(amount) and recipes.work_out(@chosen, amount) is none {
-        <p class="alert danger" role="status">{recipes.why_not(@chosen, amount)}</p>
+      if @total_ml is some(amount) and why_refused(@chosen, amount) is some(reason) {
+        <p class="alert danger" role="status">{reason}</p>
       }
       if @me.may.has(:request_mixtures) {
         <RequestForm stream_id={stream_id} month={month} chosen={@chosen} total_ml={@total_ml}/>
@@ -69,6 +69,10 @@ view PlannerScreen(stream_id: Text, month: YearMonth) at "/plan/{stream_id}/{mon
       if not @pours.is_empty() { <PourTable pours={@pours} bottles={@chosen}/> }
     </div>
   </div>
+}
+
+fn why_refused(chosen: [ShelfBottle], total_ml: Amount) -> Text? {
+  if recipes.work_out(chosen, total_ml) is none { recipes.why_not(chosen, total_ml) } else { none }
 }
 
 view AmountFields(edit total_ml: Amount?, largest_ml: Int) {
