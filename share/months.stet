@@ -4,6 +4,9 @@ import time { Date, YearMonth }
 // Whether a bottle may go in a month's mixture. Weeks straddle months, so that includes the seven
 // days on either side.
 pub fn is_near(month: YearMonth, collected_on: Date) -> Bool {
+  // The claims about a request call this too, so only this would notice it refusing everything.
+  claim if collected_on.year_month() == month { result }
+
   time.days_between(month.first_day(), collected_on) >= -7
     and time.days_between(month.last_day(), collected_on) <= 7
 }

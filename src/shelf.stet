@@ -7,6 +7,8 @@ import ./access
 import ./state { Bottle, State }
 
 pub fn shelved(id: Str, bottle: Bottle) -> ShelfBottle {
+  claim shows(result, id, bottle)
+
   ShelfBottle {
     id,
     collected_on: bottle.sample.collected_on,
@@ -18,9 +20,36 @@ pub fn shelved(id: Str, bottle: Bottle) -> ShelfBottle {
   }
 }
 
+pub spec fn shows(shown: ShelfBottle, id: Str, bottle: Bottle) -> Bool {
+  shown.id == id
+    and shown.collected_on == bottle.sample.collected_on
+    and shown.flow == bottle.sample.flow
+    and shown.remaining_ml == bottle.sample.volume_ml - bottle.poured_ml - bottle.spilled_ml
+    and shown.reserve_ml == bottle.reserve_ml
+}
+
 // Gives the oldest first.
 pub fn bottles_of(db: State, stream_id: Str) -> List<ShelfBottle> {
-  db.bottles.all_by(it => it.week).under(stream_id).map(row => shelved(row.key(), row.value()))
+  claim every shown in result {
+    db.bottles.row(shown.id) is some(bottle)
+      and bottle.stream_id == stream_id
+      and shows(shown, shown.id, bottle)
+  }
+
+  claim every id: Text {
+    if db.bottles.row(id) is some(bottle) and bottle.stream_id == stream_id {
+      any shown in result { shown.id == id }
+    }
+  }
+
+  claim every i in 0..result.size {
+    every j in 0..i {
+      result[j].collected_on.monday() <= result[i].collected_on.monday()
+    }
+  }
+
+  rows = db.bottles.all_by(it => it.week).under(stream_id).to_list()
+  rows.map(((id, bottle)) => shelved(id, bottle))
 }
 
 // Twelve months of one stream. `bottles` also has those that are near the first and last month.
