@@ -1,5 +1,7 @@
 // The longer tests that `State.rules` makes of every change. It gives each its name.
 import server/saved_state { Tx }
+import ../share/months
+import ../share/recipes { Recipe }
 import ./roles { Role }
 import ./state { Bottle, Event, State }
 
@@ -91,13 +93,41 @@ pub fn requests_as_oneself(before: State, after: State, tx: Tx) -> Bool {
 pub fn works_from_the_shelf(before: State, after: State) -> Bool {
   after.mixtures.all_new_values(
     before.mixtures,
-    mixture => (mixture.stream_id, mixture.recipe),
-    ((stream_id, recipe)) => recipe.pours.all(pour => {
+    mixture => (mixture.stream_id, mixture.month, mixture.recipe),
+    ((stream_id, month, recipe)) => recipe.pours.all(pour => {
       after.bottles.get(pour.bottle_id) is some(bottle)
         and bottle.stream_id == stream_id
         and bottle.sample.flow == pour.flow
+        and bottle.sample.collected_on == pour.collected_on
+        and months.is_near(month, pour.collected_on)
+        and (pour.ml == 0 or bottle.remaining_ml() - pour.ml >= bottle.reserve_ml)
     }),
   )
+}
+
+// Its pours may come in another order, since a bottle's date can be corrected.
+pub fn keeps_what_was_requested(before: State, after: State) -> Bool {
+  after.mixtures.all_changes(before.mixtures, (_, old_mixture, new_mixture) => {
+    was = old_mixture else return true
+    now = new_mixture else return false
+    now.stream_id == was.stream_id
+      and now.month == was.month
+      and now.purpose == was.purpose
+      and now.requested == was.requested
+      and has_bottles_of(now.recipe, was.recipe)
+      and has_bottles_of(was.recipe, now.recipe)
+  })
+}
+
+fn has_bottles_of(recipe: Recipe, other: Recipe) -> Bool {
+  other.pours.all(wanted => recipe.pours.any(pour => pour.bottle_id == wanted.bottle_id))
+}
+
+pub fn cancels_as_oneself(before: State, after: State, tx: Tx) -> Bool {
+  after.mixtures.all_changes(before.mixtures, (_, _, mixture) => {
+    some(:canceled(stamp, _)) = mixture?.status else return true
+    stamp.user_id == tx.user_id
+  })
 }
 
 pub fn only_a_manager_pours(before: State, after: State, tx: Tx) -> Bool {

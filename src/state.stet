@@ -163,10 +163,11 @@ pub State is saved_state.Stored {
     )
     proved require kept_requests
 
-    tx.guard_rule(
-      "a mixture's pours come from its stream's bottles, and their flows",
+    kept_to_the_shelf = tx.keeps_rule(
+      "new pours come from their stream's bottles for that month, by their flows, and fit",
       rules.works_from_the_shelf(before, after),
     )
+    proved require kept_to_the_shelf
 
     kept_closed = tx.keeps_rule(
       "a mixture that's been poured or canceled never changes",
@@ -203,6 +204,18 @@ pub State is saved_state.Stored {
       rules.leaves_others_requests(before, after, tx),
     )
     proved require kept_own_requests
+
+    kept_as_requested = tx.keeps_rule(
+      "a request stays on the record, with its requester, purpose, month and bottles",
+      rules.keeps_what_was_requested(before, after),
+    )
+    proved require kept_as_requested
+
+    kept_own_cancels = tx.keeps_rule(
+      "whoever cancels a request does so in their own name",
+      rules.cancels_as_oneself(before, after, tx),
+    )
+    proved require kept_own_cancels
 
     kept_true_history = tx.keeps_rule(
       "a new line of history says just what happened, who did it, when, and what was left",

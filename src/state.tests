@@ -222,6 +222,57 @@ test "a mixture's pours come from its stream's bottles, and their flows" {
   expect broken.contains("stream's bottles")
 }
 
+test "new pours have their bottles' dates, are for a month near those, and keep the reserves" {
+  expect broken_rule(:manager, db => db.mixtures.put("new", mixture_for("ann", each_ml: 350))) == ""
+  wrong = each(mixture_for("ann", each_ml: 351), Mixture {
+    ..mixture_for("ann"),
+    month: time.YearMonth { year: 2027, month: 1 },
+  })
+
+  expect broken_rule(:manager, db => db.mixtures.put("new", wrong)).contains("stream's bottles")
+  broken = broken_rule(:manager, db => {
+    force(edit db, "first", bottle_of(2))
+    db.mixtures.put("new", mixture_for("ann"))
+  })
+
+  expect broken.contains("stream's bottles")
+}
+
+test "a request stays on the record, with its requester, purpose, month and bottles" {
+  own = mixture_for("ann")
+  var before = sample_state()
+  before.mixtures.insert("own", own)
+  smaller = mixture_for("ann", each_ml: 5)
+  expect broken_from(before, :researcher, db => db.mixtures.put("own", smaller)) == ""
+
+  last = Pour {
+    bottle_id: "last",
+    collected_on: bottle_of(22).sample.collected_on,
+    flow: 10.0,
+    ml: 200,
+  }
+
+  changed = each(
+    Mixture { ..own, purpose: "Sulfate" },
+    Mixture { ..own, requested: Stamp { user_id: "ann", at: Moment.epoch() + 1s } },
+    Mixture { ..own, recipe: Recipe { total_ml: 200, pours: [own.recipe.pours[0]] } },
+    Mixture { ..own, recipe: Recipe { total_ml: 600, pours: own.recipe.pours + [last] } },
+  )
+  expect broken_from(before, :researcher, db => db.mixtures.put("own", changed))
+    .contains("stays on the record")
+  expect broken_from(before, :researcher, db => db.mixtures.remove("own"))
+    .contains("stays on the record")
+
+  // A manager who took over a request could then change its amount.
+  expect broken_rule(:manager, db => db.mixtures.put("small", own)).contains("stays on the record")
+}
+
+test "whoever cancels a request does so in their own name" {
+  canceled = Mixture { ..mixture_for("bo"), status: :canceled(by("bo"), "No") }
+  expect broken_rule(:manager, db => db.mixtures.put("small", canceled))
+    .contains("cancels a request")
+}
+
 // Marks a mixture as poured, and takes these amounts from the two bottles.
 fn force_pour(edit db: State, id: Str, first_ml: Volume, second_ml: Volume, user_id: Str = "ann") {
   _ = db.mixtures.update(id, mixture => { mixture.status = :poured(by(user_id)) })
