@@ -13,6 +13,14 @@ pub type Sample = state.Sample
 
 // Returns the new bottle's id.
 export mutation log(edit db: State, edit tx: Tx, stream_id: Text, sample: Sample) -> Text {
+  claim if succeeds {
+    db.bottles.differs_only_at((old db).bottles, result)
+      and db.bottles.row(result) is some(saved)
+      and saved.stream_id == stream_id
+      and saved.sample == sample
+      and db.streams.row(stream_id)?.usual_reserve_ml == saved.reserve_ml
+  }
+
   access.permit(tx, :log_bottles)
   stream = access.stream(db, stream_id)
   id = tx.new_id()
@@ -76,6 +84,12 @@ export mutation record_spill(
   lost_ml: Volume,
   reason: Reason,
 ) {
+  claim if succeeds {
+    db.bottles.differs_only_at((old db).bottles, seen.value.id)
+      and (old db).bottles.row(seen.value.id) is some(was)
+      and db.bottles.row(seen.value.id)?.spilled_ml == was.spilled_ml + lost_ml
+  }
+
   access.permit(tx, :manage_shelf)
   id = seen.value.id
   bottle = access.bottle(db, id)

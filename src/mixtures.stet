@@ -47,6 +47,18 @@ export query waiting_count(_user: User, db: State) -> Int {
 }
 
 export query sheet(user: User, db: State, id: Text) -> Sheet {
+  // The manager pours by this.
+  claim succeeds == (db.mixtures.row(id) is not none)
+  claim if succeeds {
+    db.mixtures.row(id) is some(saved)
+      and result.order.id == id
+      and result.order.recipe == saved.recipe
+      and result.summary.total_ml == saved.recipe.total_ml
+      and (result.summary.stage is :ready)
+        == (saved.status is :waiting
+          and every pour in saved.recipe.pours { pouring.can_give(db, pour) })
+  }
+
   mixture = access.mixture(db, id)
   is_waiting = mixture.status is :waiting
   Sheet {

@@ -4,10 +4,26 @@ import server/backend { Tx }
 import ../share/months
 import ../share/recipes { Order, Pour, Recipe }
 import ./access
+import ./roles { Role }
 import ./state { Bottle, Mixture, Stamp, State }
 
 // `seen` has the pours that the manager was looking at, so no others are recorded in their name.
 export mutation record(edit db: State, edit tx: Tx, seen: Seen<Order>) {
+  // The rules on saving say what a pouring may do, and this says that one which fits goes ahead.
+  claim succeeds
+    == (old tx.role >= Role.manager.rank()
+      and (old db).mixtures.row(seen.value.id) is some(was)
+      and was.status is :waiting
+      and was.recipe == seen.value.recipe
+      and every pour in was.recipe.pours { can_give(old db, pour) })
+  claim if succeeds {
+    db.mixtures.differs_only_at((old db).mixtures, seen.value.id)
+      and db.mixtures.row(seen.value.id)?.status is some(:poured(_))
+      and has_given(old db, db, seen.value.recipe.pours, seen.value.recipe.pours.size)
+  } else {
+    identical(db, old db)
+  }
+
   access.permit(tx, :record_pouring)
   id = seen.value.id
   mixture = access.waiting_mixture(db, id)
@@ -35,7 +51,7 @@ pub fn obstacles(db: State, recipe: Recipe) -> List<Text> {
   problems
 }
 
-spec fn can_give(db: State, pour: Pour) -> Bool {
+pub spec fn can_give(db: State, pour: Pour) -> Bool {
   db.bottles.row(pour.bottle_id) is some(bottle)
     and bottle.sample.flow == pour.flow
     and bottle.sample.collected_on == pour.collected_on

@@ -48,6 +48,19 @@ fn choice_of(mixture: Mixture, total_ml: Amount) -> Choice {
 }
 
 export mutation cancel(edit db: State, edit tx: Tx, seen: Seen<Order>, reason: Reason) {
+  claim succeeds
+    == ((old db).mixtures.row(seen.value.id) is some(was)
+      and was.status is :waiting
+      and was.recipe == seen.value.recipe
+      and (was.requested.user_id == old tx.user_id or old tx.role >= Role.manager.rank()))
+  claim if succeeds {
+    db.mixtures.differs_only_at((old db).mixtures, seen.value.id)
+      and db.mixtures.row(seen.value.id)?.status is some(:canceled(_, why))
+      and why == reason
+  }
+
+  claim identical(db, State { ..old db, mixtures: db.mixtures })
+
   id = seen.value.id
   mixture = access.request_to_change(db, tx, id)
   seen.check_unchanged(Order { id, recipe: mixture.recipe })
