@@ -2,7 +2,7 @@
 import calls { Edit, Seen }
 import time { Date, YearMonth }
 import server/scenarios { TestClient }
-import ../share/measures { Amount, Flow, Volume }
+import ../share/measures { Amount, Flow, Milliliters, Volume }
 import ../share/recipes { Order }
 import ../share/shelved { ShelfBottle }
 import ./account { signed_in }
@@ -31,16 +31,16 @@ pub data Lab {
   bottle_ids: List<Text> = [],
 }
 
-// It has one stream, whose bottles keep 100 mL in reserve.
-pub fn empty_lab() -> Lab {
+// It has one stream, and no bottles.
+pub fn empty_lab(usual_reserve_ml: Milliliters = 100) -> Lab {
   manager = signed_in("manager")
-  details = StreamDetails { name: "Bear Brook", usual_reserve_ml: 100 }
+  details = StreamDetails { name: "Bear Brook", usual_reserve_ml }
   stream_id = manager.send(Server.streams.add(details))
   Lab { manager, finn: invited("finn", :field_staff).0, rosa: invited("rosa").0, stream_id }
 }
 
-// February's flows add up to 1,010 m³. The second bottle limits a mixture to 1,263 mL, though the
-// fourth has less water.
+// February's flows add up to 1,010 m³, and each bottle keeps 100 mL in reserve. The second limits a
+// mixture to 1,263 mL, though the fourth has less water.
 pub fn stocked_lab() -> Lab {
   var lab = empty_lab()
   lab.bottle_ids = [

@@ -1,0 +1,163 @@
+// A plain version of the lab, written from SPEC.md and NOTES.md. It calls none of the program's
+// code, so that a slip there can't be in both. All of its mixtures are for February 2027.
+import time { Date }
+
+pub type Person = manager | finn | rosa | ravi
+pub type Answer = accepted | forbidden | refused
+
+// `flow` is in whole cubic meters.
+pub data Label { day: Date, volume_ml: Int, flow: Int }
+pub data Line { kind: Text, by: Person, left_ml: Int }
+pub data Jar { id: Text, label: Label, left_ml: Int, reserve_ml: Int, lines: List<Line> = [] }
+pub data Share { jar_id: Text, day: Date, flow: Int, ml: Int }
+pub type Progress = waiting | poured | canceled
+pub data Batch { id: Text, by: Person, total_ml: Int, shares: List<Share>, progress: Progress }
+
+// The jars are in order of date, and the batches in the order that they were requested.
+pub data Model { usual_reserve_ml: Int, jars: List<Jar> = [], batches: List<Batch> = [] }
+
+pub fn Jar.spare_ml(self) -> Int { max(0, @left_ml - @reserve_ml) }
+
+fn Jar.note(edit self, kind: Str, by: Person) { @lines.push(Line { kind, by, left_ml: @left_ml }) }
+
+// Hands out one milliliter at a time, to the jar that's furthest below its exact share.
+pub fn shares_of(jars: [Jar], total_ml: Int) -> List<Share> {
+  whole = jars.sum(jar => jar.label.flow)
+  var shares = jars.map(jar => Share { jar_id: jar.id, day: jar.label.day, flow: jar.label.flow, ml: 0 })
+  for _ in 0..total_ml {
+    needs = List.filled_by(jars.size, i => {
+      (shares[i].flow * total_ml - shares[i].ml * whole, jars[i].spare_ml() - shares[i].ml, -i)
+    })
+    shares[-(needs.max() else panic("there's a jar")).2].ml += 1
+  }
+
+  shares
+}
+
+pub fn can_make(jars: [Jar], total_ml: Int) -> Bool {
+  if jars.all(jar => jar.label.flow == 0) { return false }
+  shares = shares_of(jars, total_ml)
+  every i in 0..jars.size { shares[i].ml <= jars[i].spare_ml() }
+}
+
+pub fn largest_of(jars: [Jar]) -> Int {
+  var largest = 0
+  for total_ml in 1..=jars.sum(jar => jar.spare_ml()) {
+    if can_make(jars, total_ml) { largest = total_ml }
+  }
+
+  largest
+}
+
+pub fn Model.jars_named(self, ids: [Text]) -> List<Jar> { @jars.filter(jar => ids.has(jar.id)) }
+
+pub fn Batch.jar_ids(self) -> List<Text> { @shares.map(share => copy share.jar_id) }
+
+pub fn Model.is_ready(self, batch: Batch) -> Bool {
+  batch.progress is :waiting and batch.shares.all(share => @jars.any(jar => {
+    jar.id == share.jar_id and jar.label.day == share.day and jar.label.flow == share.flow and share.ml <= jar.spare_ml()
+  }))
+}
+
+// ## Bottles
+
+fn Model.is_week_taken(self, day: Date, except_id: Str) -> Bool {
+  @jars.any(jar => jar.id != except_id and jar.label.day.monday() == day.monday())
+}
+
+pub fn Model.log(edit self, by: Person, id: Str, label: Label) -> Answer {
+  if by is :rosa | :ravi { return :forbidden }
+  if @is_week_taken(label.day, "") { return :refused }
+  var jar = Jar { id, label, left_ml: label.volume_ml, reserve_ml: @usual_reserve_ml }
+  jar.note("logged", by)
+  @jars.push(jar)
+  @jars.sort_by(it => it.label.day)
+  :accepted
+}
+
+pub fn Model.correct(edit self, by: Person, at: Int, label: Label) -> Answer {
+  if by is :rosa | :ravi { return :forbidden }
+  var jar = copy @jars[at]
+  if label == jar.label { return :accepted }
+  if @is_week_taken(label.day, jar.id) { return :refused }
+  if jar.left_ml == jar.label.volume_ml {
+    jar.left_ml = label.volume_ml
+  } else if label.day != jar.label.day or label.volume_ml != jar.label.volume_ml {
+    return :refused
+  }
+
+  jar.label = label
+  jar.note("corrected", by)
+  @jars[at] = jar
+  @jars.sort_by(it => it.label.day)
+  :accepted
+}
+
+pub fn Model.remove(edit self, by: Person, at: Int) -> Answer {
+  if by is :rosa | :ravi { return :forbidden }
+  if @jars[at].left_ml != @jars[at].label.volume_ml { return :refused }
+  @jars.remove(at)
+  :accepted
+}
+
+pub fn Model.set_reserve(edit self, by: Person, at: Int, ml: Int) -> Answer {
+  if by is not :manager { return :forbidden }
+  if ml == @jars[at].reserve_ml { return :accepted }
+  @jars[at].reserve_ml = ml
+  @jars[at].note("reserve {ml}", by)
+  :accepted
+}
+
+pub fn Model.spill(edit self, by: Person, at: Int, ml: Int) -> Answer {
+  if by is not :manager { return :forbidden }
+  if ml > @jars[at].left_ml { return :refused }
+  @jars[at].left_ml -= ml
+  @jars[at].note("spilled {ml}", by)
+  :accepted
+}
+
+// ## Mixtures
+
+fn Model.plan(self, ids: [Text], total_ml: Int) -> List<Share>? {
+  jars = @jars_named(ids)
+  is_in_reach = jars.all(jar => "2027-01-25" <= "{jar.label.day}" <= "2027-03-07")
+  if jars.size != ids.size or not is_in_reach or not can_make(jars, total_ml) { return none }
+  shares_of(jars, total_ml)
+}
+
+pub fn Model.request(edit self, by: Person, id: Str, ids: [Text], total_ml: Int) -> Answer {
+  if by is :finn { return :forbidden }
+  shares = @plan(ids, total_ml) else return :refused
+  @batches.push(Batch { id, by, total_ml, shares, progress: :waiting })
+  :accepted
+}
+
+pub fn Model.rework(edit self, by: Person, at: Int, total_ml: Int) -> Answer {
+  batch = copy @batches[at]
+  if batch.progress is not :waiting { return :refused }
+  if by != batch.by and (by is not :manager or total_ml != batch.total_ml) { return :forbidden }
+  shares = @plan(batch.jar_ids(), total_ml) else return :refused
+  @batches[at] = Batch { ..batch, total_ml, shares }
+  :accepted
+}
+
+pub fn Model.cancel(edit self, by: Person, at: Int) -> Answer {
+  if @batches[at].progress is not :waiting { return :refused }
+  if by != @batches[at].by and by is not :manager { return :forbidden }
+  @batches[at].progress = :canceled
+  :accepted
+}
+
+pub fn Model.pour(edit self, by: Person, at: Int) -> Answer {
+  if by is not :manager { return :forbidden }
+  batch = copy @batches[at]
+  if not @is_ready(batch) { return :refused }
+  for edit jar in @jars {
+    share = batch.shares.first_where(it => it.jar_id == jar.id and it.ml > 0) else continue
+    jar.left_ml -= share.ml
+    jar.note("poured {share.ml} into {batch.id}", by)
+  }
+
+  @batches[at].progress = :poured
+  :accepted
+}

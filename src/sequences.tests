@@ -1,0 +1,276 @@
+// Drawn sequences of changes, made on both the real server and lab_model.tests. The bottles are
+// tiny, so that ties, shortages and stale requests are common.
+import calls { CallError, Edit, Seen }
+import random
+import server/scenarios { TestClient, kill, start }
+import ../share/measures { Flow }
+import ./bottle_record
+import ./bottles { Sample }
+import ./lab { Lab, day, empty_lab, february }
+import ./lab_model { Answer, Label, Line, Model, Person }
+import ./main { play }
+import ./mixtures { Stage }
+import ./people { invited }
+import ./planning { Choice }
+import ./pouring
+import ./requests
+import ./state { Event }
+
+with scenarios
+
+test "the server agrees with a plain version of the lab" (seed: Int) {
+  set_time_limit(5m)
+  play(() => { _ = run_from(seed) })
+}
+
+// Without this, the test above could pass on steps that were all refused.
+test "a few sequences have each kind of step accepted, forbidden and refused" {
+  set_time_limit(5m)
+  var outcomes = List<(Kind, Answer)>()
+  for seed in 0..8 { play(() => outcomes.append(run_from(seed))) }
+  for kind in Kind.all {
+    expect outcomes.has((kind, :accepted))
+    expect outcomes.has((kind, :forbidden)) == (kind is not :restart)
+    expect outcomes.has((kind, :refused)) == (kind is not :restart | :set_reserve)
+  }
+}
+
+// Returns how each step ended. After many more than this, the bottles are mostly empty.
+fn run_from(seed: Int) -> List<(Kind, Answer)> {
+  var run = Run.new(seed), outcomes = List<(Kind, Answer)>()
+  for _ in 0..80 {
+    if run.step() is some(outcome) { outcomes.push(outcome) }
+    run.compare()
+  }
+
+  run.compare_histories()
+  outcomes
+}
+
+// `usual` is who mostly tries it, and `weight` is how often it's drawn.
+table Kind    | usual: Person | weight: Int {
+  log         | :finn         | 4
+  correct     | :finn         | 4
+  remove      | :finn         | 1
+  set_reserve | :manager      | 2
+  spill       | :manager      | 2
+  request     | :rosa         | 7
+  rework      | :rosa         | 5
+  cancel      | :rosa         | 1
+  pour        | :manager      | 5
+  restart     | :manager      | 1
+}
+
+// These have two days in one week, the first day in February's reach, and the day before that.
+const days: [Str] = [
+  "2027-01-24", "2027-01-25", "2027-02-01", "2027-02-07", "2027-02-08", "2027-02-16", "2027-02-22",
+  "2027-03-01",
+]
+
+type Run { lab: Lab, ravi: TestClient, model: Model, rng: random.Rng }
+
+fn Run.new(seed: Int) -> Run {
+  Run {
+    lab: empty_lab(usual_reserve_ml: 3),
+    ravi: invited("ravi").0,
+    model: Model { usual_reserve_ml: 3 },
+    rng: random.new(seed),
+  }
+}
+
+fn Run.client(self, person: Person) -> TestClient {
+  match person {
+    :manager => @lab.manager
+    :finn => @lab.finn
+    :rosa => @lab.rosa
+    :ravi => @ravi
+  }
+}
+
+fn sample_of(label: Label) -> Sample {
+  Sample {
+    collected_on: label.day,
+    volume_ml: label.volume_ml,
+    flow: Flow.units(10 * label.flow),
+    note: "",
+  }
+}
+
+// Any other failure, such as a broken rule or a panic, fails the test.
+fn answer_to(call: fn() fails CallError) -> Answer {
+  call() catch e {
+    expect e.kind is :forbidden | :invalid
+    return if e.kind is :forbidden { :forbidden } else { :refused }
+  }
+
+  :accepted
+}
+
+// Takes one step in both, and expects the same answer. It's none if there was nothing to act on.
+fn Run.step(edit self) -> (Kind, Answer)? {
+  kinds = Kind.all.flat_map(kind => List.filled(kind.weight, kind))
+  kind = kinds[@rng.below(kinds.size)]
+  by = if @rng.below(4) > 0 { kind.usual } else { Person.all[@rng.below(4)] }
+  (actual, expected) = match kind {
+    :log => @log(by)
+    :correct | :remove | :set_reserve | :spill => try @change_bottle(kind, by)
+    :request => @request(by)
+    :rework | :cancel | :pour => try @change_mixture(kind, by)
+    :restart => {
+      kill()
+      start([])
+      (:accepted, :accepted)
+    }
+  }
+
+  expect (kind, by, actual) == (kind, by, expected)
+  (kind, actual)
+}
+
+fn Run.draw_label(edit self) -> Label {
+  Label {
+    day: day(days[@rng.below(days.size)]),
+    volume_ml: 1 + @rng.below(50),
+    flow: @rng.below(7),
+  }
+}
+
+// It's often just at the limit, or just past it.
+fn Run.draw_amount(edit self, ids: [Text]) -> Int {
+  largest = lab_model.largest_of(@model.jars_named(ids))
+  match @rng.below(8) {
+    0 => largest + 1
+    1 => max(1, largest)
+    else => 1 + @rng.below(largest / 2 + 1)
+  }
+}
+
+fn Run.log(edit self, by: Person) -> (Answer, Answer) {
+  label = @draw_label()
+  var id = ""
+  actual = answer_to(() => {
+    id = @client(by).send(Server.bottles.log(@lab.stream_id, sample_of(label)))
+  })
+
+  (actual, @model.log(by, id, label))
+}
+
+fn Run.change_bottle(edit self, kind: Kind, by: Person) -> (Answer, Answer)? {
+  if @model.jars.is_empty() { return none }
+  at = @rng.below(@model.jars.size)
+  (jar, client, seen) = (copy @model.jars[at], @client(by), Seen.of(@lab.shelved()[at]))
+  (drawn, ml) = (@draw_label(), @rng.below(10))
+  match kind {
+    :correct => {
+      label = match @rng.below(4) {
+        0 => Label { ..jar.label, day: drawn.day }
+        1 => Label { ..jar.label, volume_ml: drawn.volume_ml }
+        else => Label { ..jar.label, flow: drawn.flow }
+      }
+
+      call = Server.bottles.correct(jar.id, Edit.of(sample_of(jar.label), sample_of(label)))
+      (answer_to(() => { _ = client.send(call) }), @model.correct(by, at, label))
+    }
+    :set_reserve => {
+      call = Server.bottles.set_reserve(jar.id, Edit.of(jar.reserve_ml, ml))
+      (answer_to(() => { _ = client.send(call) }), @model.set_reserve(by, at, ml))
+    }
+    :spill => {
+      call = Server.bottles.record_spill(seen, 1 + ml, "Oops")
+      (answer_to(() => client.send(call)), @model.spill(by, at, 1 + ml))
+    }
+    else => (answer_to(() => client.send(Server.bottles.remove(seen))), @model.remove(by, at))
+  }
+}
+
+// The bottles are named in any order, and now and then one is named twice.
+fn Run.request(edit self, by: Person) -> (Answer, Answer) {
+  var ids = List<Text>(), id = ""
+  for jar in copy @model.jars {
+    if @rng.below(2) == 0 { ids.push(jar.id) }
+  }
+
+  if @rng.below(20) == 0 and ids.first() is some(first) { ids.push(copy first) }
+  @rng.shuffle(edit ids)
+  total_ml = @draw_amount(ids)
+  choice = Choice { stream_id: @lab.stream_id, month: february, bottle_ids: ids, total_ml }
+  actual = answer_to(() => {
+    id = @client(by).send(Server.planning.request(choice, "Nitrate"))
+  })
+
+  (actual, @model.request(by, id, ids, total_ml))
+}
+
+// It picks one of the newest three, which are likelier to be waiting.
+fn Run.change_mixture(edit self, kind: Kind, by: Person) -> (Answer, Answer)? {
+  if @model.batches.is_empty() { return none }
+  at = max(0, @model.batches.size - 1 - @rng.below(3))
+  (batch, client) = (copy @model.batches[at], @client(by))
+  seen = @lab.order(batch.id)
+  match kind {
+    :rework => {
+      total_ml = if @rng.below(2) == 0 { batch.total_ml } else { @draw_amount(batch.jar_ids()) }
+      (
+        answer_to(() => client.send(Server.requests.rework(seen, total_ml))),
+        @model.rework(by, at, total_ml),
+      )
+    }
+    :cancel =>
+      (answer_to(() => client.send(Server.requests.cancel(seen, "No"))), @model.cancel(by, at))
+    else => (answer_to(() => client.send(Server.pouring.record(seen))), @model.pour(by, at))
+  }
+}
+
+fn Run.compare(self) {
+  expect @lab.shelved().map(
+    it => (copy it.id, it.collected_on, it.flow.units, Int(it.remaining_ml), Int(it.reserve_ml))
+  )
+    == @model.jars.map(
+      it => (copy it.id, it.label.day, 10 * it.label.flow, it.left_ml, it.reserve_ml)
+    )
+
+  listed = @lab.finn.send(Server.mixtures.list())
+  expect listed.map(it => (copy it.id, it.total_ml))
+    == @model.batches.map(it => (copy it.id, it.total_ml))
+  for at, batch in @model.batches {
+    stage: Stage = match batch.progress {
+      :waiting => if @model.is_ready(batch) { :ready } else { :blocked }
+      :poured => :poured
+      :canceled => :canceled
+    }
+
+    expect listed[at].stage == stage
+    if at + 3 < listed.size { continue }
+    pours = @lab.order(batch.id).value.recipe.pours
+    expect pours.map(it => (copy it.bottle_id, Int(it.ml)))
+      == batch.shares.map(it => (copy it.jar_id, it.ml))
+  }
+}
+
+fn Run.compare_histories(self) {
+  for jar in @model.jars {
+    history = @lab.finn.send(Server.bottle_record.one(jar.id)).history.reversed()
+    lines = history.map(it => {
+      by = if it.person == "Lab manager" {
+        some(Person.manager)
+      } else {
+        Person.from_name(it.person)
+      }
+
+      Line { kind: kind_of(it.event), by: by else panic("that's nobody"), left_ml: it.remaining_ml }
+    })
+
+    expect lines == jar.lines
+  }
+}
+
+fn kind_of(event: Event) -> Text {
+  match event {
+    :logged(_) => "logged"
+    :corrected(_, _) => "corrected"
+    :reserve_set(ml) => "reserve {ml}"
+    :spilled(ml, _) => "spilled {ml}"
+    :poured(ml, mixture_id) => "poured {ml} into {mixture_id}"
+    :removed => "removed"
+  }
+}
