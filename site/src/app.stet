@@ -2,6 +2,9 @@
 // import that file here.
 import calls { CallError }
 import site
+import widgets/dialog
+import ../../src/bottles
+import ../../src/pouring
 import ./layout { Entrance, Layout }
 import ./account_screen
 import ./bottle_screen
@@ -13,6 +16,10 @@ import ./sheet_screen
 import ./shelf_screen
 import ./sign_in { SignInForm }
 import ./streams_screen
+
+// Neither can be undone, so no screen may do them without asking.
+claim before Server.pouring.record(_) { dialog.confirm returned true }
+claim before Server.bottles.remove(_) { dialog.confirm returned true }
 
 // The page's settings, which an ordinary app leaves as they are.
 const config = site.Config {}

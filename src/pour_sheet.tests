@@ -1,0 +1,154 @@
+// The manager pours by this sheet, so these read back all that's on it.
+import calls { Edit, Seen }
+import test_tabs { BrowserTab, css }
+import server/scenarios { wait }
+import ./bottles
+import ./lab { Lab, sample, stocked_lab }
+import ./main { play }
+import ./requests
+
+with scenarios, test_tabs
+
+fn open_sheet(lab: Lab, id: Str) -> BrowserTab { lab.manager.open_tab("/mixtures/{id}") }
+
+test "the printed sheet has each bottle's pour, and no other amount to mistake for the total" {
+  play(() => {
+    lab = stocked_lab()
+    lab.spill(2, 50)
+    tab = open_sheet(lab, lab.request(500))
+    tab.resize(each(700, 1_000), 900)  // about a sheet of paper, upright and on its side
+    tab.set_printing(true)
+
+    // The first two lines are the address and the site's header.
+    expect tab.screen().lines()[2..] == [
+      "Nitrate 500 mL of Bear Brook, February 2027",
+      "Feb 1",
+      "Feb 8",
+      "Feb 15",
+      "Feb 22",
+      "Bottle Flow Share Exact (mL) Pour Left after",
+      "[Feb 1] 120 m³ 11.9% 59.41 59 mL 941 mL",
+      "[Feb 8] 480 m³ 47.5% 237.62 238 mL 462 mL",
+      "[Feb 15] 300 m³ 29.7% 148.51 149 mL 751 mL",
+      "[Feb 22] 110 m³ 10.9% 54.46 54 mL 346 mL",
+      "The pours add up to 500 mL.",
+      "Ready to pour",
+      "Requested by rosa on Mar 1, 2027",
+    ]
+    expect not tab.overflows_horizontally(css("html"))
+    tab.set_printing(false)
+    tab.click(css("tbody a", text: "Feb 15"))
+    expect tab.address() == "/bottles/{lab.bottle_ids[2]}"
+  })
+}
+
+test "a sheet that can't be poured says why, and keeps the figures that it was worked out from" {
+  play(() => {
+    lab = stocked_lab()
+    id = lab.request(500)
+    change = Edit.of(sample("2027-02-01", 1_000, 120.0), sample("2027-02-02", 1_000, 110.0))
+    _ = lab.finn.send(Server.bottles.correct(lab.bottle_ids[0], change))
+    lab.spill(3, 330)
+    lab.finn.send(Server.bottles.remove(Seen.of(lab.shelved()[2])))
+
+    tab = lab.rosa.open_tab("/mixtures/{id}")
+    expect tab.texts(css(".alert")) == [
+      "The bottle of Feb 1, 2027 has been corrected since these pours were worked out.",
+      "The bottle of Feb 15, 2027 has been removed.",
+      "The bottle of Feb 22, 2027 would fall below its reserve: it can spare 0 mL, and this needs 54 mL.",
+    ]
+    expect tab.texts(css("tbody tr")) == [
+      "Feb 1 120 m³ 11.9% 59.41 59 mL 941 mL",
+      "Feb 8 480 m³ 47.5% 237.62 238 mL 462 mL",
+      "Feb 15 300 m³ 29.7% 148.51 149 mL Removed",
+      "Feb 22 110 m³ 10.9% 54.46 54 mL 54 mL short",
+    ]
+    expect tab.texts(css(".left.danger")) == ["54 mL short"]
+  })
+}
+
+test "a request that has lost a bottle can only be canceled" {
+  play(() => {
+    lab = stocked_lab()
+    id = lab.request(500)
+    lab.finn.send(Server.bottles.remove(Seen.of(lab.shelved()[2])))
+    tab = lab.rosa.open_tab("/mixtures/{id}")
+    expect tab.texts(css("aside button")) == ["Cancel the request"]
+    expect tab.count(css(".largest")) == 0
+  })
+}
+
+test "updating the pours is offered when it would help, to those who may" {
+  play(() => {
+    lab = stocked_lab()
+    id = lab.request(500)
+    tab = open_sheet(lab, id)
+    expect tab.texts(css("aside button")) == ["Record the pouring", "Cancel the request"]
+    lab.correct_first_flow()
+    tab.reload()
+    expect tab.is_visible("Update the pours")
+    expect lab.finn.open_tab("/mixtures/{id}").count(css("aside button")) == 0
+  })
+}
+
+test "a dry week is listed with nothing to pour, and has no band in the drawing" {
+  play(() => {
+    var lab = stocked_lab()
+    lab.bottle_ids.push(lab.log(sample("2027-03-01", 40, 0.0)))
+    tab = open_sheet(lab, lab.request(500))
+    expect tab.texts(css("tbody tr"))[4] == "Mar 1 0 m³ 0.0% 0.00 0 mL 40 mL"
+    expect tab.count(css(".cylinder div")) == 4
+  })
+}
+
+test "the manager is asked about the right amount, and saying no records nothing" {
+  play(() => {
+    lab = stocked_lab()
+    tab = open_sheet(lab, lab.request(500))
+    tab.click("Record the pouring")
+    expect tab.is_visible("Record the pouring of 500 mL?")
+    tab.click("Cancel")
+    wait(1s)
+    expect lab.remaining() == [1_000, 700, 950, 400]
+  })
+}
+
+test "a yes to one amount doesn't record another that was requested meanwhile" {
+  play(() => {
+    lab = stocked_lab()
+    id = lab.request(500)
+    tab = open_sheet(lab, id)
+    tab.click("Record the pouring")
+    lab.rosa.send(Server.requests.rework(lab.order(id), 1_200))
+    wait(15s)
+    tab.click("Record it")
+    expect lab.remaining() == [1_000, 700, 950, 400]
+    expect tab.texts(css(".total strong")) == ["1,200 mL"]
+  })
+}
+
+test "a closed mixture says who closed it and when, on its sheet and in the list" {
+  play(() => {
+    lab = stocked_lab()
+    (poured, canceled, _) = (lab.request(500), lab.request(200), lab.request(100))
+    wait(24h)
+    lab.pour(poured)
+    wait(24h)
+    lab.manager.send(Server.requests.cancel(lab.order(canceled), "Not needed"))
+
+    tab = open_sheet(lab, poured)
+    expect tab.texts(css("aside"))
+      == ["Poured Requested by rosa on Mar 1, 2027 Poured by Lab manager on Mar 2, 2027"]
+    expect tab.texts(css("tbody tr"))[1] == "Feb 8 480 m³ 47.5% 237.62 238 mL"
+    tab.visit("/mixtures/{canceled}")
+    expect tab.texts(css("aside")) == [
+      "Canceled Requested by rosa on Mar 1, 2027 Canceled by Lab manager on Mar 3, 2027 Not needed",
+    ]
+    tab.visit("/mixtures")
+    expect tab.texts(css(".queue small")) == ["Requested by rosa on Mar 1, 2027"]
+    expect tab.texts(css("tbody tr")) == [
+      "Nitrate Bear Brook February 2027 200 mL rosa Canceled Mar 3, 2027",
+      "Nitrate Bear Brook February 2027 500 mL rosa Poured Mar 2, 2027",
+    ]
+  })
+}
