@@ -1,8 +1,10 @@
-import calls { Seen }
+import calls { Edit, Seen }
 import test_tabs { BrowserTab, css }
 import server/scenarios
-import ./lab { Lab, empty_lab, february, sample, stocked_lab }
+import ./lab { Lab, day, empty_lab, february, sample, stocked_lab }
+import ./lab_model { Jar, Label }
 import ./main { play }
+import ./requests
 import ./streams { StreamDetails }
 import ../share/measures { Flow }
 import ./bottles { Sample }
@@ -120,7 +122,7 @@ test "the planner warns of other requests, tiny shares and an empty choice" with
     expect tab.has_text(css(".alert"), "Waiting requests also want water from Feb 8, and")
     tab.type("Amount (mL)", "2")
     expect tab.is_visible("At this amount, the share from Feb 1 and Feb 22 rounds down to nothing.")
-    for day in [1, 8, 15, 22] { tab.click("Use Feb {day}") }
+    for date in [1, 8, 15, 22] { tab.click("Use Feb {date}") }
     expect tab.is_visible("Choose at least one bottle.") and tab.is_disabled("Request this mixture")
   })
 }
@@ -174,5 +176,109 @@ test "the planner warns of a week that has no bottle" with test_tabs {
     lab.finn.send(Server.bottles.remove(Seen.of(lab.shelved()[2])))
     expect open_planner(lab).texts(css(".alert"))
       == ["This won't stand for the whole month, since it has no bottle for Feb 15."]
+  })
+}
+
+test "the planner names its month, and shows each bottle as it stands" with test_tabs {
+  play(() => {
+    lab = stocked_lab()
+    lab.spill(1, 300)
+    _ = lab.log(sample("2027-01-25", 500, 9.5))
+    tab = open_planner(lab)
+    expect tab.texts(css("h1")) == ["A mixture for February 2027"]
+    expect tab.texts(css("hgroup a")) == ["Bear Brook"]
+    expect tab.texts(css(".place")) == [
+      "Jan 25 500 mL 9.5 m³",
+      "Feb 1 1,000 mL 120 m³",
+      "Feb 8 400 mL 480 m³ Limit",
+      "Feb 15 950 mL 300 m³",
+      "Feb 22 400 mL 110 m³",
+    ]
+    expect tab.is_visible("Limited by the bottle of Feb 8, which has 300 mL above its reserve.")
+
+    // Feb 8's share of 632 mL is 300.36 mL, which rounds down, and of 633 mL it's 300.83.
+    expect tab.attribute("Slide to choose an amount", "max") == "632"
+    tab.type("Amount (mL)", "633")
+    expect tab.count(css(".too-much")) == 1 and tab.count(css("li:nth-child(3) .too-much")) == 1
+    tab.type("Amount (mL)", "")
+    expect tab.is_visible("Enter whole milliliters, from 1 to 632.")
+  })
+}
+
+test "waiting requests compete for water together, and a canceled one doesn't" with test_tabs {
+  play(() => {
+    lab = stocked_lab()
+    (first, _) = (lab.request(600), lab.request(600))
+    tab = open_planner(lab)
+    expect tab.has_text(css(".alert"), "Waiting requests also want water from Feb 8, and")
+    lab.rosa.send(Server.requests.cancel(lab.order(first), "Not needed"))
+    tab.reload()
+    expect tab.count(css(".alert")) == 0
+  })
+}
+
+test "there's no warning about a bottle that rightly gives nothing" with test_tabs {
+  play(() => {
+    var lab = stocked_lab()
+    lab.bottle_ids.push(lab.log(sample("2027-03-01", 200, 10.0)))
+    _ = lab.request(500)
+    lab.spill(4, 100)
+    dried = Edit.of(sample("2027-03-01", 200, 10.0), sample("2027-03-01", 200, 0.0))
+    _ = lab.finn.send(Server.bottles.correct(lab.bottle_ids[4], dried))
+    tab = open_planner(lab)
+    tab.click("Use Mar 1")
+    expect tab.texts(css(".pour"))[4] == "0 mL" and tab.count(css(".alert")) == 0
+  })
+}
+
+// ## From the planner to the shelf, with drawn bottles
+
+type SmallVolume = Int where 1 <= it <= 60
+type SmallFlow = Int where 0 <= it <= 6
+data Week { volume_ml: SmallVolume, flow: SmallFlow, is_left_out: Bool }
+
+test "the pours that the planner shows are those on the sheet, and those that leave the bottles" (
+  weeks: [Week; 4],
+  wanted_ml: SmallVolume,
+) with test_tabs {
+  set_time_limit(5m)
+  play(() => {
+    lab = empty_lab(usual_reserve_ml: 3)
+    var chosen = List<Jar>()
+    for at, week in weeks {
+      date = "2027-02-{(1 + 7 * at).zero_pad(2)}"
+      id = lab.log(sample(date, week.volume_ml, Flow.units(10 * week.flow)))
+      label = Label { day: day(date), volume_ml: week.volume_ml, flow: week.flow }
+      if not week.is_left_out {
+        chosen.push(Jar { id, label, left_ml: week.volume_ml, reserve_ml: 3 })
+      }
+    }
+
+    tab = lab.manager.open_tab("/plan/{lab.stream_id}/2027-02")
+    for at, week in weeks {
+      if week.is_left_out { tab.click("Use Feb {1 + 7 * at}") }
+    }
+
+    largest_ml = lab_model.largest_of(chosen)
+    total_ml = max(1, min(wanted_ml, largest_ml))
+    tab.type("Amount (mL)", "{total_ml}")
+    expect tab.is_enabled("Request this mixture") == lab_model.can_make(chosen, total_ml)
+    if not lab_model.can_make(chosen, total_ml) { return }
+
+    shares = lab_model.shares_of(chosen, total_ml)
+    (days, pours) = (shares.map(it => "Feb {it.day.day}"), shares.map(it => "{it.ml} mL"))
+    expect tab.texts(css(".largest strong")) == ["{largest_ml} mL"]
+    expect tab.texts(css("tbody a")) == days and tab.texts(css(".pour")) == pours
+    planned = tab.texts(css("tbody tr"))
+    tab.type("What it's for", "Nitrate")
+    tab.click("Request this mixture")
+    expect tab.is_visible("Ready to pour") and tab.texts(css("tbody tr")) == planned
+
+    tab.click("Record the pouring")
+    tab.click("Record it")
+    for at, bottle in lab.shelved() {
+      poured_ml = shares.filter(it => it.jar_id == bottle.id).sum(it => it.ml)
+      expect bottle.remaining_ml == weeks[at].volume_ml - poured_ml
+    }
   })
 }
