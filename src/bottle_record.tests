@@ -1,5 +1,5 @@
 import test_tabs { css }
-import server/scenarios
+import server/scenarios { wait }
 import ./lab { stocked_lab }
 import ./main { play }
 
@@ -48,5 +48,52 @@ test "field staff remove a bottle that was a mistake, and a researcher gets no b
     expect finn.texts(css(".place span")) == ["1,000 mL", "No bottle", "950 mL", "400 mL"]
     rosa.reload()
     expect rosa.is_visible("That bottle isn't on the shelf. It may have been removed.")
+  })
+}
+
+test "a bottle's screen follows a new date and note, and its history says what they were" {
+  play(() => {
+    lab = stocked_lab()
+    tab = lab.finn.open_tab("/bottles/{lab.bottle_ids[1]}")
+    tab.click("Correct")
+    tab.type("Collected on", "2027-02-10")
+    tab.type("Note", "Ice on the weir")
+    tab.click("Save")
+    expect tab.texts(css("hgroup")) == ["The bottle of February 10, 2027 From Bear Brook"]
+    expect tab.texts(css(".note")) == ["Ice on the weir"]
+    expect tab.texts(css(".history p"))[0]
+      == "Corrected the date from Feb 8, 2027 to Feb 10, 2027 and the note"
+  })
+}
+
+test "a bottle that has been poured from links to its mixture, and its dialogs say what's left" {
+  play(() => {
+    lab = stocked_lab()
+    id = lab.request(500)
+    lab.pour(id)
+    tab = lab.manager.open_tab("/bottles/{lab.bottle_ids[1]}")
+    expect tab.attribute("a mixture", "href") == "/mixtures/{id}"
+
+    // Its 700 mL would be 64 high, and 238 mL have gone.
+    expect tab.attribute(css(".bottle .gone"), "height") == "21.8"
+    tab.click("Set the reserve")
+    expect tab.is_visible("No mixture can take it below this. It has 462 mL now.")
+    tab.click("Cancel")
+    tab.click("Record a spill")
+    expect tab.is_visible("It has 462 mL now.")
+    tab.click("Cancel")
+    tab.click("Correct")
+    expect tab.attribute(each("Collected on", "Volume (mL)"), "readonly") is not none
+  })
+}
+
+test "saying no to removing a bottle leaves it on the shelf" {
+  play(() => {
+    lab = stocked_lab()
+    tab = lab.finn.open_tab("/bottles/{lab.bottle_ids[1]}")
+    tab.click("Remove")
+    tab.click("Cancel")
+    wait(1s)
+    expect lab.remaining() == [1_000, 700, 950, 400]
   })
 }

@@ -23,11 +23,13 @@ fn Jar.note(edit self, kind: Str, by: Person) { @lines.push(Line { kind, by, lef
 // Hands out one milliliter at a time, to the jar that's furthest below its exact share.
 pub fn shares_of(jars: [Jar], total_ml: Int) -> List<Share> {
   whole = jars.sum(jar => jar.label.flow)
-  var shares = jars.map(jar => Share { jar_id: jar.id, day: jar.label.day, flow: jar.label.flow, ml: 0 })
+  var shares =
+    jars.map(jar => Share { jar_id: jar.id, day: jar.label.day, flow: jar.label.flow, ml: 0 })
   for _ in 0..total_ml {
     needs = List.filled_by(jars.size, i => {
       (shares[i].flow * total_ml - shares[i].ml * whole, jars[i].spare_ml() - shares[i].ml, -i)
     })
+
     shares[-(needs.max() else panic("there's a jar")).2].ml += 1
   }
 
@@ -55,7 +57,10 @@ pub fn Batch.jar_ids(self) -> List<Text> { @shares.map(share => copy share.jar_i
 
 pub fn Model.is_ready(self, batch: Batch) -> Bool {
   batch.progress is :waiting and batch.shares.all(share => @jars.any(jar => {
-    jar.id == share.jar_id and jar.label.day == share.day and jar.label.flow == share.flow and share.ml <= jar.spare_ml()
+    jar.id == share.jar_id
+      and jar.label.day == share.day
+      and jar.label.flow == share.flow
+      and share.ml <= jar.spare_ml()
   }))
 }
 

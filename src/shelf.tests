@@ -1,6 +1,6 @@
-import test_tabs { BrowserTab, css }
-import server/scenarios { becomes_true }
-import ./account { signed_in }
+import test_tabs { BrowserTab, css, open_blank_tab }
+import server/scenarios { becomes_true, wait }
+import ./account { sign_in_by_form, signed_in }
 import ./lab { empty_lab, sample, stocked_lab }
 import ./main { play }
 import ./streams { StreamDetails }
@@ -81,6 +81,10 @@ test "the water and the flows are drawn to scale" {
     // February 1 is 337 days after March 1, and has a quarter of the wettest week's flow.
     expect tab.attribute(css("figure rect:first-of-type"), "x") == "335"
     expect tab.attribute(css("figure rect:first-of-type"), "height") == "25.0"
+    expect tab.attribute(css("figure rect:first-of-type"), "y") == "75.0"
+    expect tab.name_of(css("figure rect:first-of-type")) == "Feb 1: 120 m³"
+    expect tab.texts(css(".axis span")).join(" ")
+      == "Mar Apr May Jun Jul Aug Sep Oct Nov Dec Jan Feb"
     expect tab.is_visible("Wettest: 480 m³, collected Feb 8, 2027")
   })
 }
@@ -98,5 +102,35 @@ test "older months and other streams have shelves of their own" {
     expect tab.count(css(".month")) == 2 and not tab.is_visible("Later months")
     tab.click("Creek")
     expect tab.is_visible("There are no bottles here yet.")
+  })
+}
+
+test "each month is limited by a bottle of its own, and one below its reserve is drawn as it is" {
+  play(() => {
+    lab = stocked_lab()
+    _ = [lab.log(sample("2027-01-18", 500, 10.0)), lab.log(sample("2027-01-25", 50, 10.0))]
+    tab = lab.rosa.open_tab("/")
+
+    // January's first milliliter is a tie, which goes to the bottle that has water to spare.
+    expect tab.texts(css(".limit"))
+      == ["Makes up to 1,263 mL, limited by Feb 8", "Makes up to 1 mL, limited by Jan 25"]
+    expect tab.attribute(css(".month:last-child li:last-child .reserve"), "height") == "3.2"
+  })
+}
+
+test "today's bottle is still to come, by the reader's own date" {
+  play(() => {
+    lab = stocked_lab()
+    _ = lab.log(sample("2027-03-01", 500, 10.0))
+
+    // It's Tuesday, March 9 in UTC, and still Monday in Honolulu.
+    wait(7 * 24h + 16h)
+    tab = open_blank_tab()
+    tab.set_time_zone("Pacific/Honolulu")
+    tab.visit("/")
+    sign_in_by_form(tab, "finn", "a-password")
+    expect tab.texts(css(".place"))[1] == "Mar 8 To come"
+    tab.click("Log a bottle")
+    expect tab.value("Collected on") == "2027-03-08"
   })
 }
