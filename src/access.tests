@@ -7,6 +7,7 @@ import ./main { play }
 import ./people { invited }
 import ./planning
 import ./streams { StreamDetails }
+import ./shelf
 
 // This fails if a user can see or change what's another's, or use what's only for managers. It
 // finds each export by itself, so list here whatever the whole lab is meant to share.
@@ -50,6 +51,10 @@ const for_everyone = """
   /_calls/shelf/year /_calls/bottle_record/one /_calls/planning/choices /_calls/mixtures/*
   """
 
+const for_visitors = """
+  /_calls/account/join /_calls/account/sign_in /_calls/reset/* /_calls/session /_calls/sign_out
+  """
+
 const for_field_staff = "/_calls/bottles/log /_calls/bottles/correct /_calls/bottles/remove"
 const for_researchers = "/_calls/planning/request /_calls/requests/*"
 
@@ -69,6 +74,7 @@ fn set_up_users(name: Str) -> Customer {
   ]
   _ = [lab.log(sample("2027-02-15", 950, 300.0)), lab.request(20)]
   lab.pour(lab.request(10))
+  _ = researcher.send(Server.shelf.year(lab.stream_id, february))
   Customer {
     people: [copy researcher, copy collector],
     staff: [copy manager],  // They may see every user's data.
@@ -81,7 +87,7 @@ fn set_up_users(name: Str) -> Customer {
       "/_calls/bottles/record_spill",
     ],
     refused: [
-      (signed_out, "/_calls/account/me"),
+      (signed_out, "/_calls/* except {for_visitors}"),
       (researcher, "/_calls/* except {for_everyone} {for_researchers}"),
       (collector, "/_calls/* except {for_everyone} {for_field_staff}"),
     ],

@@ -1,5 +1,5 @@
 import tasks
-import server/scenarios { anonymous, kill, start }
+import server/scenarios { anonymous, kill, start, wait }
 import ./lab { empty_lab, sample, stocked_lab }
 import ./main { play }
 import ./streams { StreamDetails }
@@ -50,6 +50,30 @@ test "a date in the future, or a mistyped year, is refused" {
     expect lab.log(sample(each("2027-03-02", "9999-12-31"), 500, 1.0)) fails e
       and e.message == "That day hasn't come yet."
     expect lab.log(sample("0027-03-01", 500, 1.0)) fails e and e.message == "Check the year."
+  })
+}
+
+// A scene begins just after 09:00 UTC, and the next day begins in Kiribati at 10:00.
+test "a bottle can be dated from 1900 until the day that has just begun somewhere" {
+  play(() => {
+    lab = empty_lab()
+    expect lab.log(sample("1899-12-31", 500, 1.0)) fails e and e.message == "Check the year."
+    _ = lab.log(sample("1900-01-01", 500, 1.0))
+    wait(55m)
+    expect lab.log(sample("2027-03-02", 500, 1.0)) fails e
+      and e.message == "That day hasn't come yet."
+    wait(5m)
+    _ = lab.log(sample("2027-03-02", 500, 1.0))
+  })
+}
+
+test "a bottle isn't removed if it's been corrected since it was seen" {
+  play(() => {
+    lab = stocked_lab()
+    seen = Seen.of(lab.shelved()[0])
+    lab.correct_first_flow()
+    expect lab.manager.send(Server.bottles.remove(seen)) fails e and e.code == "changed_elsewhere"
+    expect lab.shelved().size == 4
   })
 }
 

@@ -5,6 +5,7 @@ import ./bottles
 import ./lab { sample, stocked_lab }
 import ./main { play }
 import ./people { invited }
+import ./requests
 
 with scenarios
 
@@ -92,6 +93,29 @@ test "two managers race to pour three mixtures, and there's water for just two" 
       expect replies.count(reply => reply.status() == 200) == 2
       expect lab.remaining() == [882, 224, 652, 292]
     })
+  })
+}
+
+test "a pouring races a change to its request or its bottle, and just one of them happens" {
+  play(() => {
+    lab = stocked_lab()
+    order = lab.order(lab.request(500))
+    last = Seen.of(lab.shelved()[3])
+    (rival, left_if_rival_wins) = each(
+      (lab.rosa.new_call(Server.requests.rework(order, 1_200)), 400),
+      (lab.rosa.new_call(Server.requests.cancel(order, "Not needed")), 400),
+      (lab.manager.new_call(Server.bottles.record_spill(last, 300, "Cracked")), 100),
+    )
+    racers = [lab.manager.new_call(Server.pouring.record(order)), rival]
+    statuses = simulate(only: [], () => tasks.map(racers, call => call.send().status()))
+    expect statuses.count(status => status == 200) == 1 and statuses.all(status => status < 500)
+    expected: List<Int> = if statuses[0] == 200 {
+      [941, 462, 801, 346]
+    } else {
+      [1_000, 700, 950, left_if_rival_wins]
+    }
+
+    expect lab.remaining() == expected
   })
 }
 
