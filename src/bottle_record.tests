@@ -54,6 +54,7 @@ test "field staff remove a bottle that was a mistake, and a researcher gets no b
 test "a bottle's screen follows a new date and note, and its history says what they were" {
   play(() => {
     lab = stocked_lab()
+    wait(24h)
     tab = lab.finn.open_tab("/bottles/{lab.bottle_ids[1]}")
     tab.click("Correct")
     tab.type("Collected on", "2027-02-10")
@@ -63,6 +64,8 @@ test "a bottle's screen follows a new date and note, and its history says what t
     expect tab.texts(css(".note")) == ["Ice on the weir"]
     expect tab.texts(css(".history p"))[0]
       == "Corrected the date from Feb 8, 2027 to Feb 10, 2027 and the note"
+    signed = tab.texts(css(".history small"))
+    expect signed[0].starts_with("finn, Mar 2, 2027") and signed[1].starts_with("finn, Mar 1, 2027")
   })
 }
 

@@ -42,6 +42,7 @@ test "the list says which requests can still be poured, and keeps a record of th
     tab = lab.finn.open_tab("/mixtures")
     expect tab.texts(css(".queue p"))
       == ["300 mL of Bear Brook, February 2027", "200 mL of Bear Brook, February 2027"]
+    expect tab.texts(css("nav .badge")) == ["2"]
     expect tab.texts(css(".queue .badge")) == ["Can't be poured", "Ready to pour"]
     expect tab.texts(css("tbody td"))
       == ["Nitrate", "Bear Brook", "February 2027", "1,000 mL", "rosa", "Poured", "Mar 1, 2027"]
@@ -89,7 +90,9 @@ test "the record has the mixture that was poured last at its top" {
       wait(1m)
     }
 
-    expect lab.rosa.open_tab("/mixtures").texts(css("tbody td:nth-child(4)"))
-      == ["10 mL", "30 mL", "20 mL"]
+    tab = lab.rosa.open_tab("/mixtures")
+    expect tab.texts(css("tbody td:nth-child(4)")) == ["10 mL", "30 mL", "20 mL"]
+    tab.click(css("tbody tr:nth-child(2) a"))
+    expect tab.address() == "/mixtures/{ids[2]}"
   })
 }

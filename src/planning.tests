@@ -93,7 +93,8 @@ test "a researcher swaps a bottle for next month's first, and requests that" wit
     lab = stocked_lab()
     _ = lab.log(Sample { ..sample("2027-03-01", 300, 470.0), note: "Cloudy" })
     tab = open_planner(lab)
-    expect not tab.is_checked("Use Mar 1")
+    expect not tab.is_checked("Use Mar 1") and tab.count(css(".note")) == 0
+    expect tab.texts(css(".left-out strong")) == ["Mar 1"]
     tab.click("Use Feb 8")
     tab.click("Use Mar 1")
     expect tab.texts(css(".note")) == ["Mar 1: Cloudy"]

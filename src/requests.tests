@@ -3,6 +3,7 @@ import server/scenarios { becomes_true }
 import ./lab { stocked_lab }
 import ./main { play }
 import ./people { invited }
+import ./planning
 import ./pouring
 
 with scenarios
@@ -92,5 +93,18 @@ test "a poured mixture can't be changed or canceled" {
     ] {
       expect lab.rosa.send(call) fails e and e.message == "That mixture has already been poured."
     }
+  })
+}
+
+test "someone whose role has changed can still change and cancel their own request" {
+  play(() => {
+    lab = stocked_lab()
+    (ravi, ravi_id) = invited("ravi")
+    id = ravi.send(Server.planning.request(lab.choice(500), "Nitrate"))
+    lab.manager.send(Server.people.set_role(ravi_id, :field_staff))
+    ravi.send(Server.requests.rework(lab.order(id), 202))
+    expect lab.order(id).value.recipe.pours.map(pour => Int(pour.ml)) == [24, 96, 60, 22]
+    ravi.send(Server.requests.cancel(lab.order(id), "I've moved"))
+    expect lab.pour(id) fails e and e.message == "That request has been canceled."
   })
 }

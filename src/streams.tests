@@ -1,6 +1,7 @@
 import test_tabs { css }
 import server/scenarios
 import ./account { signed_in }
+import ./lab { stocked_lab }
 import ./main { play }
 import ./people { invited }
 
@@ -42,5 +43,30 @@ test "nobody else can add or edit a stream" {
     expect ann.send(Server.streams.add(other)) fails e and e.kind is :forbidden
     expect ann.send(Server.streams.update(id, Edit.of(details, other))) fails e
       and e.kind is :forbidden
+  })
+}
+
+test "a second stream's bottle and mixture go under its name, with its own reserve" with test_tabs {
+  play(() => {
+    lab = stocked_lab()
+    _ = lab.manager.send(Server.streams.add(StreamDetails { name: "Creek", usual_reserve_ml: 350 }))
+    tab = lab.manager.open_tab("/")
+    tab.click("Creek")
+    tab.click("Log a bottle")
+    expect tab.is_visible("A bottle from Creek")
+    tab.type("Volume (mL)", "800")
+    tab.type("The week's flow (m³)", "5")
+    tab.click("Put it on the shelf")
+    expect tab.texts(css(".limit")) == ["Makes up to 450 mL, limited by Mar 1"]
+
+    tab.click("Plan a mixture for March 2027")
+    tab.type("What it's for", "Sulfate")
+    tab.click("Request this mixture")
+    expect tab.is_visible("250 mL of Creek, March 2027") and tab.title() == "Sulfate"
+    tab.click("Record the pouring")
+    tab.click("Record it")
+    expect lab.remaining() == [1_000, 700, 950, 400]
+    expect lab.rosa.get("/bottles.csv").contains("Creek,2027-03-01,5.0,800,250,0,550,350,")
+    expect lab.rosa.get("/pours.csv").contains("Sulfate,Lab manager,Creek,2027-03,")
   })
 }
