@@ -4,8 +4,11 @@ import time { Date, YearMonth }
 // Whether a bottle may go in a month's mixture. Weeks straddle months, so that includes the seven
 // days on either side.
 pub fn is_near(month: YearMonth, collected_on: Date) -> Bool {
-  // The claims about a request call this too, so only this would notice it refusing everything.
-  claim if collected_on.year_month() == month { result }
+  // The claims about a request call this too. These show that it takes the month's own days, and
+  // none from beyond the months on either side.
+  spec months_apart = 12 * (collected_on.year - month.year) + collected_on.month - month.month
+  claim if months_apart == 0 { result }
+  claim if result { -1 <= months_apart <= 1 }
 
   time.days_between(month.first_day(), collected_on) >= -7
     and time.days_between(month.last_day(), collected_on) <= 7

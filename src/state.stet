@@ -37,7 +37,12 @@ pub fn Bottle.remaining_ml(self) -> Milliliters {
   @sample.volume_ml - @poured_ml - @spilled_ml
 }
 
-pub fn Bottle.is_untouched(self) -> Bool { @poured_ml == 0 and @spilled_ml == 0 }
+pub fn Bottle.is_untouched(self) -> Bool {
+  // The rules and the code both call this too.
+  claim result == (@remaining_ml() == @sample.volume_ml)
+
+  @poured_ml == 0 and @spilled_ml == 0
+}
 
 // A week is known by its Monday. The store refuses a second bottle for a stream's week.
 pub data BottleIndexes { week: store.Index<(Text, time.Date)> }
