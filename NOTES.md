@@ -5,6 +5,7 @@
 - **Who sets a reserve?** The brief doesn't say. The manager gives each stream a usual reserve, which each new bottle starts with, and can change any one bottle's.
 - **Should a request hold its water?** It doesn't, since the brief refuses a pouring that would *now* break a reserve. The planner warns when waiting requests want the same water.
 - **Can a pouring be undone?** No, since water can't be unmixed. One that's recorded by mistake stays on the record.
+- **What if a request changes after its sheet is printed?** The app records the pours that are on the manager's screen, and can't see the paper. It asks "Record the pouring of 500 mL?", but nothing says that the sheet in their hand is out of date. Should printing lock a request?
 - **Can a stream have two bottles in one week?** No, since that week's flow would count twice. So a bottle that's collected early, on the Sunday before its usual Monday, has to be logged under that Monday, with a note.
 - **What unit is a flow in?** Cubic meters for the week, to one decimal place. Only the ratios matter to the pours.
 
@@ -29,25 +30,29 @@ Only people whom a manager has invited can sign in, and a visitor sees nothing. 
 - A wetter week never gives less than a drier one, and a week with no flow gives nothing.
 - The largest mixture can be poured, and no larger one can. The bottle that limits it is one that a milliliter more would take below its reserve.
 - A mixture has water from one stream, and no week counts twice in it.
+- A request has just the bottles that were chosen for it. It's never removed, and keeps its requester, purpose, month and bottles.
+- Nobody requests, cancels or pours in another's name.
 
 ### Pouring
 - Only a manager records a pouring.
 - No pouring takes a bottle below its reserve. If one bottle is short, nothing is taken from any.
-- A pouring takes exactly its pour from each of its bottles, and nothing from any other.
+- A pouring takes exactly its pour from each of its bottles, and changes nothing else about any bottle.
 - A mixture is poured only once. One that's been poured or canceled never changes.
-- Nothing is poured by a flow that has since been corrected.
+- Nothing is poured by a flow or a date that has since been corrected.
+- A request or a pouring that fits is accepted from anyone who may make it.
 
 ### Bottles
 - A stream has at most one bottle for each week, Monday to Sunday.
 - What's left in a bottle is what was collected, less what was poured and spilled. It's never below zero.
 - Once water has left a bottle, it can't be removed, and its date and collected volume can't be changed.
-- Every change to a bottle is in its history, with who made it, and that's never rewritten.
+- Every change to a bottle is one line of its history, which says what happened, who did it, when, and what was left. That's never rewritten.
 
 ## Other rules
-- When two bottles are equally owed a leftover milliliter, it comes from the one with more to spare, and then from the earlier.
+- When two bottles are equally owed a leftover milliliter, it comes from the one that would have more to spare after the rest of its pour, and then from the earlier.
 - Rounding can ask a bottle for 1 mL more in one mixture than in a slightly larger one. So now and then an amount below the largest is refused, and the refusal names amounts that work.
 - If several bottles limit a mixture at once, the earliest is named.
 - A request that can't be made now is refused at once. One that later stops fitting stays in the list, marked, until it's changed or canceled.
+- A request's pours are worked out from the shelf as it is when the request arrives, so a correction in the last few seconds can make them differ from the planner's.
 - A request's pours stay as they were worked out. If one of its bottles has its flow or date corrected, the pours have to be updated before they're recorded. If one is removed, the request has to be made again.
 - A spill, or a raised reserve, can leave a bottle below its reserve. That only stops mixtures that need water from it. A spill can't be undone.
 - A bottle holds 1 to 20,000 mL, and a week's flow is 0 to 1,000,000,000 m³.
