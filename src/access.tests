@@ -37,7 +37,7 @@ test "only a manager can tell what a member's email address is" with scenarios {
       manager.send(Server.streams.add(StreamDetails { name: "Brook", usual_reserve_ml: 0 }))
     _ = worlds.secretly_either(
       owner: manager,
-      outsiders: [bo, anonymous()],
+      outsiders: [bo, invited("finn", :field_staff).0, anonymous()],
       () => manager.post_call(Server.people.invite("Ann", "ann@example.com", :researcher)),
       () => manager.post_call(Server.people.invite("Ann", "amy@example.com", :researcher)),
     )
