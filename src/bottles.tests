@@ -146,3 +146,17 @@ test "each role is refused what it may not do to a bottle" {
     expect lab.rosa.send(Server.bottles.remove(seen)) fails e and e.kind is :forbidden
   })
 }
+
+test "field staff can't drop a raised reserve by removing its bottle and logging it again" {
+  play(() => {
+    lab = stocked_lab()
+    _ = lab.manager.send(Server.bottles.set_reserve(lab.bottle_ids[1], Edit.of(100, 650)))
+    removing = Server.bottles.remove(Seen.of(lab.shelved()[1]))
+    expect lab.finn.send(removing) fails e
+      and e.message
+        == "This bottle keeps more than the usual reserve, so only the lab manager can remove it."
+    expect lab.shelved()[1].reserve_ml == 650
+    lab.manager.send(removing)
+    expect lab.remaining() == [1_000, 950, 400]
+  })
+}
