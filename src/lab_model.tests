@@ -101,6 +101,7 @@ pub fn Model.correct(edit self, by: Person, at: Int, label: Label) -> Answer {
 pub fn Model.remove(edit self, by: Person, at: Int) -> Answer {
   if by is :rosa | :ravi { return :forbidden }
   if @jars[at].left_ml != @jars[at].label.volume_ml { return :refused }
+  if by is not :manager and @jars[at].reserve_ml > @usual_reserve_ml { return :forbidden }
   @jars.remove(at)
   :accepted
 }

@@ -6,15 +6,18 @@ import ./roles { Role }
 import ./state { Bottle, Event, State }
 
 // A new bottle has its stream's usual reserve and all its water, and any other keeps what it had.
+// One that's removed would keep at least as much if it were logged again.
 pub fn leaves_reserves_and_water(before: State, after: State) -> Bool {
   after.bottles.all_changes(before.bottles, (_, old_bottle, new_bottle) => {
-    now = new_bottle else return true
-    if old_bottle is some(was) {
-      now.reserve_ml == was.reserve_ml
+    match (old_bottle, new_bottle) {
+      (some(was), some(now)) => now.reserve_ml == was.reserve_ml
         and now.poured_ml == was.poured_ml
         and now.spilled_ml == was.spilled_ml
-    } else {
-      now.is_untouched() and after.streams.get(now.stream_id)?.usual_reserve_ml == now.reserve_ml
+      (none, some(now)) => now.is_untouched()
+        and after.streams.get(now.stream_id)?.usual_reserve_ml == now.reserve_ml
+      (some(was), none) => after.streams.get(was.stream_id) is some(stream)
+        and stream.usual_reserve_ml >= was.reserve_ml
+      (none, none) => true
     }
   })
 }

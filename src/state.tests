@@ -107,6 +107,15 @@ test "only a manager changes a reserve, or takes water from a bottle" {
     .contains("changes a reserve")
 }
 
+test "only a manager removes a bottle that keeps more than the usual reserve" {
+  var before = sample_state()
+  before.bottles.put("first", Bottle { ..bottle_of(1), reserve_ml: 101 })
+  expect broken_from(before, :field_staff, db => force(edit db, "first", none))
+    .contains("changes a reserve")
+  expect broken_from(before, :manager, db => force(edit db, "first", none)) == ""
+  expect broken_from(before, :field_staff, db => force(edit db, "last", none)) == ""
+}
+
 test "once water has left a bottle, it stays gone, and the bottle keeps its date and volume" {
   used = Bottle { ..bottle_of(8), spilled_ml: 50 }
   new_flow = Bottle { ..used, sample: Sample { ..used.sample, flow: 99.0 } }
