@@ -16,6 +16,7 @@ Only people whom a manager has invited can sign in, and a visitor sees nothing. 
 | | Researcher | Field staff | Manager |
 |-|-|-|-|
 | Log a bottle, correct it or remove it | | yes | yes |
+| Remove a bottle that keeps more than the usual reserve | | | yes |
 | Request a mixture | yes | | yes |
 | Change a request's amount | their own | | their own |
 | Cancel a request, or update its pours | their own | | any |

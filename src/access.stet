@@ -38,6 +38,30 @@ pub fn bottle(db: State, id: Str) -> Bottle {
     else fail calls.not_found("That bottle isn't on the shelf. It may have been removed.")
 }
 
+// Logging it again would give it the usual reserve, and only a manager may lower one.
+pub fn may_remove(db: State, rank: Int, found: Bottle) -> Bool {
+  role = roles.with_rank(rank)
+  usual_ml = stream(db, found.stream_id).usual_reserve_ml
+  may(role, :log_bottles) and (found.reserve_ml <= usual_ml or may(role, :manage_shelf))
+}
+
+// Returns a bottle that the user may remove.
+pub fn bottle_to_remove(db: State, tx: Tx, id: Str) -> Bottle {
+  permit(tx, :log_bottles)
+  found = bottle(db, id)
+  if not found.is_untouched() {
+    fail calls.invalid("Water has left this bottle, so it has to stay on the record.")
+  }
+
+  if not may_remove(db, tx.role, found) {
+    fail calls.forbidden(
+      "This bottle keeps more than the usual reserve, so only the lab manager can remove it."
+    )
+  }
+
+  found
+}
+
 pub fn mixture(db: State, id: Str) -> Mixture {
   db.mixtures.get(id) else fail calls.not_found("There's no such mixture.")
 }

@@ -14,10 +14,11 @@ pub data BottleRecord {
   shelved: ShelfBottle,
   sample: Sample,
   is_untouched: Bool,
+  may_remove: Bool,
   history: List<Line>,  // newest first
 }
 
-export query one(_user: User, db: State, id: Text) -> BottleRecord {
+export query one(user: User, db: State, id: Text) -> BottleRecord {
   bottle = access.bottle(db, id)
   BottleRecord {
     stream_id: bottle.stream_id,
@@ -25,6 +26,7 @@ export query one(_user: User, db: State, id: Text) -> BottleRecord {
     shelved: shelf.shelved(id, bottle),
     sample: bottle.sample,
     is_untouched: bottle.is_untouched(),
+    may_remove: access.may_remove(db, user.role, bottle),
     history: history_of(db, id),
   }
 }

@@ -1,5 +1,7 @@
+import calls { Edit }
 import test_tabs { css }
 import server/scenarios { wait }
+import ./bottles
 import ./lab { stocked_lab }
 import ./main { play }
 
@@ -48,6 +50,16 @@ test "field staff remove a bottle that was a mistake, and a researcher gets no b
     expect finn.texts(css(".place span")) == ["1,000 mL", "No bottle", "950 mL", "400 mL"]
     rosa.reload()
     expect rosa.is_visible("That bottle isn't on the shelf. It may have been removed.")
+  })
+}
+
+test "once a bottle's reserve is raised, only the manager is offered its removal" {
+  play(() => {
+    lab = stocked_lab()
+    _ = lab.manager.send(Server.bottles.set_reserve(lab.bottle_ids[1], Edit.of(100, 101)))
+    address = "/bottles/{lab.bottle_ids[1]}"
+    expect lab.finn.open_tab(address).texts(css("main button")) == ["Correct"]
+    expect lab.manager.open_tab(address).is_visible("Remove")
   })
 }
 

@@ -48,13 +48,8 @@ export mutation correct(edit db: State, edit tx: Tx, id: Text, change: Edit<Samp
 
 // For a bottle that was logged by mistake.
 export mutation remove(edit db: State, edit tx: Tx, seen: Seen<ShelfBottle>) {
-  access.permit(tx, :log_bottles)
   id = seen.value.id
-  bottle = access.bottle(db, id)
-  if not bottle.is_untouched() {
-    fail calls.invalid("Water has left this bottle, so it has to stay on the record.")
-  }
-
+  bottle = access.bottle_to_remove(db, tx, id)
   seen.check_unchanged(shelf.shelved(id, bottle))
   db.remove_bottle(edit tx, id)
 }

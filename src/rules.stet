@@ -13,8 +13,8 @@ pub fn leaves_reserves_and_water(before: State, after: State) -> Bool {
       (some(was), some(now)) => now.reserve_ml == was.reserve_ml
         and now.poured_ml == was.poured_ml
         and now.spilled_ml == was.spilled_ml
-      (none, some(now)) => now.is_untouched()
-        and after.streams.get(now.stream_id)?.usual_reserve_ml == now.reserve_ml
+      (none, some(now)) =>
+        now.is_untouched() and after.streams.get(now.stream_id)?.usual_reserve_ml == now.reserve_ml
       (some(was), none) => after.streams.get(was.stream_id) is some(stream)
         and stream.usual_reserve_ml >= was.reserve_ml
       (none, none) => true

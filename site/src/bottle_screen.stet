@@ -62,7 +62,7 @@ view BottleButtons(record: BottleRecord, me: account.Me) {
         <button on.click={@open = :spill}>"Record a spill"</button>
       }
     }
-    if me.may.has(:log_bottles) and record.is_untouched {
+    if record.may_remove and record.is_untouched {
       <button
         class="ghost"
         on.click={
