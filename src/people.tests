@@ -1,5 +1,7 @@
+import calls { Edit }
+import tasks
 import test_tabs { open_tab }
-import server/scenarios { TestClient, anonymous, checkpoint }
+import server/scenarios { TestClient, anonymous, checkpoint, kill, start }
 import ./account { mailed_code, signed_in }
 import ./main { play }
 import ./people
@@ -57,5 +59,57 @@ test "a manager can disable another, even the first, but not themselves" with sc
     ann.send(Server.people.set_disabled(id_of(ann, "manager"), true))
     expect first.send(Server.people.list()) fails e and e.kind is :signed_out
     expect ann.send(Server.people.set_disabled(ann_id, true)) fails e and e.kind is :forbidden
+  })
+}
+
+const name_is_taken = "Someone in the lab already has that name. Add an initial to tell them apart."
+
+// The records only show a name, so whoever had another's could sign for them.
+test "nobody takes another's name, or is invited under it" with scenarios {
+  play(() => {
+    (manager, (rosa, _)) = (signed_in("manager"), invited("rosa"))
+    name = each("Lab manager", "LAB  Manager ", "Lab\u{a0}manager", "Lab manager\u{200b}")
+    expect rosa.send(Server.account.rename(Edit.of("rosa", name))) fails e
+      and e.message == name_is_taken
+    expect manager.send(Server.people.invite(name, "bo@example.com", :researcher)) fails e
+      and e.message == name_is_taken
+    _ = rosa.send(Server.account.rename(Edit.of("rosa", "Rosa")))
+    expect manager.send(Server.people.list()).map(it => copy it.name) == ["Lab manager", "Rosa"]
+  })
+}
+
+test "of two people who take one name at once, one gets it" with scenarios {
+  play(() => {
+    racers = ["ann", "bo"].map(name => {
+      invited(name).0.new_call(Server.account.rename(Edit.of(name, "Sam")))
+    })
+
+    statuses = simulate(only: [], () => tasks.map(racers, call => call.send().status()))
+    expect statuses.sorted() == [200, 400]
+  })
+}
+
+test "an invitation keeps its name when it's sent again, and frees it when it's withdrawn"
+    with scenarios {
+  play(() => {
+    manager = signed_in("manager")
+    for _ in 0..2 {
+      manager.send(Server.people.invite("Bo", "bo@example.com", :researcher))
+    }
+
+    manager.send(Server.people.withdraw(id_of(manager, "bo")))
+    expect manager.send(Server.people.invite("Bo", "bob@example.com", :researcher)) succeeds
+  })
+}
+
+test "each manager whom the settings add gets a name of their own" with scenarios {
+  play(() => {
+    for name in ["second", "third"] {
+      kill()
+      start(["ADMIN_EMAIL={name}@example.com"])
+    }
+
+    expect signed_in("third").send(Server.people.list()).map(it => copy it.name)
+      == ["Lab manager", "Lab manager 2", "Lab manager 3"]
   })
 }

@@ -28,7 +28,8 @@ test "two streams can't have the same name" {
   play(() => {
     manager = signed_in("manager")
     _ = manager.send(Server.streams.add(StreamDetails { name: "Bear Brook", usual_reserve_ml: 0 }))
-    again = StreamDetails { name: " bear  BROOK", usual_reserve_ml: 50 }
+    name = each(" bear  BROOK", "Bear\u{a0}Brook", "Bear\tBrook", "Bear Brook\u{200b}")
+    again = StreamDetails { name, usual_reserve_ml: 50 }
     expect manager.send(Server.streams.add(again)) fails e
       and e.message == "There's already a stream with that name."
   })
