@@ -77,6 +77,15 @@ test "only a manager can set someone else's name" {
   expect broken_rule(:field_staff, db => db.names.put("bo", "Bo")).contains("someone else's name")
 }
 
+test "no person or stream gets another's name" {
+  var before = sample_state()
+  for id in ["bo", "cy"] { before.names.put(id, "Sam") }
+  expect broken_from(before, :manager, db => db.names.put("ann", " sam")).contains("another's name")
+  expect broken_from(before, :manager, db => db.streams.put("creek", brook))
+    .contains("another's name")
+  expect broken_from(before, :manager, db => db.names.put(each("ann", "bo"), "Sam B.")) == ""
+}
+
 test "only a manager adds or edits a stream, and nobody removes one" {
   (id, creek) = (each("brook", "creek"), Stream { name: "Creek", usual_reserve_ml: 0 })
   expect broken_rule(:manager, db => db.streams.put(id, creek)) == ""
