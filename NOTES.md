@@ -32,7 +32,7 @@ Only people whom a manager has invited can sign in, and a visitor sees nothing. 
 - The largest mixture can be poured, and no larger one can. The bottle that limits it is one that a milliliter more would take below its reserve.
 - A mixture has water from one stream, and no week counts twice in it.
 - A request has just the bottles that were chosen for it. It's never removed, and keeps its requester, purpose, month and bottles.
-- Nobody requests, cancels or pours in another's name.
+- Nobody requests, cancels or pours in another's name. So nobody can take a name that's someone else's, or be invited under it, whatever its case or spacing.
 
 ### Pouring
 - Only a manager records a pouring.
@@ -60,4 +60,5 @@ Only people whom a manager has invited can sign in, and a visitor sees nothing. 
 - A bottle can't be dated before 1900, or on a day that hasn't yet begun anywhere.
 - A week is shown as missing if it has no bottle, under the weekday of its month's first bottle.
 - Canceling a request takes a reason, which everyone can read. Someone whose role changes can still change or cancel their own requests.
+- The records show each person's present name, which they can change. A disabled member's stays taken. A manager whom the settings add is "Lab manager", or "Lab manager 2" if that's taken.
 - A stream can be renamed but not removed, and no two have the same name, whatever their case or spacing.

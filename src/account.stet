@@ -1,15 +1,34 @@
 // Joining, signing in, and a user's own account.
 import calls { Edit }
+import error
 import server/backend { Password, Session, Tx, User }
 import ../share/joining { anyone_may_join }
 import ./access
 import ./account_mail
+import ./names
 import ./roles { Role }
 import ./state { database, State }
 
 pub type UserName = state.UserName
 
 pub fn name_of(db: State, user_id: Str) -> UserName { db.names.get(user_id) else "Someone" }
+
+const taken_message = "Someone in the lab already has that name. Add an initial to tell them apart."
+
+pub fn is_name_taken(db: State, name: Str, except_id: Str) -> Bool {
+  key = names.key(name)
+  for row in db.names.all() {
+    if row.key() != except_id and names.key(row.value()) == key { return true }
+  }
+
+  false
+}
+
+// The records show a name and nothing else, so whoever had another's could sign for them.
+pub fn set_name(edit db: State, user_id: Str, name: UserName) {
+  if is_name_taken(db, name, user_id) { fail calls.invalid(taken_message) }
+  db.names.put(user_id, name)
+}
 
 // `may` lists what their role allows, so that the page doesn't test roles itself.
 pub data Me { name: UserName, role: Role, may: List<access.Action> }
@@ -21,7 +40,7 @@ export query me(user: User, db: State) -> Me {
 // The first manager's account starts with no name of their own.
 export mutation rename(edit db: State, edit tx: Tx, change: Edit<UserName>) -> UserName {
   name = change.over(name_of(db, tx.user_id))
-  db.names.put(tx.user_id, name)
+  set_name(edit db, tx.user_id, name)
   name
 }
 
@@ -41,7 +60,7 @@ export mutation join(
   if not anyone_may_join { fail calls.forbidden("You need an invitation to join.") }
   account_mail.check_can_send()
   backend.sign_up_with_code(edit session, email, password, code, database, (draft, user) => {
-    draft.state.names.insert(user.id, name)
+    set_name(edit draft.state, user.id, name) catch _ { fail error.bad_request(taken_message) }
   })
 }
 

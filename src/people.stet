@@ -21,8 +21,21 @@ pub fn add_first_manager() {
     "ADMIN_PASSWORD",
     database,
     Role.manager.rank(),
-    (draft, manager) => { draft.state.names.insert(manager.id, "Lab manager") },
+    (draft, manager) => {
+      draft.state.names.insert(manager.id, unused_title(draft.state))
+    },
   )
+}
+
+// What a manager is called until they give their own name.
+fn unused_title(db: State) -> UserName {
+  var title = "Lab manager", number = 1
+  while account.is_name_taken(db, title, "") {
+    number += 1
+    title = "Lab manager {number}"
+  }
+
+  title
 }
 
 pub data Person {
@@ -61,7 +74,7 @@ Invitation is backend.Change {
   fn save(self, staff: Staff, edit db: State, edit tx: Tx) {
     member = password_reset.invite(edit tx, @email, members.as_staff(staff), database)
     members.set_role(edit tx, member.id, @role.rank(), members.as_staff(staff), database)
-    db.names.put(member.id, @name)
+    account.set_name(edit db, member.id, @name)
   }
 }
 

@@ -8,12 +8,20 @@ import ./state { Bottle, Event, State }
 
 // Two people or two streams that already share a name can keep it.
 pub fn keeps_names_apart(before: State, after: State) -> Bool {
-  after.names.all_new_values(before.names, name => names.key(name), key => {
-    after.names.all().values().count(name => names.key(name) == key) == 1
-  })
-    and after.streams.all_new_values(before.streams, stream => names.key(stream.name), key => {
-      after.streams.all().values().count(stream => names.key(stream.name) == key) == 1
-    })
+  after.names.all_new_values(
+    before.names,
+    name => names.key(name),
+    key => {
+      after.names.all().values().count(name => names.key(name) == key) == 1
+    },
+  )
+    and after.streams.all_new_values(
+      before.streams,
+      stream => names.key(stream.name),
+      key => {
+        after.streams.all().values().count(stream => names.key(stream.name) == key) == 1
+      },
+    )
 }
 
 // A new bottle has its stream's usual reserve and all its water, and any other keeps what it had.

@@ -1,9 +1,9 @@
 // The streams that the lab samples.
 import calls { Edit }
-import unicode
 import server/backend { Tx, User }
 import ../share/measures { Milliliters }
 import ./access
+import ./names
 import ./state { State, Stream, StreamName }
 
 pub data StreamDetails { name: StreamName, usual_reserve_ml: Milliliters }
@@ -38,15 +38,12 @@ export mutation update(
 }
 
 fn save(edit db: State, id: Str, details: StreamDetails) {
-  name = name_key(details.name)
+  key = names.key(details.name)
   for row in db.streams.all() {
-    if row.key() != id and name_key(row.value().name) == name {
+    if row.key() != id and names.key(row.value().name) == key {
       fail calls.invalid("There's already a stream with that name.", field: "name")
     }
   }
 
   db.streams.put(id, Stream { name: details.name, usual_reserve_ml: details.usual_reserve_ml })
 }
-
-// Names that differ only in their case or their spacing would look like one stream.
-fn name_key(name: Str) -> Text { unicode.name_key(name).replace(" ", "") }
