@@ -127,6 +127,24 @@ test "a yes to one amount doesn't record another that was requested meanwhile" {
   })
 }
 
+// The total is the same on the paper and on the screen, so only the pours can tell them apart.
+test "a manager who poured by an older printout is asked about the pours as they are now" {
+  play(() => {
+    lab = stocked_lab()
+    id = lab.request(500)
+    expect open_sheet(lab, id).texts(css(".pour")) == ["59 mL", "238 mL", "149 mL", "54 mL"]
+    lab.correct_first_flow()
+    lab.rosa.send(Server.requests.rework(lab.order(id), 500))
+
+    tab = open_sheet(lab, id)
+    tab.click("Record the pouring")
+    expect tab.has_text(
+      css("dialog"),
+      "Check that you poured 55 mL from Feb 1, 240 mL from Feb 8, 150 mL from Feb 15, and 55 mL from Feb 22, since a request can change after it's printed.",
+    )
+  })
+}
+
 test "a closed mixture says who closed it and when, on its sheet and in the list" {
   play(() => {
     lab = stocked_lab()
