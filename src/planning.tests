@@ -238,7 +238,7 @@ type SmallVolume = Int where 1 <= it <= 60
 type SmallFlow = Int where 0 <= it <= 6
 data Week { volume_ml: SmallVolume, flow: SmallFlow, is_left_out: Bool }
 
-test "the pours that the planner shows are those on the sheet, and those that leave the bottles" (
+test "the pours that the planner shows are on the sheet and in the question, and leave the bottles" (
   weeks: [Week; 4],
   wanted_ml: SmallVolume,
 ) with test_tabs {
@@ -276,10 +276,15 @@ test "the pours that the planner shows are those on the sheet, and those that le
     expect tab.is_visible("Ready to pour") and tab.texts(css("tbody tr")) == planned
 
     tab.click("Record the pouring")
+    question = tab.texts(css("dialog")).join(" ")
     tab.click("Record it")
+    expect question.split_text(" mL from ").list().size == shares.count(it => it.ml > 0) + 1
     for at, bottle in lab.shelved() {
       poured_ml = shares.filter(it => it.jar_id == bottle.id).sum(it => it.ml)
       expect bottle.remaining_ml == weeks[at].volume_ml - poured_ml
+      if poured_ml > 0 {
+        expect question.contains(" {poured_ml} mL from Feb {1 + 7 * at}")
+      }
     }
   })
 }
