@@ -5,7 +5,7 @@
 - **Who sets a reserve?** The brief doesn't say. The manager gives each stream a usual reserve, which each new bottle starts with, and can change any one bottle's.
 - **Should a request hold its water?** It doesn't, since the brief refuses a pouring that would *now* break a reserve. The planner warns when waiting requests want the same water.
 - **Can a pouring be undone?** No, since water can't be unmixed. One that's recorded by mistake stays on the record.
-- **What if a request changes after its sheet is printed?** The app records the pours that are on the manager's screen, and can't see the paper. It asks "Record the pouring of 500 mL?", but nothing says that the sheet in their hand is out of date. Should printing lock a request?
+- **What if a request changes after its sheet is printed?** The app records the pours that are on the manager's screen, and can't see the paper. Its question lists each pour, to check against the paper. But if they've already poured by the old sheet, or the request has been canceled, the water can only be recorded as a spill from each bottle. Should printing lock a request?
 - **Can a stream have two bottles in one week?** No, since that week's flow would count twice. So a bottle that's collected early, on the Sunday before its usual Monday, has to be logged under that Monday, with a note.
 - **What unit is a flow in?** Cubic meters for the week, to one decimal place. Only the ratios matter to the pours.
 

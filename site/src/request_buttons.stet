@@ -1,8 +1,9 @@
 // What can be done to a request that's waiting, by those who may.
 import calls
+import locale
 import widgets/dialog { Dialog }
 import widgets/toasts
-import ../../share/recipes
+import ../../share/recipes { Pour }
 import ../../share/shelved
 import ../../src/mixtures { Sheet }
 import ../../src/pouring
@@ -50,7 +51,7 @@ view RecordButton(sheet: Sheet) {
     disabled={sheet.summary.stage is :blocked}
     on.click={
       question = "Record the pouring of {words.ml(sheet.summary.total_ml)}?"
-      detail = "Each bottle goes down by its pour. This can't be undone."
+      detail = "Check that you poured {listed(sheet.order.recipe.pours)}, since a request can change after it's printed. This can't be undone."
       if await dialog.confirm(question, detail: detail, accept: "Record it") {
         await Server.pouring.record(@decision.seen)
         toasts.show("The pouring is recorded.", kind: :success)
@@ -59,6 +60,11 @@ view RecordButton(sheet: Sheet) {
   >
     "Record the pouring"
   </button>
+}
+
+fn listed(pours: [Pour]) -> Text {
+  given = pours.filter(pour => pour.ml > 0)
+  locale.list(given.map(pour => "{words.ml(pour.ml)} from {words.day(pour.collected_on)}"))
 }
 
 view AmountDialog(sheet: Sheet, on.close) {
