@@ -180,6 +180,33 @@ test "the planner warns of a week that has no bottle" with test_tabs {
   })
 }
 
+test "a week that's collected late, in the next month, is missing until it's ticked"
+    with test_tabs {
+  play(() => {
+    lab = empty_lab()
+    for date in ["06-01", "06-08", "06-15", "06-22", "07-01"] {
+      _ = lab.log(sample("2026-{date}", 500, 10.0))
+    }
+
+    tab = lab.rosa.open_tab("/plan/{lab.stream_id}/2026-06")
+    expect tab.texts(css(".alert"))
+      == ["This won't stand for the whole month, since it has no bottle for Jun 29."]
+    tab.click("Use Jul 1")
+    expect tab.count(css(".alert")) == 0
+  })
+}
+
+test "the planner warns of a mixture that has none of its month's water" with test_tabs {
+  play(() => {
+    lab = stocked_lab()
+    tab = lab.rosa.open_tab("/plan/{lab.stream_id}/2027-03")
+    tab.click("Use Feb 22")
+    expect tab.texts(css(".alert")) == [
+      "This won't stand for the whole month, since it has no bottle for Mar 1, Mar 8, Mar 15, Mar 22, and Mar 29.",
+    ]
+  })
+}
+
 test "the planner names its month, and shows each bottle as it stands" with test_tabs {
   play(() => {
     lab = stocked_lab()
