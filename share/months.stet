@@ -23,6 +23,12 @@ pub fn uncovered_days(month: YearMonth, collected: [Date]) -> List<Date> {
   })
 }
 
+// Returns the days whose bottles a mixture would also need, to stand for the whole month.
+pub fn missing_from_mixture(month: YearMonth, offered: [Date], chosen: [Date]) -> List<Date> {
+  left_out = offered.filter(day => day.year_month() == month and not chosen.has(day))
+  (uncovered_days(month, offered) + left_out).sorted()
+}
+
 // A date for a refusal's message, such as "Mar 1, 2027". The server doesn't know the reader's
 // locale.
 pub fn written(day: Date) -> Text {

@@ -25,3 +25,52 @@ test "a week is uncovered unless it has a bottle, even a late one or next month'
 }
 
 expect written(day("2027-12-06")) == "Dec 6, 2027"
+
+// ## What a mixture lacks, for drawn months, collecting days and ticks
+
+type MonthNumber = Int where 1 <= it <= 12
+type DaysLate = Int where 0 <= it <= 6
+type Fate = ticked | unticked | missed
+data Week { days_late: DaysLate, fate: Fate }
+
+// Returns the days of the bottles that the planner would offer, and of those that are ticked.
+fn days_of(month: YearMonth, weeks: [Week]) -> (List<Date>, List<Date>) {
+  var offered = List<Date>(), chosen = List<Date>()
+  for at, week in weeks {
+    date = month.first_day().monday().plus_days(7 * (at - 1) + week.days_late)
+      else panic("that's a date")
+    if week.fate is :missed or not is_near(month, date) { continue }
+    offered.push(date)
+    if week.fate is :ticked { chosen.push(date) }
+  }
+
+  (offered, chosen)
+}
+
+test "every whole week that a mixture lacks is named, and no week that it has" (
+  number: MonthNumber,
+  weeks: [Week; 8],
+) {
+  month = YearMonth { year: 2027, month: number }
+  (offered, chosen) = days_of(month, weeks)
+  if chosen.is_empty() { return }
+  named = missing_from_mixture(month, offered, chosen).map(it => it.monday())
+  mondays = month.first_day().through(month.last_day()).map(it => it.monday())
+  for monday in mondays {
+    if chosen.any(it => it.monday() == monday) {
+      expect not named.has(monday)
+    } else if mondays.count(it => it == monday) == 7 {
+      expect named.count(it => it == monday) == 1
+    }
+  }
+}
+
+test "another month's bottle makes no difference until it's ticked" (
+  number: MonthNumber,
+  weeks: [Week; 8],
+) {
+  month = YearMonth { year: 2027, month: number }
+  (offered, chosen) = days_of(month, weeks)
+  fewer = offered.filter(it => it.year_month() == month or chosen.has(it))
+  expect missing_from_mixture(month, offered, chosen) == missing_from_mixture(month, fewer, chosen)
+}

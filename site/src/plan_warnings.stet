@@ -8,10 +8,8 @@ import ../../src/planning { Choices }
 import ./words
 
 pub fn all(month: YearMonth, choices: Choices, chosen: [ShelfBottle], pours: [Pour]) -> List<Text> {
-  left_out =
-    choices.bottles.filter(it => it.collected_on.year_month() == month and not chosen.has(it))
-  gaps = months.uncovered_days(month, choices.bottles.map(it => it.collected_on))
-  missing = (gaps + left_out.map(it => it.collected_on)).sorted()
+  offered = choices.bottles.map(it => it.collected_on)
+  missing = months.missing_from_mixture(month, offered, chosen.map(it => it.collected_on))
   too_small = pours.filter(pour => pour.ml == 0 and pour.flow.units > 0).map(it => it.collected_on)
   contested =
     pours.filter(pour => is_contested(pour, chosen, choices.wanted)).map(it => it.collected_on)
