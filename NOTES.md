@@ -58,7 +58,7 @@ Only people whom a manager has invited can sign in, and a visitor sees nothing. 
 - A spill, or a raised reserve, can leave a bottle below its reserve. That only stops mixtures that need water from it. A spill can't be undone.
 - A bottle holds 1 to 20,000 mL, and a week's flow is 0 to 1,000,000,000 m³.
 - A bottle can't be dated before 1900, or on a day that hasn't yet begun anywhere.
-- A week is shown as missing if it has no bottle, under the weekday of its month's first bottle.
+- A week is shown as missing if it has no bottle, under the weekday of its month's first bottle. The planner warns of each such week, and of one whose bottle isn't ticked, even if that's in the next month or the last.
 - Canceling a request takes a reason, which everyone can read. Someone whose role changes can still change or cancel their own requests.
 - The records show each person's present name, which they can change. A disabled member's stays taken. A manager whom the settings add is "Lab manager", or "Lab manager 2" if that's taken.
 - A stream can be renamed but not removed, and no two have the same name, whatever their case or spacing.

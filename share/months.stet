@@ -15,9 +15,10 @@ pub fn is_near(month: YearMonth, collected_on: Date) -> Bool {
 }
 
 // Returns the days in a month when a bottle was due, but whose week has none. A bottle is due on
-// the same weekday as the month's first. `collected` has to include the days near the month.
+// the same weekday as the month's first, or if it has none, as the first that's near it.
 pub fn uncovered_days(month: YearMonth, collected: [Date]) -> List<Date> {
-  first = collected.filter(day => day.year_month() == month).min() else return []
+  own = collected.filter(day => day.year_month() == month)
+  first = own.min() else collected.min() else return []
   month.first_day().through(month.last_day()).filter(day => {
     day.weekday() == first.weekday() and not collected.any(other => other.monday() == day.monday())
   })
@@ -26,7 +27,7 @@ pub fn uncovered_days(month: YearMonth, collected: [Date]) -> List<Date> {
 // Returns the days whose bottles a mixture would also need, to stand for the whole month.
 pub fn missing_from_mixture(month: YearMonth, offered: [Date], chosen: [Date]) -> List<Date> {
   left_out = offered.filter(day => day.year_month() == month and not chosen.has(day))
-  (uncovered_days(month, offered) + left_out).sorted()
+  (uncovered_days(month, left_out + chosen) + left_out).sorted()
 }
 
 // A date for a refusal's message, such as "Mar 1, 2027". The server doesn't know the reader's

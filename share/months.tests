@@ -21,7 +21,8 @@ test "a month and the days near it touch at most eight weeks" {
 test "a week is uncovered unless it has a bottle, even a late one or next month's" {
   collected = ["2027-04-01", "2027-03-17", "2027-03-08"].map(day)
   expect uncovered_days(march, collected) == ["2027-03-01", "2027-03-22"].map(day)
-  expect uncovered_days(march, [day("2027-02-22")]).is_empty()
+  expect uncovered_days(march, [day("2027-04-01")]).map(it => Int(it.day)) == [4, 11, 18, 25]
+  expect uncovered_days(march, []).is_empty()
 }
 
 expect written(day("2027-12-06")) == "Dec 6, 2027"
