@@ -110,6 +110,20 @@ test "a researcher swaps a bottle for next month's first, and requests that" wit
   })
 }
 
+test "a plan is still there after a look at one of its bottles" with test_tabs {
+  play(() => {
+    tab = open_planner(stocked_lab())
+    tab.click("Use Feb 8")
+    tab.type("Amount (mL)", "530")
+    tab.type("What it's for", "Sulfate")
+    tab.click(css("tbody a", text: "Feb 15"))
+    tab.back()
+    expect tab.texts(css(".pour")) == ["120 mL", "300 mL", "110 mL"]
+    tab.click("Request this mixture")
+    expect tab.is_visible("530 mL of Bear Brook, February 2027") and tab.title() == "Sulfate"
+  })
+}
+
 test "the planner warns of other requests, tiny shares and an empty choice" with test_tabs {
   play(() => {
     lab = stocked_lab()
