@@ -329,3 +329,38 @@ test "the pours that the planner shows are on the sheet and in the question, and
     }
   })
 }
+
+type Position = Int where 0 <= it <= 4
+type Move = tick(Position) | type_amount(SmallVolume) | slide(SmallVolume) | use_largest
+type Absence = reload | link_and_back
+
+test "whatever is chosen in the planner outlasts a reload, or a link and Back" (
+  moves: [Move; 4],
+  absence: Absence,
+) with test_tabs {
+  set_time_limit(5m)
+  play(() => {
+    lab = stocked_lab()
+    _ = lab.log(sample("2027-03-01", 300, 470.0))
+    tab = open_planner(lab)
+    for move in moves {
+      match move {
+        :tick(at) => tab.click("Use {["Feb 1", "Feb 8", "Feb 15", "Feb 22", "Mar 1"][at]}")
+        :type_amount(ml) => tab.type("Amount (mL)", "{ml}")
+        :slide(ml) => tab.type("Slide to choose an amount", "{ml}")
+        :use_largest => tab.click("Use the largest")
+      }
+    }
+
+    planned = tab.screen()
+    match absence {
+      :reload => tab.reload()
+      :link_and_back => {
+        tab.click("Mixtures")
+        tab.back()
+      }
+    }
+
+    expect tab.screen() == planned
+  })
+}
