@@ -113,9 +113,9 @@ test "a researcher swaps a bottle for next month's first, and requests that" wit
 test "a plan is still there after a look at one of its bottles" with test_tabs {
   play(() => {
     tab = open_planner(stocked_lab())
+    tab.type("What it's for", "Sulfate")
     tab.click("Use Feb 8")
     tab.type("Amount (mL)", "530")
-    tab.type("What it's for", "Sulfate")
     tab.click(css("tbody a", text: "Feb 15"))
     tab.back()
     expect tab.texts(css(".pour")) == ["120 mL", "300 mL", "110 mL"]

@@ -14,16 +14,31 @@ import ./plan_warnings
 import ./pour_table { PourTable }
 import ./words
 
-view PlannerScreen(stream_id: Text, month: YearMonth) at "/plan/{stream_id}/{month}" in Shell {
+// The plan is in the address, so that it outlasts a reload or a look at a bottle. `ticked` and
+// `unticked` have the ids of the bottles whose boxes were changed.
+view PlannerScreen(
+  stream_id: Text,
+  month: YearMonth,
+  edit ml: Amount = 250,
+  edit ticked: List<Text> = [],
+  edit unticked: List<Text> = [],
+) at "/plan/{stream_id}/{month}" in Shell {
   live me = await Server.account.me()
   live choices = await Server.planning.choices(stream_id, month)
 
-  // The month's own bottles start ticked, even one that's logged while this is open.
-  var ticks = Map<Text, Bool>()
-  var total_ml: Amount? = 250
+  // The field can be blank, which the address can't say, so that keeps the last amount.
+  var total_ml: Amount? = @ml
 
-  live chosen =
-    @choices.bottles.filter(it => @ticks.get(it.id) else (it.collected_on.year_month() == month))
+  task remember_amount {
+    restart on @total_ml
+
+    if @total_ml is some(amount) { @ml = amount }
+  }
+
+  // The month's own bottles start ticked, even one that's logged while this is open.
+  live chosen = @choices.bottles.filter(it => {
+    @ticked.has(it.id) or (it.collected_on.year_month() == month and not @unticked.has(it.id))
+  })
   live limit = shelved.limit_of(@chosen)
   live pours = if @total_ml is some(amount) and @limit is not none {
     recipes.pours_for(@chosen, amount)
@@ -32,6 +47,12 @@ view PlannerScreen(stream_id: Text, month: YearMonth) at "/plan/{stream_id}/{mon
   }
 
   live warnings = plan_warnings.all(month, @choices, @chosen, @pours)
+
+  fn tick(id: Text, is_chosen: Bool) {
+    @ticked.retain(other => other != id)
+    @unticked.retain(other => other != id)
+    if is_chosen { @ticked.push(id) } else { @unticked.push(id) }
+  }
 
   <title>"A mixture for {words.month(month)}"</title>
   <header>
@@ -50,7 +71,7 @@ view PlannerScreen(stream_id: Text, month: YearMonth) at "/plan/{stream_id}/{mon
       chosen={@chosen}
       pours={@pours}
       limiting_id={@limit.map(it => copy @chosen[it.bottle].id)}
-      on.tick={@ticks[value.0] = value.1}
+      on.tick={tick(value.0, value.1)}
     />
     <aside class="card stack">
       <LimitSummary bottles={@chosen}/>
@@ -101,6 +122,7 @@ view RequestForm(stream_id: Text, month: YearMonth, chosen: List<ShelfBottle>, t
   live can_be_made = total_ml is some(amount) and recipes.work_out(chosen, amount) is not none
 
   <form
+    key={(stream_id, month)}
     on.submit={
       amount = total_ml else return
       choice = Choice {
