@@ -78,6 +78,21 @@ test "a request that has lost a bottle can only be canceled" {
   })
 }
 
+test "a request whose bottle turns out to be another month's can only be canceled" {
+  play(() => {
+    lab = stocked_lab()
+    id = lab.request(500)
+    change = Edit.of(sample("2027-02-01", 1_000, 120.0), sample("2027-01-02", 1_000, 120.0))
+    _ = lab.finn.send(Server.bottles.correct(lab.bottle_ids[0], change))
+    tab = lab.rosa.open_tab("/mixtures/{id}")
+    expect tab.texts(css("aside button")) == ["Cancel the request"]
+    expect tab.count(css(".largest")) == 0
+    expect tab.is_visible(
+      "One of its bottles is no longer on this month's shelf, so it has to be requested again."
+    )
+  })
+}
+
 test "updating the pours is offered when it would help, to those who may" {
   play(() => {
     lab = stocked_lab()
