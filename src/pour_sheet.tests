@@ -2,8 +2,9 @@
 import calls { Edit, Seen }
 import test_tabs { BrowserTab, css }
 import server/scenarios { wait }
-import ./bottles
-import ./lab { Lab, sample, stocked_lab }
+import ../share/measures { Flow }
+import ./bottles { Sample }
+import ./lab { Lab, day, sample, stocked_lab }
 import ./main { play }
 import ./requests
 
@@ -184,4 +185,47 @@ test "a closed mixture says who closed it and when, on its sheet and in the list
       "Nitrate Bear Brook February 2027 500 mL rosa Poured Mar 2, 2027",
     ]
   })
+}
+
+// ## What's offered, after a drawn mishap to one of its bottles
+
+type DaysEarlier = Int where 1 <= it <= 14
+type WholeFlow = Int where 0 <= it <= 2_000
+type Loss = Int where 1 <= it <= 1_000
+type Mishap = redated(DaysEarlier) | new_flow(WholeFlow) | spilled(Loss) | removed
+
+fn befall(lab: Lab, mishap: Mishap) {
+  was = sample("2027-02-01", 1_000, 120.0)
+  now = match mishap {
+    :spilled(ml) => return lab.spill(0, ml)
+    :removed => return lab.finn.send(Server.bottles.remove(Seen.of(lab.shelved()[0])))
+    :new_flow(flow) => Sample { ..was, flow: Flow.units(10 * flow) }
+    :redated(days) => Sample { ..was, collected_on: day("2027-01-{32 - days}") }
+  }
+
+  _ = lab.finn.send(Server.bottles.correct(lab.bottle_ids[0], Edit.of(was, now)))
+}
+
+test "a sheet offers just the changes that the server then accepts" (mishap: Mishap) {
+  set_time_limit(5m)
+  play(() => {
+    lab = stocked_lab()
+    id = lab.request(500)
+    befall(lab, mishap)
+    tab = lab.rosa.open_tab("/mixtures/{id}")
+    is_blocked = tab.is_visible("Can't be poured")
+    offered = (tab.is_visible("Update the pours"), tab.is_visible("Change the amount"))
+    largest = tab.texts(css(".largest strong")).map(it => it.replace(",", "").replace(" mL", ""))
+
+    accepts = [500, 1].map(total_ml => is_accepted(lab, id, total_ml))
+    expect offered == (is_blocked and accepts[0], accepts[1])
+    for figure in largest {
+      total_ml = figure.to_int() else panic("that's a number")
+      expect is_accepted(lab, id, total_ml) and not is_accepted(lab, id, total_ml + 1)
+    }
+  })
+}
+
+fn is_accepted(lab: Lab, id: Str, total_ml: Int) -> Bool {
+  lab.rosa.post_call(Server.requests.rework(lab.order(id), total_ml)).status() == 200
 }
