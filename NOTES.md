@@ -55,7 +55,7 @@ Only people whom a manager has invited can sign in, and a visitor sees nothing. 
 - The planner keeps its ticks and its amount in the address, so they outlast a reload or Back, and a link to it shares the plan.
 - A request that can't be made now is refused at once. One that later stops fitting stays in the list, marked, until it's changed or canceled.
 - A request's pours are worked out from the shelf as it is when the request arrives, so a correction in the last few seconds can make them differ from the planner's.
-- A request's pours stay as they were worked out. If one of its bottles has its flow or date corrected, the pours have to be updated before they're recorded. If one is removed, the request has to be made again.
+- A request's pours stay as they were worked out. If one of its bottles has its flow or date corrected, the pours have to be updated before they're recorded. If one is removed, or dated out of its month's reach, the request has to be made again.
 - A spill, or a raised reserve, can leave a bottle below its reserve. That only stops mixtures that need water from it. A spill can't be undone.
 - A bottle holds 1 to 20,000 mL, and a week's flow is 0 to 1,000,000,000 m³.
 - A bottle can't be dated before 1900, or on a day that hasn't yet begun anywhere.

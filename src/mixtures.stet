@@ -1,6 +1,7 @@
 // Reading the mixtures that have been requested.
 import time { YearMonth }
 import server/backend { User }
+import ../share/months
 import ../share/recipes { Order }
 import ../share/shelved { ShelfBottle }
 import ./access
@@ -26,11 +27,13 @@ pub data Summary {
   closed: Signature?,
 }
 
-// `bottles` and `obstacles` are empty unless it's waiting.
+// `bottles` and `obstacles` are empty unless it's waiting. `has_its_bottles` says that they're all
+// still on its month's shelf, so that its pours can be worked out again.
 pub data Sheet {
   summary: Summary,
   order: Order,
   bottles: List<ShelfBottle>,
+  has_its_bottles: Bool,
   obstacles: List<Text>,
   why_canceled: Text?,
   may_cancel: Bool,
@@ -61,10 +64,13 @@ export query sheet(user: User, db: State, id: Text) -> Sheet {
 
   mixture = access.mixture(db, id)
   is_waiting = mixture.status is :waiting
+  bottles: List<ShelfBottle> = if is_waiting { bottles_in(db, mixture) } else { [] }
+  near_count = bottles.count(bottle => months.is_near(mixture.month, bottle.collected_on))
   Sheet {
     summary: summary(db, id, mixture),
     order: Order { id, recipe: mixture.recipe },
-    bottles: if is_waiting { bottles_in(db, mixture) } else { [] },
+    bottles,
+    has_its_bottles: near_count == mixture.recipe.pours.size,
     obstacles: if is_waiting { pouring.obstacles(db, mixture.recipe) } else { [] },
     why_canceled: if mixture.status is :canceled(_, reason) { reason } else { none },
     may_cancel: access.may_cancel(user.id, user.role, mixture),

@@ -14,9 +14,8 @@ import ./words
 pub view RequestButtons(sheet: Sheet, may_pour: Bool) {
   live decision = calls.deciding_on(sheet.order)
   live total_ml = sheet.order.recipe.total_ml
-  live is_whole = sheet.bottles.size == sheet.order.recipe.pours.size
   live would_update_help = sheet.summary.stage is :blocked
-    and @is_whole
+    and sheet.has_its_bottles
     and recipes.work_out(sheet.bottles, @total_ml) is not none
   var is_changing = false
   var is_canceling = false
@@ -28,7 +27,7 @@ pub view RequestButtons(sheet: Sheet, may_pour: Bool) {
         "Update the pours"
       </button>
     }
-    if sheet.may_change_amount and @is_whole {
+    if sheet.may_change_amount and sheet.has_its_bottles {
       <button on.click={@is_changing = true}>"Change the amount"</button>
     }
     if sheet.may_cancel {

@@ -37,7 +37,13 @@ view SheetScreen(id: Text) at "/mixtures/{id}" in Shell {
     <aside class="card stack">
       <Progress sheet={@sheet}/>
       if @summary.closed is none {
-        if @sheet.bottles.size == @pours.size { <LimitSummary bottles={@sheet.bottles}/> }
+        if @sheet.has_its_bottles {
+          <LimitSummary bottles={@sheet.bottles}/>
+        } else {
+          <p class="muted">
+            "One of its bottles is no longer on this month's shelf, so it has to be requested again."
+          </p>
+        }
         <RequestButtons sheet={@sheet} may_pour={@me.may.has(:record_pouring)}/>
       }
     </aside>
