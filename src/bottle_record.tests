@@ -112,3 +112,19 @@ test "saying no to removing a bottle leaves it on the shelf" {
     expect lab.remaining() == [1_000, 700, 950, 400]
   })
 }
+
+test "a correction can still be saved if water leaves the bottle while it's being typed" {
+  play(() => {
+    lab = stocked_lab()
+    tab = lab.finn.open_tab("/bottles/{lab.bottle_ids[0]}")
+    tab.click("Correct")
+    tab.type("Volume (mL)", "990")
+    tab.type("Note", "Ice on the weir")
+    lab.pour(lab.request(500))
+    wait(15s)
+    expect tab.is_visible("Water has left it, so its date and its volume are fixed.")
+    expect tab.value("Volume (mL)") == "1000"
+    tab.click("Save")
+    expect tab.count(css("dialog form")) == 0 and lab.shelved()[0].note == "Ice on the weir"
+  })
+}
