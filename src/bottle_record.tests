@@ -2,7 +2,7 @@ import calls { Edit }
 import test_tabs { css }
 import server/scenarios { wait }
 import ./bottles
-import ./lab { stocked_lab }
+import ./lab { sample, stocked_lab }
 import ./main { play }
 
 with scenarios, test_tabs
@@ -126,5 +126,23 @@ test "a correction can still be saved if water leaves the bottle while it's bein
     expect tab.value("Volume (mL)") == "1000"
     tab.click("Save")
     expect tab.count(css("dialog form")) == 0 and lab.shelved()[0].note == "Ice on the weir"
+  })
+}
+
+// Each field that locks is as it was, or has a new entry, or has been cleared.
+test "whatever has been typed when a bottle locks, its new flow and note are saved" {
+  play(() => {
+    lab = stocked_lab()
+    tab = lab.finn.open_tab("/bottles/{lab.bottle_ids[0]}")
+    tab.click("Correct")
+    tab.type("Collected on", each("2027-02-01", "2027-02-03", ""))
+    tab.type("Volume (mL)", each("1000", "990", ""))
+    tab.type("The week's flow (m³)", "130")
+    tab.type("Note", "Cloudy")
+    lab.spill(0, 5)
+    wait(15s)
+    tab.click("Save")
+    saved = lab.finn.send(Server.bottle_record.one(lab.bottle_ids[0])).sample
+    expect saved == Sample { ..sample("2027-02-01", 1_000, 130.0), note: "Cloudy" }
   })
 }
