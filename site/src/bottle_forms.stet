@@ -34,6 +34,15 @@ pub view LogDialog(stream: ListedStream, on.close) {
 pub view CorrectDialog(record: BottleRecord, on.close) {
   var draft = Draft.of(record.sample)
 
+  // What was typed in a field before it locked would be refused, and couldn't be taken back.
+  task restore_fixed_fields {
+    run while not record.is_untouched
+
+    Sample { collected_on, volume_ml, .. } = record.sample
+    if @draft.collected_on.value() != collected_on { @draft.collected_on.set(collected_on) }
+    if @draft.volume_ml.value() != volume_ml { @draft.volume_ml.set(volume_ml) }
+  }
+
   <Dialog aria-label="Correct this bottle" on.close={on.close()}>
     <h2>"Correct this bottle"</h2>
     if not record.is_untouched {
