@@ -108,3 +108,18 @@ test "someone whose role has changed can still change and cancel their own reque
     expect lab.pour(id) fails e and e.message == "That request has been canceled."
   })
 }
+
+// Checking a recipe compares each pour with every other, so a long one has to be refused first.
+test "a call whose recipe has more pours than any mixture could is refused as it's read" {
+  play(() => {
+    lab = stocked_lab()
+    (count, status) = each((100, 404), (101, 400))
+    pours = List.filled_by(count, i => {
+      `{"bottle_id":"` + "{i}" + `","collected_on":"2027-02-01","flow":1,"ml":1}`
+    })
+
+    recipe = `{"total_ml":` + "{count}" + `,"pours":[` + pours.join(",") + "]}"
+    body = `{"seen":{"id":"nothing","recipe":` + recipe + `},"reason":"No"}`
+    expect lab.finn.post("/_calls/requests/cancel", body).status() == status
+  })
+}
