@@ -9,9 +9,11 @@ import ./shelved { ShelfBottle, can_make, has_flow }
 // It keeps the date and the flow that it was worked out from, which may be corrected later.
 pub data Pour { key bottle_id: Text, collected_on: time.Date, flow: Flow, ml: Size }
 
-// No other kind of recipe can be made, saved or sent.
+// No other kind of recipe can be made, saved or sent. Its size is tested first, since anyone who is
+// signed in can send one, and the last two tests compare each pour with every other.
 pub data Recipe { total_ml: Amount, pours: List<Pour> }
-  where pours.all(pour => pour.ml <= total_ml)
+  where pours.size <= mixing.max_sources
+    and pours.all(pour => pour.ml <= total_ml)
     and pours.sum(pour => pour.ml) == total_ml
     and has_each_bottle_once(pours)
     and follows_the_flows(pours, total_ml)
