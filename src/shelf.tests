@@ -105,6 +105,18 @@ test "older months and other streams have shelves of their own" {
   })
 }
 
+test "after a look at a bottle from years ago, the later months are those that have bottles" {
+  play(() => {
+    lab = stocked_lab()
+    _ = lab.log(sample("2017-02-06", 300, 5.0))
+    tab = lab.rosa.open_tab("/")
+    tab.click("Earlier months")
+    expect tab.texts(css(".month h2")) == ["February 2017"]
+    tab.click("Later months")
+    expect tab.texts(css(".month h2")) == ["February 2027"]
+  })
+}
+
 test "each month is limited by a bottle of its own, and one below its reserve is drawn as it is" {
   play(() => {
     lab = stocked_lab()
