@@ -1,7 +1,7 @@
 import test_tabs { BrowserTab, css, open_blank_tab }
 import server/scenarios { becomes_true, wait }
 import ./account { sign_in_by_form, signed_in }
-import ./lab { empty_lab, sample, stocked_lab }
+import ./lab { empty_lab, february, sample, stocked_lab }
 import ./main { play }
 import ./streams { StreamDetails }
 
@@ -144,5 +144,33 @@ test "today's bottle is still to come, by the reader's own date" {
     expect tab.texts(css(".place"))[1] == "Mar 8 To come"
     tab.click("Log a bottle")
     expect tab.value("Collected on") == "2027-03-08"
+  })
+}
+
+type MonthsAgo = Int where 0 <= it <= 60
+
+test "going earlier, and then later, passes every bottle and no empty shelf" (
+  ages: [MonthsAgo; 5],
+) {
+  set_time_limit(5m)
+  play(() => {
+    lab = empty_lab()
+    ids = Set.of(ages).map(age => {
+      lab.log(sample("{february.plus_months(-age) else panic("that's a month")}-15", 300, 5.0))
+    })
+
+    var until: YearMonth? = none
+    for is_going_back in [true, false] {
+      var passed = Set<Text>()
+      loop {
+        page = lab.rosa.send(Server.shelf.year(lab.stream_id, until)) else panic("there's a stream")
+        expect not page.bottles.is_empty()
+        for bottle in page.bottles { passed.add(bottle.id) }
+        next = (if is_going_back { page.earlier } else { page.later }) else break
+        until = next
+      }
+
+      expect ids.all(id => passed.has(id))
+    }
   })
 }
