@@ -73,6 +73,7 @@ export query year(_user: User, db: State, stream: Text?, until: YearMonth?) -> S
   last = until else newest
   first = last.plus_months(-11) else last
   shown = first.through(last)
+  next = stocked.first_where(month => month > last)
   Shelf {
     stream_id,
     bottles: bottles.filter(
@@ -80,6 +81,6 @@ export query year(_user: User, db: State, stream: Text?, until: YearMonth?) -> S
     ),
     months: shown,
     earlier: stocked.last_where(month => month < first),
-    later: if last < newest { min(last.plus_months(12) else newest, newest) } else { none },
+    later: next.map(month => min(month.plus_months(11) else newest, newest)),
   }
 }
