@@ -45,3 +45,13 @@ test "each column is under its own heading, and a canceled request has no rows" 
     expect pour_rows.size == 5 and pour_rows[1].contains(",2027-03-02T09:")
   })
 }
+
+test "a spreadsheet won't take a note for a date or a number" {
+  play(() => {
+    lab = stocked_lab()
+    note = each("3-4", "007", "1E5")
+    _ = lab.log(Sample { ..sample("2027-01-25", 80, 2.5), note })
+    expect lab.rosa.get("/bottles.csv").body.lines()[1]
+      == "Bear Brook,2027-01-25,2.5,80,0,0,80,100,'{note}"
+  })
+}
