@@ -18,7 +18,9 @@ pub fn add_routes(edit router: backend.Router) {
 }
 
 fn bottle_sheet(db: State) -> csv.Writer {
-  var sheet = csv.Writer.for_people(',', [:words])
+  var sheet = csv.Writer.for_people(',', [
+    :words, :general, :general, :general, :general, :general, :general, :general, :words,
+  ])
   sheet.write_row([
     "stream", "collected_on", "flow_m3", "volume_ml", "poured_ml", "spilled_ml", "remaining_ml",
     "reserve_ml", "note",

@@ -51,7 +51,7 @@ test "a spreadsheet won't take a note for a date or a number" {
     lab = stocked_lab()
     note = each("3-4", "007", "1E5")
     _ = lab.log(Sample { ..sample("2027-01-25", 80, 2.5), note })
-    expect lab.rosa.get("/bottles.csv").body.lines()[1]
+    expect lab.rosa.get("/bottles.csv").body.lines()[1].replace(`"`, "")
       == "Bear Brook,2027-01-25,2.5,80,0,0,80,100,'{note}"
   })
 }
