@@ -55,6 +55,7 @@ const for_visitors = """
   /_calls/account/join /_calls/account/sign_in /_calls/reset/* /_calls/session /_calls/sign_out
   """
 
+const downloads = "/bottles.csv /pours.csv"
 const for_field_staff = "/_calls/bottles/log /_calls/bottles/correct /_calls/bottles/remove"
 const for_researchers = "/_calls/planning/request /_calls/requests/*"
 
@@ -65,6 +66,8 @@ fn set_up_users(name: Str) -> Customer {
   expect signed_out.post("/_calls/sign_out", "").status() == 204
   ((collector, _), (leaver, leaver_id)) =
     (invited("field-{name}", :field_staff), invited("left-{name}", :manager))
+  (disabled, disabled_id) = invited("gone-{name}", :manager)
+  manager.send(Server.people.set_disabled(disabled_id, true))
   stream_id =
     manager.send(Server.streams.add(StreamDetails { name: "{name} brook", usual_reserve_ml: 100 }))
   var lab = Lab { manager, finn: collector, rosa: researcher, stream_id }
@@ -87,7 +90,8 @@ fn set_up_users(name: Str) -> Customer {
       "/_calls/bottles/record_spill",
     ],
     refused: [
-      (signed_out, "/_calls/* except {for_visitors}"),
+      (signed_out, "{downloads} /_calls/* except {for_visitors}"),
+      (disabled, "{downloads} /_calls/* except {for_visitors}"),  // `leavers` skips what's shared.
       (researcher, "/_calls/* except {for_everyone} {for_researchers}"),
       (collector, "/_calls/* except {for_everyone} {for_field_staff}"),
     ],
