@@ -2,11 +2,13 @@
 
 ## Open questions
 - **Which month does a week belong to?** A bottle counts, whole, in the month that it was collected. A researcher can also tick a bottle from the seven days before or after. No flow is divided between two months.
-- **Who sets a reserve?** The brief doesn't say. The manager gives each stream a usual reserve, which each new bottle starts with, and can change any one bottle's.
+- **Who sets a reserve?** The brief doesn't say. The manager gives each stream a usual reserve, which each new bottle starts with, and can change any one bottle's. A reserve stays with its bottle, so field staff could still get round one by giving an untouched bottle a false date or volume. Its history would show that.
 - **Should a request hold its water?** It doesn't, since the brief refuses a pouring that would *now* break a reserve. The planner warns when waiting requests want the same water.
-- **Can a pouring be undone?** No, since water can't be unmixed. One that's recorded by mistake stays on the record.
+- **Can a pouring be undone?** No, since water can't be unmixed. One that's recorded by mistake stays on the record. So does a spill, and a mistyped one, such as 300 mL for 30, puts that water out of reach for good. Should the manager be able to correct a spill?
 - **What if a request changes after its sheet is printed?** The app records the pours that are on the manager's screen, and can't see the paper. Its question lists each pour, to check against the paper. But if they've already poured by the old sheet, or the request has been canceled, the water can only be recorded as a spill from each bottle. Should printing lock a request?
-- **Can a stream have two bottles in one week?** No, since that week's flow would count twice. So a bottle that's collected early, on the Sunday before its usual Monday, has to be logged under that Monday, with a note.
+- **Can a stream have two bottles in one week?** No, since that week's flow would count twice. So a bottle that's collected early, on the Sunday before its usual Monday, has to be logged under that Monday, with a note, which is refused until 10:00 UTC on the Sunday. Should a bottle have a week of its own, apart from the day it was collected?
+- **Should a mixture that lacks a week say so?** Only the planner warns of it. The sheet, the list and the download all call it that month's, even if none of its bottles is from the month. The alternatives are to mark it there, or to refuse it.
+- **Who should see that a bottle was removed?** Its history is saved, with who removed it, but no screen or download shows it.
 - **What unit is a flow in?** Cubic meters for the week, to one decimal place. Only the ratios matter to the pours.
 
 ## Rules that always hold
