@@ -8,20 +8,23 @@ import ./state { Bottle, Event, State }
 
 // Two people or two streams that already share a name can keep it.
 pub fn keeps_names_apart(before: State, after: State) -> Bool {
-  after.names.all_new_values(
+  people_differ = after.names.all_new_values(
     before.names,
     name => names.key(name),
     key => {
       after.names.all().values().count(name => names.key(name) == key) == 1
     },
   )
-    and after.streams.all_new_values(
-      before.streams,
-      stream => names.key(stream.name),
-      key => {
-        after.streams.all().values().count(stream => names.key(stream.name) == key) == 1
-      },
-    )
+
+  streams_differ = after.streams.all_new_values(
+    before.streams,
+    it => names.key(it.name),
+    key => {
+      after.streams.all().values().count(stream => names.key(stream.name) == key) == 1
+    },
+  )
+
+  people_differ and streams_differ
 }
 
 // A new bottle has its stream's usual reserve and all its water, and any other keeps what it had.

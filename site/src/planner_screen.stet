@@ -39,6 +39,7 @@ view PlannerScreen(
   live chosen = @choices.bottles.filter(it => {
     @ticked.has(it.id) or (it.collected_on.year_month() == month and not @unticked.has(it.id))
   })
+
   live limit = shelved.limit_of(@chosen)
   live pours = if @total_ml is some(amount) and @limit is not none {
     recipes.pours_for(@chosen, amount)
