@@ -28,6 +28,7 @@ pub data Lab {
   finn: TestClient,
   rosa: TestClient,
   stream_id: Text,
+  month: YearMonth = february,
   bottle_ids: List<Text> = [],
 }
 
@@ -53,6 +54,21 @@ pub fn stocked_lab() -> Lab {
   lab
 }
 
+// February 2026 has bottles of 1,000 mL from its four Mondays, and the last has three quarters of
+// the flow. `weeks` is how many have been logged so far.
+pub fn flooded_lab(weeks: Size = 4) -> Lab {
+  var lab = Lab { ..empty_lab(), month: YearMonth { year: 2026, month: 2 } }
+  samples = [
+    sample("2026-02-02", 1_000, 100.0),
+    sample("2026-02-09", 1_000, 100.0),
+    sample("2026-02-16", 1_000, 100.0),
+    sample("2026-02-23", 1_000, 900.0),
+  ]
+
+  lab.bottle_ids = samples[..weeks].map(it => lab.log(it))
+  lab
+}
+
 pub fn Lab.log(self, logged: Sample) -> Text { @finn.send(Server.bottles.log(@stream_id, logged)) }
 
 // The stream's bottles, oldest first.
@@ -66,9 +82,9 @@ pub fn Lab.spill(self, position: Int, lost_ml: Volume) {
   @manager.send(Server.bottles.record_spill(Seen.of(@shelved()[position]), lost_ml, "Knocked over"))
 }
 
-// A mixture of all February's bottles.
+// A mixture of all the month's bottles.
 pub fn Lab.choice(self, total_ml: Amount) -> Choice {
-  Choice { stream_id: @stream_id, month: february, bottle_ids: @bottle_ids, total_ml }
+  Choice { stream_id: @stream_id, month: @month, bottle_ids: @bottle_ids, total_ml }
 }
 
 // Has Rosa request one, and returns its id.
