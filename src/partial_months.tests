@@ -1,8 +1,15 @@
 // A mixture that lacks a week has to say so, wherever it's shown.
-import test_tabs { css }
+import calls { Edit, Seen }
+import test_tabs { BrowserTab, css }
+import time { Date }
 import server/scenarios
-import ./lab { Lab, flooded_lab, sample }
+import ../share/measures { Flow }
+import ./bottle_record
+import ./bottles { Sample }
+import ./lab { Lab, day, flooded_lab, sample }
 import ./main { play }
+import ./planning
+import ./requests
 
 with scenarios, test_tabs
 
@@ -35,5 +42,112 @@ test "a mixture of three weeks names the fourth, before and after that's logged"
     tab.visit("/mixtures/{id}")
     tab.set_printing(true)
     expect tab.screen().contains(warning)
+  })
+}
+
+// ## Drawn shelves, which change after the request
+
+type DaysLate = Int where 0 <= it <= 6
+
+// A dry week's bottle gives no pour, so it can be removed or redated even after the pouring.
+type Fate = missed | left_out | logged_later | chosen | chosen_and_removed | chosen_and_redated
+data Week { days_late: DaysLate, fate: Fate, is_dry: Bool }
+type Ending = waiting | poured | canceled
+
+// The weeks run from the one that February 2026 begins in, to the first of March.
+fn sample_for(at: Int, week: Week) -> Sample {
+  collected_on = day("2026-01-26").plus_days(7 * at + week.days_late) else panic("that's a date")
+  Sample { collected_on, volume_ml: 1_000, flow: if week.is_dry { 0.0 } else { 100.0 }, note: "" }
+}
+
+// Returns the days that a warning names, as in ["Feb 2", "Feb 23"].
+fn days_named(text: Str) -> List<Text> {
+  rest = text.cut_text("since it has no bottle for ").1 else return []
+  numbers = rest.cut('.').0.replace(",", "").words().list().filter_map(word => word.to_int())
+  numbers.map(number => "Feb {number}")
+}
+
+// What the planner names, once just the lab's `bottle_ids` are ticked.
+fn named_by_planner(lab: Lab, tab: BrowserTab) -> List<Text> {
+  tab.visit("/plan/{lab.stream_id}/2026-02")
+  for bottle in lab.rosa.send(Server.planning.choices(lab.stream_id, lab.month)).bottles {
+    box = "Use {["Jan", "Feb", "Mar"][bottle.collected_on.month - 1]} {bottle.collected_on.day}"
+    if tab.is_checked(box) != lab.bottle_ids.has(bottle.id) { tab.click(box) }
+  }
+
+  days_named(tab.screen())
+}
+
+fn meet_fate(lab: Lab, id: Str, fate: Fate, at: Int) {
+  record = lab.finn.send(Server.bottle_record.one(id))
+  if not record.is_untouched { return }
+  if fate is :chosen_and_removed {
+    lab.finn.send(Server.bottles.remove(Seen.of(record.shelved)))
+  }
+
+  if fate is :chosen_and_redated {
+    moved = Sample { ..record.sample, collected_on: day("2025-0{at + 1}-15") }
+    _ = lab.finn.send(Server.bottles.correct(id, Edit.of(record.sample, moved)))
+  }
+}
+
+test "a mixture that lacks a week says so everywhere, and names the days that the planner would" (
+  weeks: [Week; 6],
+  ending: Ending,
+) {
+  set_time_limit(5m)
+  play(() => {
+    var lab = flooded_lab(weeks: 0), chosen = List<(Int, Text)>()
+    for at, week in weeks {
+      logged = sample_for(at, week)
+      if week.fate is :missed | :logged_later or logged.collected_on > day("2026-03-07") {
+        continue
+      }
+
+      id = lab.log(logged)
+      if week.fate is not :left_out { chosen.push((at, id)) }
+    }
+
+    if chosen.all(it => weeks[it.0].is_dry) { return }
+    lab.bottle_ids = chosen.map(it => copy it.1)
+    id = lab.request(60)
+    if ending is :poured { lab.pour(id) }
+    if ending is :canceled { lab.rosa.send(Server.requests.cancel(lab.order(id), "No")) }
+    for (at, bottle_id) in chosen { meet_fate(lab, bottle_id, weeks[at].fate, at) }
+    for at, week in weeks {
+      if week.fate is :logged_later { _ = lab.log(sample_for(at, week)) }
+    }
+
+    tab = lab.manager.open_tab("/mixtures/{id}")
+    named = days_named(tab.screen())
+    if ending is :waiting and tab.is_enabled("Record the pouring") {
+      tab.click("Record the pouring")
+      expect days_named(tab.texts(css("dialog")).join(" ")) == named
+      tab.click("Cancel")
+    }
+
+    tab.visit("/mixtures")
+    expect tab.is_visible("Partial month") == not named.is_empty()
+    cells = last_column(lab)[1..]
+    expect cells.size == if ending is :poured { chosen.size } else { 0 }
+    for cell in cells {
+      expect cell.words().list().map(it => "Feb {day(it).day}") == named
+    }
+
+    if ending is :canceled {
+      expect named.is_empty()
+      return
+    }
+
+    // Whatever the planner says, these three weeks are wholly February's.
+    kept = lab.shelved().filter(it => lab.bottle_ids.has(it.id)).map(it => it.collected_on.monday())
+    for monday in [2, 9, 16] {
+      is_named = any it in monday..monday + 7 { named.has("Feb {it}") }
+      expect is_named != kept.has(day("2026-02-{monday.zero_pad(2)}"))
+    }
+
+    // The planner names nothing for an empty choice from an empty month.
+    planned = named_by_planner(lab, tab)
+    if not planned.is_empty() or kept.any(it => it.year == 2026) { expect named == planned }
   })
 }
