@@ -7,7 +7,6 @@
 - **Can a pouring be undone?** No, since water can't be unmixed. One that's recorded by mistake stays on the record. So does a spill, and a mistyped one, such as 300 mL for 30, puts that water out of reach for good. Should the manager be able to correct a spill?
 - **What if a request changes after its sheet is printed?** The app records the pours that are on the manager's screen, and can't see the paper. Its question lists each pour, to check against the paper. But if they've already poured by the old sheet, or the request has been canceled, the water can only be recorded as a spill from each bottle. Should printing lock a request?
 - **Can a stream have two bottles in one week?** No, since that week's flow would count twice. So a bottle that's collected early, on the Sunday before its usual Monday, has to be logged under that Monday, with a note, which is refused until 10:00 UTC on the Sunday. Should a bottle have a week of its own, apart from the day it was collected?
-- **Should a mixture that lacks a week say so?** Only the planner warns of it. The sheet, the list and the download all call it that month's, even if none of its bottles is from the month. The alternatives are to mark it there, or to refuse it.
 - **Who should see that a bottle was removed?** Its history is saved, with who removed it, but no screen or download shows it.
 - **What unit is a flow in?** Cubic meters for the week, to one decimal place. Only the ratios matter to the pours.
 
@@ -33,6 +32,7 @@ Only people whom a manager has invited can sign in, and a visitor sees nothing. 
 - A wetter week never gives less than a drier one, and a week with no flow gives nothing.
 - The largest mixture can be poured, and no larger one can. The bottle that limits it is one that a milliliter more would take below its reserve.
 - A mixture has water from one stream, and no week counts twice in it.
+- A waiting or poured mixture that lacks a week is never shown, printed or downloaded without saying so.
 - A request has just the bottles that were chosen for it. It's never removed, and keeps its requester, purpose, month and bottles.
 - Nobody requests, cancels or pours in another's name. So nobody can take a name that's someone else's, or be invited under it, whatever its case or spacing.
 
@@ -62,6 +62,8 @@ Only people whom a manager has invited can sign in, and a visitor sees nothing. 
 - A bottle holds 1 to 20,000 mL, and a week's flow is 0 to 1,000,000,000 m³.
 - A bottle can't be dated before 1900, or on a day that hasn't yet begun anywhere.
 - A week is shown as missing if it has no bottle, under the weekday of its month's first bottle. The planner warns of each such week, and of one whose bottle isn't ticked, even if that's in the next month or the last.
+- A mixture lacks the days that the planner would warn of for its bottles, with the shelf as it is now. Its sheet and the question before pouring name them, the list says "Partial month", and the pours download has them in `missing_weeks`. That stops nothing, and a canceled one has no mark.
+- So the mark can change after a pouring, as when a bottle that gave 0 mL is removed. If all of a request's bottles have gone and its month has no others, the planner would name nothing, but the request lacks every week, on the weekday of its first pour.
 - Canceling a request takes a reason, which everyone can read. Someone whose role changes can still change or cancel their own requests.
 - The records show each person's present name, which they can change. A disabled member's stays taken. A manager whom the settings add is "Lab manager", or "Lab manager 2" if that's taken.
 - A stream can be renamed but not removed, and no two have the same name, whatever their case or spacing.

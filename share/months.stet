@@ -19,9 +19,12 @@ pub fn is_near(month: YearMonth, collected_on: Date) -> Bool {
 pub fn uncovered_days(month: YearMonth, collected: [Date]) -> List<Date> {
   own = collected.filter(day => day.year_month() == month)
   first = own.min() else collected.min() else return []
-  month.first_day().through(month.last_day()).filter(day => {
-    day.weekday() == first.weekday() and not collected.any(other => other.monday() == day.monday())
-  })
+  due_days(month, first).filter(day => not collected.any(other => other.monday() == day.monday()))
+}
+
+// Returns the month's days that are on the same weekday as that one.
+pub fn due_days(month: YearMonth, usual: Date) -> List<Date> {
+  month.first_day().through(month.last_day()).filter(day => day.weekday() == usual.weekday())
 }
 
 // Returns the days whose bottles a mixture would also need, to stand for the whole month.

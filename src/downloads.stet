@@ -5,6 +5,7 @@ import server/http { Request, SignedIn }
 import server/sheets
 import server/verbs { Verbs }
 import ./account
+import ./mixtures
 import ./state { database, State }
 
 pub fn add_routes(edit router: backend.Router) {
@@ -48,11 +49,12 @@ fn pour_sheet(db: State) -> csv.Writer {
   var sheet = csv.Writer.for_people(',', [:words, :words, :words])
   sheet.write_row([
     "purpose", "requested_by", "stream", "month", "poured_at", "total_ml", "collected_on",
-    "flow_m3", "pour_ml",
+    "flow_m3", "pour_ml", "missing_weeks",
   ])
   for row in db.mixtures.all() {
     mixture = row.value()
     :poured(stamp) = mixture.status else continue
+    missing_weeks = mixtures.missing_days(db, mixture).map(day => "{day}").join(" ")
     for pour in mixture.recipe.pours {
       sheet.write_row([
         mixture.purpose,
@@ -64,6 +66,7 @@ fn pour_sheet(db: State) -> csv.Writer {
         "{pour.collected_on}",
         "{pour.flow}",
         "{pour.ml}",
+        missing_weeks,
       ])
     }
   }

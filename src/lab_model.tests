@@ -64,6 +64,21 @@ pub fn Model.is_ready(self, batch: Batch) -> Bool {
   }))
 }
 
+fn Jar.is_in_reach(self) -> Bool { "2027-01-25" <= "{@label.day}" <= "2027-03-07" }
+
+// The days of February that have a jar which the batch doesn't use, or that were due one and whose
+// week has none.
+pub fn Model.missing_days(self, batch: Batch) -> List<Date> {
+  if batch.progress is :canceled { return [] }
+  used = @jars_named(batch.jar_ids()).filter(jar => jar.is_in_reach()).map(jar => jar.label.day)
+  own = @jars.map(jar => jar.label.day).filter(day => day.month == 2)
+  usual = own.first() else used.first() else batch.shares[0].day
+  Date { year: 2027, month: 2, day: 1 }.through(Date { year: 2027, month: 2, day: 28 }).filter(day => {
+    if own.has(day) { return not used.has(day) }
+    day.weekday() == usual.weekday() and (own + used).all(other => other.monday() != day.monday())
+  })
+}
+
 // ## Bottles
 
 fn Model.is_week_taken(self, day: Date, except_id: Str) -> Bool {
@@ -126,7 +141,7 @@ pub fn Model.spill(edit self, by: Person, at: Int, ml: Int) -> Answer {
 
 fn Model.plan(self, ids: [Text], total_ml: Int) -> List<Share>? {
   jars = @jars_named(ids)
-  is_in_reach = jars.all(jar => "2027-01-25" <= "{jar.label.day}" <= "2027-03-07")
+  is_in_reach = jars.all(jar => jar.is_in_reach())
   if jars.size != ids.size or not is_in_reach or not can_make(jars, total_ml) { return none }
   shares_of(jars, total_ml)
 }

@@ -1,5 +1,5 @@
 // Reading the mixtures that have been requested.
-import time { YearMonth }
+import time { Date, YearMonth }
 import server/backend { User }
 import ../share/months
 import ../share/recipes { Order }
@@ -15,12 +15,13 @@ pub type Stage = ready | blocked | poured | canceled
 
 pub data Signature { person: Text, at: Moment }
 
-// `closed` says who poured or canceled it.
+// `closed` says who poured or canceled it. Whatever shows a mixture has to show `missing_days` too.
 pub data Summary {
   key id: Text,
   purpose: Text,
   stream_name: Text,
   month: YearMonth,
+  missing_days: List<Date>,
   total_ml: Int,
   stage: Stage,
   requested: Signature,
@@ -90,6 +91,7 @@ fn summary(db: State, id: Str, mixture: Mixture) -> Summary {
     purpose: mixture.purpose,
     stream_name: db.stream_name(mixture.stream_id),
     month: mixture.month,
+    missing_days: missing_days(db, mixture),
     total_ml: mixture.recipe.total_ml,
     stage: stage_of(db, mixture),
     requested: signature(db, mixture.requested),
@@ -98,6 +100,20 @@ fn summary(db: State, id: Str, mixture: Mixture) -> Summary {
       :poured(stamp) | :canceled(stamp, _) => signature(db, stamp)
     },
   }
+}
+
+// Returns the days that the planner would warn of for its bottles, with the shelf as it is now.
+pub fn missing_days(db: State, mixture: Mixture) -> List<Date> {
+  if mixture.status is :canceled(_, _) { return [] }
+  (month, pours) = (mixture.month, mixture.recipe.pours)
+  collected = pours.filter_map(pour => db.bottles.get(pour.bottle_id)?.sample.collected_on)
+  chosen = collected.filter(day => months.is_near(month, day))
+  missing = months.missing_from_mixture(month, shelf.days_in(db, mixture.stream_id, month), chosen)
+  if not missing.is_empty() or not chosen.is_empty() { return missing }
+
+  // Its bottles have all gone, and so have the month's others, so the shelf has no weekday to go
+  // by.
+  months.due_days(month, pours[0].collected_on)
 }
 
 fn stage_of(db: State, mixture: Mixture) -> Stage {

@@ -1,6 +1,6 @@
 // A mixture that lacks a week has to say so, wherever it's shown.
 import calls { Edit, Seen }
-import test_tabs { BrowserTab, css }
+import test_tabs { BrowserTab, css, role }
 import time { Date }
 import server/scenarios
 import ../share/measures { Flow }
@@ -10,6 +10,8 @@ import ./lab { Lab, day, flooded_lab, sample }
 import ./main { play }
 import ./planning
 import ./requests
+import ./streams { StreamDetails }
+import ./mixtures
 
 with scenarios, test_tabs
 
@@ -42,6 +44,65 @@ test "a mixture of three weeks names the fourth, before and after that's logged"
     tab.visit("/mixtures/{id}")
     tab.set_printing(true)
     expect tab.screen().contains(warning)
+  })
+}
+
+test "a whole month has no mark, and nor has a canceled request" {
+  play(() => {
+    lab = flooded_lab()
+    whole = lab.request(600)
+    canceled = Lab { ..lab, bottle_ids: [lab.bottle_ids[1]] }.request(100)
+    lab.rosa.send(Server.requests.cancel(lab.order(canceled), "Not needed"))
+    tab = lab.rosa.open_tab("/mixtures/{whole}")
+    expect tab.texts(css(".pour")) == ["50 mL", "50 mL", "50 mL", "450 mL"]
+    expect tab.count(css(".alert")) == 0
+    tab.visit("/mixtures/{canceled}")
+    expect tab.count(css(".alert")) == 0
+    tab.visit("/mixtures")
+    expect tab.texts(css("main .badge")) == ["Ready to pour", "Canceled"]
+
+    lab.pour(whole)
+    lab.pour(Lab { ..lab, bottle_ids: lab.bottle_ids[1..3] }.request(200))
+    both = "2026-02-02 2026-02-23"
+    expect last_column(lab) == ["missing_weeks", "", "", "", "", both, both]
+  })
+}
+
+test "another stream's bottles make no difference to what a mixture lacks" {
+  play(() => {
+    lab = flooded_lab(weeks: 3)
+    creek =
+      lab.manager.send(Server.streams.add(StreamDetails { name: "Creek", usual_reserve_ml: 0 }))
+    _ = lab.finn.send(Server.bottles.log(creek, sample("2026-02-25", 500, 1.0)))
+    id = lab.request(600)
+    expect lab.rosa.send(Server.mixtures.sheet(id)).summary.missing_days == [day("2026-02-23")]
+  })
+}
+
+test "a request lacks every week once the month's only bottle is removed" {
+  play(() => {
+    lab = flooded_lab(weeks: 1)
+    id = lab.request(100)
+    lab.finn.send(Server.bottles.remove(Seen.of(lab.shelved()[0])))
+    expect days_named(lab.rosa.open_tab("/mixtures/{id}").screen())
+      == ["Feb 2", "Feb 9", "Feb 16", "Feb 23"]
+  })
+}
+
+test "the list keeps its mark on a phone, and with every column hidden that can be" {
+  play(() => {
+    lab = flooded_lab(weeks: 3)
+    lab.pour(lab.request(600))
+    tab = lab.rosa.open_tab("/mixtures")
+    tab.click("Columns")
+    for column in ["Stream", "Month", "Amount", "Requested by", "Status", "On"] {
+      tab.click(role(:checkbox, name: column))
+    }
+
+    tab.press("escape")
+    expect tab.count(css("thead th")) == 1 and tab.is_visible("Partial month")
+    tab.resize(390, 800)
+    expect tab.is_visible("Partial month")
   })
 }
 

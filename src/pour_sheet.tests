@@ -54,6 +54,7 @@ test "a sheet that can't be poured says why, and keeps the figures that it was w
 
     tab = lab.rosa.open_tab("/mixtures/{id}")
     expect tab.texts(css(".alert")) == [
+      "This doesn't stand for the whole month, since it has no bottle for Feb 16.",
       "The bottle of Feb 1, 2027 has been corrected since these pours were worked out.",
       "The bottle of Feb 15, 2027 has been removed.",
       "The bottle of Feb 22, 2027 would fall below its reserve: it can spare 0 mL, and this needs 54 mL.",

@@ -240,6 +240,7 @@ fn Run.compare(self) {
     }
 
     expect listed[at].stage == stage
+    expect listed[at].missing_days == @model.missing_days(batch)
     if at + 3 < listed.size { continue }
     pours = @lab.order(batch.id).value.recipe.pours
     expect pours.map(it => (copy it.bottle_id, Int(it.ml)))

@@ -1,5 +1,5 @@
 // Reading a stream's shelf.
-import time { YearMonth }
+import time { Date, YearMonth }
 import server/backend { User }
 import ../share/months
 import ../share/shelved { ShelfBottle }
@@ -50,6 +50,15 @@ pub fn bottles_of(db: State, stream_id: Str) -> List<ShelfBottle> {
 
   rows = db.bottles.all_by(it => it.week).under(stream_id).to_list()
   rows.map(((id, bottle)) => shelved(id, bottle))
+}
+
+// The days of a month on which a stream's bottles were collected. It reads only that month's weeks.
+pub fn days_in(db: State, stream_id: Text, month: YearMonth) -> List<Date> {
+  weeks = db.bottles.all_by(it => it.week)
+    .from((stream_id, month.first_day().monday()))
+    .through((stream_id, month.last_day()))
+  days = weeks.map(row => row.read(bottle => bottle.sample.collected_on))
+  days.filter(day => day.year_month() == month)
 }
 
 // Twelve months of one stream. `bottles` also has those that are near the first and last month.

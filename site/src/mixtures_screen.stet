@@ -45,11 +45,14 @@ pub view StageBadge(stage: Stage) {
   <span class="badge {tone(stage)}">{words.stage(stage)}</span>
 }
 
+view PartialBadge() { <span class="badge warning partial">"Partial month"</span> }
+
 view WaitingCard(mixture: Summary) {
   <a class="card" href="/mixtures/{mixture.id}" aria-label={mixture.purpose}>
     <h3>{mixture.purpose}</h3>
     <StageBadge stage={mixture.stage}/>
     <p>"{words.ml(mixture.total_ml)} of {mixture.stream_name}, {words.month(mixture.month)}"</p>
+    if not mixture.missing_days.is_empty() { <PartialBadge/> }
     <small class="muted">"Requested by {words.signature(mixture.requested)}"</small>
   </a>
 }
@@ -59,6 +62,7 @@ data Row {
   purpose: Text,
   stream: Text,
   month: time.Date,
+  is_partial: Bool,
   total_ml: Int,
   requester: Text,
   status: Text,
@@ -74,6 +78,7 @@ fn row_of(mixture: Summary) -> Row {
     purpose: mixture.purpose,
     stream: mixture.stream_name,
     month: mixture.month.first_day(),
+    is_partial: not mixture.missing_days.is_empty(),
     total_ml: mixture.total_ml,
     requester: mixture.requested.person,
     status: words.stage(mixture.stage),
@@ -98,7 +103,12 @@ view ClosedTable(closed: List<Summary>) {
   <DataTable table={@table} label="Poured and canceled mixtures">
     view cell(row, field) {
       match field {
-        "purpose" => <a class="row-link" href="/mixtures/{row.id}">{row.purpose}</a>
+        "purpose" => {
+          <a class="row-link" href="/mixtures/{row.id}">{row.purpose}</a>
+
+          // This is the one column that can't be hidden.
+          if row.is_partial { " " <PartialBadge/> }
+        }
         "month" => "{words.month(row.month.year_month())}"
         "total_ml" => "{words.ml(row.total_ml)}"
         "status" => <StageBadge stage={row.stage}/>

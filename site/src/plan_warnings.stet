@@ -1,11 +1,10 @@
 // What a researcher should know about a plan, though it doesn't stop them from requesting it.
-import locale
-import time { Date, YearMonth }
+import time { YearMonth }
 import ../../share/months
 import ../../share/recipes { Pour }
 import ../../share/shelved { ShelfBottle }
 import ../../src/planning { Choices }
-import ./words
+import ./words { days }
 
 pub fn all(month: YearMonth, choices: Choices, chosen: [ShelfBottle], pours: [Pour]) -> List<Text> {
   offered = choices.bottles.map(it => it.collected_on)
@@ -40,5 +39,3 @@ fn is_contested(pour: Pour, chosen: [ShelfBottle], wanted: [Pour]) -> Bool {
   others_ml = wanted.filter(it => it.bottle_id == bottle.id).sum(it => it.ml)
   0 < pour.ml <= bottle.spare_ml() and pour.ml + others_ml > bottle.spare_ml()
 }
-
-fn days(dates: [Date]) -> Text { locale.list(dates.map(words.day)) }

@@ -50,7 +50,8 @@ view RecordButton(sheet: Sheet) {
     disabled={sheet.summary.stage is :blocked}
     on.click={
       question = "Record the pouring of {words.ml(sheet.summary.total_ml)}?"
-      detail = "Check that you poured {listed(sheet.order.recipe.pours)}, since a request can change after it's printed. This can't be undone."
+      var detail = "Check that you poured {listed(sheet.order.recipe.pours)}, since a request can change after it's printed. This can't be undone."
+      if words.partial_month(sheet.summary) is some(warning) { detail = "{warning} {detail}" }
       if await dialog.confirm(question, detail: detail, accept: "Record it") {
         await Server.pouring.record(@decision.seen)
         toasts.show("The pouring is recorded.", kind: :success)

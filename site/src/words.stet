@@ -2,7 +2,7 @@
 import locale
 import time { Date, YearMonth }
 import ../../share/measures { Flow }
-import ../../src/mixtures { Signature, Stage }
+import ../../src/mixtures { Signature, Stage, Summary }
 import ../../src/roles { Role }
 
 pub fn ml(volume: Int) -> Text { "{locale.number(volume)} mL" }
@@ -26,6 +26,14 @@ pub fn flow(amount: Flow) -> Text { "{locale.number(amount, max_decimals: 1)} mÂ
 
 // A bottle goes by the day that it was collected, as in "Feb 8".
 pub fn day(date: Date) -> Text { locale.date(date, :month_and_day) }
+
+pub fn days(dates: [Date]) -> Text { locale.list(dates.map(day)) }
+
+// It's none if the mixture lacks no week.
+pub fn partial_month(mixture: Summary) -> Text? {
+  if mixture.missing_days.is_empty() { return none }
+  "This doesn't stand for the whole month, since it has no bottle for {days(mixture.missing_days)}."
+}
 
 pub fn month(of: YearMonth) -> Text { locale.date(of.first_day(), :month_and_year) }
 
