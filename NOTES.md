@@ -4,7 +4,7 @@
 - **Which month does a week belong to?** A bottle counts, whole, in the month that it was collected. A researcher can also tick a bottle from the seven days before or after. No flow is divided between two months.
 - **Who sets a reserve?** The brief doesn't say. The manager gives each stream a usual reserve, which each new bottle starts with, and can change any one bottle's. A reserve stays with its bottle, so field staff could still get round one by giving an untouched bottle a false date or volume. Its history would show that.
 - **Should a request hold its water?** It doesn't, since the brief refuses a pouring that would *now* break a reserve. The planner warns when waiting requests want the same water.
-- **Can a pouring be undone?** No, since water can't be unmixed. One that's recorded by mistake stays on the record. So does a spill, and a mistyped one, such as 300 mL for 30, puts that water out of reach for good. Should the manager be able to correct a spill?
+- **Can a pouring be undone?** No, since water can't be unmixed. One that's recorded by mistake stays on the record.
 - **What if a request changes after its sheet is printed?** The app records the pours that are on the manager's screen, and can't see the paper. Its question lists each pour, to check against the paper. But if they've already poured by the old sheet, or the request has been canceled, the water can only be recorded as a spill from each bottle. Should printing lock a request?
 - **Can a stream have two bottles in one week?** No, since that week's flow would count twice. So a bottle that's collected early, on the Sunday before its usual Monday, has to be logged under that Monday, with a note, which is refused until 10:00 UTC on the Sunday. Should a bottle have a week of its own, apart from the day it was collected?
 - **Who should see that a bottle was removed?** Its history is saved, with who removed it, but no screen or download shows it.
@@ -22,7 +22,7 @@ Only people whom a manager has invited can sign in, and a visitor sees nothing. 
 | Change a request's amount | their own | | their own |
 | Cancel a request, or update its pours | their own | | any |
 | Record a pouring | | | yes |
-| Set a reserve, or record a spill | | | yes |
+| Set a reserve, or record or correct a spill | | | yes |
 | Add and edit streams | | | yes |
 | Invite people, give roles and see email addresses | | | yes |
 
@@ -46,8 +46,9 @@ Only people whom a manager has invited can sign in, and a visitor sees nothing. 
 
 ### Bottles
 - A stream has at most one bottle for each week, Monday to Sunday.
-- What's left in a bottle is what was collected, less what was poured and spilled. It's never below zero.
-- Once water has left a bottle, it can't be removed, and its date and collected volume can't be changed.
+- What's left in a bottle is what was collected, less its pours and its spills as last corrected. It's never below zero.
+- Only a manager corrects a spill, and that never gives back poured water.
+- Once water has left a bottle, it can't be removed, and its date and collected volume can't be changed. One that's full again, having given no pour, is as if no water had left it.
 - Every change to a bottle is one line of its history, which says what happened, who did it, when, and what was left. That's never rewritten.
 
 ## Other rules
@@ -58,7 +59,10 @@ Only people whom a manager has invited can sign in, and a visitor sees nothing. 
 - A request that can't be made now is refused at once. One that later stops fitting stays in the list, marked, until it's changed or canceled.
 - A request's pours are worked out from the shelf as it is when the request arrives, so a correction in the last few seconds can make them differ from the planner's.
 - A request's pours stay as they were worked out. If one of its bottles has its flow or date corrected, the pours have to be updated before they're recorded. If one is removed, or dated out of its month's reach, the request has to be made again.
-- A spill, or a raised reserve, can leave a bottle below its reserve. That only stops mixtures that need water from it. A spill can't be undone.
+- A spill, or a raised reserve, can leave a bottle below its reserve. That only stops mixtures that need water from it.
+- Any spill of a bottle on the shelf can be corrected, again and again, to 0 mL or more and with a reason. The last amount stands, and the reserve doesn't stop it. It's refused if the amount is the same, or if the bottle would go below zero.
+- A correction is also refused if that spill has been corrected since it was seen, even back to the same amount. Other changes to the bottle don't matter.
+- A spill's line stays as it was written. A history numbers its spills from the oldest, and a correction's line gives that number, the spill's date, both amounts and the reason.
 - A bottle holds 1 to 20,000 mL, and a week's flow is 0 to 1,000,000,000 m³.
 - A bottle can't be dated before 1900, or on a day that hasn't yet begun anywhere.
 - A week is shown as missing if it has no bottle, under the weekday of its month's first bottle. The planner warns of each such week, and of one whose bottle isn't ticked, even if that's in the next month or the last.

@@ -4,13 +4,14 @@ import calls
 import server/backend { Tx, User }
 import ./roles
 import ./roles { Role }
+import ./spills { Spill }
 import ./state { Bottle, Mixture, State, Stream }
 
 pub table Action   | refusal: Str {
   log_bottles      | "Only field staff and the lab manager can log or correct a bottle."
   request_mixtures | "Only researchers and the lab manager can request a mixture."
   record_pouring   | "Only the lab manager can record a pouring."
-  manage_shelf     | "Only the lab manager can change streams and reserves, or record a spill."
+  manage_shelf     | "Only the lab manager can change streams and reserves, or record or correct a spill."
   manage_people    | "Only the lab manager can manage people."
 }
 
@@ -60,6 +61,10 @@ pub fn bottle_to_remove(db: State, tx: Tx, id: Str) -> Bottle {
   }
 
   found
+}
+
+pub fn spill(db: State, bottle_id: Str, id: Str) -> Spill {
+  spills.find(db, bottle_id, id) else fail calls.not_found("There's no such spill.")
 }
 
 pub fn mixture(db: State, id: Str) -> Mixture {

@@ -77,6 +77,8 @@ fn set_up_users(name: Str) -> Customer {
   ]
   _ = [lab.log(sample("2027-02-15", 950, 300.0)), lab.request(20)]
   lab.pour(lab.request(10))
+  lab.spill(0, 30)
+  lab.correct_spill(0, 0, 3)
   _ = researcher.send(Server.shelf.year(lab.stream_id, february))
   Customer {
     people: [copy researcher, copy collector],
@@ -88,6 +90,7 @@ fn set_up_users(name: Str) -> Customer {
       "/_calls/streams/update",
       "/_calls/bottles/set_reserve",
       "/_calls/bottles/record_spill",
+      "/_calls/bottles/correct_spill",
     ],
     refused: [
       (signed_out, "{downloads} /_calls/* except {for_visitors}"),

@@ -4,9 +4,18 @@ import ../share/shelved { ShelfBottle }
 import ./access
 import ./account
 import ./shelf
+import ./spills { Spill }
 import ./state { Event, Sample, State }
 
-pub data Line { key id: Text, at: Moment, person: Text, event: Event, remaining_ml: Int }
+// If the line records a spill, `spill` is how that stands now.
+pub data Line {
+  key id: Text,
+  at: Moment,
+  person: Text,
+  event: Event,
+  remaining_ml: Int,
+  spill: Spill?,
+}
 
 pub data BottleRecord {
   stream_id: Text,
@@ -41,6 +50,7 @@ fn history_of(db: State, bottle_id: Str) -> List<Line> {
       person,
       event: entry.event,
       remaining_ml: entry.remaining_ml,
+      spill: spills.find(db, bottle_id, row.key().1),
     }
   })
 }

@@ -6,7 +6,9 @@ import ../share/measures { Milliliters, Reason, Volume }
 import ../share/months
 import ../share/shelved { ShelfBottle }
 import ./access
+import ./roles { Role }
 import ./shelf
+import ./spills { Spill }
 import ./state { Bottle, State }
 
 pub type Sample = state.Sample
@@ -95,6 +97,48 @@ export mutation record_spill(
 
   spilled = Bottle { ..bottle, spilled_ml: bottle.spilled_ml + lost_ml }
   db.put_bottle(edit tx, id, spilled, :spilled(lost_ml, reason))
+}
+
+// `lost_ml` is what was really lost. The reserve doesn't stop this either.
+export mutation correct_spill(
+  edit db: State,
+  edit tx: Tx,
+  seen: Seen<Spill>,
+  lost_ml: Milliliters,
+  reason: Reason,
+) {
+  spec found = (old db).bottles.row(seen.value.bottle_id)
+  claim succeeds
+    == (old tx.role >= Role.manager.rank()
+      and found is some(was)
+      and spills.find(old db, seen.value.bottle_id, seen.value.id) == seen.value
+      and lost_ml != seen.value.lost_ml
+      and was.remaining_ml() + seen.value.lost_ml - lost_ml >= 0)
+  claim if succeeds {
+    db.bottles.differs_only_at((old db).bottles, seen.value.bottle_id)
+      and found is some(was)
+      and db.bottles.row(seen.value.bottle_id) is some(now)
+      and now.remaining_ml() == was.remaining_ml() + seen.value.lost_ml - lost_ml
+      and now.remaining_ml() <= was.sample.volume_ml - was.poured_ml
+  }
+
+  access.permit(tx, :manage_shelf)
+  id = seen.value.bottle_id
+  bottle = access.bottle(db, id)
+  spill = access.spill(db, id, seen.value.id)
+  seen.check_unchanged(spill)
+  if lost_ml == spill.lost_ml {
+    fail calls.invalid("It's already recorded as {lost_ml.with_commas()} mL.", field: "lost_ml")
+  }
+
+  most_ml = spill.lost_ml + bottle.remaining_ml()
+  if lost_ml > most_ml {
+    message = "It can be at most {most_ml.with_commas()} mL, which would leave the bottle empty."
+    fail calls.invalid(message, field: "lost_ml")
+  }
+
+  corrected = Bottle { ..bottle, spilled_ml: bottle.spilled_ml - spill.lost_ml + lost_ml }
+  db.put_bottle(edit tx, id, corrected, :spill_corrected(spill.id, spill.lost_ml, lost_ml, reason))
 }
 
 // The server doesn't know the forest's time zone, so it allows the date in the earliest of them.

@@ -6,12 +6,14 @@ import ../share/measures { Amount, Flow, Milliliters, Volume }
 import ../share/recipes { Order }
 import ../share/shelved { ShelfBottle }
 import ./account { signed_in }
+import ./bottle_record
 import ./bottles { Sample }
 import ./mixtures
 import ./people { invited }
 import ./planning { Choice }
 import ./pouring
 import ./shelf
+import ./spills { Spill }
 import ./streams { StreamDetails }
 
 pub const february = YearMonth { year: 2027, month: 2 }
@@ -80,6 +82,17 @@ pub fn Lab.remaining(self) -> List<Int> { @shelved().map(bottle => Int(bottle.re
 
 pub fn Lab.spill(self, position: Int, lost_ml: Volume) {
   @manager.send(Server.bottles.record_spill(Seen.of(@shelved()[position]), lost_ml, "Knocked over"))
+}
+
+// A bottle's spills as they stand, oldest first.
+pub fn Lab.spills(self, position: Int) -> List<Spill> {
+  history = @rosa.send(Server.bottle_record.one(@shelved()[position].id)).history
+  history.reversed().filter_map(line => copy line.spill)
+}
+
+pub fn Lab.correct_spill(self, position: Int, which: Int, lost_ml: Milliliters) {
+  seen = Seen.of(@spills(position)[which])
+  @manager.send(Server.bottles.correct_spill(seen, lost_ml, "Mistyped"))
 }
 
 // A mixture of all the month's bottles.

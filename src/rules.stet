@@ -4,6 +4,7 @@ import ../share/months
 import ../share/recipes { Recipe }
 import ./names
 import ./roles { Role }
+import ./spills
 import ./state { Bottle, Event, State }
 
 // Two people or two streams that already share a name can keep it.
@@ -44,13 +45,13 @@ pub fn leaves_reserves_and_water(before: State, after: State) -> Bool {
   })
 }
 
+// Spilled water can come back, but only by a correction that `writes_true_history` accepts.
 pub fn keeps_used_bottles(before: State, after: State) -> Bool {
   after.bottles.all_changes(before.bottles, (_, old_bottle, new_bottle) => {
     was = old_bottle else return true
     if was.is_untouched() { return true }
     now = new_bottle else return false
     now.poured_ml >= was.poured_ml
-      and now.spilled_ml >= was.spilled_ml
       and now.stream_id == was.stream_id
       and now.sample.collected_on == was.sample.collected_on
       and now.sample.volume_ml == was.sample.volume_ml
@@ -73,6 +74,7 @@ pub fn writes_true_history(before: State, after: State, tx: Tx) -> Bool {
       and entry.remaining_ml == (now?.remaining_ml() else 0)
       and is_whole_story(entry.event, was, now)
       and names_its_mixture(entry.event, id, before, after)
+      and names_its_spill(entry.event, id, before)
   })
 }
 
@@ -86,6 +88,7 @@ fn is_whole_story(event: Event, old_bottle: Bottle?, new_bottle: Bottle?) -> Boo
     :corrected(from, to) if from == was.sample => sample = to
     :reserve_set(ml) => reserve_ml = ml
     :spilled(ml, _) => spilled_ml += ml
+    :spill_corrected(_, was_ml, now_ml, _) => spilled_ml += now_ml - was_ml
     :poured(ml, _) => poured_ml += ml
     else => return false
   }
@@ -104,6 +107,12 @@ fn names_its_mixture(event: Event, bottle_id: Str, before: State, after: State) 
     and after.mixtures.get(id) is some(mixture)
     and mixture.status is :poured(_)
     and mixture.recipe.pours.any(pour => pour.bottle_id == bottle_id and pour.ml == ml)
+}
+
+// A correction starts from the last amount of one of the bottle's own spills.
+fn names_its_spill(event: Event, bottle_id: Str, before: State) -> Bool {
+  :spill_corrected(id, was_ml, _, _) = event else return true
+  spills.find(before, bottle_id, id)?.lost_ml == was_ml
 }
 
 pub fn requests_as_oneself(before: State, after: State, tx: Tx) -> Bool {

@@ -273,5 +273,6 @@ fn kind_of(event: Event) -> Text {
     :spilled(ml, _) => "spilled {ml}"
     :poured(ml, mixture_id) => "poured {ml} into {mixture_id}"
     :removed => "removed"
+    :spill_corrected(_, was_ml, now_ml, _) => "spill from {was_ml} to {now_ml}"
   }
 }

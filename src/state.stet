@@ -27,7 +27,7 @@ pub data Bottle {
   sample: Sample,
   reserve_ml: Milliliters,
   poured_ml: Milliliters = 0,
-  spilled_ml: Milliliters = 0,
+  spilled_ml: Milliliters = 0,  // its spills, as last corrected
 } where poured_ml + spilled_ml <= sample.volume_ml
 
 pub fn Bottle.remaining_ml(self) -> Milliliters {
@@ -60,9 +60,20 @@ pub type Event =
   | spilled(ml: Volume, reason: Reason)
   | poured(ml: Volume, mixture_id: Text)
   | removed
+  | spill_corrected(spill_id: Text, was_ml: Milliliters, now_ml: Milliliters, reason: Reason)
 
 // A line of a bottle's history. `remaining_ml` is what was left afterward.
 pub data Entry { at: Moment, user_id: Text, event: Event, remaining_ml: Milliliters }
+
+// `spill` has a spill's own line and its corrections, by the key of that line.
+pub data HistoryIndexes { spill: store.Index<(Text, Text)> }
+
+pub HistoryIndexes is store.Indexes<(Text, Text), Entry> {
+  fn add_keys(edit self, key: (Text, Text), entry: Entry) {
+    if entry.event is :spilled(_, _) { @spill.add(key) }
+    if entry.event is :spill_corrected(spill_id, _, _, _) { @spill.add((key.0, spill_id)) }
+  }
+}
 
 // Who did something, and when.
 pub data Stamp { user_id: Text, at: Moment }
@@ -102,7 +113,9 @@ pub type State {
   pub streams: store.Table<Text, Stream> = store.Table(),
   pub bottles: store.Table<Text, Bottle, store.InMemory, BottleIndexes> = store.Table(),
   pub mixtures: store.Table<Text, Mixture, store.InMemory, MixtureIndexes> = store.Table(),
-  pub history: store.Table<(Text, Text), Entry> = store.Table(),  // by bottle, oldest first
+
+  // By bottle, oldest first.
+  pub history: store.Table<(Text, Text), Entry, store.InMemory, HistoryIndexes> = store.Table(),
 }
 
 pub State is store.Tables
@@ -146,13 +159,13 @@ pub State is saved_state.Stored {
     proved require kept_samples
 
     kept_reserves = tx.keeps_rule(
-      "only a manager changes a reserve, or takes water from a bottle",
+      "only a manager changes a reserve, takes water from a bottle or corrects a spill",
       is_manager or rules.leaves_reserves_and_water(before, after),
     )
     proved require kept_reserves
 
     kept_used_bottles = tx.keeps_rule(
-      "once water has left a bottle, it stays gone, and the bottle keeps its date and volume",
+      "poured water stays gone, and a bottle that isn't full stays, with its date and volume",
       rules.keeps_used_bottles(before, after),
     )
     proved require kept_used_bottles

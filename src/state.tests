@@ -125,18 +125,74 @@ test "only a manager removes a bottle that keeps more than the usual reserve" {
   expect broken_from(before, :field_staff, db => force(edit db, "last", none)) == ""
 }
 
-test "once water has left a bottle, it stays gone, and the bottle keeps its date and volume" {
+test "a bottle that isn't full stays, with its date and volume" {
   used = Bottle { ..bottle_of(8), spilled_ml: 50 }
   new_flow = Bottle { ..used, sample: Sample { ..used.sample, flow: 99.0 } }
   event = Event.corrected(used.sample, new_flow.sample)
   expect broken_rule(:field_staff, db => force(edit db, "second", new_flow, event: event)) == ""
   changed: Bottle? = each(
     none,
-    some(bottle_of(8)),
     some(Bottle { ..bottle_of(9), spilled_ml: 50 }),
     some(Bottle { ..used, sample: Sample { ..used.sample, volume_ml: 900 } }),
   )
   expect broken_rule(:manager, db => force(edit db, "second", changed)).contains("stays gone")
+}
+
+test "spilled water doesn't come back without a correction" {
+  expect broken_rule(:manager, db => force(edit db, "second", bottle_of(8)))
+    .contains("just what happened")
+}
+
+// The second bottle gave 200 mL to a mixture. It spilled 40 mL, which was corrected to 20, and then
+// 30 mL. The first bottle spilled 25 mL.
+fn state_with_spills() -> State {
+  var before = sample_state()
+  before.bottles.put("first", Bottle { ..bottle_of(1), spilled_ml: 25 })
+  before.bottles.put("second", Bottle { ..bottle_of(8), poured_ml: 200, spilled_ml: 50 })
+  lines: List<((Text, Text), Event)> = [
+    (("first", "0e"), :spilled(25, "Oops")),
+    (("second", "0a"), :poured(200, "small")),
+    (("second", "0b"), :spilled(40, "Oops")),
+    (("second", "0c"), :spill_corrected("0b", 40, 20, "Mistyped")),
+    (("second", "0d"), :spilled(30, "Oops")),
+  ]
+  for (key, event) in lines {
+    before.history.insert(key, Entry { ..entry_by("bo"), event })
+  }
+
+  before
+}
+
+// Corrects one of the second bottle's lines to 10 mL, and leaves the bottle with these totals.
+fn broken_by_correction(
+  role: Role,
+  spill_id: Str,
+  was_ml: Milliliters,
+  spilled_ml: Milliliters,
+  poured_ml: Milliliters = 200,
+) -> Text {
+  bottle = Bottle { ..bottle_of(8), poured_ml, spilled_ml }
+  event = Event.spill_corrected(spill_id, was_ml, 10, "Mistyped")
+  broken_from(state_with_spills(), role, db => force(edit db, "second", bottle, event: event))
+}
+
+test "only a manager corrects a spill, and that never gives back poured water" {
+  expect broken_by_correction(:manager, "0b", 20, 40) == ""
+  expect broken_by_correction(:manager, "0d", 30, 30) == ""
+  expect broken_by_correction(:field_staff, "0b", 20, 40).contains("corrects a spill")
+  expect broken_by_correction(:manager, "0b", 20, 50, poured_ml: 190).contains("stays gone")
+}
+
+test "a correction starts from the last amount of one of its bottle's spills, and moves just the difference" {
+  (spill_id, was_ml, spilled_ml) = each(
+    ("0b", 40, 20),  // an amount that has been replaced
+    ("0b", 20, 39),
+    ("0a", 20, 40),  // a pour
+    ("0c", 20, 40),  // a correction
+    ("0e", 25, 35),  // another bottle's spill
+    ("nonsense", 20, 40),
+  )
+  expect broken_by_correction(:manager, spill_id, was_ml, spilled_ml).contains("just what happened")
 }
 
 test "every change to a bottle is in its history, which is never rewritten" {

@@ -6,6 +6,7 @@ import widgets/toasts
 import ../../share/shelved { ShelfBottle }
 import ../../src/bottle_record { BottleRecord }
 import ../../src/bottles { Sample }
+import ../../src/spills { Spill }
 import ../../src/streams { ListedStream }
 import ./layout { DialogButtons, Field }
 import ./words
@@ -119,7 +120,7 @@ pub view SpillDialog(bottle: ShelfBottle, on.close) {
   <Dialog aria-label="Water that was lost" on.close={on.close()}>
     <h2>"Water that was lost"</h2>
     <p class="muted">
-      "This is for a spill, a leak or anything else but a mixture. It can't be undone."
+      "This is for a spill, a leak or anything else but a mixture. It stays in the bottle's history."
     </p>
     <form
       on.submit={
@@ -137,6 +138,32 @@ pub view SpillDialog(bottle: ShelfBottle, on.close) {
       />
       <Field label="What happened" name="reason" required autocomplete="off"/>
       <DialogButtons accept="Record the loss" on.close={on.close()}/>
+    </form>
+  </Dialog>
+}
+
+pub view SpillCorrectionDialog(spill: Spill, number: Int, on.close) {
+  live decision = calls.deciding_on(spill)
+
+  <Dialog aria-label="A correction to spill {number}" on.close={on.close()}>
+    <h2>"A correction to spill {number}"</h2>
+    <form
+      key={spill.id}
+      on.submit={
+        await Server.bottles.correct_spill(@decision.seen, form)
+        on.close()
+      }
+    >
+      <Field
+        label="Amount really lost (mL)"
+        hint="It's recorded as {words.ml(spill.lost_ml)} now. If nothing was lost, enter 0."
+        name="lost_ml"
+        inputmode="numeric"
+        required
+        autofocus
+      />
+      <Field label="Why it's being corrected" name="reason" required autocomplete="off"/>
+      <DialogButtons accept="Save the correction" on.close={on.close()}/>
     </form>
   </Dialog>
 }

@@ -43,7 +43,7 @@ view BottleScreen(id: Text) at "/bottles/{id}" in Shell {
       </dl>
       if not @record.sample.note.is_blank() { <p class="note">{@record.sample.note}</p> }
       <h2>"History"</h2>
-      <History lines={@record.history}/>
+      <History lines={@record.history} may_correct_spills={@me.may.has(:manage_shelf)}/>
     </div>
   </div>
 }
