@@ -8,7 +8,7 @@ pub type Answer = accepted | forbidden | refused
 // `flow` is in whole cubic meters.
 pub data Label { day: Date, volume_ml: Int, flow: Int }
 pub data Line { kind: Text, by: Person, left_ml: Int }
-pub data Jar { id: Text, label: Label, left_ml: Int, reserve_ml: Int, lines: List<Line> = [] }
+pub data Jar { id: Text, label: Label, left_ml: Int, reserve_ml: Int, lines: List<Line> = [], poured_ml: Int = 0, spills: List<Int> = [] }
 pub data Share { jar_id: Text, day: Date, flow: Int, ml: Int }
 pub type Progress = waiting | poured | canceled
 pub data Batch { id: Text, by: Person, total_ml: Int, shares: List<Share>, progress: Progress }
@@ -133,7 +133,20 @@ pub fn Model.spill(edit self, by: Person, at: Int, ml: Int) -> Answer {
   if by is not :manager { return :forbidden }
   if ml > @jars[at].left_ml { return :refused }
   @jars[at].left_ml -= ml
+  @jars[at].spills.push(ml)
   @jars[at].note("spilled {ml}", by)
+  :accepted
+}
+
+pub fn Model.correct_spill(edit self, by: Person, at: Int, which: Int, ml: Int) -> Answer {
+  if by is not :manager { return :forbidden }
+  var jar = copy @jars[at]
+  was_ml = jar.spills[which]
+  jar.spills[which] = ml
+  jar.left_ml = jar.label.volume_ml - jar.poured_ml - jar.spills.sum()
+  if ml == was_ml or jar.left_ml < 0 { return :refused }
+  jar.note("spill from {was_ml} to {ml}", by)
+  @jars[at] = jar
   :accepted
 }
 
@@ -176,6 +189,7 @@ pub fn Model.pour(edit self, by: Person, at: Int) -> Answer {
   for edit jar in @jars {
     share = batch.shares.first_where(it => it.jar_id == jar.id and it.ml > 0) else continue
     jar.left_ml -= share.ml
+    jar.poured_ml += share.ml
     jar.note("poured {share.ml} into {batch.id}", by)
   }
 

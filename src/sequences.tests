@@ -48,17 +48,18 @@ fn run_from(seed: Int) -> List<(Kind, Answer)> {
 }
 
 // `usual` is who mostly tries it, and `weight` is how often it's drawn.
-table Kind    | usual: Person | weight: Int {
-  log         | :finn         | 4
-  correct     | :finn         | 4
-  remove      | :finn         | 1
-  set_reserve | :manager      | 2
-  spill       | :manager      | 2
-  request     | :rosa         | 7
-  rework      | :rosa         | 5
-  cancel      | :rosa         | 1
-  pour        | :manager      | 5
-  restart     | :manager      | 1
+table Kind      | usual: Person | weight: Int {
+  log           | :finn         | 4
+  correct       | :finn         | 4
+  remove        | :finn         | 1
+  set_reserve   | :manager      | 2
+  spill         | :manager      | 2
+  correct_spill | :manager      | 3
+  request       | :rosa         | 7
+  rework        | :rosa         | 5
+  cancel        | :rosa         | 1
+  pour          | :manager      | 5
+  restart       | :manager      | 1
 }
 
 // These have two days in one week, the first day in February's reach, and the day before that.
@@ -114,6 +115,7 @@ fn Run.step(edit self) -> (Kind, Answer)? {
   (actual, expected) = match kind {
     :log => @log(by)
     :correct | :remove | :set_reserve | :spill => try @change_bottle(kind, by)
+    :correct_spill => try @correct_spill(by)
     :request => @request(by)
     :rework | :cancel | :pour => try @change_mixture(kind, by)
     :restart => {
@@ -181,6 +183,18 @@ fn Run.change_bottle(edit self, kind: Kind, by: Person) -> (Answer, Answer)? {
     }
     else => (answer_to(() => client.send(Server.bottles.remove(seen))), @model.remove(by, at))
   }
+}
+
+// The new amount is often nothing, or just empties the bottle, or is just too much.
+fn Run.correct_spill(edit self, by: Person) -> (Answer, Answer)? {
+  spilled = @model.jars.filter(jar => not jar.spills.is_empty())
+  if spilled.is_empty() { return none }
+  jar = copy spilled[@rng.below(spilled.size)]
+  (at, which) = (try @model.jars.find(jar), @rng.below(jar.spills.size))
+  most_ml = jar.spills[which] + jar.left_ml
+  ml = [0, 0, most_ml, most_ml + 1, @rng.below(10), @rng.below(10)][@rng.below(6)]
+  call = Server.bottles.correct_spill(Seen.of(@lab.spills(at)[which]), ml, "Mistyped")
+  (answer_to(() => @client(by).send(call)), @model.correct_spill(by, at, which, ml))
 }
 
 // The bottles are named in any order, and now and then one is named twice.

@@ -1,8 +1,13 @@
 // Correcting a spill that was mistyped.
+import calls { Edit, Seen }
+import tasks
 import test_tabs { BrowserTab, css }
-import server/scenarios
-import ./lab { flooded_lab }
+import server/scenarios { kill, start, wait }
+import ./bottles
+import ./lab { flooded_lab, sample }
 import ./main { play }
+import ./people { invited }
+import ./bottle_record
 
 with scenarios, test_tabs
 
@@ -39,6 +44,153 @@ test "correcting a spill of 300 mL to 30 gives back the water, and a request is 
     expect sheet.texts(css(".largest strong")) == ["1,161 mL"]
     expect lab.rosa.get("/bottles.csv").body.lines()[4]
       == "Bear Brook,2026-02-23,900.0,1000,0,30,970,100,"
+  })
+}
+
+test "an old spill can be corrected again and again, down to an empty bottle but not below" {
+  play(() => {
+    lab = flooded_lab()
+    lab.spill(3, 300)
+    lab.pour(lab.request(400))
+    lab.spill(3, 50)
+    expect lab.remaining()[3] == 350
+    expect lab.correct_spill(3, 0, 651) fails e
+      and e.message == "It can be at most 650 mL, which would leave the bottle empty."
+    lab.correct_spill(3, 0, 650)
+    expect lab.remaining()[3] == 0
+    kill()
+    start([])
+    lab.correct_spill(3, 0, 0)
+    expect lab.remaining()[3] == 650
+    lab.correct_spill(3, 1, 0)
+    expect lab.remaining()[3] == 700
+    expect lab.manager.send(Server.bottles.remove(Seen.of(lab.shelved()[3]))) fails e
+      and e.message.contains("stay on the record")
+  })
+}
+
+test "only a manager is offered a correction, or can make one" {
+  play(() => {
+    lab = flooded_lab()
+    lab.spill(0, 300)
+    correcting = Server.bottles.correct_spill(Seen.of(lab.spills(0)[0]), 30, "Mistyped")
+    for person in [copy lab.rosa, copy lab.finn] {
+      expect person.send(correcting) fails e and e.kind is :forbidden
+      tab = person.open_tab("/bottles/{lab.bottle_ids[0]}")
+      expect tab.count(css(".history button")) == 0 and tab.is_visible("Spill 1")
+    }
+
+    expect lab.remaining()[0] == 700
+  })
+}
+
+test "a correction needs a reason, and a different amount in whole milliliters" {
+  play(() => {
+    lab = flooded_lab()
+    lab.spill(0, 300)
+    (lost_ml, reason, refusal) = each(
+      ("30", "  ", "Say why, in up to 200 characters."),
+      ("300", "Mistyped", "It's already recorded as 300 mL."),
+      ("-1", "Mistyped", "Enter whole milliliters, from 0 to 20,000."),
+    )
+    tab = lab.manager.open_tab("/bottles/{lab.bottle_ids[0]}")
+    correct_by_form(tab, 1, lost_ml, reason: reason)
+    expect tab.is_visible(refusal) and lab.remaining()[0] == 700
+  })
+}
+
+test "a correction is refused if the spill has been corrected since it was seen, even back again" {
+  play(() => {
+    lab = flooded_lab()
+    lab.spill(0, 300)
+    (mo, seen) = (invited("mo", :manager).0, Seen.of(lab.spills(0)[0]))
+    for (lost_ml, left_ml) in [(30, 970), (300, 700)] {
+      lab.correct_spill(0, 0, lost_ml)
+      for late_ml in [30, 40] {
+        expect mo.send(Server.bottles.correct_spill(seen, late_ml, "Mistyped")) fails e
+          and e.code == "changed_elsewhere"
+      }
+
+      expect lab.remaining()[0] == left_ml
+    }
+  })
+}
+
+test "a manager whose dialog is open is stopped by another's correction, and shown it" {
+  play(() => {
+    lab = flooded_lab()
+    lab.spill(0, 300)
+    tab = invited("mo", :manager).0.open_tab("/bottles/{lab.bottle_ids[0]}")
+    tab.click("Correct spill 1")
+    tab.type("Amount really lost (mL)", "40")
+    tab.type("Why it's being corrected", "Mistyped")
+    expect tab.has_text(css("dialog"), "It's recorded as 300 mL now.")
+    lab.correct_spill(0, 0, 30)
+    wait(each(0s, 15s))
+    tab.click("Save the correction")
+    expect lab.remaining()[0] == 970 and tab.has_text(css("dialog"), "It's recorded as 30 mL now.")
+  })
+}
+
+test "other changes to the bottle don't stop a correction" {
+  play(() => {
+    lab = flooded_lab(weeks: 1)
+    lab.spill(0, 300)
+    seen = Seen.of(lab.spills(0)[0])
+    lab.pour(lab.request(100))
+    lab.spill(0, 50)
+    lab.correct_spill(0, 1, 5)
+    lab.manager.send(Server.bottles.correct_spill(seen, 30, "Mistyped"))
+    expect lab.remaining() == [865]
+  })
+}
+
+test "a made-up correction gives back no water" {
+  play(() => {
+    lab = flooded_lab()
+    lab.spill(3, 30)
+    lab.pour(lab.request(400))
+    real = lab.spills(3)[0]
+    pour_id = lab.rosa.send(Server.bottle_record.one(lab.bottle_ids[3])).history[0].id
+    made_up = each(
+      Spill { ..real, lost_ml: 330 },
+      Spill { ..real, id: pour_id, lost_ml: 300, revision: pour_id },
+      Spill { ..real, bottle_id: lab.bottle_ids[0] },
+    )
+    expect lab.manager.send(Server.bottles.correct_spill(Seen.of(made_up), 0, "Mistyped")) fails e
+      and (e.code == "changed_elsewhere" or e.message == "There's no such spill.")
+    expect lab.remaining() == [966, 967, 967, 670]
+  })
+}
+
+test "of two managers who correct one spill at once, one succeeds" {
+  play(() => {
+    lab = flooded_lab()
+    lab.spill(0, 300)
+    seen = Seen.of(lab.spills(0)[0])
+    racers = [
+      lab.manager.new_call(Server.bottles.correct_spill(seen, 30, "Mistyped")),
+      invited("mo", :manager).0.new_call(Server.bottles.correct_spill(seen, 40, "Mistyped")),
+    ]
+    replies = simulate(only: [], () => tasks.map(racers, call => call.send()))
+    expect replies.count(reply => reply.status() == 200) == 1
+    expect replies.count(reply => reply.body.contains("changed_elsewhere")) == 1
+    expect lab.remaining()[0] == if replies[0].status() == 200 { 970 } else { 960 }
+  })
+}
+
+test "a bottle that's full again can be redated, until one of its spills counts once more" {
+  play(() => {
+    lab = flooded_lab(weeks: 1)
+    lab.spill(0, 300)
+    lab.correct_spill(0, 0, 0)
+    (was, now) = (sample("2026-02-02", 1_000, 100.0), sample("2026-02-03", 200, 100.0))
+    _ = lab.finn.send(Server.bottles.correct(lab.bottle_ids[0], Edit.of(was, now)))
+    expect lab.correct_spill(0, 0, 300) fails e and e.message.contains("at most 200 mL")
+    lab.correct_spill(0, 0, 1)
+    expect lab.finn.send(Server.bottles.correct(lab.bottle_ids[0], Edit.of(now, was))) fails e
+      and e.message.contains("only its flow and its note")
+    expect lab.remaining() == [199]
   })
 }
 
