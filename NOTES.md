@@ -7,7 +7,6 @@
 - **Can a pouring be undone?** No, since water can't be unmixed. One that's recorded by mistake stays on the record.
 - **What if a request changes after its sheet is printed?** The app records the pours that are on the manager's screen, and can't see the paper. Its question lists each pour, to check against the paper. But if they've already poured by the old sheet, or the request has been canceled, the water can only be recorded as a spill from each bottle. Should printing lock a request?
 - **Can a stream have two bottles in one week?** No, since that week's flow would count twice. So a bottle that's collected early, on the Sunday before its usual Monday, has to be logged under that Monday, with a note, which is refused until 10:00 UTC on the Sunday. Should a bottle have a week of its own, apart from the day it was collected?
-- **Who should see that a bottle was removed?** Its history is saved, with who removed it, but no screen or download shows it.
 - **What unit is a flow in?** Cubic meters for the week, to one decimal place. Only the ratios matter to the pours.
 
 ## Rules that always hold
@@ -49,7 +48,8 @@ Only people whom a manager has invited can sign in, and a visitor sees nothing. 
 - What's left in a bottle is what was collected, less its pours and its spills as last corrected. It's never below zero.
 - Only a manager corrects a spill, and that never gives back poured water.
 - Once water has left a bottle, it can't be removed, and its date and collected volume can't be changed. One that's full again, having given no pour, is as if no water had left it.
-- Every change to a bottle is one line of its history, which says what happened, who did it, when, and what was left. That's never rewritten.
+- Every change to a bottle is one line of its history, which says what happened, who did it, when, and what was left. No line is ever rewritten, or out of the lab's sight.
+- A removed bottle counts for nothing on the shelf, in the planner or in the bottles download, and its week is free.
 
 ## Other rules
 - When two bottles are equally owed a leftover milliliter, it comes from the one that would have more to spare after the rest of its pour, and then from the earlier.
@@ -63,6 +63,7 @@ Only people whom a manager has invited can sign in, and a visitor sees nothing. 
 - Any spill of a bottle on the shelf can be corrected, again and again, to 0 mL or more and with a reason. The last amount stands, and the reserve doesn't stop it. It's refused if the amount is the same, or if the bottle would go below zero.
 - A correction is also refused if that spill has been corrected since it was seen, even back to the same amount. Other changes to the bottle don't matter.
 - A spill's line stays as it was written. A history numbers its spills from the oldest, and a correction's line gives that number, the spill's date, both amounts and the reason.
+- The shelf leads to a list of every stream's removed bottles, latest removal first. Each has its stream, its date, volume and flow as they last stood, and who removed it and when. It opens its whole history, for reading only. If the removal didn't save the stream, as early ones didn't, that says "Not recorded".
 - A bottle holds 1 to 20,000 mL, and a week's flow is 0 to 1,000,000,000 m³.
 - A bottle can't be dated before 1900, or on a day that hasn't yet begun anywhere.
 - A week is shown as missing if it has no bottle, under the weekday of its month's first bottle. The planner warns of each such week, and of one whose bottle isn't ticked, even if that's in the next month or the last.

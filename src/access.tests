@@ -1,3 +1,4 @@
+import calls { Seen }
 import server/access_test { Customer }
 import server/scenarios { anonymous }
 import server/two_worlds
@@ -8,6 +9,7 @@ import ./people { invited }
 import ./planning
 import ./streams { StreamDetails }
 import ./shelf
+import ./bottles
 
 // This fails if a user can see or change what's another's, or use what's only for managers. It
 // finds each export by itself, so list here whatever the whole lab is meant to share.
@@ -22,6 +24,7 @@ test "each route keeps users apart" with scenarios {
     :shared("/_calls/bottles/*"),
     :shared("/_calls/mixtures/*"),
     :shared("/_calls/planning/*"),
+    :shared("/_calls/removed_bottles/*"),
     :shared("/_calls/shelf/*"),
     :shared("/_calls/streams/list"),
   ])
@@ -49,6 +52,7 @@ test "only a manager can tell what a member's email address is" with scenarios {
 const for_everyone = """
   /_calls/account/* /_calls/reset/* /_calls/session /_calls/sign_out /_calls/streams/list
   /_calls/shelf/year /_calls/bottle_record/one /_calls/planning/choices /_calls/mixtures/*
+  /_calls/removed_bottles/*
   """
 
 const for_visitors = """
@@ -79,6 +83,8 @@ fn set_up_users(name: Str) -> Customer {
   lab.pour(lab.request(10))
   lab.spill(0, 30)
   lab.correct_spill(0, 0, 3)
+  _ = lab.log(sample("2027-02-22", 400, 110.0))
+  collector.send(Server.bottles.remove(Seen.of(lab.shelved()[3])))
   _ = researcher.send(Server.shelf.year(lab.stream_id, february))
   Customer {
     people: [copy researcher, copy collector],

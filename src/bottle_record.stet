@@ -40,7 +40,7 @@ export query one(user: User, db: State, id: Text) -> BottleRecord {
   }
 }
 
-fn history_of(db: State, bottle_id: Str) -> List<Line> {
+pub fn history_of(db: State, bottle_id: Str) -> List<Line> {
   db.history.all().under(bottle_id).reversed().map(row => {
     entry = row.value()
     person = account.name_of(db, entry.user_id)

@@ -53,7 +53,7 @@ export mutation remove(edit db: State, edit tx: Tx, seen: Seen<ShelfBottle>) {
   id = seen.value.id
   bottle = access.bottle_to_remove(db, tx, id)
   seen.check_unchanged(shelf.shelved(id, bottle))
-  db.remove_bottle(edit tx, id)
+  db.remove_bottle(edit tx, id, bottle)
 }
 
 export mutation set_reserve(

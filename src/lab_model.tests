@@ -8,7 +8,17 @@ pub type Answer = accepted | forbidden | refused
 // `flow` is in whole cubic meters.
 pub data Label { day: Date, volume_ml: Int, flow: Int }
 pub data Line { kind: Text, by: Person, left_ml: Int }
-pub data Jar { id: Text, label: Label, left_ml: Int, reserve_ml: Int, lines: List<Line> = [], poured_ml: Int = 0, spills: List<Int> = [] }
+
+pub data Jar {
+  id: Text,
+  label: Label,
+  left_ml: Int,
+  reserve_ml: Int,
+  lines: List<Line> = [],
+  poured_ml: Int = 0,
+  spills: List<Int> = [],
+}
+
 pub data Share { jar_id: Text, day: Date, flow: Int, ml: Int }
 pub type Progress = waiting | poured | canceled
 pub data Batch { id: Text, by: Person, total_ml: Int, shares: List<Share>, progress: Progress }
@@ -73,10 +83,11 @@ pub fn Model.missing_days(self, batch: Batch) -> List<Date> {
   used = @jars_named(batch.jar_ids()).filter(jar => jar.is_in_reach()).map(jar => jar.label.day)
   own = @jars.map(jar => jar.label.day).filter(day => day.month == 2)
   usual = own.first() else used.first() else batch.shares[0].day
-  Date { year: 2027, month: 2, day: 1 }.through(Date { year: 2027, month: 2, day: 28 }).filter(day => {
-    if own.has(day) { return not used.has(day) }
-    day.weekday() == usual.weekday() and (own + used).all(other => other.monday() != day.monday())
-  })
+  Date { year: 2027, month: 2, day: 1 }.through(Date { year: 2027, month: 2, day: 28 })
+    .filter(day => {
+      if own.has(day) { return not used.has(day) }
+      day.weekday() == usual.weekday() and (own + used).all(other => other.monday() != day.monday())
+    })
 }
 
 // ## Bottles

@@ -1,9 +1,7 @@
 // A mixture that lacks a week has to say so, wherever it's shown.
 import calls { Edit, Seen }
 import test_tabs { BrowserTab, css, role }
-import time { Date }
 import server/scenarios
-import ../share/measures { Flow }
 import ./bottle_record
 import ./bottles { Sample }
 import ./lab { Lab, day, flooded_lab, sample }

@@ -1,12 +1,13 @@
 // A removed bottle stays in the lab's sight.
 import calls { Edit, Seen }
 import test_tabs { css }
-import server/scenarios { wait }
+import server/scenarios { anonymous, wait }
 import ../share/measures { Flow }
-import ./bottle_record
-import ./bottles { Sample }
+import ./bottles
 import ./lab { Lab, flooded_lab, sample }
 import ./main { play }
+import ./people { invited }
+import ./state { Event }
 import ./streams { StreamDetails }
 
 with scenarios, test_tabs
@@ -37,7 +38,69 @@ test "a researcher finds a removed bottle as it last stood, with its whole histo
       "Lost 300 mL: Knocked over",
       "Logged with 1,000 mL and a flow of 100 m³",
     ]
+    expect tab.texts(css("hgroup"))
+      == ["The removed bottle of February 2, 2026 Removed by finn on Mar 2, 2027"]
+    expect tab.texts(css(".stats dd")) == ["Bear Brook", "900 mL", "100 m³"]
   })
+}
+
+test "a removed bottle is only for reading, even to a manager" {
+  play(() => {
+    lab = flooded_lab()
+    lab.spill(0, 300)
+    lab.correct_spill(0, 0, 0)
+    seen = Seen.of(lab.spills(0)[0])
+    remove(lab, 0)
+    expect lab.manager.send(Server.bottles.correct_spill(seen, 30, "Mistyped")) fails e
+      and e.kind is :not_found
+    tab = lab.manager.open_tab("/removed/{lab.bottle_ids[0]}")
+    expect tab.count(css(".history li")) == 4 and tab.count(css("main button")) == 0
+  })
+}
+
+test "the latest removal is first, and a removed bottle's week is free" {
+  play(() => {
+    lab = flooded_lab()
+    tab = lab.finn.open_tab("/removed")
+    expect tab.is_visible("No bottle has been removed.")
+    for _ in 0..2 { remove(lab, 1) }
+    again = lab.log(sample("2026-02-09", 800, 100.0))
+    tab.reload()
+    expect tab.texts(css("tbody a")) == ["Feb 16, 2026", "Feb 9, 2026"]
+    expect tab.texts(css("tbody td:nth-child(3)")) == ["1,000 mL", "1,000 mL"]
+    expect lab.remaining() == [1_000, 800, 1_000]
+    expect lab.rosa.get("/bottles.csv").body.lines().size == 1 + 3
+    expect lab.rosa.send(Server.removed_bottles.one(each(again, "nonsense"))) fails e
+      and e.kind is :not_found
+  })
+}
+
+test "a visitor or a disabled member is refused the list and its histories" {
+  play(() => {
+    lab = flooded_lab()
+    remove(lab, 0)
+    (gone, gone_id) = invited("gone")
+    lab.manager.send(Server.people.set_disabled(gone_id, true))
+    for outsider in [anonymous(), gone] {
+      expect outsider.send(Server.removed_bottles.list()) fails e and e.kind is :signed_out
+      expect outsider.send(Server.removed_bottles.one(lab.bottle_ids[0])) fails e
+        and e.kind is :signed_out
+    }
+  })
+}
+
+test "a bottle that an earlier release removed is listed, without its stream" {
+  (was, now) = (sample("2026-02-02", 1_000, 100.0), sample("2026-02-03", 900, 110.0))
+  var db = State {}
+  db.names.insert("f", "Finn")
+  events: List<Event> = [:logged(was), :corrected(was, now), :reserve_set(5), :removed]
+  for at, event in events {
+    entry = Entry { at: Moment.epoch() + 1h * at, user_id: "f", event, remaining_ml: 0 }
+    db.history.insert(("old", "{at}"), entry)
+  }
+
+  removed = Signature { person: "Finn", at: Moment.epoch() + 3h }
+  expect all_removed(db) == [RemovedBottle { id: "old", stream_name: none, sample: now, removed }]
 }
 
 // ## Drawn bottles from two streams, which are changed and then removed in any order

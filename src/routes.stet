@@ -10,6 +10,7 @@ import ./mixtures
 import ./people
 import ./planning
 import ./pouring
+import ./removed_bottles
 import ./requests
 import ./reset
 import ./shelf
@@ -33,6 +34,7 @@ pub fn add(edit router: backend.Router) {
   people.add_routes(edit router)
   planning.add_routes(edit router)
   pouring.add_routes(edit router)
+  removed_bottles.add_routes(edit router)
   requests.add_routes(edit router)
   reset.add_routes(edit router)
   shelf.add_routes(edit router)

@@ -80,7 +80,7 @@ pub fn writes_true_history(before: State, after: State, tx: Tx) -> Bool {
 
 // Whether the event happened to the bottle, and nothing else did.
 fn is_whole_story(event: Event, old_bottle: Bottle?, new_bottle: Bottle?) -> Bool {
-  now = new_bottle else return event is :removed and old_bottle is not none
+  now = new_bottle else return old_bottle is some(gone) and event == :removed_from(gone.stream_id)
   was = old_bottle else return event == :logged(now.sample) and now.is_untouched()
   var sample = was.sample, reserve_ml = was.reserve_ml
   var poured_ml: Int = was.poured_ml, spilled_ml: Int = was.spilled_ml

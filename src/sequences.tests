@@ -286,7 +286,7 @@ fn kind_of(event: Event) -> Text {
     :reserve_set(ml) => "reserve {ml}"
     :spilled(ml, _) => "spilled {ml}"
     :poured(ml, mixture_id) => "poured {ml} into {mixture_id}"
-    :removed => "removed"
+    :removed | :removed_from(_) => "removed"
     :spill_corrected(_, was_ml, now_ml, _) => "spill from {was_ml} to {now_ml}"
   }
 }

@@ -54,7 +54,8 @@ pub fn bottles_of(db: State, stream_id: Str) -> List<ShelfBottle> {
 
 // The days of a month on which a stream's bottles were collected. It reads only that month's weeks.
 pub fn days_in(db: State, stream_id: Text, month: YearMonth) -> List<Date> {
-  weeks = db.bottles.all_by(it => it.week)
+  weeks = db.bottles
+    .all_by(it => it.week)
     .from((stream_id, month.first_day().monday()))
     .through((stream_id, month.last_day()))
   days = weeks.map(row => row.read(bottle => bottle.sample.collected_on))

@@ -59,19 +59,24 @@ pub type Event =
   | reserve_set(ml: Milliliters)
   | spilled(ml: Volume, reason: Reason)
   | poured(ml: Volume, mixture_id: Text)
-  | removed
+  | removed  // Only earlier releases wrote this.
+  | removed_from(stream_id: Text)
   | spill_corrected(spill_id: Text, was_ml: Milliliters, now_ml: Milliliters, reason: Reason)
+
+pub fn Event.is_removal(self) -> Bool { self is :removed | :removed_from(_) }
 
 // A line of a bottle's history. `remaining_ml` is what was left afterward.
 pub data Entry { at: Moment, user_id: Text, event: Event, remaining_ml: Milliliters }
 
-// `spill` has a spill's own line and its corrections, by the key of that line.
-pub data HistoryIndexes { spill: store.Index<(Text, Text)> }
+// `spill` has a spill's own line and its corrections, by the key of that line. `removal` has the
+// removals in the order that they were made.
+pub data HistoryIndexes { spill: store.Index<(Text, Text)>, removal: store.Index<Text> }
 
 pub HistoryIndexes is store.Indexes<(Text, Text), Entry> {
   fn add_keys(edit self, key: (Text, Text), entry: Entry) {
     if entry.event is :spilled(_, _) { @spill.add(key) }
     if entry.event is :spill_corrected(spill_id, _, _, _) { @spill.add((key.0, spill_id)) }
+    if entry.event.is_removal() { @removal.add(key.1) }
   }
 }
 
@@ -271,8 +276,8 @@ pub fn State.put_bottle(edit self, edit tx: saved_state.Tx, id: Str, bottle: Bot
   @bottles.put(id, bottle)
 }
 
-pub fn State.remove_bottle(edit self, edit tx: saved_state.Tx, id: Str) {
-  @add_entry(edit tx, id, :removed, 0)
+pub fn State.remove_bottle(edit self, edit tx: saved_state.Tx, id: Str, bottle: Bottle) {
+  @add_entry(edit tx, id, :removed_from(bottle.stream_id), 0)
   @bottles.remove(id)
 }
 

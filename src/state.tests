@@ -34,7 +34,7 @@ fn mixture_for(user_id: Str, each_ml: Milliliters = 200) -> Mixture {
 
 // Saves or removes a bottle as Ann, with none of a mutation's checks. The rule that reads the event
 // comes last, so a change that should break another rule can leave it out.
-fn force(edit db: State, id: Str, bottle: Bottle?, event: Event = :removed) {
+fn force(edit db: State, id: Str, bottle: Bottle?, event: Event = :removed_from("brook")) {
   remaining_ml = bottle?.remaining_ml() else 0
   db.history.put((id, "1"), Entry { ..entry_by("ann"), event, remaining_ml })
   if bottle is some(saved) { db.bottles.put(id, saved) } else { db.bottles.remove(id) }
@@ -236,6 +236,7 @@ test "a line of history has the right person, time, event and volume left" {
     Entry { ..spill_line, event: :corrected(spilled.sample, spilled.sample) },
     Entry { ..spill_line, event: :logged(spilled.sample) },
     Entry { ..spill_line, event: :removed },
+    Entry { ..spill_line, event: :removed_from("brook") },
   )
   expect broken_by_line(spilled, wrong).contains("just what happened")
 }
@@ -259,12 +260,15 @@ test "the history has the samples, the reserve and the removal that were really 
     ("first", none, :spilled(500, "Oops")),
     ("third", bottle_of(15), :logged(other)),
     ("third", Bottle { ..bottle_of(15), spilled_ml: 1 }, :logged(bottle_of(15).sample)),
-    ("third", none, :removed),
+    ("third", none, :removed_from("brook")),
+    ("first", none, :removed_from("creek")),
+    ("first", none, :removed),
   )
   (id, bottle, event) = change
   expect broken_rule(:manager, db => force(edit db, id, bottle, event: event))
     .contains("just what happened")
-  expect broken_rule(:manager, db => force(edit db, "first", none, event: :removed)) == ""
+  expect broken_rule(:manager, db => force(edit db, "first", none, event: :removed_from("brook")))
+    == ""
 }
 
 test "a pour in a bottle's history names the mixture that it went into" {

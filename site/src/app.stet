@@ -11,6 +11,7 @@ import ./bottle_screen
 import ./mixtures_screen
 import ./people_screen
 import ./planner_screen
+import ./removed_screens
 import ./reset_screens
 import ./sheet_screen
 import ./shelf_screen

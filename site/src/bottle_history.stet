@@ -11,7 +11,9 @@ data SpillName { number: Int, at: Moment }
 fn name_spills(lines: [Line]) -> Map<Text, SpillName> {
   var names = Map<Text, SpillName>()
   for line in reverse lines {
-    if line.spill is not none { names[line.id] = SpillName { number: names.size + 1, at: line.at } }
+    if line.spill is not none {
+      names[line.id] = SpillName { number: names.size + 1, at: line.at }
+    }
   }
 
   names
@@ -40,19 +42,25 @@ pub view History(lines: List<Line>, may_correct_spills: Bool = false) {
               :poured(ml, mixture_id) => {
                 "Poured {words.ml(ml)} into " <a href="/mixtures/{mixture_id}">"a mixture"</a>
               }
-              :removed => "Removed"
+              :removed | :removed_from(_) => "Removed"
             }
           </p>
           <small>"{line.person}, {locale.date_time(line.at)}"</small>
         </div>
         if line.spill is some(spill) and @spill_names.get(line.id) is some(name) {
           if may_correct_spills {
-            <button class="small" on.click={@correcting_id = line.id}>"Correct spill {name.number}"</button>
+            <button class="small" on.click={@correcting_id = line.id}>
+              "Correct spill {name.number}"
+            </button>
           } else {
             <span class="badge">"Spill {name.number}"</span>
           }
           if @correcting_id == line.id {
-            <SpillCorrectionDialog spill={spill} number={name.number} on.close={@correcting_id = none}/>
+            <SpillCorrectionDialog
+              spill={spill}
+              number={name.number}
+              on.close={@correcting_id = none}
+            />
           }
         }
         <span class="number">"{words.ml(line.remaining_ml)} left"</span>

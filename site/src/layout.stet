@@ -48,7 +48,7 @@ pub view Shell(children: view()) in Layout {
     <header>
       <a class="brand" href="/"><Icon name={icons.droplets}/>"Bottles From the Stream"</a>
       <nav>
-        <a href="/" aria-current={if @section is "" | "bottles" | "plan" { "page" }}>
+        <a href="/" aria-current={if @section is "" | "bottles" | "plan" | "removed" { "page" }}>
           <Icon name={icons.milk}/>
           "Shelf"
         </a>

@@ -25,7 +25,10 @@ view ShelfScreen(stream: Text? = none, until: YearMonth? = none) at "/" in Shell
       <h1>"The shelf"</h1>
       <p>"What's left in each week's bottle, and how much the stream flowed."</p>
     </hgroup>
-    if @current is not none { <DownloadLink href="/bottles.csv"/> }
+    if @current is not none {
+      <a class="button ghost" href="/removed"><Icon name={icons.archive}/>"Removed bottles"</a>
+      <DownloadLink href="/bottles.csv"/>
+    }
     if @current is not none and @me.may.has(:log_bottles) {
       <button class="primary" on.click={@is_logging = true}>
         <Icon name={icons.plus}/>"Log a bottle"
