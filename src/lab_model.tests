@@ -23,8 +23,9 @@ pub data Share { jar_id: Text, day: Date, flow: Int, ml: Int }
 pub type Progress = waiting | poured | canceled
 pub data Batch { id: Text, by: Person, total_ml: Int, shares: List<Share>, progress: Progress }
 
-// The jars are in order of date, and the batches in the order that they were requested.
-pub data Model { usual_reserve_ml: Int, jars: List<Jar> = [], batches: List<Batch> = [] }
+// The jars are in order of date, and the batches in the order that they were requested. `removed`
+// has the latest removal first.
+pub data Model { usual_reserve_ml: Int, jars: List<Jar> = [], batches: List<Batch> = [], removed: List<Jar> = [] }
 
 pub fn Jar.spare_ml(self) -> Int { max(0, @left_ml - @reserve_ml) }
 
@@ -128,7 +129,9 @@ pub fn Model.remove(edit self, by: Person, at: Int) -> Answer {
   if by is :rosa | :ravi { return :forbidden }
   if @jars[at].left_ml != @jars[at].label.volume_ml { return :refused }
   if by is not :manager and @jars[at].reserve_ml > @usual_reserve_ml { return :forbidden }
-  @jars.remove(at)
+  var jar = Jar { ..@jars.remove(at), left_ml: 0 }
+  jar.note("removed", by)
+  @removed.insert(0, jar)
   :accepted
 }
 

@@ -15,6 +15,7 @@ import ./planning { Choice }
 import ./pouring
 import ./requests
 import ./state { Event }
+import ./removed_bottles
 
 with scenarios
 
@@ -264,19 +265,21 @@ fn Run.compare(self) {
 
 fn Run.compare_histories(self) {
   for jar in @model.jars {
-    history = @lab.finn.send(Server.bottle_record.one(jar.id)).history.reversed()
-    lines = history.map(it => {
-      by = if it.person == "Lab manager" {
-        some(Person.manager)
-      } else {
-        Person.from_name(it.person)
-      }
-
-      Line { kind: kind_of(it.event), by: by else panic("that's nobody"), left_ml: it.remaining_ml }
-    })
-
-    expect lines == jar.lines
+    expect lines_of(@lab.finn.send(Server.bottle_record.one(jar.id)).history) == jar.lines
   }
+
+  expect @lab.rosa.send(Server.removed_bottles.list()).map(it => (copy it.id, copy it.sample))
+    == @model.removed.map(it => (copy it.id, sample_of(it.label)))
+  for jar in @model.removed {
+    expect lines_of(@lab.rosa.send(Server.removed_bottles.one(jar.id)).history) == jar.lines
+  }
+}
+
+fn lines_of(history: [bottle_record.Line]) -> List<Line> {
+  history.reversed().map(it => {
+    by = if it.person == "Lab manager" { some(Person.manager) } else { Person.from_name(it.person) }
+    Line { kind: kind_of(it.event), by: by else panic("that's nobody"), left_ml: it.remaining_ml }
+  })
 }
 
 fn kind_of(event: Event) -> Text {
