@@ -25,7 +25,12 @@ pub data Batch { id: Text, by: Person, total_ml: Int, shares: List<Share>, progr
 
 // The jars are in order of date, and the batches in the order that they were requested. `removed`
 // has the latest removal first.
-pub data Model { usual_reserve_ml: Int, jars: List<Jar> = [], batches: List<Batch> = [], removed: List<Jar> = [] }
+pub data Model {
+  usual_reserve_ml: Int,
+  jars: List<Jar> = [],
+  batches: List<Batch> = [],
+  removed: List<Jar> = [],
+}
 
 pub fn Jar.spare_ml(self) -> Int { max(0, @left_ml - @reserve_ml) }
 
