@@ -1,13 +1,7 @@
 # Notes
 
 ## Open questions
-- **Which month does a week belong to?** A bottle counts, whole, in the month that it was collected. A researcher can also tick a bottle from the seven days before or after. No flow is divided between two months.
-- **Who sets a reserve?** The brief doesn't say. The manager gives each stream a usual reserve, which each new bottle starts with, and can change any one bottle's. A reserve stays with its bottle, so field staff could still get round one by giving an untouched bottle a false date or volume. Its history would show that.
-- **Should a request hold its water?** It doesn't, since the brief refuses a pouring that would *now* break a reserve. The planner warns when waiting requests want the same water.
-- **Can a pouring be undone?** No, since water can't be unmixed. One that's recorded by mistake stays on the record.
-- **What if a request changes after its sheet is printed?** The app records the pours that are on the manager's screen, and can't see the paper. Its question lists each pour, to check against the paper. But if they've already poured by the old sheet, or the request has been canceled, the water can only be recorded as a spill from each bottle. Should printing lock a request?
-- **Can a stream have two bottles in one week?** No, since that week's flow would count twice. So a bottle that's collected early, on the Sunday before its usual Monday, has to be logged under that Monday, with a note, which is refused until 10:00 UTC on the Sunday. Should a bottle have a week of its own, apart from the day it was collected?
-- **What unit is a flow in?** Cubic meters for the week, to one decimal place. Only the ratios matter to the pours.
+There are none.
 
 ## Rules that always hold
 ### Who may do what
@@ -39,12 +33,12 @@ Only people whom a manager has invited can sign in, and a visitor sees nothing. 
 - Only a manager records a pouring.
 - No pouring takes a bottle below its reserve. If one bottle is short, nothing is taken from any.
 - A pouring takes exactly its pour from each of its bottles, and changes nothing else about any bottle.
-- A mixture is poured only once. One that's been poured or canceled never changes.
+- A mixture is poured only once. One that's been poured or canceled never changes, so a pouring can't be undone, even if it was recorded by mistake.
 - Nothing is poured by a flow or a date that has since been corrected.
 - A request or a pouring that fits is accepted from anyone who may make it.
 
 ### Bottles
-- A stream has at most one bottle for each week, Monday to Sunday.
+- A bottle's date gives its week, Monday to Sunday, and a stream has at most one bottle for each week.
 - What's left in a bottle is what was collected, less its pours and its spills as last corrected. It's never below zero.
 - Only a manager corrects a spill, and that never gives back poured water.
 - Once water has left a bottle, it can't be removed, and its date and collected volume can't be changed. One that's full again, having given no pour, is as if no water had left it.
@@ -52,6 +46,12 @@ Only people whom a manager has invited can sign in, and a visitor sees nothing. 
 - A removed bottle counts for nothing on the shelf, in the planner or in the bottles download, and its week is free.
 
 ## Other rules
+- A bottle counts, whole, in the month that it was collected. A researcher can also tick one from the seven days before or after. No flow is divided between two months.
+- A bottle has no week apart from its date. One that's collected on the Sunday before its usual Monday has to be logged under that Monday, which is refused until 10:00 UTC on the Sunday.
+- The manager gives each stream a usual reserve, which each new bottle starts with, and can change any one bottle's. Field staff could get round a reserve by giving an untouched bottle a false date or volume, and that's left to its history to show.
+- A request holds no water. The planner warns when waiting requests want the same water.
+- Printing doesn't lock a request. The app records the pours that are on the manager's screen, and its question lists each, to check against the paper. Water that was poured by an older sheet, or for a canceled request, can only be recorded as spills.
+- A flow is in cubic meters for the week, to one decimal place. Only the ratios matter to the pours.
 - When two bottles are equally owed a leftover milliliter, it comes from the one that would have more to spare after the rest of its pour, and then from the earlier.
 - Rounding can ask a bottle for 1 mL more in one mixture than in a slightly larger one. So now and then an amount below the largest is refused, and the refusal names amounts that work.
 - If several bottles limit a mixture at once, the earliest is named.
