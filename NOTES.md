@@ -20,13 +20,15 @@ Only people whom a manager has invited can sign in, and a visitor sees nothing. 
 | Invite people, give roles and see email addresses | | | yes |
 
 ### Mixtures
+A mixture is for a month or for exact dates. In one for exact dates, the counted flows take the place of the flows in these rules.
 - The pours are whole milliliters, and add up to exactly the amount requested.
 - The pours follow the flows as closely as rounding allows. Each is less than 1 mL from its exact share, and moving a milliliter from one bottle to another never brings them closer.
 - A wetter week never gives less than a drier one, and a week with no flow gives nothing.
 - The largest mixture can be poured, and no larger one can. The bottle that limits it is one that a milliliter more would take below its reserve.
 - A mixture has water from one stream, and no week counts twice in it.
-- A waiting or poured mixture that lacks a week is never shown, printed or downloaded without saying so.
-- A request has just the bottles that were chosen for it. It's never removed, and keeps its requester, purpose, month and bottles.
+- In a mixture for exact dates, no day counts twice, and no day outside them counts.
+- A waiting or poured mixture that lacks a week of its month, or any of its exact dates, is never shown, printed or downloaded without saying so.
+- A request has just the bottles that were chosen for it. It's never removed, and keeps its requester, purpose, month or dates, and bottles.
 - Nobody requests, cancels or pours in another's name. So nobody can take a name that's someone else's, or be invited under it, whatever its case or spacing.
 
 ### Pouring
@@ -34,7 +36,7 @@ Only people whom a manager has invited can sign in, and a visitor sees nothing. 
 - No pouring takes a bottle below its reserve. If one bottle is short, nothing is taken from any.
 - A pouring takes exactly its pour from each of its bottles, and changes nothing else about any bottle.
 - A mixture is poured only once. One that's been poured or canceled never changes, so a pouring can't be undone, even if it was recorded by mistake.
-- Nothing is poured by a flow or a date that has since been corrected.
+- Nothing is poured by a flow or a date that has since been corrected, or for exact dates, by a bottle's days that have since changed.
 - A request or a pouring that fits is accepted from anyone who may make it.
 
 ### Bottles
@@ -46,7 +48,7 @@ Only people whom a manager has invited can sign in, and a visitor sees nothing. 
 - A removed bottle counts for nothing on the shelf, in the planner or in the bottles download, and its week is free.
 
 ## Other rules
-- A bottle counts, whole, in the month that it was collected. A researcher can also tick one from the seven days before or after. No flow is divided between two months.
+- In a month's mixture, a bottle counts whole, in the month that it was collected. A researcher can also tick one from the seven days before or after.
 - A bottle has no week apart from its date. One that's collected on the Sunday before its usual Monday has to be logged under that Monday, which is refused until 10:00 UTC on the Sunday.
 - The manager gives each stream a usual reserve, which each new bottle starts with, and can change any one bottle's. Field staff could get round a reserve by giving an untouched bottle a false date or volume, and that's left to its history to show.
 - A request holds no water. The planner warns when waiting requests want the same water.
@@ -64,11 +66,23 @@ Only people whom a manager has invited can sign in, and a visitor sees nothing. 
 - A correction is also refused if that spill has been corrected since it was seen, even back to the same amount. Other changes to the bottle don't matter.
 - A spill's line stays as it was written. A history numbers its spills from the oldest, and a correction's line gives that number, the spill's date, both amounts and the reason.
 - The shelf leads to a list of every stream's removed bottles, latest removal first. Each has its stream, its date, volume and flow as they last stood, and who removed it and when. It opens its whole history, for reading only. If the removal didn't save the stream, as early ones didn't, that says "Not recorded".
-- A bottle holds 1 to 20,000 mL, and a week's flow is 0 to 1,000,000,000 m³.
+- A bottle holds 1 to 20,000 mL, and a week's flow is 0 to 1,000,000,000 m³. An amount can be up to 2,000,000 mL, which is more than any mixture's bottles hold.
 - A bottle can't be dated before 1900, or on a day that hasn't yet begun anywhere.
 - A week is shown as missing if it has no bottle, under the weekday of its month's first bottle. The planner warns of each such week, and of one whose bottle isn't ticked, even if that's in the next month or the last.
-- A mixture lacks the days that the planner would warn of for its bottles, with the shelf as it is now. Its sheet and the question before pouring name them, the list says "Partial month", and the pours download has them in `missing_weeks`. That stops nothing, and a canceled one has no mark.
-- So the mark can change after a pouring, as when a bottle that gave 0 mL is removed. If all of a request's bottles have gone and its month has no others, the planner would name nothing, but the request lacks every week, on the weekday of its first pour.
+- A month's mixture lacks the days that the planner would warn of for its bottles, with the shelf as it is now. Its sheet and the question before pouring name them, the list says "Partial month", and the pours download has them in `missing_weeks`. That stops nothing, and a canceled one has no mark.
+- So that mark can change after a pouring, as when a bottle that gave 0 mL is removed. If all of a request's bottles have gone and its month has no others, the planner would name nothing, but the request lacks every week, on the weekday of its first pour.
 - Canceling a request takes a reason, which everyone can read. Someone whose role changes can still change or cancel their own requests.
 - The records show each person's present name, which they can change. A disabled member's stays taken. A manager whom the settings add is "Lab manager", or "Lab manager 2" if that's taken.
 - A stream can be renamed but not removed, and no two have the same name, whatever their case or spacing.
+
+### Exact dates
+- A bottle's days are those after its stream's bottle of the previous week, through its own date. If that week has no bottle, they're the seven that end on its date. Its page says which, and the logging form explains it.
+- Its counted flow is its flow, times its days inside the mixture's dates, divided by all its days, to the nearest 0.1 m³, halves up.
+- A plan spans 1 to 366 days, both ends included, and they needn't be past. Anyone can start one from a stream's shelf, where its dates begin blank, or from a month's planner, with that month's.
+- It offers each of the stream's bottles that has a day inside the dates, all ticked at first, and no other can be requested. A bottle that's been unticked stays so when the dates are changed. The dates are in the address too.
+- The planner and the sheet show each bottle's flow, its days counted and its counted flow. Every date has its year, and the question before pouring has a line for each of the sheet's pours, even one of 0 mL.
+- Both kinds share the list, and each kind's planner warns of the other's waiting requests.
+- Each bottle's days and counted flow are saved with its pour, and a poured or canceled mixture keeps them.
+- If a bottle's days are no longer as saved, the pours have to be updated before they're recorded, even if they'd come out the same. Logging, redating or removing another bottle can cause that, and the sheet says so. If one of its own is removed, or has no day left inside the dates, the request has to be made again. An update never adds a bottle.
+- A mixture lacks each of its dates that isn't among its bottles' saved days, so only an update changes what it lacks. A bottle that gives 0 mL still covers its days. The planner, the sheet and the question name them as ranges, and the list says "Partial period". That stops nothing, and a canceled one has no mark.
+- The pours download ends with the mixture's `first_day` and `last_day`, the bottle's `counted_flow_m3`, and `missing_days`. A range is written 2026-02-10/2026-02-16, even for one day, and ranges go earliest first, with spaces between. Those four are empty for a month's mixture, and `month` and `missing_weeks` are empty for exact dates.
