@@ -1,5 +1,6 @@
 // Reading one bottle, and all that has happened to it.
 import server/backend { User }
+import ../share/periods { DayRange }
 import ../share/shelved { ShelfBottle }
 import ./access
 import ./account
@@ -22,6 +23,7 @@ pub data BottleRecord {
   stream_name: Text,
   shelved: ShelfBottle,
   sample: Sample,
+  days: DayRange,  // that its flow is for
   is_untouched: Bool,
   may_remove: Bool,
   history: List<Line>,  // newest first
@@ -34,6 +36,7 @@ export query one(user: User, db: State, id: Text) -> BottleRecord {
     stream_name: db.stream_name(bottle.stream_id),
     shelved: shelf.shelved(id, bottle),
     sample: bottle.sample,
+    days: shelf.days_of(db, bottle),
     is_untouched: bottle.is_untouched(),
     may_remove: access.may_remove(db, user.role, bottle),
     history: history_of(db, id),

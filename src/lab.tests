@@ -71,6 +71,21 @@ pub fn flooded_lab(weeks: Size = 4) -> Lab {
   lab
 }
 
+// Bottles of 1,000 mL from the Mondays of February 2026, and from March 2, which has a flood that
+// was mostly February's.
+pub fn thaw_lab() -> Lab {
+  var lab = flooded_lab(weeks: 0)
+  lab.bottle_ids = [
+    lab.log(sample("2026-02-02", 1_000, 700.0)),
+    lab.log(sample("2026-02-09", 1_000, 100.0)),
+    lab.log(sample("2026-02-16", 1_000, 100.0)),
+    lab.log(sample("2026-02-23", 1_000, 200.0)),
+    lab.log(sample("2026-03-02", 1_000, 1_400.0)),
+  ]
+
+  lab
+}
+
 pub fn Lab.log(self, logged: Sample) -> Text { @finn.send(Server.bottles.log(@stream_id, logged)) }
 
 // The stream's bottles, oldest first.
@@ -79,6 +94,20 @@ pub fn Lab.shelved(self) -> List<ShelfBottle> {
 }
 
 pub fn Lab.remaining(self) -> List<Int> { @shelved().map(bottle => Int(bottle.remaining_ml)) }
+
+// Gives one of `bottle_ids` a new date, and perhaps a new flow.
+pub fn Lab.redate(self, position: Int, collected_on: Str, flow: Flow? = none) {
+  id = @bottle_ids[position]
+  was = @finn.send(Server.bottle_record.one(id)).sample
+  now = Sample { ..was, collected_on: day(collected_on), flow: flow else was.flow }
+  _ = @finn.send(Server.bottles.correct(id, Edit.of(was, now)))
+}
+
+// Removes one of `bottle_ids`.
+pub fn Lab.remove(self, position: Int) {
+  shelved = @finn.send(Server.bottle_record.one(@bottle_ids[position])).shelved
+  @finn.send(Server.bottles.remove(Seen.of(shelved)))
+}
 
 pub fn Lab.spill(self, position: Int, lost_ml: Volume) {
   @manager.send(Server.bottles.record_spill(Seen.of(@shelved()[position]), lost_ml, "Knocked over"))

@@ -2,6 +2,7 @@
 import time { Date, YearMonth }
 import server/backend { User }
 import ../share/months
+import ../share/periods { DayRange }
 import ../share/shelved { ShelfBottle }
 import ./access
 import ./state { Bottle, State }
@@ -50,6 +51,14 @@ pub fn bottles_of(db: State, stream_id: Str) -> List<ShelfBottle> {
 
   rows = db.bottles.all_by(it => it.week).under(stream_id).to_list()
   rows.map(((id, bottle)) => shelved(id, bottle))
+}
+
+// The days that a bottle's flow is for, with the shelf as it is now.
+pub fn days_of(db: State, bottle: Bottle) -> DayRange {
+  collected_on = bottle.sample.collected_on
+  week_before = collected_on.monday().plus_days(-7) else panic("no bottle is dated before 1900")
+  previous = db.bottles.find(it => it.week, (bottle.stream_id, week_before))
+  periods.days_of(collected_on, previous.map(((_, found)) => found.sample.collected_on))
 }
 
 // The days of a month on which a stream's bottles were collected. It reads only that month's weeks.

@@ -82,6 +82,9 @@ view SampleFields(edit sample: Draft<Sample>, is_fixed: Bool = false) {
     />
     <Field label="The week's flow (m³)" inputmode="decimal" value={edit @sample.flow} required/>
   </div>
+  <small class="muted">
+    "Give the flow for the days after this stream's bottle of the previous week (Monday to Sunday), through this one's date. If that week has no bottle, give it for the seven days that end on this date."
+  </small>
   <label>
     "Note"
     <textarea placeholder="Ice on the weir, cloudy water…" value={edit @sample.note}></textarea>

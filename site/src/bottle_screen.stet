@@ -41,6 +41,9 @@ view BottleScreen(id: Text) at "/bottles/{id}" in Shell {
         <div><dt>"Free to pour"</dt><dd>{words.ml(@bottle.spare_ml())}</dd></div>
         <div><dt>"The week's flow"</dt><dd>{words.flow(@bottle.flow)}</dd></div>
       </dl>
+      <p class="days">
+        "Its flow is for {@record.days.size().with_noun("day", "days")}: {words.range(@record.days)}."
+      </p>
       if not @record.sample.note.is_blank() { <p class="note">{@record.sample.note}</p> }
       <h2>"History"</h2>
       <History lines={@record.history} may_correct_spills={@me.may.has(:manage_shelf)}/>

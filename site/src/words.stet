@@ -2,6 +2,7 @@
 import locale
 import time { Date, YearMonth }
 import ../../share/measures { Flow }
+import ../../share/periods { DayRange }
 import ../../src/mixtures { Signature, Stage, Summary }
 import ../../src/roles { Role }
 
@@ -28,6 +29,12 @@ pub fn flow(amount: Flow) -> Text { "{locale.number(amount, max_decimals: 1)} mÂ
 pub fn day(date: Date) -> Text { locale.date(date, :month_and_day) }
 
 pub fn days(dates: [Date]) -> Text { locale.list(dates.map(day)) }
+
+// As in "Feb 10, 2026 to Feb 16, 2026", or "Mar 3, 2026" for one day.
+pub fn range(of: DayRange) -> Text {
+  if of.size() == 1 { return locale.date(of.first) }
+  "{locale.date(of.first)} to {locale.date(of.last)}"
+}
 
 // It's none if the mixture lacks no week.
 pub fn partial_month(mixture: Summary) -> Text? {
