@@ -10,9 +10,9 @@ pub type Milliliters = Int
 // The same, where there has to be some.
 pub type Volume = Int where 1 <= it <= max_bottle_ml, "Enter whole milliliters, from 1 to 20,000."
 
-// The size of a mixture. A month and the days near it touch at most eight weeks.
+// The size of a mixture. This is all the water in the most bottles that mixing.stet takes.
 pub type Amount = Int
-  where 1 <= it <= 8 * max_bottle_ml, "Enter whole milliliters, from 1 to 160,000."
+  where 1 <= it <= 100 * max_bottle_ml, "Enter whole milliliters, from 1 to 2,000,000."
 
 pub type CubicMeters = Decimal(1)
 

@@ -3,10 +3,11 @@
 import ./measures { Flow, Milliliters, max_bottle_ml }
 import ./mixing_rules { all_flow, is_closest, is_possible, is_within_reserves, shortfall }
 
-// A chosen bottle: its week's flow, and the water that it has above its reserve.
+// A chosen bottle: the flow that it counts for, and the water that it has above its reserve.
 pub data Source { flow: Flow, spare_ml: Milliliters }
 
-// A month has at most eight bottles to choose from. Up to this many, no sum can overflow.
+// A month has at most eight bottles to choose from, and 366 days have 54. Up to this many, no sum
+// can overflow.
 pub const max_sources = 100
 const max_total_ml = max_sources * max_bottle_ml
 

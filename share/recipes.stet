@@ -4,10 +4,19 @@ import ./measures { Amount, Flow }
 import ./mixing { Limit }
 import ./mixing_rules
 import ./months
+import ./periods { Portion }
 import ./shelved { ShelfBottle, can_make, has_flow }
 
-// It keeps the date and the flow that it was worked out from, which may be corrected later.
-pub data Pour { key bottle_id: Text, collected_on: time.Date, flow: Flow, ml: Size }
+// It keeps the date, the flow and any days that it was worked out from, which may change later.
+pub data Pour {
+  key bottle_id: Text,
+  collected_on: time.Date,
+  flow: Flow,
+  ml: Size,
+  portion: Portion? = none,  // in a mixture for exact dates
+}
+
+pub fn Pour.counted_flow(self) -> Flow { @portion?.counted_flow else @flow }
 
 // No other kind of recipe can be made, saved or sent. Its size is tested first, since anyone who is
 // signed in can send one, and the last two tests compare each pour with every other.
@@ -40,19 +49,20 @@ fn has_each_bottle_once(pours: [Pour]) -> Bool {
 // Checks that no milliliter would be better taken from another bottle. This is apart from
 // mixing.stet's own working, so that it also covers a recipe that's read from the disk or a call.
 inline fn follows_the_flows(pours: [Pour], total_ml: Amount) -> Bool {
-  whole = pours.sum(pour => pour.flow.units)
-  shortfalls = pours.map(pour => i128(pour.flow.units) * total_ml - i128(pour.ml) * whole)
+  whole = pours.sum(pour => pour.counted_flow().units)
+  shortfalls = pours.map(pour => i128(pour.counted_flow().units) * total_ml - i128(pour.ml) * whole)
   whole > 0 and shortfalls.all(a => shortfalls.all(b => a - b <= whole))
 }
 
-// There's a pour for each bottle, in order, with its date and flow. They add up to the amount, and
-// follow the flows as closely as rounding allows.
+// There's a pour for each bottle, in order, with its date, flow and portion. They add up to the
+// amount, and follow the counted flows as closely as rounding allows.
 pub spec fn are_pours_of(bottles: [ShelfBottle], total_ml: Int, pours: [Pour]) -> Bool {
   mixing_rules.is_closest(shelved.sources(bottles), total_ml, pours.map(pour => pour.ml))
     and every i, bottle in bottles {
       pours[i].bottle_id == bottle.id
         and pours[i].collected_on == bottle.collected_on
         and pours[i].flow == bottle.flow
+        and pours[i].portion == bottle.portion
     }
 }
 
@@ -105,6 +115,7 @@ fn labeled(bottles: [ShelfBottle], amounts: [Int]) -> List<Pour> {
     collected_on: bottles[i].collected_on,
     flow: bottles[i].flow,
     ml: amounts[i],
+    portion: bottles[i].portion,
   })
 }
 
@@ -153,6 +164,8 @@ pub fn why_not(bottles: [ShelfBottle], total_ml: Amount) -> Text {
 
   match refusal(bottles, total_ml) else panic("work_out gave none") {
     :no_bottles => "Choose at least one bottle."
+    :no_flow if bottles.any(bottle => bottle.flow.units > 0) =>
+      "The counted flows all round to 0 m³, so there's nothing to mix."
     :no_flow => "The stream didn't flow in those weeks, so there's nothing to mix."
     :too_much(limit) => {
       day = months.written(bottles[limit.bottle].collected_on)

@@ -51,3 +51,29 @@ test "pours that stray from the flows, or repeat a bottle, aren't a recipe's" {
   expect not follows_the_flows([pour("a", 0.0, 10)], 10)
   expect not has_each_bottle_once([pour("a", 1.0, 5), pour("b", 1.0, 5), pour("a", 1.0, 5)])
 }
+
+// It has `days_counted` of its seven days inside a mixture's dates.
+fn in_part(whole: ShelfBottle, days_counted: Int) -> ShelfBottle {
+  days = periods.days_of(whole.collected_on, none)
+  last = days.first.plus_days(days_counted - 1) else panic("that's a date")
+  ShelfBottle {
+    ..whole,
+    portion: periods.portion(periods.DayRange { ..days, last }, days, whole.flow),
+  }
+}
+
+test "pours, the limit and refusals go by the counted flows" {
+  bottles = [in_part(bottle(1, 700.0, 200), 1), in_part(bottle(8, 300.0, 250), 7)]
+  expect work_out(bottles, 100)?.pours.map(it => (it.flow.units, Int(it.ml)))
+    == [(7_000, 25), (3_000, 75)]
+  expect why_not(bottles, 201)
+    == "These bottles can make at most 200 mL. Any more would take the bottle of Feb 8, 2027 below its reserve."
+  expect why_not([in_part(bottle(1, 0.3, 500), 1)], 10)
+    == "The counted flows all round to 0 m³, so there's nothing to mix."
+
+  by_whole_flows = [
+    Pour { ..pour("a", 700.0, 70), portion: bottles[0].portion },
+    pour("b", 300.0, 30),
+  ]
+  expect not follows_the_flows(by_whole_flows, 100)
+}

@@ -3,6 +3,7 @@ import time
 import ./measures { Flow, Milliliters, Note, Volume }
 import ./mixing { Limit, Source }
 import ./mixing_rules
+import ./periods { Portion }
 
 pub data ShelfBottle {
   key id: Text,
@@ -12,7 +13,11 @@ pub data ShelfBottle {
   remaining_ml: Milliliters,
   reserve_ml: Milliliters,
   note: Note = "",
+  portion: Portion? = none,  // if it's offered for exact dates
 }
+
+// In a month's mixture, a bottle counts whole.
+pub fn ShelfBottle.counted_flow(self) -> Flow { @portion?.counted_flow else @flow }
 
 // What it can give to mixtures. A dry week or a spill can leave a bottle below its reserve.
 pub fn ShelfBottle.spare_ml(self) -> Milliliters {
@@ -29,10 +34,11 @@ pub fn sources(bottles: [ShelfBottle]) -> List<Source> {
   // The claims about bottles and the code both call this, so only these would notice a slip in it.
   claim result.size == bottles.size
   claim every i, bottle in bottles {
-    result[i].flow == bottle.flow and result[i].spare_ml == bottle.spare_ml()
+    result[i].flow == (bottle.portion?.counted_flow else bottle.flow)
+      and result[i].spare_ml == bottle.spare_ml()
   }
 
-  bottles.map(bottle => Source { flow: bottle.flow, spare_ml: bottle.spare_ml() })
+  bottles.map(bottle => Source { flow: bottle.counted_flow(), spare_ml: bottle.spare_ml() })
 }
 
 pub spec fn has_flow(bottles: [ShelfBottle]) -> Bool { mixing_rules.all_flow(sources(bottles)) > 0 }
@@ -59,7 +65,7 @@ pub spec fn is_too_much_for(bottles: [ShelfBottle], at: Size, total_ml: Int) -> 
   }
 }
 
-// It's none if the stream didn't flow in any of their weeks.
+// It's none if they count for no flow at all.
 pub fn limit_of(bottles: [ShelfBottle]) -> Limit? {
   require bottles.size <= mixing.max_sources
   claim never panics

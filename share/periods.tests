@@ -1,0 +1,26 @@
+fn day(text: Str) -> Date { Date.parse(text) else panic("that's a date") }
+
+fn range(first: Str, last: Str) -> DayRange { DayRange { first: day(first), last: day(last) } }
+
+fn counted(dates: Period, days: DayRange, flow: Flow) -> (Int, Text)? {
+  portion(dates, days, flow).map(it => (it.days_counted, "{it.counted_flow}"))
+}
+
+test "a flow is divided by its days, to the nearest tenth, with halves up" {
+  dates = range("2026-02-07", "2026-02-12")
+  expect counted(dates, range("2026-02-03", "2026-02-10"), 100.1) == (4, "50.1")
+  expect counted(dates, range("2026-02-11", "2026-02-16"), 100.0) == (2, "33.3")
+  expect counted(dates, range("2026-02-03", "2026-02-15"), 100.0) == (6, "46.2")
+  expect counted(dates, range("2026-02-12", "2026-02-18"), 0.3) == (1, "0.0")
+  expect counted(dates, range("2026-02-08", "2026-02-09"), 1_000_000_000.0) == (2, "1000000000.0")
+  expect counted(
+    dates,
+    each(range("2026-01-31", "2026-02-06"), range("2026-02-13", "2026-02-19")),
+    5.0,
+  ) is none
+}
+
+test "a mixture spans up to 366 days" {
+  expect Period.of(range("2025-10-01", "2026-10-01")) is not none
+  expect Period.of(range("2025-10-01", "2026-10-02")) is none
+}
