@@ -1,6 +1,6 @@
 // Runs of days: those that a bottle's flow is for, and how much of it counts in a mixture for exact
 // dates.
-import time { Date, days_between }
+import time { Date, YearMonth, days_between }
 import ./measures { Flow }
 
 // Both ends are included.
@@ -12,10 +12,17 @@ pub fn DayRange.has(self, day: Date) -> Bool {
   days_between(@first, day) >= 0 and days_between(day, @last) >= 0
 }
 
+pub spec fn overlap(a: DayRange, b: DayRange) -> Bool {
+  days_between(a.first, b.last) >= 0 and days_between(b.first, a.last) >= 0
+}
+
 pub const max_days = 366
 
 // A mixture's exact dates.
 pub type Period = DayRange where it.size() <= max_days, "A mixture spans 1 to 366 days."
+
+// What a mixture stands for.
+pub type Span = month(YearMonth) | dates(Period)
 
 // The days that a bottle's flow is for. `previous` is when its stream's bottle of the week before
 // was collected, if there is one.

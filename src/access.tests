@@ -44,7 +44,7 @@ test "only a manager can tell what a member's email address is" with scenarios {
       () => manager.post_call(Server.people.invite("Ann", "ann@example.com", :researcher)),
       () => manager.post_call(Server.people.invite("Ann", "amy@example.com", :researcher)),
     )
-    _ = bo.send(Server.planning.choices(stream_id, february))
+    _ = bo.send(Server.planning.choices(stream_id, :month(february)))
   })
 }
 

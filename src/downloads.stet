@@ -54,13 +54,13 @@ fn pour_sheet(db: State) -> csv.Writer {
   for row in db.mixtures.all() {
     mixture = row.value()
     :poured(stamp) = mixture.status else continue
-    missing_weeks = mixtures.missing_days(db, mixture).map(day => "{day}").join(" ")
+    missing_weeks = mixtures.missing_weeks(db, mixture).map(day => "{day}").join(" ")
     for pour in mixture.recipe.pours {
       sheet.write_row([
         mixture.purpose,
         account.name_of(db, mixture.requested.user_id),
         db.stream_name(mixture.stream_id),
-        "{mixture.month}",
+        if mixture.span is :month(month) { "{month}" } else { "" },
         "{stamp.at}",
         "{mixture.recipe.total_ml}",
         "{pour.collected_on}",

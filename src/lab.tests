@@ -3,6 +3,7 @@ import calls { Edit, Seen }
 import time { Date, YearMonth }
 import server/scenarios { TestClient }
 import ../share/measures { Amount, Flow, Milliliters, Volume }
+import ../share/periods { DayRange, Span }
 import ../share/recipes { Order }
 import ../share/shelved { ShelfBottle }
 import ./account { signed_in }
@@ -19,6 +20,10 @@ import ./streams { StreamDetails }
 pub const february = YearMonth { year: 2027, month: 2 }
 
 pub fn day(text: Str) -> Date { Date.parse(text) else panic("that's a date") }
+
+pub fn range(first: Str, last: Str) -> DayRange { DayRange { first: day(first), last: day(last) } }
+
+pub fn dates(first: Str, last: Str) -> Span { :dates(range(first, last)) }
 
 pub fn sample(collected_on: Str, volume_ml: Volume, flow: Flow) -> Sample {
   Sample { collected_on: day(collected_on), volume_ml, flow, note: "" }
@@ -126,12 +131,27 @@ pub fn Lab.correct_spill(self, position: Int, which: Int, lost_ml: Milliliters) 
 
 // A mixture of all the month's bottles.
 pub fn Lab.choice(self, total_ml: Amount) -> Choice {
-  Choice { stream_id: @stream_id, month: @month, bottle_ids: @bottle_ids, total_ml }
+  Choice { stream_id: @stream_id, span: :month(@month), bottle_ids: @bottle_ids, total_ml }
 }
 
 // Has Rosa request one, and returns its id.
 pub fn Lab.request(self, total_ml: Amount) -> Text {
   @rosa.send(Server.planning.request(@choice(total_ml), "Nitrate"))
+}
+
+pub fn Lab.offered(self, span: Span) -> List<ShelfBottle> {
+  @rosa.send(Server.planning.choices(@stream_id, span)).bottles
+}
+
+// Has Rosa request a mixture of all the bottles that are on offer, and returns its id.
+pub fn Lab.request_for(self, span: Span, total_ml: Amount) -> Text {
+  bottle_ids = @offered(span).map(bottle => copy bottle.id)
+  choice = Choice { stream_id: @stream_id, span, bottle_ids, total_ml }
+  @rosa.send(Server.planning.request(choice, "Nitrate"))
+}
+
+pub fn Lab.pours(self, mixture_id: Str) -> List<Int> {
+  @order(mixture_id).value.recipe.pours.map(pour => Int(pour.ml))
 }
 
 pub fn Lab.order(self, mixture_id: Str) -> Seen<Order> {

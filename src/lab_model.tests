@@ -84,7 +84,7 @@ fn Jar.is_in_reach(self) -> Bool { "2027-01-25" <= "{@label.day}" <= "2027-03-07
 
 // The days of February that have a jar which the batch doesn't use, or that were due one and whose
 // week has none.
-pub fn Model.missing_days(self, batch: Batch) -> List<Date> {
+pub fn Model.missing_weeks(self, batch: Batch) -> List<Date> {
   if batch.progress is :canceled { return [] }
   used = @jars_named(batch.jar_ids()).filter(jar => jar.is_in_reach()).map(jar => jar.label.day)
   own = @jars.map(jar => jar.label.day).filter(day => day.month == 2)

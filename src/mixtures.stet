@@ -1,7 +1,8 @@
 // Reading the mixtures that have been requested.
-import time { Date, YearMonth }
+import time { Date }
 import server/backend { User }
 import ../share/months
+import ../share/periods { Span }
 import ../share/recipes { Order }
 import ../share/shelved { ShelfBottle }
 import ./access
@@ -15,13 +16,14 @@ pub type Stage = ready | blocked | poured | canceled
 
 pub data Signature { person: Text, at: Moment }
 
-// `closed` says who poured or canceled it. Whatever shows a mixture has to show `missing_days` too.
+// `closed` says who poured or canceled it. Whatever shows a mixture has to show `missing_weeks`
+// too.
 pub data Summary {
   key id: Text,
   purpose: Text,
   stream_name: Text,
-  month: YearMonth,
-  missing_days: List<Date>,
+  span: Span,
+  missing_weeks: List<Date>,
   total_ml: Int,
   stage: Stage,
   requested: Signature,
@@ -29,7 +31,7 @@ pub data Summary {
 }
 
 // `bottles` and `obstacles` are empty unless it's waiting. `has_its_bottles` says that they're all
-// still on its month's shelf, so that its pours can be worked out again.
+// still on offer for its month or dates, so that its pours can be worked out again.
 pub data Sheet {
   summary: Summary,
   order: Order,
@@ -66,12 +68,13 @@ export query sheet(user: User, db: State, id: Text) -> Sheet {
   mixture = access.mixture(db, id)
   is_waiting = mixture.status is :waiting
   bottles: List<ShelfBottle> = if is_waiting { bottles_in(db, mixture) } else { [] }
-  near_count = bottles.count(bottle => months.is_near(mixture.month, bottle.collected_on))
+  offered = bottles.filter_map(bottle => shelf.offered(db, mixture.stream_id, mixture.span, bottle))
+  has_its_bottles = offered.size == mixture.recipe.pours.size
   Sheet {
     summary: summary(db, id, mixture),
     order: Order { id, recipe: mixture.recipe },
-    bottles,
-    has_its_bottles: near_count == mixture.recipe.pours.size,
+    bottles: if has_its_bottles { offered } else { bottles },
+    has_its_bottles,
     obstacles: if is_waiting { pouring.obstacles(db, mixture.recipe) } else { [] },
     why_canceled: if mixture.status is :canceled(_, reason) { reason } else { none },
     may_cancel: access.may_cancel(user.id, user.role, mixture),
@@ -90,8 +93,8 @@ fn summary(db: State, id: Str, mixture: Mixture) -> Summary {
     id,
     purpose: mixture.purpose,
     stream_name: db.stream_name(mixture.stream_id),
-    month: mixture.month,
-    missing_days: missing_days(db, mixture),
+    span: mixture.span,
+    missing_weeks: missing_weeks(db, mixture),
     total_ml: mixture.recipe.total_ml,
     stage: stage_of(db, mixture),
     requested: signature(db, mixture.requested),
@@ -102,10 +105,12 @@ fn summary(db: State, id: Str, mixture: Mixture) -> Summary {
   }
 }
 
-// Returns the days that the planner would warn of for its bottles, with the shelf as it is now.
-pub fn missing_days(db: State, mixture: Mixture) -> List<Date> {
+// Returns the days that a month's planner would warn of for its bottles, with the shelf as it is
+// now.
+pub fn missing_weeks(db: State, mixture: Mixture) -> List<Date> {
   if mixture.status is :canceled(_, _) { return [] }
-  (month, pours) = (mixture.month, mixture.recipe.pours)
+  :month(month) = mixture.span else return []
+  pours = mixture.recipe.pours
   collected = pours.filter_map(pour => db.bottles.get(pour.bottle_id)?.sample.collected_on)
   chosen = collected.filter(day => months.is_near(month, day))
   missing = months.missing_from_mixture(month, shelf.days_in(db, mixture.stream_id, month), chosen)

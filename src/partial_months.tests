@@ -73,7 +73,7 @@ test "another stream's bottles make no difference to what a mixture lacks" {
       lab.manager.send(Server.streams.add(StreamDetails { name: "Creek", usual_reserve_ml: 0 }))
     _ = lab.finn.send(Server.bottles.log(creek, sample("2026-02-25", 500, 1.0)))
     id = lab.request(600)
-    expect lab.rosa.send(Server.mixtures.sheet(id)).summary.missing_days == [day("2026-02-23")]
+    expect lab.rosa.send(Server.mixtures.sheet(id)).summary.missing_weeks == [day("2026-02-23")]
   })
 }
 
@@ -129,7 +129,7 @@ fn days_named(text: Str) -> List<Text> {
 // What the planner names, once just the lab's `bottle_ids` are ticked.
 fn named_by_planner(lab: Lab, tab: BrowserTab) -> List<Text> {
   tab.visit("/plan/{lab.stream_id}/2026-02")
-  for bottle in lab.rosa.send(Server.planning.choices(lab.stream_id, lab.month)).bottles {
+  for bottle in lab.rosa.send(Server.planning.choices(lab.stream_id, :month(lab.month))).bottles {
     box = "Use {["Jan", "Feb", "Mar"][bottle.collected_on.month - 1]} {bottle.collected_on.day}"
     if tab.is_checked(box) != lab.bottle_ids.has(bottle.id) { tab.click(box) }
   }

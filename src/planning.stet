@@ -1,9 +1,9 @@
-// Planning a month's mixture, and requesting it.
+// Planning a mixture, and requesting it.
 import calls
-import time { YearMonth }
 import server/backend { Tx, User }
 import ../share/measures { Amount, Purpose }
 import ../share/months
+import ../share/periods { Span }
 import ../share/recipes { Pour, Recipe }
 import ../share/shelved { ShelfBottle, can_make }
 import ./access
@@ -15,22 +15,22 @@ import ./state { Mixture, Stamp, State }
 // waiting requests.
 pub data Choices { stream_name: Text, bottles: List<ShelfBottle>, wanted: List<Pour> }
 
-export query choices(_user: User, db: State, stream_id: Text, month: YearMonth) -> Choices {
-  claim if succeeds { result.bottles == bottles_near(db, stream_id, month) }
+export query choices(_user: User, db: State, stream_id: Text, span: Span) -> Choices {
+  claim if succeeds { result.bottles == on_offer(db, stream_id, span) }
 
   waiting = db.mixtures.all_with_key(it => it.waiting, stream_id).values()
   Choices {
     stream_name: access.stream(db, stream_id).name,
-    bottles: bottles_near(db, stream_id, month),
+    bottles: on_offer(db, stream_id, span),
     wanted: waiting.flat_map(mixture => copy mixture.recipe.pours),
   }
 }
 
-fn bottles_near(db: State, stream_id: Str, month: YearMonth) -> List<ShelfBottle> {
-  shelf.bottles_of(db, stream_id).filter(bottle => months.is_near(month, bottle.collected_on))
+fn on_offer(db: State, stream_id: Text, span: Span) -> List<ShelfBottle> {
+  shelf.bottles_of(db, stream_id).filter_map(bottle => shelf.offered(db, stream_id, span, bottle))
 }
 
-pub data Choice { stream_id: Text, month: YearMonth, bottle_ids: List<Text>, total_ml: Amount }
+pub data Choice { stream_id: Text, span: Span, bottle_ids: List<Text>, total_ml: Amount }
 
 // Returns the new mixture's id. The pours are worked out here, and never taken from the page.
 export mutation request(edit db: State, edit tx: Tx, choice: Choice, purpose: Purpose) -> Text {
@@ -43,7 +43,7 @@ export mutation request(edit db: State, edit tx: Tx, choice: Choice, purpose: Pu
       and db.mixtures.row(result) is some(saved)
       and is_as_chosen(old db, choice, saved.recipe)
       and saved.stream_id == choice.stream_id
-      and saved.month == choice.month
+      and saved.span == choice.span
       and saved.purpose == purpose
       and saved.status is :waiting
   }
@@ -54,7 +54,7 @@ export mutation request(edit db: State, edit tx: Tx, choice: Choice, purpose: Pu
   _ = access.stream(db, choice.stream_id)
   mixture = Mixture {
     stream_id: choice.stream_id,
-    month: choice.month,
+    span: choice.span,
     purpose,
     recipe: recipe_for(db, choice),
     requested: Stamp.of(tx),
@@ -76,9 +76,10 @@ pub fn recipe_for(db: State, choice: Choice) -> Recipe {
       pigeonhole(choice.bottle_ids, id => id, chosen.map(bottle => bottle.id))
     }
 
-    fail calls.invalid(
-      "One of those bottles isn't on this month's shelf. It may have been removed, or given another date."
-    )
+    fail calls.invalid(match choice.span {
+      :month(_) => "One of those bottles isn't on this month's shelf. It may have been removed, or given another date."
+      :dates(_) => "One of those bottles isn't on this stream's shelf with a day inside these dates. It may have been removed, or its days may have changed."
+    })
   }
 
   recipe = recipes.work_out(chosen, choice.total_ml)
@@ -102,8 +103,7 @@ fn chosen_bottles(db: State, choice: Choice) -> List<ShelfBottle> {
     }
   }
 
-  near = bottles_near(db, choice.stream_id, choice.month)
-  near.filter(bottle => choice.bottle_ids.has(bottle.id))
+  on_offer(db, choice.stream_id, choice.span).filter(bottle => choice.bottle_ids.has(bottle.id))
 }
 
 // ## What the claims mean
@@ -111,7 +111,11 @@ fn chosen_bottles(db: State, choice: Choice) -> List<ShelfBottle> {
 spec fn is_on_offer(db: State, choice: Choice, id: Str) -> Bool {
   db.bottles.row(id) is some(bottle)
     and bottle.stream_id == choice.stream_id
-    and months.is_near(choice.month, bottle.sample.collected_on)
+    and match choice.span {
+      :month(month) => months.is_near(month, bottle.sample.collected_on)
+      :dates(dates) =>
+        periods.overlap(dates, shelf.days_of(db, choice.stream_id, bottle.sample.collected_on))
+    }
 }
 
 spec fn names_its_bottles(db: State, choice: Choice) -> Bool {
@@ -119,7 +123,8 @@ spec fn names_its_bottles(db: State, choice: Choice) -> Bool {
     and every id in choice.bottle_ids { is_on_offer(db, choice, id) }
 }
 
-// It names bottles of its stream and month, each once, and they can give its amount.
+// It names bottles that are on offer for its stream and span, each once, and they can give its
+// amount.
 pub spec fn fits(db: State, choice: Choice) -> Bool {
   names_its_bottles(db, choice) and can_make(chosen_bottles(db, choice), choice.total_ml)
 }

@@ -15,7 +15,7 @@ test "a request's pours follow the flows, and take no water yet" {
   play(() => {
     lab = stocked_lab()
     _ = lab.request(500)
-    wanted = lab.finn.send(Server.planning.choices(lab.stream_id, february)).wanted
+    wanted = lab.finn.send(Server.planning.choices(lab.stream_id, :month(february))).wanted
     expect wanted.map(pour => Int(pour.ml)) == [59, 238, 149, 54]
     expect lab.remaining() == [1_000, 700, 950, 400]
   })
@@ -105,7 +105,7 @@ test "a researcher swaps a bottle for next month's first, and requests that" wit
       == ["This won't stand for the whole month, since it has no bottle for Feb 8."]
     tab.type("What it's for", "Nitrate")
     tab.click("Request this mixture")
-    wanted = lab.rosa.send(Server.planning.choices(lab.stream_id, february)).wanted
+    wanted = lab.rosa.send(Server.planning.choices(lab.stream_id, :month(february))).wanted
     expect wanted.map(pour => Int(pour.ml)) == [12, 30, 11, 47]
   })
 }

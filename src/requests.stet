@@ -40,11 +40,11 @@ export mutation rework(edit db: State, edit tx: Tx, seen: Seen<Order>, total_ml:
 fn choice_of(mixture: Mixture, total_ml: Amount) -> Choice {
   claim result.total_ml == total_ml
     and result.stream_id == mixture.stream_id
-    and result.month == mixture.month
+    and result.span == mixture.span
   claim result.bottle_ids == mixture.recipe.pours.map(pour => pour.bottle_id)
 
   bottle_ids = mixture.recipe.pours.map(pour => copy pour.bottle_id)
-  Choice { stream_id: mixture.stream_id, month: mixture.month, bottle_ids, total_ml }
+  Choice { stream_id: mixture.stream_id, span: mixture.span, bottle_ids, total_ml }
 }
 
 export mutation cancel(edit db: State, edit tx: Tx, seen: Seen<Order>, reason: Reason) {

@@ -1,9 +1,11 @@
 // The longer tests that `State.rules` makes of every change. It gives each its name.
 import server/saved_state { Tx }
 import ../share/months
-import ../share/recipes { Recipe }
+import ../share/periods { Span }
+import ../share/recipes { Pour, Recipe }
 import ./names
 import ./roles { Role }
+import ./shelf
 import ./spills
 import ./state { Bottle, Event, State }
 
@@ -127,16 +129,26 @@ pub fn requests_as_oneself(before: State, after: State, tx: Tx) -> Bool {
 pub fn works_from_the_shelf(before: State, after: State) -> Bool {
   after.mixtures.all_new_values(
     before.mixtures,
-    mixture => (mixture.stream_id, mixture.month, mixture.recipe),
-    ((stream_id, month, recipe)) => recipe.pours.all(pour => {
+    mixture => (mixture.stream_id, mixture.span, mixture.recipe),
+    ((stream_id, span, recipe)) => recipe.pours.all(pour => {
       after.bottles.get(pour.bottle_id) is some(bottle)
         and bottle.stream_id == stream_id
         and bottle.sample.flow == pour.flow
         and bottle.sample.collected_on == pour.collected_on
-        and months.is_near(month, pour.collected_on)
+        and counts_rightly(after, stream_id, span, pour)
         and (pour.ml == 0 or bottle.remaining_ml() - pour.ml >= bottle.reserve_ml)
     }),
   )
+}
+
+// A month takes a bottle whole, and exact dates take the part of it that's inside them.
+fn counts_rightly(db: State, stream_id: Text, span: Span, pour: Pour) -> Bool {
+  match span {
+    :month(month) => pour.portion is none and months.is_near(month, pour.collected_on)
+    :dates(dates) => pour.portion is not none
+      and pour.portion
+        == periods.portion(dates, shelf.days_of(db, stream_id, pour.collected_on), pour.flow)
+  }
 }
 
 // Its pours may come in another order, since a bottle's date can be corrected.
@@ -145,7 +157,7 @@ pub fn keeps_what_was_requested(before: State, after: State) -> Bool {
     was = old_mixture else return true
     now = new_mixture else return false
     now.stream_id == was.stream_id
-      and now.month == was.month
+      and now.span == was.span
       and now.purpose == was.purpose
       and now.requested == was.requested
       and has_bottles_of(now.recipe, was.recipe)

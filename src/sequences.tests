@@ -208,7 +208,7 @@ fn Run.request(edit self, by: Person) -> (Answer, Answer) {
   if @rng.below(20) == 0 and ids.first() is some(first) { ids.push(copy first) }
   @rng.shuffle(edit ids)
   total_ml = @draw_amount(ids)
-  choice = Choice { stream_id: @lab.stream_id, month: february, bottle_ids: ids, total_ml }
+  choice = Choice { stream_id: @lab.stream_id, span: :month(february), bottle_ids: ids, total_ml }
   actual = answer_to(() => {
     id = @client(by).send(Server.planning.request(choice, "Nitrate"))
   })
@@ -255,7 +255,7 @@ fn Run.compare(self) {
     }
 
     expect listed[at].stage == stage
-    expect listed[at].missing_days == @model.missing_days(batch)
+    expect listed[at].missing_weeks == @model.missing_weeks(batch)
     if at + 3 < listed.size { continue }
     pours = @lab.order(batch.id).value.recipe.pours
     expect pours.map(it => (copy it.bottle_id, Int(it.ml)))

@@ -2,7 +2,7 @@
 import time { Date, YearMonth }
 import server/backend { User }
 import ../share/months
-import ../share/periods { DayRange }
+import ../share/periods { DayRange, Span }
 import ../share/shelved { ShelfBottle }
 import ./access
 import ./state { Bottle, State }
@@ -53,11 +53,21 @@ pub fn bottles_of(db: State, stream_id: Str) -> List<ShelfBottle> {
   rows.map(((id, bottle)) => shelved(id, bottle))
 }
 
-// The days that a bottle's flow is for, with the shelf as it is now.
-pub fn days_of(db: State, bottle: Bottle) -> DayRange {
-  collected_on = bottle.sample.collected_on
+// Returns the bottle as it would count in such a mixture, or none if it can't go in one.
+pub fn offered(db: State, stream_id: Text, span: Span, bottle: ShelfBottle) -> ShelfBottle? {
+  match span {
+    :month(month) => if months.is_near(month, bottle.collected_on) { bottle } else { none }
+    :dates(dates) => {
+      days = days_of(db, stream_id, bottle.collected_on)
+      ShelfBottle { ..bottle, portion: try periods.portion(dates, days, bottle.flow) }
+    }
+  }
+}
+
+// The days that a bottle's flow is for, with its stream's shelf as it is now.
+pub fn days_of(db: State, stream_id: Text, collected_on: Date) -> DayRange {
   week_before = collected_on.monday().plus_days(-7) else panic("no bottle is dated before 1900")
-  previous = db.bottles.find(it => it.week, (bottle.stream_id, week_before))
+  previous = db.bottles.find(it => it.week, (stream_id, week_before))
   periods.days_of(collected_on, previous.map(((_, found)) => found.sample.collected_on))
 }
 

@@ -5,6 +5,7 @@ import server/members
 import server/saved_state
 import server/store
 import ../share/measures { Flow, Milliliters, Note, Purpose, Reason, Volume }
+import ../share/periods { Span }
 import ../share/recipes { Recipe }
 import ./roles { Role }
 import ./rules
@@ -89,12 +90,39 @@ pub type Status = waiting | poured(Stamp) | canceled(by: Stamp, reason: Reason)
 
 pub data Mixture {
   stream_id: Text,
+  span: Span,
+  purpose: Purpose,
+  recipe: Recipe,
+  requested: Stamp,
+  status: Status = :waiting,
+}
+
+pub Mixture is store.Row {
+  version = 2
+
+  fn upgrade(take old: MixtureV1) -> Mixture {
+    Mixture {
+      stream_id: old.stream_id,
+      span: :month(old.month),
+      purpose: old.purpose,
+      recipe: old.recipe,
+      requested: old.requested,
+      status: old.status,
+    }
+  }
+}
+
+// Earlier releases only had months' mixtures.
+data MixtureV1 {
+  stream_id: Text,
   month: time.YearMonth,
   purpose: Purpose,
   recipe: Recipe,
   requested: Stamp,
   status: Status = :waiting,
 }
+
+pub MixtureV1 is store.Row
 
 // A proof can only match two totals if they add up the same named function.
 pub fn poured_from(bottle: Bottle) -> Int { bottle.poured_ml }
@@ -188,7 +216,7 @@ pub State is saved_state.Stored {
     proved require kept_requests
 
     kept_to_the_shelf = tx.keeps_rule(
-      "new pours come from their stream's bottles for that month, by their flows, and fit",
+      "new pours come from their stream's bottles for that month or dates, by their flows, and fit",
       rules.works_from_the_shelf(before, after),
     )
     proved require kept_to_the_shelf
@@ -230,7 +258,7 @@ pub State is saved_state.Stored {
     proved require kept_own_requests
 
     kept_as_requested = tx.keeps_rule(
-      "a request stays on the record, with its requester, purpose, month and bottles",
+      "a request stays on the record, with its requester, purpose, month or dates, and bottles",
       rules.keeps_what_was_requested(before, after),
     )
     proved require kept_as_requested

@@ -1,6 +1,7 @@
 // These tests break each rule in `State.rules` on purpose. The mutations never do, so nothing else
 // would notice if a rule were weakened or removed.
 
+import ../share/periods { DayRange, Portion }
 import ../share/recipes { Pour }
 
 const brook = Stream { name: "Bear Brook", usual_reserve_ml: 100 }
@@ -25,7 +26,7 @@ fn mixture_for(user_id: Str, each_ml: Milliliters = 200) -> Mixture {
 
   Mixture {
     stream_id: "brook",
-    month: time.YearMonth { year: 2027, month: 2 },
+    span: :month(time.YearMonth { year: 2027, month: 2 }),
     purpose: "Nitrate",
     recipe: Recipe { total_ml: 2 * each_ml, pours },
     requested: by(user_id),
@@ -304,7 +305,7 @@ test "new pours have their bottles' dates, are for a month near those, and keep 
   expect broken_rule(:manager, db => db.mixtures.put("new", mixture_for("ann", each_ml: 350))) == ""
   wrong = each(mixture_for("ann", each_ml: 351), Mixture {
     ..mixture_for("ann"),
-    month: time.YearMonth { year: 2027, month: 1 },
+    span: :month(time.YearMonth { year: 2027, month: 1 }),
   })
 
   expect broken_rule(:manager, db => db.mixtures.put("new", wrong)).contains("stream's bottles")
@@ -316,7 +317,47 @@ test "new pours have their bottles' dates, are for a month near those, and keep 
   expect broken.contains("stream's bottles")
 }
 
-test "a request stays on the record, with its requester, purpose, month and bottles" {
+fn february(first: time.Day, last: time.Day) -> DayRange {
+  DayRange {
+    first: bottle_of(first).sample.collected_on,
+    last: bottle_of(last).sample.collected_on,
+  }
+}
+
+// Ann's request for February 1 to 2, which has one of each bottle's seven days.
+fn dated_mixture() -> Mixture {
+  whole = mixture_for("ann")
+  pours = whole.recipe.pours.map(pour => {
+    days = periods.days_of(pour.collected_on, none)
+    Pour { ..pour, portion: Portion { days, days_counted: 1, counted_flow: 1.4 } }
+  })
+
+  Mixture { ..whole, span: :dates(february(1, 2)), recipe: Recipe { ..whole.recipe, pours } }
+}
+
+test "new pours for exact dates count just their bottles' days inside those, and a month's count whole" {
+  (whole, dated) = (mixture_for("ann"), dated_mixture())
+  expect broken_rule(:manager, db => db.mixtures.put("new", dated)) == ""
+  second = dated.recipe.pours[1]
+  with_second = [
+    Portion { days: february(1, 8), days_counted: 1, counted_flow: 1.4 },
+    Portion { days: february(2, 8), days_counted: 2, counted_flow: 1.4 },
+    Portion { days: february(2, 8), days_counted: 1, counted_flow: 1.5 },
+  ].map(portion => Recipe { total_ml: 200, pours: [Pour { ..second, portion }] })
+  wrong = each(
+    Mixture { ..dated, span: whole.span },
+    Mixture { ..whole, span: dated.span },
+    Mixture { ..whole, span: :dates(february(20, 21)) },
+    Mixture { ..dated, span: :dates(february(1, 1)) },
+    Mixture { ..dated, span: :dates(february(1, 3)) },
+    Mixture { ..dated, recipe: with_second[0] },
+    Mixture { ..dated, recipe: with_second[1] },
+    Mixture { ..dated, recipe: with_second[2] },
+  )
+  expect broken_rule(:manager, db => db.mixtures.put("new", wrong)).contains("stream's bottles")
+}
+
+test "a request stays on the record, with its requester, purpose, month or dates, and bottles" {
   own = mixture_for("ann")
   var before = sample_state()
   before.mixtures.insert("own", own)
@@ -332,6 +373,7 @@ test "a request stays on the record, with its requester, purpose, month and bott
 
   changed = each(
     Mixture { ..own, purpose: "Sulfate" },
+    dated_mixture(),
     Mixture { ..own, requested: Stamp { user_id: "ann", at: Moment.epoch() + 1s } },
     Mixture { ..own, recipe: Recipe { total_ml: 200, pours: [own.recipe.pours[0]] } },
     Mixture { ..own, recipe: Recipe { total_ml: 600, pours: own.recipe.pours + [last] } },

@@ -51,8 +51,8 @@ view WaitingCard(mixture: Summary) {
   <a class="card" href="/mixtures/{mixture.id}" aria-label={mixture.purpose}>
     <h3>{mixture.purpose}</h3>
     <StageBadge stage={mixture.stage}/>
-    <p>"{words.ml(mixture.total_ml)} of {mixture.stream_name}, {words.month(mixture.month)}"</p>
-    if not mixture.missing_days.is_empty() { <PartialBadge/> }
+    <p>"{words.ml(mixture.total_ml)} of {mixture.stream_name}, {words.span(mixture.span)}"</p>
+    if not mixture.missing_weeks.is_empty() { <PartialBadge/> }
     <small class="muted">"Requested by {words.signature(mixture.requested)}"</small>
   </a>
 }
@@ -61,7 +61,8 @@ data Row {
   id: Text,
   purpose: Text,
   stream: Text,
-  month: time.Date,
+  first_day: time.Date,
+  span: Text,
   is_partial: Bool,
   total_ml: Int,
   requester: Text,
@@ -77,8 +78,12 @@ fn row_of(mixture: Summary) -> Row {
     id: mixture.id,
     purpose: mixture.purpose,
     stream: mixture.stream_name,
-    month: mixture.month.first_day(),
-    is_partial: not mixture.missing_days.is_empty(),
+    first_day: match mixture.span {
+      :month(month) => month.first_day()
+      :dates(dates) => dates.first
+    },
+    span: words.span(mixture.span),
+    is_partial: not mixture.missing_weeks.is_empty(),
     total_ml: mixture.total_ml,
     requester: mixture.requested.person,
     status: words.stage(mixture.stage),
@@ -89,10 +94,15 @@ fn row_of(mixture: Summary) -> Row {
 
 view ClosedTable(closed: List<Summary>) {
   live rows = closed.map(row_of)
+  live has_dates = closed.any(mixture => mixture.span is :dates(_))
   live columns = [
     data_table.column("purpose", "Purpose", cell_class: "wrap"),
     data_table.column("stream", "Stream", filter: true),
-    data_table.column("month", "Month"),
+    data_table.column(
+      "first_day",
+      if @has_dates { "Month or dates" } else { "Month" },
+      also_shows: ["span"],
+    ),
     data_table.column("total_ml", "Amount"),
     data_table.column("requester", "Requested by", filter: true),
     data_table.column("status", "Status", filter: true, cell_class: "card-top"),
@@ -109,7 +119,7 @@ view ClosedTable(closed: List<Summary>) {
           // This is the one column that can't be hidden.
           if row.is_partial { " " <PartialBadge/> }
         }
-        "month" => "{words.month(row.month.year_month())}"
+        "first_day" => "{row.span}"
         "total_ml" => "{words.ml(row.total_ml)}"
         "status" => <StageBadge stage={row.stage}/>
         "closed_at" => if row.closed_at is some(at) { {locale.moment_date(at)} }

@@ -24,7 +24,7 @@ view PlannerScreen(
   edit unticked: List<Text> = [],
 ) at "/plan/{stream_id}/{month}" in Shell {
   live me = await Server.account.me()
-  live choices = await Server.planning.choices(stream_id, month)
+  live choices = await Server.planning.choices(stream_id, :month(month))
 
   // The field can be blank, which the address can't say, so that keeps the last amount.
   var total_ml: Amount? = @ml
@@ -128,7 +128,7 @@ view RequestForm(stream_id: Text, month: YearMonth, chosen: List<ShelfBottle>, t
       amount = total_ml else return
       choice = Choice {
         stream_id,
-        month,
+        span: :month(month),
         bottle_ids: chosen.map(it => copy it.id),
         total_ml: amount,
       }

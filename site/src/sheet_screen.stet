@@ -20,9 +20,7 @@ view SheetScreen(id: Text) at "/mixtures/{id}" in Shell {
   <header>
     <hgroup>
       <h1>{@summary.purpose}</h1>
-      <p>
-        "{words.ml(@summary.total_ml)} of {@summary.stream_name}, {words.month(@summary.month)}"
-      </p>
+      <p>"{words.ml(@summary.total_ml)} of {@summary.stream_name}, {words.span(@summary.span)}"</p>
     </hgroup>
     <button class="screen-only" on.click={Window.print()}>
       <Icon name={icons.printer}/>"Print"

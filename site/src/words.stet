@@ -2,7 +2,7 @@
 import locale
 import time { Date, YearMonth }
 import ../../share/measures { Flow }
-import ../../share/periods { DayRange }
+import ../../share/periods { DayRange, Span }
 import ../../src/mixtures { Signature, Stage, Summary }
 import ../../src/roles { Role }
 
@@ -38,11 +38,18 @@ pub fn range(of: DayRange) -> Text {
 
 // It's none if the mixture lacks no week.
 pub fn partial_month(mixture: Summary) -> Text? {
-  if mixture.missing_days.is_empty() { return none }
-  "This doesn't stand for the whole month, since it has no bottle for {days(mixture.missing_days)}."
+  if mixture.missing_weeks.is_empty() { return none }
+  "This doesn't stand for the whole month, since it has no bottle for {days(mixture.missing_weeks)}."
 }
 
 pub fn month(of: YearMonth) -> Text { locale.date(of.first_day(), :month_and_year) }
+
+pub fn span(of: Span) -> Text {
+  match of {
+    :month(whole) => month(whole)
+    :dates(dates) => range(dates)
+  }
+}
 
 // The date where the reader is.
 pub fn today() -> Date { locale.local_date(Clock.now()) else time.date(Clock.now()) }
