@@ -2,9 +2,11 @@
 import calls { Seen }
 import server/backend { Tx }
 import ../share/months
+import ../share/periods { DayRange }
 import ../share/recipes { Order, Pour, Recipe }
 import ./access
 import ./roles { Role }
+import ./shelf
 import ./state { Bottle, Mixture, Stamp, State }
 
 // `seen` has the pours that the manager was looking at, so no others are recorded in their name.
@@ -55,6 +57,9 @@ pub spec fn can_give(db: State, pour: Pour) -> Bool {
   db.bottles.row(pour.bottle_id) is some(bottle)
     and bottle.sample.flow == pour.flow
     and bottle.sample.collected_on == pour.collected_on
+    and (if pour.portion is some(saved) {
+      saved.days == shelf.days_of(db, bottle.stream_id, pour.collected_on)
+    })
     and (pour.ml == 0 or bottle.remaining_ml() - pour.ml >= bottle.reserve_ml)
 }
 
@@ -67,9 +72,21 @@ fn obstacle(db: State, pour: Pour) -> Text? {
     return "{subject} has been corrected since these pours were worked out."
   }
 
+  if pour.portion is some(saved) {
+    days = shelf.days_of(db, bottle.stream_id, pour.collected_on)
+    if days != saved.days {
+      return "{subject} was for {written(saved.days)} when these pours were worked out, and is now for {written(days)}, because a bottle of the week before was logged, redated or removed."
+    }
+  }
+
   spare_ml = max(0, bottle.remaining_ml() - bottle.reserve_ml)
   if pour.ml <= spare_ml { return none }
   "{subject} would fall below its reserve: it can spare {spare_ml.with_commas()} mL, and this needs {pour.ml.with_commas()} mL."
+}
+
+fn written(days: DayRange) -> Text {
+  if days.size() == 1 { return months.written(days.first) }
+  "{months.written(days.first)} to {months.written(days.last)}"
 }
 
 fn take_water(edit db: State, edit tx: Tx, mixture_id: Str, recipe: Recipe) {

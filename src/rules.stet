@@ -201,9 +201,15 @@ pub fn takes_exact_pours(before: State, after: State) -> Bool {
         and after.bottles.get(pour.bottle_id) is some(now)
         and was.sample.flow == pour.flow
         and was.sample.collected_on == pour.collected_on
+        and has_its_days(before, was.stream_id, pour)
         and now.remaining_ml() == was.remaining_ml() - pour.ml
     })
   })
+}
+
+fn has_its_days(db: State, stream_id: Text, pour: Pour) -> Bool {
+  saved = pour.portion else return true
+  saved.days == shelf.days_of(db, stream_id, pour.collected_on)
 }
 
 // So water can't go missing in a pouring by being written down as a spill or a correction.

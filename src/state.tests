@@ -444,6 +444,22 @@ test "nothing is poured by a flow or a date that has been corrected" {
   expect broken.contains("that are current")
 }
 
+test "nothing is poured by days that another bottle has changed" {
+  var before = sample_state()
+  before.mixtures.put("small", dated_mixture())
+  expect broken_from(before, :manager, db => force_pour(edit db, "small", 200, 200)) == ""
+
+  // The first bottle is then for February 1 alone, though that's all of it that counted before.
+  collected_on = time.Date { year: 2027, month: 1, day: 31 }
+  before.bottles.put("new", Bottle {
+    ..bottle_of(1),
+    sample: Sample { ..bottle_of(1).sample, collected_on },
+  })
+
+  expect broken_from(before, :manager, db => force_pour(edit db, "small", 200, 200))
+    .contains("that are current")
+}
+
 test "a pouring changes no other bottle" {
   other: Bottle? = each(
     some(Bottle { ..bottle_of(22), spilled_ml: 1 }),

@@ -38,6 +38,10 @@ view SheetScreen(id: Text) at "/mixtures/{id}" in Shell {
       if @summary.closed is none {
         if @sheet.has_its_bottles {
           <LimitSummary bottles={@sheet.bottles}/>
+        } else if @summary.span is :dates(_) {
+          <p class="muted">
+            "One of its bottles has been removed, or has no day left inside these dates, so it has to be requested again."
+          </p>
         } else {
           <p class="muted">
             "One of its bottles is no longer on this month's shelf, so it has to be requested again."
