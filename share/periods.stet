@@ -44,3 +44,21 @@ pub fn portion(dates: Period, days: DayRange, flow: Flow) -> Portion? {
   tenths = (2 * flow.units * days_counted + days.size()) / (2 * days.size())
   Portion { days, days_counted, counted_flow: Flow.units(tenths) }
 }
+
+// Returns the dates that are in none of the covered ranges, earliest first.
+pub fn missing(dates: Period, covered: [DayRange]) -> List<DayRange> {
+  end = dates.last.day_number() + 1
+  var gaps = List<DayRange>(), next: Int = dates.first.day_number()
+  for days in covered.sorted_by(it => it.first.day_number()) {
+    gap_end = min(days.first.day_number(), end)
+    if next < gap_end { gaps.push(numbered(next, gap_end - 1)) }
+    next = max(next, days.last.day_number() + 1)
+  }
+
+  if next < end { gaps.push(numbered(next, end - 1)) }
+  gaps
+}
+
+fn numbered(first: time.DayNumber, last: time.DayNumber) -> DayRange {
+  DayRange { first: Date.from_day_number(first), last: Date.from_day_number(last) }
+}

@@ -24,3 +24,30 @@ test "a mixture spans up to 366 days" {
   expect Period.of(range("2025-10-01", "2026-10-01")) is not none
   expect Period.of(range("2025-10-01", "2026-10-02")) is none
 }
+
+type Offset = Int where -5 <= it <= 25
+type Length = Int where 0 <= it <= 12
+
+fn in_february(offset: Offset, length: Length) -> DayRange {
+  first = day("2026-02-01").day_number() + offset
+  numbered(first, first + length)
+}
+
+test "the missing days are named once each, in order, and in as few ranges as can be" (
+  offset: Offset,
+  length: Length,
+  drawn: List<(Offset, Length)>,
+) {
+  dates = in_february(offset, length)
+  covered = drawn[..min(4, drawn.size)].map(it => in_february(it.0, it.1 / 3))
+  gaps = missing(dates, covered)
+  expect gaps.flat_map(gap => gap.first.through(gap.last))
+    == dates.first.through(dates.last)
+      .filter(it => covered.all(days => it < days.first or it > days.last))
+  expect every i in 1..gaps.size { days_between(gaps[i - 1].last, gaps[i].first) > 1 }
+}
+
+test "the calendar's first and last days can be missing" {
+  dates = each(range("0000-01-01", "0000-01-01"), range("9999-12-31", "9999-12-31"))
+  expect missing(dates, []) == [dates] and missing(dates, [dates]).is_empty()
+}

@@ -49,24 +49,35 @@ fn pour_sheet(db: State) -> csv.Writer {
   var sheet = csv.Writer.for_people(',', [:words, :words, :words])
   sheet.write_row([
     "purpose", "requested_by", "stream", "month", "poured_at", "total_ml", "collected_on",
-    "flow_m3", "pour_ml", "missing_weeks",
+    "flow_m3", "pour_ml", "missing_weeks", "first_day", "last_day", "counted_flow_m3",
+    "missing_days",
   ])
   for row in db.mixtures.all() {
     mixture = row.value()
     :poured(stamp) = mixture.status else continue
     missing_weeks = mixtures.missing_weeks(db, mixture).map(day => "{day}").join(" ")
+    missing_days = mixtures.missing_days(mixture).map(gap => "{gap.first}/{gap.last}").join(" ")
+    (month, first_day, last_day): (Text, Text, Text) = match mixture.span {
+      :month(whole) => ("{whole}", "", "")
+      :dates(dates) => ("", "{dates.first}", "{dates.last}")
+    }
+
     for pour in mixture.recipe.pours {
       sheet.write_row([
         mixture.purpose,
         account.name_of(db, mixture.requested.user_id),
         db.stream_name(mixture.stream_id),
-        if mixture.span is :month(month) { "{month}" } else { "" },
+        month,
         "{stamp.at}",
         "{mixture.recipe.total_ml}",
         "{pour.collected_on}",
         "{pour.flow}",
         "{pour.ml}",
         missing_weeks,
+        first_day,
+        last_day,
+        if pour.portion is some(portion) { "{portion.counted_flow}" } else { "" },
+        missing_days,
       ])
     }
   }

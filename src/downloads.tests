@@ -19,7 +19,7 @@ test "the spreadsheets have every bottle, and just the pours that were made" {
     pour_rows = lab.rosa.get("/pours.csv").body.lines().map(line => Text(line))
     expect pour_rows.size == 5
       and pour_rows[2].starts_with("Nitrate,rosa,Bear Brook,2027-02,2027-03-01T09:")
-    expect pour_rows[2].ends_with(",500,2027-02-08,480.0,238,")
+    expect pour_rows[2].ends_with(",500,2027-02-08,480.0,238,,,,,")
     expect anonymous().get(each("/bottles.csv", "/pours.csv")).status() == 401
   })
 }
@@ -40,7 +40,7 @@ test "each column is under its own heading, and a canceled request has no rows" 
     expect bottle_rows[1] == `Bear Brook,2027-01-25,2.5,80,0,0,80,100,"Ice, thin"`
     pour_rows = lab.rosa.get("/pours.csv").body.lines().map(line => Text(line))
     expect pour_rows[0].ends_with(
-      "purpose,requested_by,stream,month,poured_at,total_ml,collected_on,flow_m3,pour_ml,missing_weeks"
+      "purpose,requested_by,stream,month,poured_at,total_ml,collected_on,flow_m3,pour_ml,missing_weeks,first_day,last_day,counted_flow_m3,missing_days"
     )
     expect pour_rows.size == 5 and pour_rows[1].contains(",2027-03-02T09:")
   })

@@ -2,7 +2,7 @@
 import time { Date }
 import server/backend { User }
 import ../share/months
-import ../share/periods { Span }
+import ../share/periods { DayRange, Span }
 import ../share/recipes { Order }
 import ../share/shelved { ShelfBottle }
 import ./access
@@ -16,14 +16,14 @@ pub type Stage = ready | blocked | poured | canceled
 
 pub data Signature { person: Text, at: Moment }
 
-// `closed` says who poured or canceled it. Whatever shows a mixture has to show `missing_weeks`
-// too.
+// `closed` says who poured or canceled it. Whatever shows a mixture has to show what it lacks too.
 pub data Summary {
   key id: Text,
   purpose: Text,
   stream_name: Text,
   span: Span,
-  missing_weeks: List<Date>,
+  missing_weeks: List<Date>,  // of a month
+  missing_days: List<DayRange>,  // of exact dates
   total_ml: Int,
   stage: Stage,
   requested: Signature,
@@ -95,6 +95,7 @@ fn summary(db: State, id: Str, mixture: Mixture) -> Summary {
     stream_name: db.stream_name(mixture.stream_id),
     span: mixture.span,
     missing_weeks: missing_weeks(db, mixture),
+    missing_days: missing_days(mixture),
     total_ml: mixture.recipe.total_ml,
     stage: stage_of(db, mixture),
     requested: signature(db, mixture.requested),
@@ -119,6 +120,13 @@ pub fn missing_weeks(db: State, mixture: Mixture) -> List<Date> {
   // Its bottles have all gone, and so have the month's others, so the shelf has no weekday to go
   // by.
   months.due_days(month, pours[0].collected_on)
+}
+
+// Returns its exact dates that aren't among its bottles' saved days.
+pub fn missing_days(mixture: Mixture) -> List<DayRange> {
+  if mixture.status is :canceled(_, _) { return [] }
+  :dates(dates) = mixture.span else return []
+  periods.missing(dates, mixture.recipe.pours.filter_map(pour => pour.portion?.days))
 }
 
 fn stage_of(db: State, mixture: Mixture) -> Stage {

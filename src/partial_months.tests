@@ -13,10 +13,9 @@ import ./mixtures
 
 with scenarios, test_tabs
 
-// The last cell of each line of the pours download, beginning with its heading.
-fn last_column(lab: Lab) -> List<Text> {
-  lines = lab.rosa.get("/pours.csv").body.lines()
-  lines.map(line => Text(line.cut_last(',').1 else panic("there are several columns")))
+// That column of the pours download, beginning with its heading.
+fn missing_weeks_column(lab: Lab) -> List<Text> {
+  lab.rosa.get("/pours.csv").body.lines().map(line => Text(line.split(',').list()[9]))
 }
 
 test "a mixture of three weeks names the fourth, before and after that's logged" {
@@ -35,7 +34,7 @@ test "a mixture of three weeks names the fourth, before and after that's logged"
     expect tab.has_text(css("dialog"), warning)
     tab.click("Record it")
     expect lab.remaining()[..3] == [800, 800, 800]
-    expect last_column(lab) == ["missing_weeks", "2026-02-23", "2026-02-23", "2026-02-23"]
+    expect missing_weeks_column(lab) == ["missing_weeks", "2026-02-23", "2026-02-23", "2026-02-23"]
 
     tab.visit("/mixtures")
     expect tab.texts(css("tbody .badge")) == ["Partial month", "Poured"]
@@ -62,7 +61,7 @@ test "a whole month has no mark, and nor has a canceled request" {
     lab.pour(whole)
     lab.pour(Lab { ..lab, bottle_ids: lab.bottle_ids[1..3] }.request(200))
     both = "2026-02-02 2026-02-23"
-    expect last_column(lab) == ["missing_weeks", "", "", "", "", both, both]
+    expect missing_weeks_column(lab) == ["missing_weeks", "", "", "", "", both, both]
   })
 }
 
@@ -187,7 +186,7 @@ test "a mixture that lacks a week says so everywhere, and names the days that th
 
     tab.visit("/mixtures")
     expect tab.is_visible("Partial month") == not named.is_empty()
-    cells = last_column(lab)[1..]
+    cells = missing_weeks_column(lab)[1..]
     expect cells.size == if ending is :poured { chosen.size } else { 0 }
     for cell in cells {
       expect cell.words().list().map(it => "Feb {day(it).day}") == named

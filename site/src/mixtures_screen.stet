@@ -45,14 +45,14 @@ pub view StageBadge(stage: Stage) {
   <span class="badge {tone(stage)}">{words.stage(stage)}</span>
 }
 
-view PartialBadge() { <span class="badge warning partial">"Partial month"</span> }
+view PartialBadge(mark: Text) { <span class="badge warning partial">{mark}</span> }
 
 view WaitingCard(mixture: Summary) {
   <a class="card" href="/mixtures/{mixture.id}" aria-label={mixture.purpose}>
     <h3>{mixture.purpose}</h3>
     <StageBadge stage={mixture.stage}/>
     <p>"{words.ml(mixture.total_ml)} of {mixture.stream_name}, {words.span(mixture.span)}"</p>
-    if not mixture.missing_weeks.is_empty() { <PartialBadge/> }
+    if words.partial_mark(mixture) is some(mark) { <PartialBadge mark={mark}/> }
     <small class="muted">"Requested by {words.signature(mixture.requested)}"</small>
   </a>
 }
@@ -63,7 +63,7 @@ data Row {
   stream: Text,
   first_day: time.Date,
   span: Text,
-  is_partial: Bool,
+  partial_mark: Text?,
   total_ml: Int,
   requester: Text,
   status: Text,
@@ -83,7 +83,7 @@ fn row_of(mixture: Summary) -> Row {
       :dates(dates) => dates.first
     },
     span: words.span(mixture.span),
-    is_partial: not mixture.missing_weeks.is_empty(),
+    partial_mark: words.partial_mark(mixture),
     total_ml: mixture.total_ml,
     requester: mixture.requested.person,
     status: words.stage(mixture.stage),
@@ -117,7 +117,7 @@ view ClosedTable(closed: List<Summary>) {
           <a class="row-link" href="/mixtures/{row.id}">{row.purpose}</a>
 
           // This is the one column that can't be hidden.
-          if row.is_partial { " " <PartialBadge/> }
+          if row.partial_mark is some(mark) { " " <PartialBadge mark={mark}/> }
         }
         "first_day" => "{row.span}"
         "total_ml" => "{words.ml(row.total_ml)}"

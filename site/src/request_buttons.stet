@@ -51,7 +51,7 @@ view RecordButton(sheet: Sheet) {
     on.click={
       question = "Record the pouring of {words.ml(sheet.summary.total_ml)}?"
       var detail = "Check that you poured {listed(sheet.order.recipe.pours)}, since a request can change after it's printed. This can't be undone."
-      if words.partial_month(sheet.summary) is some(warning) { detail = "{warning} {detail}" }
+      if words.partial_warning(sheet.summary) is some(warning) { detail = "{warning} {detail}" }
       if await dialog.confirm(question, detail: detail, accept: "Record it") {
         await Server.pouring.record(@decision.seen)
         toasts.show("The pouring is recorded.", kind: :success)

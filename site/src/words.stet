@@ -36,8 +36,21 @@ pub fn range(of: DayRange) -> Text {
   "{locale.date(of.first)} to {locale.date(of.last)}"
 }
 
-// It's none if the mixture lacks no week.
-pub fn partial_month(mixture: Summary) -> Text? {
+// Each date has a comma of its own.
+pub fn ranges(of: [DayRange]) -> Text { of.map(range).join("; ") }
+
+// It's none if the mixture lacks nothing.
+pub fn partial_mark(mixture: Summary) -> Text? {
+  if not mixture.missing_days.is_empty() { return "Partial period" }
+  if mixture.missing_weeks.is_empty() { none } else { "Partial month" }
+}
+
+// It's none if the mixture lacks nothing.
+pub fn partial_warning(mixture: Summary) -> Text? {
+  if not mixture.missing_days.is_empty() {
+    return "This doesn't stand for the whole period, since it has no bottle for {ranges(mixture.missing_days)}."
+  }
+
   if mixture.missing_weeks.is_empty() { return none }
   "This doesn't stand for the whole month, since it has no bottle for {days(mixture.missing_weeks)}."
 }
