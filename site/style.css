@@ -23,6 +23,18 @@ h2 { font-family: var(--font-heading); font-size: 1.25rem }
 .alert { max-width: none }
 .narrow-form { max-width: 28rem }
 
+/* A year's pours scroll by themselves, or the question would open at its buttons, past any warning. */
+dialog.confirm p { white-space: pre-line }
+@media screen { dialog.confirm p { max-height: 60dvh; overflow-y: auto } }
+
+/* On paper, a year's pours have two more columns to fit in, and a box to tick off each. */
+@media print {
+  .with-aside:has(.exact-dates) { grid-template-columns: minmax(0, 1fr) }
+  .exact-dates :is(th, td) { font-size: 0.6875rem; white-space: nowrap }
+  .exact-dates :is(a, .pour) { font-size: 0.875rem }
+  .exact-dates .pour::after { content: ""; display: inline-block; width: 0.7em; height: 0.7em; margin-inline-start: 0.4em; border: 1px solid }
+}
+
 /* A main column, and a card beside it that drops below on a narrow screen. */
 .with-aside { display: grid; grid-template-columns: minmax(0, 1fr) 21rem; gap: 2rem; align-items: start }
 @media (width < 60rem) { .with-aside { grid-template-columns: minmax(0, 1fr) } }

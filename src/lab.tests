@@ -91,6 +91,17 @@ pub fn thaw_lab() -> Lab {
   lab
 }
 
+// Like bottles from each Monday of October 6, 2025 through October 5, 2026.
+pub fn year_lab(volume_ml: Volume = 4_000, flow: Flow = 700.0) -> Lab {
+  var lab = empty_lab()
+  for week in 0..53 {
+    monday = day("2025-10-06").plus_days(7 * week) else panic("that's a date")
+    lab.bottle_ids.push(lab.log(sample("{monday}", volume_ml, flow)))
+  }
+
+  lab
+}
+
 pub fn Lab.log(self, logged: Sample) -> Text { @finn.send(Server.bottles.log(@stream_id, logged)) }
 
 // The stream's bottles, oldest first.

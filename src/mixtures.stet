@@ -22,7 +22,7 @@ pub data Summary {
   purpose: Text,
   stream_name: Text,
   span: Span,
-  missing_weeks: List<Date>,  // of a month
+  missing_weeks: List<Date>,     // of a month
   missing_days: List<DayRange>,  // of exact dates
   total_ml: Int,
   stage: Stage,

@@ -11,7 +11,7 @@ pub view LimitSummary(bottles: List<ShelfBottle>) {
       <span class="muted">"The largest mixture possible"</span>
       <strong>{words.ml(limit.total_ml)}</strong>
       <p>
-        "Limited by the bottle of {words.day(bottle.collected_on)}, which has "
+        "Limited by the bottle of {words.bottle(bottle.collected_on, bottle.portion)}, which has "
         if bottle.spare_ml() > 0 {
           <span class="unbroken">{words.ml(bottle.spare_ml())}</span>
         } else {

@@ -7,7 +7,7 @@ pub view MixtureDrawing(pours: List<Pour>) {
 
   <div class="cylinder" aria-hidden="true">
     for pour in pours if pour.ml > 0 {
-      <div style.width="{(100.0 * F64(pour.ml) / F64(@total_ml)).round_to(1)}%">
+      <div style.width="{(100.0 * F64(pour.ml) / F64(@total_ml)).round_to(2)}%">
         <span>{words.day(pour.collected_on)}</span>
       </div>
     }

@@ -50,7 +50,7 @@ view RecordButton(sheet: Sheet) {
     disabled={sheet.summary.stage is :blocked}
     on.click={
       question = "Record the pouring of {words.ml(sheet.summary.total_ml)}?"
-      var detail = "Check that you poured {listed(sheet.order.recipe.pours)}, since a request can change after it's printed. This can't be undone."
+      var detail = what_to_check(sheet)
       if words.partial_warning(sheet.summary) is some(warning) { detail = "{warning} {detail}" }
       if await dialog.confirm(question, detail: detail, accept: "Record it") {
         await Server.pouring.record(@decision.seen)
@@ -60,6 +60,15 @@ view RecordButton(sheet: Sheet) {
   >
     "Record the pouring"
   </button>
+}
+
+// Exact dates can have a year's bottles, which are too many for a sentence.
+fn what_to_check(sheet: Sheet) -> Text {
+  pours = sheet.order.recipe.pours
+  why = "since a request can change after it's printed. This can't be undone."
+  if sheet.summary.span is :month(_) { return "Check that you poured {listed(pours)}, {why}" }
+  lines = pours.map(pour => "{words.ml(pour.ml)} from {locale.date(pour.collected_on)}")
+  "Check the {pours.size.with_noun("pour", "pours")} below, {why}\n\n{lines.join("\n")}"
 }
 
 fn listed(pours: [Pour]) -> Text {

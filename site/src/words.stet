@@ -2,7 +2,7 @@
 import locale
 import time { Date, YearMonth }
 import ../../share/measures { Flow }
-import ../../share/periods { DayRange, Span }
+import ../../share/periods { DayRange, Portion, Span }
 import ../../src/mixtures { Signature, Stage, Summary }
 import ../../src/roles { Role }
 
@@ -27,6 +27,13 @@ pub fn flow(amount: Flow) -> Text { "{locale.number(amount, max_decimals: 1)} mÂ
 
 // A bottle goes by the day that it was collected, as in "Feb 8".
 pub fn day(date: Date) -> Text { locale.date(date, :month_and_day) }
+
+// Exact dates can take in the same day of two years, so their bottles go by the year too.
+pub fn bottle(collected_on: Date, portion: Portion?) -> Text {
+  if portion is none { day(collected_on) } else { locale.date(collected_on) }
+}
+
+pub fn days_counted(portion: Portion) -> Text { "{portion.days_counted} of {portion.days.size()}" }
 
 pub fn days(dates: [Date]) -> Text { locale.list(dates.map(day)) }
 
