@@ -13,15 +13,17 @@ import ./state { Mixture, Stamp, State }
 
 // `bottles` are those that may go in the mixture, and `wanted` has the pours of the stream's
 // waiting requests.
-pub data Choices { stream_name: Text, bottles: List<ShelfBottle>, wanted: List<Pour> }
+pub data Choices { stream_name: Text, span: Span?, bottles: List<ShelfBottle>, wanted: List<Pour> }
 
-export query choices(_user: User, db: State, stream_id: Text, span: Span) -> Choices {
-  claim if succeeds { result.bottles == on_offer(db, stream_id, span) }
+// There are no bottles until a plan has its dates.
+export query choices(_user: User, db: State, stream_id: Text, span: Span?) -> Choices {
+  claim if succeeds and span is some(chosen) { result.bottles == on_offer(db, stream_id, chosen) }
 
   waiting = db.mixtures.all_with_key(it => it.waiting, stream_id).values()
   Choices {
     stream_name: access.stream(db, stream_id).name,
-    bottles: on_offer(db, stream_id, span),
+    span,
+    bottles: if span is some(chosen) { on_offer(db, stream_id, chosen) } else { [] },
     wanted: waiting.flat_map(mixture => copy mixture.recipe.pours),
   }
 }

@@ -16,7 +16,7 @@ view MixturesScreen() at "/mixtures" in Shell {
   <header>
     <hgroup>
       <h1>"Mixtures"</h1>
-      <p>"To request one, choose a month on " <a href="/">"the shelf"</a> "."</p>
+      <p>"To request one, choose a month or exact dates on " <a href="/">"the shelf"</a> "."</p>
     </hgroup>
     if not @closed.is_empty() { <DownloadLink href="/pours.csv"/> }
   </header>

@@ -1,36 +1,48 @@
 // What a researcher should know about a plan, though it doesn't stop them from requesting it.
-import time { YearMonth }
+import locale
 import ../../share/months
+import ../../share/periods
 import ../../share/recipes { Pour }
 import ../../share/shelved { ShelfBottle }
 import ../../src/planning { Choices }
-import ./words { days }
+import ./words
 
-pub fn all(month: YearMonth, choices: Choices, chosen: [ShelfBottle], pours: [Pour]) -> List<Text> {
-  offered = choices.bottles.map(it => it.collected_on)
-  missing = months.missing_from_mixture(month, offered, chosen.map(it => it.collected_on))
-  too_small = pours.filter(pour => pour.ml == 0 and pour.flow.units > 0).map(it => it.collected_on)
-  contested =
-    pours.filter(pour => is_contested(pour, chosen, choices.wanted)).map(it => it.collected_on)
+pub fn all(choices: Choices, chosen: [ShelfBottle], pours: [Pour]) -> List<Text> {
+  too_small = pours.filter(pour => pour.ml == 0 and pour.counted_flow().units > 0)
+  contested = pours.filter(pour => is_contested(pour, chosen, choices.wanted))
 
   var warnings = List<Text>()
-  if not missing.is_empty() {
-    warnings.push(
-      "This won't stand for the whole month, since it has no bottle for {days(missing)}."
-    )
-  }
-
+  if what_it_lacks(choices, chosen) is some(warning) { warnings.push(warning) }
   if not too_small.is_empty() {
-    warnings.push("At this amount, the share from {days(too_small)} rounds down to nothing.")
+    warnings.push("At this amount, the share from {named(too_small)} rounds down to nothing.")
   }
 
   if not contested.is_empty() {
     warnings.push(
-      "Waiting requests also want water from {days(contested)}, and there isn't enough for them and this one."
+      "Waiting requests also want water from {named(contested)}, and there isn't enough for them and this one."
     )
   }
 
   warnings
+}
+
+fn what_it_lacks(choices: Choices, chosen: [ShelfBottle]) -> Text? {
+  match try choices.span {
+    :month(month) => {
+      missing = months.missing_from_mixture(month, choices.bottles.map(it => it.collected_on), chosen.map(it => it.collected_on))
+      if missing.is_empty() { return none }
+      "This won't stand for the whole month, since it has no bottle for {words.days(missing)}."
+    }
+    :dates(dates) => {
+      missing = periods.missing(dates, chosen.filter_map(it => it.portion?.days))
+      if missing.is_empty() { return none }
+      "This won't stand for the whole period, since it has no bottle for {words.ranges(missing)}."
+    }
+  }
+}
+
+fn named(pours: [Pour]) -> Text {
+  locale.list(pours.map(pour => words.bottle(pour.collected_on, pour.portion)))
 }
 
 // Whether the bottle could give this pour, but not as well as those that were requested before.

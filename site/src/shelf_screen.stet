@@ -25,7 +25,8 @@ view ShelfScreen(stream: Text? = none, until: YearMonth? = none) at "/" in Shell
       <h1>"The shelf"</h1>
       <p>"What's left in each week's bottle, and how much the stream flowed."</p>
     </hgroup>
-    if @current is not none {
+    if @current is some(current) {
+      <a class="button" href="/plan/{current.id}"><Icon name={icons.calendar_range}/>"Plan for exact dates"</a>
       <a class="button ghost" href="/removed"><Icon name={icons.archive}/>"Removed bottles"</a>
       <DownloadLink href="/bottles.csv"/>
     }
