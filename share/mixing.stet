@@ -111,8 +111,8 @@ pub fn first_short(sources: [Source], pours: [Int]) -> Size? {
   none
 }
 
-// Returns the largest amount up to `limit_ml` that the bottles can give. It tries each in turn,
-// since rounding can ask a bottle for more in one mixture than in a slightly larger one.
+// Returns the largest amount up to `limit_ml` that the bottles can give. It works down from the
+// top, since rounding can ask a bottle for more in one mixture than in a slightly larger one.
 pub fn largest_up_to(sources: [Source], limit_ml: Size) -> Size {
   require sources.size <= max_sources and total_flow(sources) > 0
   claim never panics
@@ -123,17 +123,54 @@ pub fn largest_up_to(sources: [Source], limit_ml: Size) -> Size {
   }
 
   var total_ml: Size = min(limit_ml, upper_bound(sources))
-  while first_short(sources, split(sources, total_ml)) is not none {
+  while first_short(sources, split(sources, total_ml)) is some(short) {
     invariant total_ml <= limit_ml
     invariant if total_ml == 0 and limit_ml > 0 { mixing_rules.makes_nothing(sources) }
     invariant every larger: Int {
       if total_ml < larger <= limit_ml { not is_possible(sources, larger) }
     }
 
-    total_ml -= 1
+    total_ml = next_to_try(sources, short, total_ml - 1)
   }
 
   total_ml
+}
+
+// Passes over the amounts, from `total_ml` down, that the other bottles can't make up without more
+// from the one that's short. With a year's bottles there can be 400,000, which is too many to
+// split.
+fn next_to_try(sources: [Source], short: Size, total_ml: Size) -> Size {
+  require sources.size <= max_sources and total_flow(sources) > 0
+  require short < sources.size and total_ml <= max_total_ml
+  claim never panics
+  claim min(1, total_ml) <= result <= total_ml
+  claim every larger: Int {
+    if result < larger <= total_ml { not is_possible(sources, larger) }
+  }
+
+  whole = total_flow(sources)
+  var highest = total_ml
+  while highest > 1 {
+    invariant min(1, total_ml) <= highest <= total_ml
+    invariant every larger: Int {
+      if highest < larger <= total_ml { not is_possible(sources, larger) }
+    }
+
+    lowest = max(2, highest - sources.size)
+    most_ml = sources.sum(source => most_beside(sources[short], source, whole, lowest, highest))
+    if most_ml >= highest { break }
+    highest = max(most_ml, lowest - 1)
+  }
+
+  highest
+}
+
+// The most that a bottle can give to any amount from `lowest` to `highest`, while the short one
+// keeps its reserve. With more, a milliliter would be better taken from the short one.
+fn most_beside(short: Source, source: Source, whole: Int, lowest: Int, highest: Int) -> Int {
+  wetter_by = source.flow.units - short.flow.units
+  lead = wetter_by * if wetter_by > 0 { highest } else { lowest }
+  min(source.spare_ml, short.spare_ml + 1 + lead.floor_div(whole))
 }
 
 // Beyond this there isn't the water, or some bottle's share is more than it can spare even when

@@ -80,3 +80,27 @@ test "the pours and the limit are those that a full search finds" (rows: [(Few, 
 
   expect limit(sources).total_ml == largest
 }
+
+// ## Against trying each amount
+
+fn largest_by_trying(sources: [Source], limit_ml: Size) -> Int {
+  for total_ml in reverse 1..=limit_ml {
+    if first_short(sources, split(sources, total_ml)) is none { return total_ml }
+  }
+
+  0
+}
+
+type Trickle = Int where 0 <= it <= 40
+type Torrent = Int where 0 <= it <= 900
+
+test "no amount that fits is passed over, with a few dry weeks' bottles nearly empty" (
+  dry: [(Trickle, Few); 3],
+  wet: [Torrent; 9],
+) {
+  sources = dry.map(((flow, spare_ml)) => Source { flow: Flow.units(flow), spare_ml: spare_ml / 3 })
+    + wet.map(flow => Source { flow: Flow.units(flow), spare_ml: 60 })
+  if total_flow(sources) == 0 { return }
+  expect limit(sources).total_ml == largest_by_trying(sources, 550)
+  expect largest_up_to(sources, 100) == largest_by_trying(sources, 100)
+}

@@ -1,7 +1,8 @@
 // Planning a mixture for exact dates, through the page.
 import test_tabs { BrowserTab, css }
 import server/scenarios { becomes_true }
-import ./lab { Lab, dates, thaw_lab, year_lab }
+import ../share/measures { Flow }
+import ./lab { Lab, dates, day, empty_lab, sample, thaw_lab, year_lab }
 import ./main { play }
 
 with scenarios, test_tabs
@@ -135,5 +136,34 @@ test "a year's bottles can be tapped on a phone, and its largest mixture request
     tab.type("What it's for", "Everything")
     tab.click("Request this mixture")
     expect tab.is_visible("203,358 mL of Bear Brook, Oct 1, 2025 to Sep 30, 2026")
+  })
+}
+
+// These dates have the most bottles that any can. One has a trickle of flow and nothing to spare,
+// so the search for the largest mixture has its furthest to go.
+test "the planner copes with 54 of the largest bottles and flows" {
+  set_time_limit(2m)
+  play(() => {
+    lab = empty_lab()
+    for week in 0..54 {
+      sunday = day("2023-01-01").plus_days(7 * week) else panic("that's a date")
+      flow = Flow.units(10 * (999_999_999 - week * week * 7_654_321 % 49_999_991))
+      _ = lab.log(
+        if week == 30 {
+          sample("{sunday}", 100, 50_000.0)
+        } else {
+          sample("{sunday}", 20_000, flow)
+        }
+      )
+    }
+
+    tab = open_plan(lab, "2023-01-01", "2024-01-01")
+    expect tab.is_visible("54 of 54 ticked") and tab.texts(css(".largest strong")) == ["811,931 mL"]
+    tab.type("Amount (mL)", "2000000")
+    expect tab.has_text(css(".alert.danger"), "the bottle of Jul 30, 2023 below its reserve")
+    tab.click("Use the largest")
+    tab.type("What it's for", "Everything")
+    tab.click("Request this mixture")
+    expect tab.is_visible("Ready to pour") and tab.count(css(".pour")) == 54
   })
 }
