@@ -3,7 +3,7 @@ import server/access_test { Customer }
 import server/scenarios { anonymous }
 import server/two_worlds
 import ./account { joined, signed_in }
-import ./lab { Lab, february, sample }
+import ./lab { Lab, dates, february, sample }
 import ./main { play }
 import ./people { invited }
 import ./planning
@@ -81,6 +81,7 @@ fn set_up_users(name: Str) -> Customer {
   ]
   _ = [lab.log(sample("2027-02-15", 950, 300.0)), lab.request(20)]
   lab.pour(lab.request(10))
+  _ = lab.request_for(dates("2027-02-01", "2027-02-10"), 10)
   lab.spill(0, 30)
   lab.correct_spill(0, 0, 3)
   _ = lab.log(sample("2027-02-22", 400, 110.0))

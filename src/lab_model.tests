@@ -1,5 +1,5 @@
 // A plain version of the lab, written from SPEC.md and NOTES.md. It calls none of the program's
-// code, so that a slip there can't be in both. All of its mixtures are for February 2027.
+// code, so that a slip there can't be in both. Its months' mixtures are for February 2027.
 import time { Date }
 
 pub type Person = manager | finn | rosa | ravi
@@ -9,6 +9,9 @@ pub type Answer = accepted | forbidden | refused
 pub data Label { day: Date, volume_ml: Int, flow: Int }
 pub data Line { kind: Text, by: Person, left_ml: Int }
 
+// `days` has all of a jar's days, and `tenths` is its counted flow.
+pub data Part { days: List<Date>, days_inside: Int, tenths: Int }
+
 pub data Jar {
   id: Text,
   label: Label,
@@ -17,11 +20,14 @@ pub data Jar {
   lines: List<Line> = [],
   poured_ml: Int = 0,
   spills: List<Int> = [],
+  part: Part? = none,  // once it's chosen for exact dates
 }
 
-pub data Share { jar_id: Text, day: Date, flow: Int, ml: Int }
+pub data Share { jar_id: Text, day: Date, flow: Int, ml: Int, part: Part? }
 pub type Progress = waiting | poured | canceled
-pub data Batch { id: Text, by: Person, total_ml: Int, shares: List<Share>, progress: Progress }
+
+// `dates` has each of its exact dates, and is empty for a month.
+pub data Batch { id: Text, by: Person, dates: List<Date>, total_ml: Int, shares: List<Share>, progress: Progress }
 
 // The jars are in order of date, and the batches in the order that they were requested. `removed`
 // has the latest removal first.
@@ -34,16 +40,18 @@ pub data Model {
 
 pub fn Jar.spare_ml(self) -> Int { max(0, @left_ml - @reserve_ml) }
 
+fn Jar.tenths(self) -> Int { @part?.tenths else (10 * @label.flow) }
+
 fn Jar.note(edit self, kind: Str, by: Person) { @lines.push(Line { kind, by, left_ml: @left_ml }) }
 
 // Hands out one milliliter at a time, to the jar that's furthest below its exact share.
 pub fn shares_of(jars: [Jar], total_ml: Int) -> List<Share> {
-  whole = jars.sum(jar => jar.label.flow)
+  whole = jars.sum(jar => jar.tenths())
   var shares =
-    jars.map(jar => Share { jar_id: jar.id, day: jar.label.day, flow: jar.label.flow, ml: 0 })
+    jars.map(jar => Share { jar_id: jar.id, day: jar.label.day, flow: jar.label.flow, ml: 0, part: jar.part })
   for _ in 0..total_ml {
     needs = List.filled_by(jars.size, i => {
-      (shares[i].flow * total_ml - shares[i].ml * whole, jars[i].spare_ml() - shares[i].ml, -i)
+      (jars[i].tenths() * total_ml - shares[i].ml * whole, jars[i].spare_ml() - shares[i].ml, -i)
     })
 
     shares[-(needs.max() else panic("there's a jar")).2].ml += 1
@@ -53,7 +61,7 @@ pub fn shares_of(jars: [Jar], total_ml: Int) -> List<Share> {
 }
 
 pub fn can_make(jars: [Jar], total_ml: Int) -> Bool {
-  if jars.all(jar => jar.label.flow == 0) { return false }
+  if jars.all(jar => jar.tenths() == 0) { return false }
   shares = shares_of(jars, total_ml)
   every i in 0..jars.size { shares[i].ml <= jars[i].spare_ml() }
 }
@@ -69,6 +77,35 @@ pub fn largest_of(jars: [Jar]) -> Int {
 
 pub fn Model.jars_named(self, ids: [Text]) -> List<Jar> { @jars.filter(jar => ids.has(jar.id)) }
 
+fn Model.days_of(self, jar: Jar) -> List<Date> {
+  own = jar.label.day
+  previous = @jars.first_where(it => time.days_between(it.label.day.monday(), own.monday()) == 7)
+  Date { year: 2027, month: 1, day: 1 }.through(own).filter(day => {
+    if previous is some(it) { day > it.label.day } else { time.days_between(day, own) < 7 }
+  })
+}
+
+// The jars that may go in a mixture, as they count in it.
+pub fn Model.offered(self, dates: [Date]) -> List<Jar> {
+  if dates.is_empty() { return @jars.filter(jar => jar.is_in_reach()) }
+  @jars.filter_map(jar => {
+    days = @days_of(jar)
+    days_inside = days.count(day => dates.has(day))
+    if days_inside == 0 { return none }
+    hundredths = 100 * jar.label.flow * days_inside / days.size
+    Jar { ..jar, part: Part { days, days_inside, tenths: (hundredths + 5) / 10 } }
+  })
+}
+
+pub fn Model.chosen(self, dates: [Date], ids: [Text]) -> List<Jar> {
+  @offered(dates).filter(jar => ids.has(jar.id))
+}
+
+pub fn Batch.missing_days(self) -> List<Date> {
+  if @progress is :canceled { return [] }
+  @dates.filter(day => not @shares.any(share => share.part?.days.has(day) == true))
+}
+
 pub fn Batch.jar_ids(self) -> List<Text> { @shares.map(share => copy share.jar_id) }
 
 pub fn Model.is_ready(self, batch: Batch) -> Bool {
@@ -76,6 +113,7 @@ pub fn Model.is_ready(self, batch: Batch) -> Bool {
     jar.id == share.jar_id
       and jar.label.day == share.day
       and jar.label.flow == share.flow
+      and (share.part is none or share.part?.days == @days_of(jar))
       and share.ml <= jar.spare_ml()
   }))
 }
@@ -85,7 +123,7 @@ fn Jar.is_in_reach(self) -> Bool { "2027-01-25" <= "{@label.day}" <= "2027-03-07
 // The days of February that have a jar which the batch doesn't use, or that were due one and whose
 // week has none.
 pub fn Model.missing_weeks(self, batch: Batch) -> List<Date> {
-  if batch.progress is :canceled { return [] }
+  if batch.progress is :canceled or not batch.dates.is_empty() { return [] }
   used = @jars_named(batch.jar_ids()).filter(jar => jar.is_in_reach()).map(jar => jar.label.day)
   own = @jars.map(jar => jar.label.day).filter(day => day.month == 2)
   usual = own.first() else used.first() else batch.shares[0].day
@@ -171,17 +209,16 @@ pub fn Model.correct_spill(edit self, by: Person, at: Int, which: Int, ml: Int) 
 
 // ## Mixtures
 
-fn Model.plan(self, ids: [Text], total_ml: Int) -> List<Share>? {
-  jars = @jars_named(ids)
-  is_in_reach = jars.all(jar => jar.is_in_reach())
-  if jars.size != ids.size or not is_in_reach or not can_make(jars, total_ml) { return none }
+fn Model.plan(self, dates: [Date], ids: [Text], total_ml: Int) -> List<Share>? {
+  jars = @chosen(dates, ids)
+  if jars.size != ids.size or not can_make(jars, total_ml) { return none }
   shares_of(jars, total_ml)
 }
 
-pub fn Model.request(edit self, by: Person, id: Str, ids: [Text], total_ml: Int) -> Answer {
+pub fn Model.request(edit self, by: Person, id: Str, dates: List<Date>, ids: [Text], total_ml: Int) -> Answer {
   if by is :finn { return :forbidden }
-  shares = @plan(ids, total_ml) else return :refused
-  @batches.push(Batch { id, by, total_ml, shares, progress: :waiting })
+  shares = @plan(dates, ids, total_ml) else return :refused
+  @batches.push(Batch { id, by, dates, total_ml, shares, progress: :waiting })
   :accepted
 }
 
@@ -189,7 +226,7 @@ pub fn Model.rework(edit self, by: Person, at: Int, total_ml: Int) -> Answer {
   batch = copy @batches[at]
   if batch.progress is not :waiting { return :refused }
   if by != batch.by and (by is not :manager or total_ml != batch.total_ml) { return :forbidden }
-  shares = @plan(batch.jar_ids(), total_ml) else return :refused
+  shares = @plan(batch.dates, batch.jar_ids(), total_ml) else return :refused
   @batches[at] = Batch { ..batch, total_ml, shares }
   :accepted
 }

@@ -2,12 +2,14 @@
 // tiny, so that ties, shortages and stale requests are common.
 import calls { CallError, Edit, Seen }
 import random
+import time { Date }
 import server/scenarios { TestClient, kill, start }
 import ../share/measures { Flow }
+import ../share/periods { DayRange, Span }
 import ./bottle_record
 import ./bottles { Sample }
 import ./lab { Lab, day, empty_lab, february }
-import ./lab_model { Answer, Label, Line, Model, Person }
+import ./lab_model { Answer, Label, Line, Model, Part, Person }
 import ./main { play }
 import ./mixtures { Stage }
 import ./people { invited }
@@ -39,7 +41,7 @@ test "a few sequences have each kind of step accepted, forbidden and refused" {
 // Returns how each step ended. After many more than this, the bottles are mostly empty.
 fn run_from(seed: Int) -> List<(Kind, Answer)> {
   var run = Run.new(seed), outcomes = List<(Kind, Answer)>()
-  for _ in 0..80 {
+  for _ in 0..96 {
     if run.step() is some(outcome) { outcomes.push(outcome) }
     run.compare()
   }
@@ -57,6 +59,7 @@ table Kind      | usual: Person | weight: Int {
   spill         | :manager      | 2
   correct_spill | :manager      | 3
   request       | :rosa         | 7
+  request_dates | :rosa         | 7
   rework        | :rosa         | 5
   cancel        | :rosa         | 1
   pour          | :manager      | 5
@@ -117,7 +120,8 @@ fn Run.step(edit self) -> (Kind, Answer)? {
     :log => @log(by)
     :correct | :remove | :set_reserve | :spill => try @change_bottle(kind, by)
     :correct_spill => try @correct_spill(by)
-    :request => @request(by)
+    :request => @request(by, :month(february))
+    :request_dates => @request(by, :dates(@draw_dates()))
     :rework | :cancel | :pour => try @change_mixture(kind, by)
     :restart => {
       kill()
@@ -138,9 +142,20 @@ fn Run.draw_label(edit self) -> Label {
   }
 }
 
+// They begin from January 15 to March 3, and span up to 40 days.
+fn Run.draw_dates(edit self) -> DayRange {
+  first = day("2027-01-15").day_number() + @rng.below(48)
+  DayRange {
+    first: Date.from_day_number(first),
+    last: Date.from_day_number(first + @rng.below(40)),
+  }
+}
+
+fn days_in(range: DayRange) -> List<Date> { range.first.through(range.last) }
+
 // It's often just at the limit, or just past it.
-fn Run.draw_amount(edit self, ids: [Text]) -> Int {
-  largest = lab_model.largest_of(@model.jars_named(ids))
+fn Run.draw_amount(edit self, dates: [Date], ids: [Text]) -> Int {
+  largest = lab_model.largest_of(@model.chosen(dates, ids))
   match @rng.below(8) {
     0 => largest + 1
     1 => max(1, largest)
@@ -199,21 +214,36 @@ fn Run.correct_spill(edit self, by: Person) -> (Answer, Answer)? {
 }
 
 // The bottles are named in any order, and now and then one is named twice.
-fn Run.request(edit self, by: Person) -> (Answer, Answer) {
+fn Run.request(edit self, by: Person, span: Span) -> (Answer, Answer) {
+  dates: List<Date> = if span is :dates(range) { days_in(range) } else { [] }
+  offered = @model.offered(dates)
+  expect @lab.offered(span).map(it => (copy it.id, it.portion.map(part_of)))
+    == offered.map(it => (copy it.id, copy it.part))
+
+  // Most jars are out of the reach of most exact dates, so those are drawn less often.
   var ids = List<Text>(), id = ""
   for jar in copy @model.jars {
-    if @rng.below(2) == 0 { ids.push(jar.id) }
+    odds = if dates.is_empty() { 4 } else if offered.any(it => it.id == jar.id) { 6 } else { 1 }
+    if @rng.below(8) < odds { ids.push(jar.id) }
   }
 
   if @rng.below(20) == 0 and ids.first() is some(first) { ids.push(copy first) }
   @rng.shuffle(edit ids)
-  total_ml = @draw_amount(ids)
-  choice = Choice { stream_id: @lab.stream_id, span: :month(february), bottle_ids: ids, total_ml }
+  total_ml = @draw_amount(dates, ids)
+  choice = Choice { stream_id: @lab.stream_id, span, bottle_ids: ids, total_ml }
   actual = answer_to(() => {
     id = @client(by).send(Server.planning.request(choice, "Nitrate"))
   })
 
-  (actual, @model.request(by, id, ids, total_ml))
+  (actual, @model.request(by, id, dates, ids, total_ml))
+}
+
+fn part_of(portion: periods.Portion) -> Part {
+  Part {
+    days: days_in(portion.days),
+    days_inside: portion.days_counted,
+    tenths: portion.counted_flow.units,
+  }
 }
 
 // It picks one of the newest three, which are likelier to be waiting.
@@ -224,7 +254,12 @@ fn Run.change_mixture(edit self, kind: Kind, by: Person) -> (Answer, Answer)? {
   seen = @lab.order(batch.id)
   match kind {
     :rework => {
-      total_ml = if @rng.below(2) == 0 { batch.total_ml } else { @draw_amount(batch.jar_ids()) }
+      total_ml = if @rng.below(2) == 0 {
+        batch.total_ml
+      } else {
+        @draw_amount(batch.dates, batch.jar_ids())
+      }
+
       (
         answer_to(() => client.send(Server.requests.rework(seen, total_ml))),
         @model.rework(by, at, total_ml),
@@ -256,10 +291,11 @@ fn Run.compare(self) {
 
     expect listed[at].stage == stage
     expect listed[at].missing_weeks == @model.missing_weeks(batch)
+    expect listed[at].missing_days.flat_map(days_in) == batch.missing_days()
     if at + 3 < listed.size { continue }
     pours = @lab.order(batch.id).value.recipe.pours
-    expect pours.map(it => (copy it.bottle_id, Int(it.ml)))
-      == batch.shares.map(it => (copy it.jar_id, it.ml))
+    expect pours.map(it => (copy it.bottle_id, Int(it.ml), it.portion.map(part_of)))
+      == batch.shares.map(it => (copy it.jar_id, it.ml, copy it.part))
   }
 }
 
