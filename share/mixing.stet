@@ -158,6 +158,7 @@ fn next_to_try(sources: [Source], short: Size, total_ml: Size) -> Size {
 
     lowest = max(2, highest - sources.size)
     most_ml = sources.sum(source => most_beside(sources[short], source, whole, lowest, highest))
+    proof mixing_rules.no_more_than_beside(sources, short, lowest, highest, most_ml)
     if most_ml >= highest { break }
     highest = max(most_ml, lowest - 1)
   }
@@ -167,7 +168,7 @@ fn next_to_try(sources: [Source], short: Size, total_ml: Size) -> Size {
 
 // The most that a bottle can give to any amount from `lowest` to `highest`, while the short one
 // keeps its reserve. With more, a milliliter would be better taken from the short one.
-fn most_beside(short: Source, source: Source, whole: Int, lowest: Int, highest: Int) -> Int {
+pub fn most_beside(short: Source, source: Source, whole: Int, lowest: Int, highest: Int) -> Int {
   wetter_by = source.flow.units - short.flow.units
   lead = wetter_by * if wetter_by > 0 { highest } else { lowest }
   min(source.spare_ml, short.spare_ml + 1 + lead.floor_div(whole))

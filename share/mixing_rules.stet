@@ -134,6 +134,78 @@ pub proof fn no_more_than_is_spare(sources: [Source]) {
   }
 }
 
+pub proof fn no_more_than_beside(
+  sources: [Source],
+  short: Size,
+  lowest: Int,
+  highest: Int,
+  most_ml: Int,
+) {
+  require sources.size <= mixing.max_sources and all_flow(sources) > 0 and short < sources.size
+  require 0 <= lowest <= highest <= 2_000_000
+  require most_ml == sources.sum(
+    source => mixing.most_beside(sources[short], source, all_flow(sources), lowest, highest)
+  )
+  claim every total_ml: Int {
+    if lowest <= total_ml <= highest and total_ml > most_ml { not is_possible(sources, total_ml) }
+  }
+
+  most = sources.map(
+    source => mixing.most_beside(sources[short], source, all_flow(sources), lowest, highest)
+  )
+  prove every total_ml: Int {
+    every pours: List<Int> {
+      if lowest <= total_ml <= highest
+          and is_closest(sources, total_ml, pours)
+          and is_within_reserves(sources, pours) {
+        total_ml <= most_ml
+      }
+    }
+  } by {
+    if lowest <= total_ml <= highest
+        and is_closest(sources, total_ml, pours)
+        and is_within_reserves(sources, pours) {
+      prove every i in 0..pours.size { pours[i] <= most[i] } by {
+        one_bottle_beside(
+          sources[short],
+          sources[i],
+          all_flow(sources),
+          lowest,
+          highest,
+          total_ml,
+          pours[short],
+          pours[i],
+        )
+      }
+
+      smaller_sum(pours, most, 0)
+    }
+  }
+}
+
+proof fn one_bottle_beside(
+  short: Source,
+  source: Source,
+  whole: Int,
+  lowest: Int,
+  highest: Int,
+  total_ml: Int,
+  short_ml: Int,
+  ml: Int,
+) {
+  require whole > 0 and 0 <= lowest <= total_ml <= highest <= 2_000_000
+  require short_ml <= short.spare_ml and ml <= source.spare_ml
+  require (short.flow.units * total_ml - short_ml * whole)
+      - (source.flow.units * total_ml - ml * whole)
+    <= whole
+  claim ml <= mixing.most_beside(short, source, whole, lowest, highest)
+
+  wetter_by = source.flow.units - short.flow.units
+  lead = wetter_by * if wetter_by > 0 { highest } else { lowest }
+  prove wetter_by * total_ml <= lead
+  prove (ml - short_ml - 1) * whole <= lead
+}
+
 // So the amount that a refusal falls back to is never 0 mL.
 pub proof fn nothing_fits_unless_one_milliliter_does(
   sources: [Source],

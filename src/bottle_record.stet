@@ -36,7 +36,7 @@ export query one(user: User, db: State, id: Text) -> BottleRecord {
     stream_name: db.stream_name(bottle.stream_id),
     shelved: shelf.shelved(id, bottle),
     sample: bottle.sample,
-    days: shelf.days_of(db, bottle.stream_id, bottle.sample.collected_on),
+    days: shelf.days_of(db.bottles, bottle.stream_id, bottle.sample.collected_on),
     is_untouched: bottle.is_untouched(),
     may_remove: access.may_remove(db, user.role, bottle),
     history: history_of(db, id),

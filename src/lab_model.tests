@@ -27,7 +27,14 @@ pub data Share { jar_id: Text, day: Date, flow: Int, ml: Int, part: Part? }
 pub type Progress = waiting | poured | canceled
 
 // `dates` has each of its exact dates, and is empty for a month.
-pub data Batch { id: Text, by: Person, dates: List<Date>, total_ml: Int, shares: List<Share>, progress: Progress }
+pub data Batch {
+  id: Text,
+  by: Person,
+  dates: List<Date>,
+  total_ml: Int,
+  shares: List<Share>,
+  progress: Progress,
+}
 
 // The jars are in order of date, and the batches in the order that they were requested. `removed`
 // has the latest removal first.
@@ -47,8 +54,14 @@ fn Jar.note(edit self, kind: Str, by: Person) { @lines.push(Line { kind, by, lef
 // Hands out one milliliter at a time, to the jar that's furthest below its exact share.
 pub fn shares_of(jars: [Jar], total_ml: Int) -> List<Share> {
   whole = jars.sum(jar => jar.tenths())
-  var shares =
-    jars.map(jar => Share { jar_id: jar.id, day: jar.label.day, flow: jar.label.flow, ml: 0, part: jar.part })
+  var shares = jars.map(jar => Share {
+    jar_id: jar.id,
+    day: jar.label.day,
+    flow: jar.label.flow,
+    ml: 0,
+    part: jar.part,
+  })
+
   for _ in 0..total_ml {
     needs = List.filled_by(jars.size, i => {
       (jars[i].tenths() * total_ml - shares[i].ml * whole, jars[i].spare_ml() - shares[i].ml, -i)
@@ -215,7 +228,14 @@ fn Model.plan(self, dates: [Date], ids: [Text], total_ml: Int) -> List<Share>? {
   shares_of(jars, total_ml)
 }
 
-pub fn Model.request(edit self, by: Person, id: Str, dates: List<Date>, ids: [Text], total_ml: Int) -> Answer {
+pub fn Model.request(
+  edit self,
+  by: Person,
+  id: Str,
+  dates: List<Date>,
+  ids: [Text],
+  total_ml: Int,
+) -> Answer {
   if by is :finn { return :forbidden }
   shares = @plan(dates, ids, total_ml) else return :refused
   @batches.push(Batch { id, by, dates, total_ml, shares, progress: :waiting })

@@ -8,8 +8,9 @@ import ../share/recipes { Pour, Recipe }
 import ../share/shelved { ShelfBottle, can_make }
 import ./access
 import ./roles { Role }
+import ./rules
 import ./shelf
-import ./state { Mixture, Stamp, State }
+import ./state { Bottle, Mixture, Stamp, State }
 
 // `bottles` are those that may go in the mixture, and `wanted` has the pours of the stream's
 // waiting requests.
@@ -87,6 +88,16 @@ pub fn recipe_for(db: State, choice: Choice) -> Recipe {
   recipe = recipes.work_out(chosen, choice.total_ml)
     else fail calls.invalid(recipes.why_not(chosen, choice.total_ml))
   proof pigeonhole(chosen, bottle => bottle.id, choice.bottle_ids)
+  prove every i, pour in recipe.pours {
+    rules.counts_rightly(db.bottles, choice.stream_id, choice.span, pour)
+  } by {
+    prove is_on_offer(db, choice, chosen[i].id)
+    prove db.bottles.row(chosen[i].id) is some(bottle)
+      and bottle.sample.collected_on == pour.collected_on
+      and bottle.sample.flow == pour.flow
+      and pour.portion == portion_for(db, choice, bottle)
+  }
+
   recipe
 }
 
@@ -97,6 +108,7 @@ fn chosen_bottles(db: State, choice: Choice) -> List<ShelfBottle> {
       and is_on_offer(db, choice, chosen.id)
       and db.bottles.row(chosen.id) is some(bottle)
       and shelf.shows(chosen, chosen.id, bottle)
+      and chosen.portion == portion_for(db, choice, bottle)
   }
 
   claim every id in choice.bottle_ids {
@@ -115,9 +127,17 @@ spec fn is_on_offer(db: State, choice: Choice, id: Str) -> Bool {
     and bottle.stream_id == choice.stream_id
     and match choice.span {
       :month(month) => months.is_near(month, bottle.sample.collected_on)
-      :dates(dates) =>
-        periods.overlap(dates, shelf.days_of(db, choice.stream_id, bottle.sample.collected_on))
+      :dates(dates) => periods.overlap(
+        dates,
+        shelf.days_of(db.bottles, choice.stream_id, bottle.sample.collected_on),
+      )
     }
+}
+
+spec fn portion_for(db: State, choice: Choice, bottle: Bottle) -> periods.Portion? {
+  :dates(dates) = choice.span else return none
+  days = shelf.days_of(db.bottles, choice.stream_id, bottle.sample.collected_on)
+  periods.portion(dates, days, bottle.sample.flow)
 }
 
 spec fn names_its_bottles(db: State, choice: Choice) -> Bool {
@@ -140,6 +160,9 @@ pub spec fn is_as_chosen(db: State, choice: Choice, recipe: Recipe) -> Bool {
     and every pour in recipe.pours { choice.bottle_ids.has(pour.bottle_id) }
     and every id in choice.bottle_ids {
       any pour in recipe.pours { pour.bottle_id == id }
+    }
+    and every pour in recipe.pours {
+      rules.counts_rightly(db.bottles, choice.stream_id, choice.span, pour)
     }
     and recipes.are_pours_of(chosen, choice.total_ml, recipe.pours)
     and recipes.keeps_reserves(chosen, recipe.pours)

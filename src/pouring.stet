@@ -58,7 +58,7 @@ pub spec fn can_give(db: State, pour: Pour) -> Bool {
     and bottle.sample.flow == pour.flow
     and bottle.sample.collected_on == pour.collected_on
     and (if pour.portion is some(saved) {
-      saved.days == shelf.days_of(db, bottle.stream_id, pour.collected_on)
+      saved.days == shelf.days_of(db.bottles, bottle.stream_id, pour.collected_on)
     })
     and (pour.ml == 0 or bottle.remaining_ml() - pour.ml >= bottle.reserve_ml)
 }
@@ -73,7 +73,7 @@ fn obstacle(db: State, pour: Pour) -> Text? {
   }
 
   if pour.portion is some(saved) {
-    days = shelf.days_of(db, bottle.stream_id, pour.collected_on)
+    days = shelf.days_of(db.bottles, bottle.stream_id, pour.collected_on)
     if days != saved.days {
       return "{subject} was for {written(saved.days)} when these pours were worked out, and is now for {written(days)}, because a bottle of the week before was logged, redated or removed."
     }

@@ -5,7 +5,7 @@ import ../share/periods { Span }
 import ../share/recipes { Pour, Recipe }
 import ./names
 import ./roles { Role }
-import ./shelf
+import ./shelf { Bottles }
 import ./spills
 import ./state { Bottle, Event, State }
 
@@ -135,19 +135,19 @@ pub fn works_from_the_shelf(before: State, after: State) -> Bool {
         and bottle.stream_id == stream_id
         and bottle.sample.flow == pour.flow
         and bottle.sample.collected_on == pour.collected_on
-        and counts_rightly(after, stream_id, span, pour)
+        and counts_rightly(after.bottles, stream_id, span, pour)
         and (pour.ml == 0 or bottle.remaining_ml() - pour.ml >= bottle.reserve_ml)
     }),
   )
 }
 
 // A month takes a bottle whole, and exact dates take the part of it that's inside them.
-fn counts_rightly(db: State, stream_id: Text, span: Span, pour: Pour) -> Bool {
+pub fn counts_rightly(bottles: Bottles, stream_id: Text, span: Span, pour: Pour) -> Bool {
   match span {
     :month(month) => pour.portion is none and months.is_near(month, pour.collected_on)
     :dates(dates) => pour.portion is not none
       and pour.portion
-        == periods.portion(dates, shelf.days_of(db, stream_id, pour.collected_on), pour.flow)
+        == periods.portion(dates, shelf.days_of(bottles, stream_id, pour.collected_on), pour.flow)
   }
 }
 
@@ -209,7 +209,7 @@ pub fn takes_exact_pours(before: State, after: State) -> Bool {
 
 fn has_its_days(db: State, stream_id: Text, pour: Pour) -> Bool {
   saved = pour.portion else return true
-  saved.days == shelf.days_of(db, stream_id, pour.collected_on)
+  saved.days == shelf.days_of(db.bottles, stream_id, pour.collected_on)
 }
 
 // So water can't go missing in a pouring by being written down as a spill or a correction.

@@ -1,11 +1,12 @@
 // Reading a stream's shelf.
 import time { Date, YearMonth }
 import server/backend { User }
+import server/store
 import ../share/months
 import ../share/periods { DayRange, Span }
 import ../share/shelved { ShelfBottle }
 import ./access
-import ./state { Bottle, State }
+import ./state { Bottle, BottleIndexes, State }
 
 pub fn shelved(id: Str, bottle: Bottle) -> ShelfBottle {
   claim shows(result, id, bottle)
@@ -35,6 +36,7 @@ pub fn bottles_of(db: State, stream_id: Str) -> List<ShelfBottle> {
     db.bottles.row(shown.id) is some(bottle)
       and bottle.stream_id == stream_id
       and shows(shown, shown.id, bottle)
+      and shown.portion is none
   }
 
   claim every id: Text {
@@ -58,17 +60,40 @@ pub fn offered(db: State, stream_id: Text, span: Span, bottle: ShelfBottle) -> S
   match span {
     :month(month) => if months.is_near(month, bottle.collected_on) { bottle } else { none }
     :dates(dates) => {
-      days = days_of(db, stream_id, bottle.collected_on)
+      days = days_of(db.bottles, stream_id, bottle.collected_on)
       ShelfBottle { ..bottle, portion: try periods.portion(dates, days, bottle.flow) }
     }
   }
 }
 
+pub type Bottles = store.Table<Text, Bottle, store.InMemory, BottleIndexes>
+
 // The days that a bottle's flow is for, with its stream's shelf as it is now.
-pub fn days_of(db: State, stream_id: Text, collected_on: Date) -> DayRange {
+pub fn days_of(bottles: Bottles, stream_id: Text, collected_on: Date) -> DayRange {
+  // The rules and the code both call this, so only these claims would notice a mistake in it.
+  claim result.last == collected_on
+  claim every id: Text {
+    if day_in_week_before(bottles, stream_id, collected_on, id) is some(previous) {
+      time.days_between(previous, result.first) == 1
+    }
+  }
+
+  claim if every id: Text {
+    day_in_week_before(bottles, stream_id, collected_on, id) is none
+  } {
+    result.size() == 7
+  }
+
   week_before = collected_on.monday().plus_days(-7) else panic("no bottle is dated before 1900")
-  previous = db.bottles.find(it => it.week, (stream_id, week_before))
+  previous = bottles.find(it => it.week, (stream_id, week_before))
   periods.days_of(collected_on, previous.map(((_, found)) => found.sample.collected_on))
+}
+
+// It's none unless that bottle is the stream's, from the week before the day's.
+spec fn day_in_week_before(bottles: Bottles, stream_id: Text, day: Date, id: Text) -> Date? {
+  bottle = try bottles.row(id)
+  is_previous = time.days_between(bottle.sample.collected_on.monday(), day.monday()) == 7
+  if bottle.stream_id == stream_id and is_previous { bottle.sample.collected_on } else { none }
 }
 
 // The days of a month on which a stream's bottles were collected. It reads only that month's weeks.

@@ -1,5 +1,5 @@
-// The bottles that may go in a mixture for exact dates. A year's are too many for one plank, so each
-// is a tile to tap, and the tiles wrap.
+// The bottles that may go in a mixture for exact dates. A year's are too many for one plank, so
+// each is a tile to tap, and the tiles wrap.
 import locale
 import ../../share/shelved { ShelfBottle }
 import ./words

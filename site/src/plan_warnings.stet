@@ -29,7 +29,11 @@ pub fn all(choices: Choices, chosen: [ShelfBottle], pours: [Pour]) -> List<Text>
 fn what_it_lacks(choices: Choices, chosen: [ShelfBottle]) -> Text? {
   match try choices.span {
     :month(month) => {
-      missing = months.missing_from_mixture(month, choices.bottles.map(it => it.collected_on), chosen.map(it => it.collected_on))
+      missing = months.missing_from_mixture(
+        month,
+        choices.bottles.map(it => it.collected_on),
+        chosen.map(it => it.collected_on),
+      )
       if missing.is_empty() { return none }
       "This won't stand for the whole month, since it has no bottle for {words.days(missing)}."
     }

@@ -75,7 +75,9 @@ view DatesPlannerScreen(
   }
 
   <title>"A mixture for {@title}"</title>
-  <header><Heading stream_id={stream_id} stream_name={@choices.stream_name} title={@title}/></header>
+  <header>
+    <Heading stream_id={stream_id} stream_name={@choices.stream_name} title={@title}/>
+  </header>
   <div class="pair narrow-form">
     <Field label="First day" type="date" value={edit @first}/>
     <Field label="Last day" type="date" value={edit @last}/>
@@ -92,7 +94,9 @@ view DatesPlannerScreen(
       }
     </p>
   } else {
-    <p class="empty">"Choose the first day and the last, such as those of a season or a water year."</p>
+    <p class="empty">
+      "Choose the first day and the last, such as those of a season or a water year."
+    </p>
   }
 
   // It's hidden and not removed, so that a purpose that's been typed outlasts a change of dates.
@@ -180,7 +184,12 @@ view Planner(
       // Below a year's bottles, these would be out of sight.
       if not @is_month { <Warnings warnings={@warnings}/> }
       if may_request {
-        <RequestForm stream_id={stream_id} span={choices.span} chosen={chosen} total_ml={@total_ml}/>
+        <RequestForm
+          stream_id={stream_id}
+          span={choices.span}
+          chosen={chosen}
+          total_ml={@total_ml}
+        />
       } else {
         <p class="muted">"A researcher or the lab manager can request this mixture."</p>
       }

@@ -26,7 +26,9 @@ view ShelfScreen(stream: Text? = none, until: YearMonth? = none) at "/" in Shell
       <p>"What's left in each week's bottle, and how much the stream flowed."</p>
     </hgroup>
     if @current is some(current) {
-      <a class="button" href="/plan/{current.id}"><Icon name={icons.calendar_range}/>"Plan for exact dates"</a>
+      <a class="button" href="/plan/{current.id}">
+        <Icon name={icons.calendar_range}/>"Plan for exact dates"
+      </a>
       <a class="button ghost" href="/removed"><Icon name={icons.archive}/>"Removed bottles"</a>
       <DownloadLink href="/bottles.csv"/>
     }
