@@ -218,7 +218,7 @@ pub fn limit(sources: [Source]) -> Limit {
     if larger > result.total_ml { not is_possible(sources, larger) }
   }
 
-  claim result.bottle < sources.size
+  claim result.total_ml <= max_total_ml and result.bottle < sources.size
   claim any pours: List<Int> {
     is_closest(sources, result.total_ml + 1, pours)
       and pours[result.bottle] > sources[result.bottle].spare_ml

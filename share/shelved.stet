@@ -1,6 +1,6 @@
 // A bottle as it stands on the shelf, which is how both the page and the server plan with it.
 import time
-import ./measures { Flow, Milliliters, Note, Volume }
+import ./measures { Amount, Flow, Milliliters, Note, Volume }
 import ./mixing { Limit, Source }
 import ./mixing_rules
 import ./periods { Portion }
@@ -71,6 +71,9 @@ pub fn limit_of(bottles: [ShelfBottle]) -> Limit? {
   claim never panics
   claim terminates
   claim if result is some(limit) { is_limit(bottles, limit) } else { not has_flow(bottles) }
+
+  // So the largest can always be asked for.
+  claim if result is some(limit) and limit.total_ml > 0 { Amount.of(limit.total_ml) is not none }
 
   chosen = sources(bottles)
   if mixing.total_flow(chosen) > 0 { mixing.limit(chosen) } else { none }

@@ -65,6 +65,15 @@ export query sheet(user: User, db: State, id: Text) -> Sheet {
           and every pour in saved.recipe.pours { pouring.can_give(db, pour) })
   }
 
+  // It names each of its exact dates that none of its bottles is for, and no other day.
+  claim if succeeds and db.mixtures.row(id) is some(saved) and saved.span is :dates(dates) {
+    every day: Int {
+      is_covered = any pour in saved.recipe.pours { pour.portion is some(it) and it.days.has(day) }
+      periods.is_among(result.summary.missing_days, day)
+        == (saved.status is not :canceled(_, _) and dates.has(day) and not is_covered)
+    }
+  }
+
   mixture = access.mixture(db, id)
   is_waiting = mixture.status is :waiting
   bottles: List<ShelfBottle> = if is_waiting { bottles_in(db, mixture) } else { [] }

@@ -71,7 +71,7 @@ pub type Bottles = store.Table<Text, Bottle, store.InMemory, BottleIndexes>
 // The days that a bottle's flow is for, with its stream's shelf as it is now.
 pub fn days_of(bottles: Bottles, stream_id: Text, collected_on: Date) -> DayRange {
   // The rules and the code both call this, so only these claims would notice a mistake in it.
-  claim result.last == collected_on
+  claim result.last == collected_on and time.days_between(result.first, collected_on.monday()) < 7
   claim every id: Text {
     if day_in_week_before(bottles, stream_id, collected_on, id) is some(previous) {
       time.days_between(previous, result.first) == 1
@@ -87,6 +87,29 @@ pub fn days_of(bottles: Bottles, stream_id: Text, collected_on: Date) -> DayRang
   week_before = collected_on.monday().plus_days(-7) else panic("no bottle is dated before 1900")
   previous = bottles.find(it => it.week, (stream_id, week_before))
   periods.days_of(collected_on, previous.map(((_, found)) => found.sample.collected_on))
+}
+
+// A bottle's days begin after the last day of any earlier week's bottle. A stream has one bottle
+// for a week, so no day can count twice in a mixture.
+pub proof fn no_day_is_shared(bottles: Bottles, earlier_id: Text, later: Date) {
+  claim if bottles.row(earlier_id) is some(earlier)
+      and earlier.sample.collected_on.year >= 1900
+      and time.days_between(earlier.sample.collected_on.monday(), later.monday()) > 0 {
+    if days_of(bottles, earlier.stream_id, later) returns days {
+      time.days_between(earlier.sample.collected_on, days.first) > 0
+    }
+  }
+
+  bottle = bottles.row(earlier_id) else return
+  collected_on = bottle.sample.collected_on
+  days_apart = time.days_between(collected_on.monday(), later.monday())
+  if days_apart <= 0 or collected_on.year < 1900 { return }
+  prove collected_on.day_number() > -30_000
+  prove days_apart == 7 or days_apart >= 14
+  prove time.days_between(collected_on.monday(), collected_on) < 7
+  if days_apart == 7 {
+    prove day_in_week_before(bottles, bottle.stream_id, later, earlier_id) == collected_on
+  }
 }
 
 // It's none unless that bottle is the stream's, from the week before the day's.
