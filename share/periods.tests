@@ -51,3 +51,23 @@ test "the calendar's first and last days can be missing" {
   dates = each(range("0000-01-01", "0000-01-01"), range("9999-12-31", "9999-12-31"))
   expect missing(dates, []) == [dates] and missing(dates, [dates]).is_empty()
 }
+
+type Weekday = Int where 0 <= it <= 6
+
+test "366 days have at most 54 bottles, which have each of those days once" (
+  starts_on: Weekday,
+  collected_on: [Weekday; 58],
+) {
+  monday = day("2025-09-15").day_number()
+  dates = numbered(monday + 14 + starts_on, monday + 14 + starts_on + 365)
+  collected =
+    List.filled_by(58, week => Date.from_day_number(monday + 7 * week + collected_on[week]))
+  var portions = List<Portion>()
+  for week in 1..58 {
+    days = days_of(collected[week], collected[week - 1])
+    if portion(dates, days, 1.0) is some(part) { portions.push(part) }
+  }
+
+  expect portions.size <= 54 and portions.sum(it => it.days_counted) == 366
+  expect missing(dates, portions.map(it => it.days)).is_empty()
+}

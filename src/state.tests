@@ -514,3 +514,17 @@ test "all the water that's been poured from bottles is in poured mixtures" {
 
   expect broken.contains("in poured mixtures")
 }
+
+test "a mixture that an earlier release saved is a month's" {
+  now = Mixture { ..mixture_for("bo"), status: :poured(by("ann")) }
+  was = MixtureV1 {
+    stream_id: "brook",
+    month: time.YearMonth { year: 2027, month: 2 },
+    purpose: "Nitrate",
+    recipe: now.recipe,
+    requested: by("bo"),
+    status: :poured(by("ann")),
+  }
+
+  expect Mixture.upgrade(was) == now
+}
