@@ -80,7 +80,7 @@ A mixture is for a month or for exact dates. In one for exact dates, the counted
 - Its counted flow is its flow, times its days inside the mixture's dates, divided by all its days, to the nearest 0.1 m³, halves up.
 - A plan spans 1 to 366 days, both ends included, and they needn't be past. Anyone can start one from a stream's shelf, where its dates begin blank, or from a month's planner, with that month's.
 - It offers each of the stream's bottles that has a day inside the dates, all ticked at first, and no other can be requested. A bottle that's been unticked stays so when the dates are changed. The dates are in the address too.
-- The planner and the sheet show each bottle's flow, its days counted and its counted flow. Every date has its year, and the question before pouring has a line for each of the sheet's pours, even one of 0 mL.
+- The planner and the sheet show each bottle's flow, its days counted and its counted flow. Their dates have their years, and the question before pouring has a line for each of the sheet's pours, even one of 0 mL.
 - Both kinds share the list, and each kind's planner warns of the other's waiting requests.
 - Each bottle's days and counted flow are saved with its pour, and a poured or canceled mixture keeps them.
 - If a bottle's days are no longer as saved, the pours have to be updated before they're recorded, even if they'd come out the same. Logging, redating or removing another bottle can cause that, and the sheet says so. If one of its own is removed, or has no day left inside the dates, the request has to be made again. An update never adds a bottle.
