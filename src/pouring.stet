@@ -104,6 +104,8 @@ fn take_water(edit db: State, edit tx: Tx, mixture_id: Str, recipe: Recipe) {
     invariant db.bottles.sum_change(old db.bottles, state.poured_from)
       == recipe.pours[..at].sum(it => it.ml)
 
+    prove every i in 0..at { recipe.pours[i].bottle_id != pour.bottle_id }
+    prove db.bottles.row(pour.bottle_id) == (old db).bottles.row(pour.bottle_id)
     bottle = db.bottles.get(pour.bottle_id) else panic("there were no obstacles")
     if pour.ml == 0 { continue }
     lower = Bottle { ..bottle, poured_ml: bottle.poured_ml + pour.ml }
