@@ -1,7 +1,7 @@
 # Notes
 
 ## Open questions
-There are none.
+- Should field staff be able to move a bottle that keeps more than its stream's usual reserve? The ticket lets them move any, but a move resets the reserve, so moving it away and back would undo one that only a manager may lower. For now only a manager can move such a bottle, as with removing it.
 
 ## Rules that always hold
 ### Who may do what
@@ -9,8 +9,8 @@ Only people whom a manager has invited can sign in, and a visitor sees nothing. 
 
 | | Researcher | Field staff | Manager |
 |-|-|-|-|
-| Log a bottle, correct it or remove it | | yes | yes |
-| Remove a bottle that keeps more than the usual reserve | | | yes |
+| Log a bottle, correct it, move it or remove it | | yes | yes |
+| Move or remove a bottle that keeps more than its stream's usual reserve | | | yes |
 | Request a mixture | yes | | yes |
 | Change a request's amount | their own | | their own |
 | Cancel a request, or update its pours | their own | | any |
@@ -37,13 +37,15 @@ A mixture is for a month or for exact dates. In one for exact dates, the counted
 - A pouring takes exactly its pour from each of its bottles, and changes nothing else about any bottle.
 - A mixture is poured only once. One that's been poured or canceled never changes, so a pouring can't be undone, even if it was recorded by mistake.
 - Nothing is poured by a flow or a date that has since been corrected, or for exact dates, by a bottle's days that have since changed.
+- Nothing is poured while one of a mixture's bottles is in another stream, even one that gives 0 mL.
 - A request or a pouring that fits is accepted from anyone who may make it.
 
 ### Bottles
 - A bottle's date gives its week, Monday to Sunday, and a stream has at most one bottle for each week.
 - What's left in a bottle is what was collected, less its pours and its spills as last corrected. It's never below zero.
 - Only a manager corrects a spill, and that never gives back poured water.
-- Once water has left a bottle, it can't be removed, and its date and collected volume can't be changed. One that's full again, having given no pour, is as if no water had left it.
+- Once water has left a bottle, it can't be moved or removed, and its date and collected volume can't be changed. One that's full again, having given no pour, is as if no water had left it.
+- A move leaves the bottle's water, date and flow as they were, and adds exactly one line to its history. No other record changes.
 - Every change to a bottle is one line of its history, which says what happened, who did it, when, and what was left. No line is ever rewritten, or out of the lab's sight.
 - A removed bottle counts for nothing on the shelf, in the planner or in the bottles download, and its week is free.
 
@@ -70,10 +72,19 @@ A mixture is for a month or for exact dates. In one for exact dates, the counted
 - A bottle can't be dated before 1900, or on a day that hasn't yet begun anywhere.
 - A week is shown as missing if it has no bottle, under the weekday of its month's first bottle. The planner warns of each such week, and of one whose bottle isn't ticked, even if that's in the next month or the last.
 - A month's mixture lacks the days that the planner would warn of for its bottles, with the shelf as it is now. Its sheet and the question before pouring name them, the list says "Partial month", and the pours download has them in `missing_weeks`. That stops nothing, and a canceled one has no mark.
-- So that mark can change after a pouring, as when a bottle that gave 0 mL is removed. If all of a request's bottles have gone and its month has no others, the planner would name nothing, but the request lacks every week, on the weekday of its first pour.
+- So that mark can change after a pouring, as when a bottle that gave 0 mL is moved or removed. If all of a request's bottles have gone and its month has no others, the planner would name nothing, but the request lacks every week, on the weekday of its first pour.
 - Canceling a request takes a reason, which everyone can read. Someone whose role changes can still change or cancel their own requests.
 - The records show each person's present name, which they can change. A disabled member's stays taken. A manager whom the settings add is "Lab manager", or "Lab manager 2" if that's taken.
 - A stream can be renamed but not removed, and no two have the same name, whatever their case or spacing.
+- On a phone, a sheet's stage and buttons are above its pours, and below any warning.
+
+### Moving a bottle
+- If the lab has another stream, a bottle's page offers field staff and managers "Move to another stream", even when the move would be refused. They pick the stream, and stay on the page.
+- It keeps its address, note and history, and takes the new stream's usual reserve. It's then that stream's on the shelf, in the planners and in the download, its old week is free, and it isn't listed as removed. It can be moved again, or back.
+- Its line of history gives its new reserve, and both streams under their present names.
+- A move is refused, with the reason, if water has left the bottle, if the new stream has a bottle for that week, if it's already that stream's, or if it has been moved or changed since the sender saw it, even back again.
+- A removal or a spill is refused too if the bottle is no longer in the stream that the sender saw.
+- A waiting request doesn't stop a move. It stays with its own stream, can't be poured, and says where the bottle went. It has to be made again, unless the bottle is moved back. A month's mixture lacks the bottle's week meanwhile, as if it had been removed.
 
 ### Exact dates
 - A bottle's days are those after its stream's bottle of the previous week, through its own date. If that week has no bottle, they're the seven that end on its date. Its page says which, and the logging form explains it.
@@ -83,6 +94,6 @@ A mixture is for a month or for exact dates. In one for exact dates, the counted
 - The planner and the sheet show each bottle's flow, its days counted and its counted flow. Their dates have their years, and the question before pouring has a line for each of the sheet's pours, even one of 0 mL.
 - Both kinds share the list, and each kind's planner warns of the other's waiting requests.
 - Each bottle's days and counted flow are saved with its pour, and a poured or canceled mixture keeps them.
-- If a bottle's days are no longer as saved, the pours have to be updated before they're recorded, even if they'd come out the same. Logging, redating or removing another bottle can cause that, and the sheet says so. If one of its own is removed, or has no day left inside the dates, the request has to be made again. An update never adds a bottle.
+- If a bottle's days are no longer as saved, the pours have to be updated before they're recorded, even if they'd come out the same. Logging, redating, moving or removing another bottle can cause that, and the sheet says so. If one of its own is moved or removed, or has no day left inside the dates, the request has to be made again. An update never adds a bottle.
 - A mixture lacks each of its dates that isn't among its bottles' saved days, so only an update changes what it lacks. A bottle that gives 0 mL still covers its days. The planner, the sheet and the question name them as ranges, and the list says "Partial period". That stops nothing, and a canceled one has no mark.
 - The pours download ends with the mixture's `first_day` and `last_day`, the bottle's `counted_flow_m3`, and `missing_days`. A range is written 2026-02-10/2026-02-16, even for one day, and ranges go earliest first, with spaces between. Those four are empty for a month's mixture, and `month` and `missing_weeks` are empty for exact dates.
