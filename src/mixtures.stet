@@ -62,7 +62,7 @@ export query sheet(user: User, db: State, id: Text) -> Sheet {
       and result.summary.total_ml == saved.recipe.total_ml
       and (result.summary.stage is :ready)
         == (saved.status is :waiting
-          and every pour in saved.recipe.pours { pouring.can_give(db, pour) })
+          and every pour in saved.recipe.pours { pouring.can_give(db, saved.stream_id, pour) })
   }
 
   // It names each of its exact dates that none of its bottles is for, and no other day.
@@ -84,7 +84,7 @@ export query sheet(user: User, db: State, id: Text) -> Sheet {
     order: Order { id, recipe: mixture.recipe },
     bottles: if has_its_bottles { offered } else { bottles },
     has_its_bottles,
-    obstacles: if is_waiting { pouring.obstacles(db, mixture.recipe) } else { [] },
+    obstacles: if is_waiting { pouring.obstacles(db, mixture) } else { [] },
     why_canceled: if mixture.status is :canceled(_, reason) { reason } else { none },
     may_cancel: access.may_cancel(user.id, user.role, mixture),
     may_change_amount: access.may_change_amount(user.id, mixture),
@@ -140,7 +140,7 @@ pub fn missing_days(mixture: Mixture) -> List<DayRange> {
 
 fn stage_of(db: State, mixture: Mixture) -> Stage {
   match mixture.status {
-    :waiting => if pouring.obstacles(db, mixture.recipe).is_empty() { :ready } else { :blocked }
+    :waiting => if pouring.obstacles(db, mixture).is_empty() { :ready } else { :blocked }
     :poured(_) => :poured
     :canceled(_, _) => :canceled
   }

@@ -17,7 +17,7 @@ export mutation record(edit db: State, edit tx: Tx, seen: Seen<Order>) {
       and (old db).mixtures.row(seen.value.id) is some(was)
       and was.status is :waiting
       and was.recipe == seen.value.recipe
-      and every pour in was.recipe.pours { can_give(old db, pour) })
+      and every pour in was.recipe.pours { can_give(old db, was.stream_id, pour) })
   claim if succeeds {
     db.mixtures.differs_only_at((old db).mixtures, seen.value.id)
       and db.mixtures.row(seen.value.id)?.status is some(:poured(_))
@@ -30,7 +30,7 @@ export mutation record(edit db: State, edit tx: Tx, seen: Seen<Order>) {
   id = seen.value.id
   mixture = access.waiting_mixture(db, id)
   seen.check_unchanged(Order { id, recipe: mixture.recipe })
-  problems = obstacles(db, mixture.recipe)
+  problems = obstacles(db, mixture)
   if not problems.is_empty() {
     fail calls.invalid("Nothing was recorded. {problems.join(" ")}")
   }
@@ -39,22 +39,25 @@ export mutation record(edit db: State, edit tx: Tx, seen: Seen<Order>) {
   db.mixtures.put(id, Mixture { ..mixture, status: :poured(Stamp.of(tx)) })
 }
 
-// Says why a recipe can't be poured from the shelf as it is now, in a sentence for each bottle.
-pub fn obstacles(db: State, recipe: Recipe) -> List<Text> {
-  claim result.is_empty() == every pour in recipe.pours { can_give(db, pour) }
+// Says why a mixture can't be poured from the shelf as it is now, in a sentence for each bottle.
+pub fn obstacles(db: State, mixture: Mixture) -> List<Text> {
+  claim result.is_empty()
+    == every pour in mixture.recipe.pours { can_give(db, mixture.stream_id, pour) }
 
+  Mixture { stream_id, recipe, .. } = mixture
   var problems = List<Text>()
   for at, pour in recipe.pours {
-    invariant problems.is_empty() == every i in 0..at { can_give(db, recipe.pours[i]) }
+    invariant problems.is_empty() == every i in 0..at { can_give(db, stream_id, recipe.pours[i]) }
 
-    if obstacle(db, pour) is some(problem) { problems.push(problem) }
+    if obstacle(db, stream_id, pour) is some(problem) { problems.push(problem) }
   }
 
   problems
 }
 
-pub spec fn can_give(db: State, pour: Pour) -> Bool {
+pub spec fn can_give(db: State, stream_id: Text, pour: Pour) -> Bool {
   db.bottles.row(pour.bottle_id) is some(bottle)
+    and bottle.stream_id == stream_id
     and bottle.sample.flow == pour.flow
     and bottle.sample.collected_on == pour.collected_on
     and (if pour.portion is some(saved) {
@@ -63,11 +66,15 @@ pub spec fn can_give(db: State, pour: Pour) -> Bool {
     and (pour.ml == 0 or bottle.remaining_ml() - pour.ml >= bottle.reserve_ml)
 }
 
-fn obstacle(db: State, pour: Pour) -> Text? {
-  claim (result is none) == can_give(db, pour)
+fn obstacle(db: State, stream_id: Text, pour: Pour) -> Text? {
+  claim (result is none) == can_give(db, stream_id, pour)
 
   subject = "The bottle of {months.written(pour.collected_on)}"
   bottle = db.bottles.get(pour.bottle_id) else return "{subject} has been removed."
+  if bottle.stream_id != stream_id {
+    return "{subject} has been moved to {db.stream_name(bottle.stream_id)}."
+  }
+
   if bottle.sample.flow != pour.flow or bottle.sample.collected_on != pour.collected_on {
     return "{subject} has been corrected since these pours were worked out."
   }

@@ -199,6 +199,7 @@ pub fn takes_exact_pours(before: State, after: State) -> Bool {
     old_mixture?.recipe == mixture.recipe and mixture.recipe.pours.all(pour => {
       before.bottles.get(pour.bottle_id) is some(was)
         and after.bottles.get(pour.bottle_id) is some(now)
+        and was.stream_id == mixture.stream_id
         and was.sample.flow == pour.flow
         and was.sample.collected_on == pour.collected_on
         and has_its_days(before, was.stream_id, pour)

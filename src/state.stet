@@ -240,7 +240,7 @@ pub State is saved_state.Stored {
     proved require kept_above_reserves
 
     kept_exact_pours = tx.keeps_rule(
-      "a pouring takes exactly its pour from each bottle, by flows, dates and days that are current",
+      "a pouring takes exactly its pours, by streams, flows, dates and days that are current",
       rules.takes_exact_pours(before, after),
     )
     proved require kept_exact_pours

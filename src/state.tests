@@ -444,6 +444,17 @@ test "nothing is poured by a flow or a date that has been corrected" {
   expect broken.contains("that are current")
 }
 
+test "nothing is poured from a bottle that's now another stream's" {
+  var before = sample_state()
+  before.bottles.put("first", Bottle { ..bottle_of(1), stream_id: "creek" })
+  broken = broken_from(before, :manager, db => {
+    force_pour(edit db, "small", 200, 200)
+    _ = db.bottles.update("first", bottle => { bottle.stream_id = "creek" })
+  })
+
+  expect broken.contains("that are current")
+}
+
 test "nothing is poured by days that another bottle has changed" {
   var before = sample_state()
   before.mixtures.put("small", dated_mixture())
