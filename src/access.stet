@@ -8,7 +8,7 @@ import ./spills { Spill }
 import ./state { Bottle, Mixture, State, Stream }
 
 pub table Action   | refusal: Str {
-  log_bottles      | "Only field staff and the lab manager can log or correct a bottle."
+  log_bottles      | "Only field staff and the lab manager can log, correct or move a bottle."
   request_mixtures | "Only researchers and the lab manager can request a mixture."
   record_pouring   | "Only the lab manager can record a pouring."
   manage_shelf     | "Only the lab manager can change streams and reserves, or record or correct a spill."
@@ -57,6 +57,23 @@ pub fn bottle_to_remove(db: State, tx: Tx, id: Str) -> Bottle {
   if not may_remove(db, tx.role, found) {
     fail calls.forbidden(
       "This bottle keeps more than the usual reserve, so only the lab manager can remove it."
+    )
+  }
+
+  found
+}
+
+// Returns a bottle that the user may move. A move resets its reserve, as logging it again would.
+pub fn bottle_to_move(db: State, tx: Tx, id: Str) -> Bottle {
+  permit(tx, :log_bottles)
+  found = bottle(db, id)
+  if not found.is_untouched() {
+    fail calls.invalid("Water has left this bottle, so it has to stay with its stream.")
+  }
+
+  if not may_remove(db, tx.role, found) {
+    fail calls.forbidden(
+      "This bottle keeps more than the usual reserve, so only the lab manager can move it."
     )
   }
 

@@ -60,7 +60,10 @@ const for_visitors = """
   """
 
 const downloads = "/bottles.csv /pours.csv"
-const for_field_staff = "/_calls/bottles/log /_calls/bottles/correct /_calls/bottles/remove"
+const for_field_staff = """
+  /_calls/bottles/log /_calls/bottles/correct /_calls/bottles/move /_calls/bottles/remove
+  """
+
 const for_researchers = "/_calls/planning/request /_calls/requests/*"
 
 // This is called for each of two users, on one server. If the test can't make an export work, it
@@ -85,6 +88,8 @@ fn set_up_users(name: Str) -> Customer {
   lab.spill(0, 30)
   lab.correct_spill(0, 0, 3)
   _ = lab.log(sample("2027-02-22", 400, 110.0))
+  creek = lab.add_stream("{name} creek", 150)
+  lab.move(creek.log(sample("2027-03-01", 400, 110.0)), stream_id)
   collector.send(Server.bottles.remove(Seen.of(lab.shelved()[3])))
   _ = researcher.send(Server.shelf.year(lab.stream_id, february))
   Customer {

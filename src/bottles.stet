@@ -6,6 +6,7 @@ import ../share/measures { Milliliters, Reason, Volume }
 import ../share/months
 import ../share/shelved { ShelfBottle }
 import ./access
+import ./bottle_record { Revision }
 import ./roles { Role }
 import ./shelf
 import ./spills { Spill }
@@ -46,6 +47,29 @@ export mutation correct(edit db: State, edit tx: Tx, id: Text, change: Edit<Samp
   check_date(db, tx.now, bottle.stream_id, id, now.collected_on)
   db.put_bottle(edit tx, id, Bottle { ..bottle, sample: now }, :corrected(was, now))
   now
+}
+
+// For a bottle that was logged under the wrong stream.
+export mutation move(edit db: State, edit tx: Tx, seen: Seen<Revision>, stream_id: Text) {
+  id = seen.value.id
+  bottle = access.bottle_to_move(db, tx, id)
+  seen.check_unchanged(
+    bottle_record.revision_of(db, id),
+    message: "This bottle has been moved or changed since you saw it. Look again before you move it.",
+  )
+  stream = access.stream(db, stream_id)
+  if stream_id == bottle.stream_id { fail calls.invalid("It's already in {stream.name}.") }
+
+  week = bottle.sample.collected_on.monday()
+  if db.bottles.find(it => it.week, (stream_id, week)) is some((_, other)) {
+    other_day = months.written(other.sample.collected_on)
+    fail calls.invalid(
+      "{stream.name} already has a bottle for that week, collected on {other_day}."
+    )
+  }
+
+  moved = Bottle { ..bottle, stream_id, reserve_ml: stream.usual_reserve_ml }
+  db.put_bottle(edit tx, id, moved, :moved(bottle.stream_id, stream_id, moved.reserve_ml))
 }
 
 // For a bottle that was logged by mistake.

@@ -7,7 +7,7 @@ import ../share/periods { DayRange, Span }
 import ../share/recipes { Order }
 import ../share/shelved { ShelfBottle }
 import ./account { signed_in }
-import ./bottle_record
+import ./bottle_record { BottleRecord }
 import ./bottles { Sample }
 import ./mixtures
 import ./people { invited }
@@ -100,6 +100,35 @@ pub fn year_lab(volume_ml: Volume = 4_000, flow: Flow = 700.0) -> Lab {
   }
 
   lab
+}
+
+// Bear Brook keeps 100 mL in reserve and Cold Creek 150, and each has bottles of 1,000 mL and 100
+// m³ from February 2 and 16, 2026. Bear Brook also has the stray, from February 10. Returns both
+// streams, and the stray's id.
+pub fn stray_lab() -> (Lab, Lab, Text) {
+  var brook = flooded_lab(weeks: 0)
+  var creek = brook.add_stream("Cold Creek", 150)
+  for collected_on in ["2026-02-02", "2026-02-16"] {
+    brook.bottle_ids.push(brook.log(sample(collected_on, 1_000, 100.0)))
+    creek.bottle_ids.push(creek.log(sample(collected_on, 1_000, 100.0)))
+  }
+
+  stray = brook.log(Sample { ..sample("2026-02-10", 800, 300.0), note: "Ice on the weir" })
+  brook.bottle_ids.insert(1, stray)
+  (brook, creek, stray)
+}
+
+// Returns the same lab, at work on the new stream.
+pub fn Lab.add_stream(self, name: Str, usual_reserve_ml: Milliliters) -> Lab {
+  stream_id = @manager.send(Server.streams.add(StreamDetails { name, usual_reserve_ml }))
+  Lab { ..self, stream_id, bottle_ids: [] }
+}
+
+pub fn Lab.record(self, id: Str) -> BottleRecord { @rosa.send(Server.bottle_record.one(id)) }
+
+// Has Finn move a bottle of any stream.
+pub fn Lab.move(self, id: Str, stream_id: Str) {
+  @finn.send(Server.bottles.move(Seen.of(@record(id).revision), stream_id))
 }
 
 pub fn Lab.log(self, logged: Sample) -> Text { @finn.send(Server.bottles.log(@stream_id, logged)) }

@@ -31,20 +31,29 @@ pub fn keeps_names_apart(before: State, after: State) -> Bool {
 }
 
 // A new bottle has its stream's usual reserve and all its water, and any other keeps what it had.
-// One that's removed would keep at least as much if it were logged again.
+// One that's removed would keep at least as much if it were logged again. A move counts as both a
+// removal and a logging.
 pub fn leaves_reserves_and_water(before: State, after: State) -> Bool {
   after.bottles.all_changes(before.bottles, (_, old_bottle, new_bottle) => {
     match (old_bottle, new_bottle) {
+      (some(was), some(now)) if now.stream_id != was.stream_id =>
+        keeps_no_extra(after, was) and is_as_new(after, now)
       (some(was), some(now)) => now.reserve_ml == was.reserve_ml
         and now.poured_ml == was.poured_ml
         and now.spilled_ml == was.spilled_ml
-      (none, some(now)) =>
-        now.is_untouched() and after.streams.get(now.stream_id)?.usual_reserve_ml == now.reserve_ml
-      (some(was), none) => after.streams.get(was.stream_id) is some(stream)
-        and stream.usual_reserve_ml >= was.reserve_ml
+      (none, some(now)) => is_as_new(after, now)
+      (some(was), none) => keeps_no_extra(after, was)
       (none, none) => true
     }
   })
+}
+
+fn is_as_new(db: State, bottle: Bottle) -> Bool {
+  bottle.is_untouched() and db.streams.get(bottle.stream_id)?.usual_reserve_ml == bottle.reserve_ml
+}
+
+fn keeps_no_extra(db: State, bottle: Bottle) -> Bool {
+  db.streams.get(bottle.stream_id) is some(stream) and stream.usual_reserve_ml >= bottle.reserve_ml
 }
 
 // Spilled water can come back, but only by a correction that `writes_true_history` accepts.
@@ -84,7 +93,7 @@ pub fn writes_true_history(before: State, after: State, tx: Tx) -> Bool {
 fn is_whole_story(event: Event, old_bottle: Bottle?, new_bottle: Bottle?) -> Bool {
   now = new_bottle else return old_bottle is some(gone) and event == :removed_from(gone.stream_id)
   was = old_bottle else return event == :logged(now.sample) and now.is_untouched()
-  var sample = was.sample, reserve_ml = was.reserve_ml
+  var stream_id = was.stream_id, sample = was.sample, reserve_ml = was.reserve_ml
   var poured_ml: Int = was.poured_ml, spilled_ml: Int = was.spilled_ml
   match event {
     :corrected(from, to) if from == was.sample => sample = to
@@ -92,11 +101,15 @@ fn is_whole_story(event: Event, old_bottle: Bottle?, new_bottle: Bottle?) -> Boo
     :spilled(ml, _) => spilled_ml += ml
     :spill_corrected(_, was_ml, now_ml, _) => spilled_ml += now_ml - was_ml
     :poured(ml, _) => poured_ml += ml
+    :moved(from, to, ml) if from == was.stream_id and to != from => {
+      stream_id = to
+      reserve_ml = ml
+    }
     else => return false
   }
 
   now != was
-    and now.stream_id == was.stream_id
+    and now.stream_id == stream_id
     and now.sample == sample
     and now.reserve_ml == reserve_ml
     and now.poured_ml == poured_ml

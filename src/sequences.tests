@@ -327,5 +327,6 @@ fn kind_of(event: Event) -> Text {
     :poured(ml, mixture_id) => "poured {ml} into {mixture_id}"
     :removed | :removed_from(_) => "removed"
     :spill_corrected(_, was_ml, now_ml, _) => "spill from {was_ml} to {now_ml}"
+    :moved(from, to, reserve_ml) => "moved from {from} to {to}, reserve {reserve_ml}"
   }
 }

@@ -63,6 +63,7 @@ pub type Event =
   | removed  // Only earlier releases wrote this.
   | removed_from(stream_id: Text)
   | spill_corrected(spill_id: Text, was_ml: Milliliters, now_ml: Milliliters, reason: Reason)
+  | moved(from_stream_id: Text, to_stream_id: Text, reserve_ml: Milliliters)
 
 pub fn Event.is_removal(self) -> Bool { self is :removed | :removed_from(_) }
 
@@ -186,7 +187,7 @@ pub State is saved_state.Stored {
     proved require kept_streams
 
     kept_samples = tx.keeps_rule(
-      "only field staff and managers log, correct or remove a bottle",
+      "only field staff and managers log, correct, move or remove a bottle",
       bottles.all_changes(before.bottles, (_, _, _) => tx.role >= Role.field_staff.rank()),
     )
     proved require kept_samples
@@ -198,7 +199,7 @@ pub State is saved_state.Stored {
     proved require kept_reserves
 
     kept_used_bottles = tx.keeps_rule(
-      "poured water stays gone, and a bottle that isn't full stays, with its date and volume",
+      "poured water stays gone, and a bottle that isn't full keeps its stream, date and volume",
       rules.keeps_used_bottles(before, after),
     )
     proved require kept_used_bottles

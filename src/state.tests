@@ -126,6 +126,56 @@ test "only a manager removes a bottle that keeps more than the usual reserve" {
   expect broken_from(before, :field_staff, db => force(edit db, "last", none)) == ""
 }
 
+// Moves a bottle to a creek, whose usual reserve is 150 mL.
+fn broken_by_move(role: Role, was: Bottle, now: Bottle, event: Event? = none) -> Text {
+  var before = sample_state()
+  before.streams.insert("creek", Stream { name: "Creek", usual_reserve_ml: 150 })
+  before.bottles.put("first", was)
+  line = event else :moved("brook", "creek", now.reserve_ml)
+  broken_from(before, role, db => force(edit db, "first", now, event: line))
+}
+
+const moved = Bottle { ..bottle_of(1), stream_id: "creek", reserve_ml: 150 }
+
+test "only field staff and managers move a bottle, and never one that water has left" {
+  expect broken_by_move(each(:field_staff, :manager), bottle_of(1), moved) == ""
+  expect broken_by_move(:researcher, bottle_of(1), moved).contains("field staff")
+  (poured_ml, spilled_ml) = each((1, 0), (0, 1))
+  used = Bottle { ..bottle_of(1), poured_ml, spilled_ml }
+  expect broken_by_move(:manager, used, Bottle { ..moved, poured_ml, spilled_ml })
+    .contains("keeps its stream")
+}
+
+test "field staff can't choose a reserve by a move, or get rid of a raised one" {
+  expect broken_by_move(:field_staff, bottle_of(1), Bottle { ..moved, reserve_ml: each(100, 151) })
+    .contains("changes a reserve")
+  raised = Bottle { ..bottle_of(1), reserve_ml: 101 }
+  expect broken_by_move(:field_staff, raised, moved).contains("changes a reserve")
+  expect broken_by_move(:manager, raised, moved) == ""
+}
+
+test "a move leaves a bottle's water, date and flow as they were" {
+  more = each(
+    Bottle { ..moved, spilled_ml: 1 },
+    Bottle { ..moved, sample: bottle_of(2).sample },
+    Bottle { ..moved, sample: Sample { ..moved.sample, volume_ml: 499 } },
+    Bottle { ..moved, sample: Sample { ..moved.sample, flow: 10.1 } },
+  )
+  expect broken_by_move(:manager, bottle_of(1), more).contains("just what happened")
+}
+
+test "a move's line has the streams and the reserve that were really saved" {
+  change: (Bottle, Event) = each(
+    (moved, :moved("run", "creek", 150)),
+    (moved, :moved("brook", "run", 150)),
+    (moved, :moved("brook", "creek", 100)),
+    (moved, :reserve_set(150)),
+    (Bottle { ..moved, stream_id: "brook" }, :moved("brook", "brook", 150)),
+  )
+  expect broken_by_move(:manager, bottle_of(1), change.0, event: change.1)
+    .contains("just what happened")
+}
+
 test "a bottle that isn't full stays, with its date and volume" {
   used = Bottle { ..bottle_of(8), spilled_ml: 50 }
   new_flow = Bottle { ..used, sample: Sample { ..used.sample, flow: 99.0 } }

@@ -42,6 +42,10 @@ pub view History(lines: List<Line>, may_correct_spills: Bool = false) {
               :poured(ml, mixture_id) => {
                 "Poured {words.ml(ml)} into " <a href="/mixtures/{mixture_id}">"a mixture"</a>
               }
+              :moved(_, _, reserve_ml) => {
+                (from, to) = line.stream_names else panic("a move is sent with its streams' names")
+                "Moved from {from} to {to}, with a reserve of {words.ml(reserve_ml)}"
+              }
               :removed | :removed_from(_) => "Removed"
             }
           </p>

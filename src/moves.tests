@@ -1,0 +1,196 @@
+// Moving a bottle that was logged under the wrong stream.
+import calls { Edit, Seen }
+import tasks
+import test_tabs { css }
+import server/scenarios { kill, start }
+import ./bottle_record { BottleRecord }
+import ./bottles
+import ./lab { Lab, range, sample, stray_lab }
+import ./main { play }
+import ./streams { StreamDetails }
+
+with scenarios, test_tabs
+
+// All that a refused move could have changed.
+fn records(lab: Lab) -> (List<BottleRecord>, Text) {
+  (lab.bottle_ids.map(id => lab.record(id)), lab.rosa.get("/bottles.csv").body)
+}
+
+test "a moved bottle is in its new stream's planner, and can't go back once it's been poured from" {
+  play(() => {
+    (brook, creek, stray) = stray_lab()
+    brook.move(stray, creek.stream_id)
+    tab = creek.rosa.open_tab("/plan/{creek.stream_id}/2026-02")
+    expect tab.count(css("input[type=checkbox]")) == 3
+    expect tab.texts(css(".largest strong")) == ["1,084 mL"]
+    expect tab.has_text(css(".largest"), "Limited by the bottle of Feb 10,")
+
+    id = creek.request_for(:month(creek.month), 500)
+    expect creek.pours(id) == [100, 300, 100]
+    creek.pour(id)
+    expect creek.remaining() == [900, 500, 900] and brook.remaining() == [1_000, 1_000]
+    expect brook.move(stray, brook.stream_id) fails e
+      and e.message == "Water has left this bottle, so it has to stay with its stream."
+  })
+}
+
+test "a move changes the next week's days in both streams, and frees its old week" {
+  play(() => {
+    (brook, creek, stray) = stray_lab()
+    ids = [brook.bottle_ids[2], creek.bottle_ids[1], stray]
+    (six, seven) = (range("2026-02-11", "2026-02-16"), range("2026-02-10", "2026-02-16"))
+    own = range("2026-02-03", "2026-02-10")
+    expect ids.map(id => brook.record(id).days) == [six, seven, own]
+    brook.move(stray, creek.stream_id)
+    expect ids.map(id => brook.record(id).days) == [seven, six, own]
+
+    tab = brook.finn.open_tab("/?stream={brook.stream_id}")
+    expect tab.texts(css(".place"))[1] == "Feb 9 No bottle"
+    _ = brook.log(sample("2026-02-09", 700, 50.0))
+    expect brook.remaining() == [1_000, 700, 1_000]
+  })
+}
+
+test "a bottle can be moved back and again, and is removed from the stream that it's in" {
+  play(() => {
+    (brook, creek, stray) = stray_lab()
+    for lab in [copy creek, copy brook] { lab.move(stray, lab.stream_id) }
+    expect brook.record(stray).shelved.reserve_ml == 100 and brook.record(stray).history.size == 3
+    brook.move(stray, creek.stream_id)
+    brook.remove(1)
+
+    tab = brook.rosa.open_tab("/removed")
+    expect tab.texts(css("tbody td"))[..4] == ["Feb 10, 2026", "Cold Creek", "800 mL", "300 m³"]
+    tab.click("Feb 10, 2026")
+    expect tab.texts(css(".history p")) == [
+      "Removed",
+      "Moved from Bear Brook to Cold Creek, with a reserve of 150 mL",
+      "Moved from Cold Creek to Bear Brook, with a reserve of 100 mL",
+      "Moved from Bear Brook to Cold Creek, with a reserve of 150 mL",
+      "Logged with 800 mL and a flow of 300 m³",
+    ]
+    expect brook.move(stray, brook.stream_id) fails e and e.kind is :not_found
+  })
+}
+
+test "a move's line follows a stream's new name, and keeps the reserve that it gave" {
+  play(() => {
+    (brook, creek, stray) = stray_lab()
+    brook.move(stray, creek.stream_id)
+    was = StreamDetails { name: "Cold Creek", usual_reserve_ml: 150 }
+    change = Edit.of(was, StreamDetails { name: "Icy Creek", usual_reserve_ml: 0 })
+    _ = brook.manager.send(Server.streams.update(creek.stream_id, change))
+    kill()
+    start([])
+    expect brook.rosa.open_tab("/bottles/{stray}").texts(css(".history p"))[0]
+      == "Moved from Bear Brook to Icy Creek, with a reserve of 150 mL"
+  })
+}
+
+test "a move to a week that's taken, its own stream or no stream is refused, as is a researcher's" {
+  play(() => {
+    (brook, creek, stray) = stray_lab()
+    deer = brook.add_stream("Deer Run", 100)
+    _ = deer.log(sample("2026-02-15", 500, 1.0))
+    before = records(brook)
+    expect brook.move(brook.bottle_ids[2], creek.stream_id) fails e
+      and e.message == "Cold Creek already has a bottle for that week, collected on Feb 16, 2026."
+    expect brook.move(stray, deer.stream_id) fails e
+      and e.message == "Deer Run already has a bottle for that week, collected on Feb 15, 2026."
+    expect brook.move(stray, brook.stream_id) fails e and e.message == "It's already in Bear Brook."
+    expect brook.move(stray, "nonsense") fails e and e.message == "There's no such stream."
+    moving = Server.bottles.move(Seen.of(brook.record(stray).revision), creek.stream_id)
+    expect brook.rosa.send(moving) fails e and e.kind is :forbidden
+    expect records(brook) == before
+  })
+}
+
+test "a spill stops a move, until it's corrected to nothing" {
+  play(() => {
+    (brook, creek, stray) = stray_lab()
+    brook.spill(1, 10)
+    before = records(brook)
+    expect brook.move(stray, creek.stream_id) fails e and e.message.contains("Water has left")
+    expect records(brook) == before
+    brook.correct_spill(1, 0, 0)
+    brook.move(stray, creek.stream_id)
+    expect creek.remaining() == [1_000, 800, 1_000]
+  })
+}
+
+test "only a manager moves a bottle that keeps more than its stream's usual reserve" {
+  play(() => {
+    (brook, creek, stray) = stray_lab()
+    reserve_ml = each(99, 101, 700)
+    _ = brook.manager.send(Server.bottles.set_reserve(stray, Edit.of(100, reserve_ml)))
+    moving = Server.bottles.move(Seen.of(brook.record(stray).revision), creek.stream_id)
+    if reserve_ml > 100 {
+      expect brook.finn.send(moving) fails e
+        and e.message
+          == "This bottle keeps more than the usual reserve, so only the lab manager can move it."
+      brook.manager.send(moving)
+    } else {
+      brook.finn.send(moving)
+    }
+
+    expect creek.shelved().map(it => Int(it.reserve_ml)) == [150, 150, 150]
+  })
+}
+
+type Meanwhile = moved | moved_and_back | corrected | new_reserve | spilled_and_taken_back
+
+test "a move is refused if the bottle has been moved or changed since it was seen, even back" (
+  meanwhile: Meanwhile,
+) {
+  play(() => {
+    (brook, creek, stray) = stray_lab()
+    (deer, seen) = (brook.add_stream("Deer Run", 100), Seen.of(brook.record(stray).revision))
+    match meanwhile {
+      :moved => brook.move(stray, deer.stream_id)
+      :moved_and_back => for lab in [copy deer, copy brook] { lab.move(stray, lab.stream_id) }
+      :corrected => brook.redate(1, "2026-02-11")
+      :new_reserve => _ = brook.manager.send(Server.bottles.set_reserve(stray, Edit.of(100, 50)))
+      :spilled_and_taken_back => {
+        brook.spill(1, 10)
+        brook.correct_spill(1, 0, 0)
+      }
+    }
+
+    before = records(brook)
+    expect brook.finn.send(Server.bottles.move(seen, creek.stream_id)) fails e
+      and e.code == "changed_elsewhere"
+    expect records(brook) == before
+  })
+}
+
+test "of two people who move a bottle at once, one succeeds" {
+  play(() => {
+    (brook, creek, stray) = stray_lab()
+    (deer, seen) = (brook.add_stream("Deer Run", 100), Seen.of(brook.record(stray).revision))
+    racers = [
+      brook.finn.new_call(Server.bottles.move(seen, creek.stream_id)),
+      brook.manager.new_call(Server.bottles.move(seen, deer.stream_id)),
+    ]
+    replies = simulate(only: [], () => tasks.map(racers, call => call.send()))
+    expect replies.count(reply => reply.status() == 200) == 1
+    expect replies.count(reply => reply.body.contains("changed_elsewhere")) == 1
+    record = brook.record(stray)
+    expect record.stream_name == if replies[0].status() == 200 { "Cold Creek" } else { "Deer Run" }
+    expect record.history.size == 2
+  })
+}
+
+test "of a move and a logging that want the same week at once, one succeeds" {
+  play(() => {
+    (brook, creek, stray) = stray_lab()
+    racers = [
+      brook.finn.new_call(
+        Server.bottles.move(Seen.of(brook.record(stray).revision), creek.stream_id)
+      ),
+      brook.manager.new_call(Server.bottles.log(creek.stream_id, sample("2026-02-09", 500, 1.0))),
+    ]
+    replies = simulate(only: [], () => tasks.map(racers, call => call.send()))
+    expect replies.count(reply => reply.body.contains("already has a bottle for that week")) == 1
+    expect creek.remaining() == [1_000, if replies[0].status() == 200 { 800 } else { 500 }, 1_000]
+  })
+}
