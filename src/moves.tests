@@ -1,11 +1,11 @@
 // Moving a bottle that was logged under the wrong stream.
 import calls { Edit, Seen }
 import tasks
-import test_tabs { css }
-import server/scenarios { kill, start }
+import test_tabs { BrowserTab, css }
+import server/scenarios { kill, start, wait }
 import ./bottle_record { BottleRecord }
 import ./bottles
-import ./lab { Lab, range, sample, stray_lab }
+import ./lab { Lab, flooded_lab, range, sample, stray_lab }
 import ./main { play }
 import ./streams { StreamDetails }
 
@@ -14,6 +14,104 @@ with scenarios, test_tabs
 // All that a refused move could have changed.
 fn records(lab: Lab) -> (List<BottleRecord>, Text) {
   (lab.bottle_ids.map(id => lab.record(id)), lab.rosa.get("/bottles.csv").body)
+}
+
+fn move_by_form(tab: BrowserTab, stream_name: Str) {
+  tab.click("Move to another stream")
+  tab.type("New stream", stream_name)
+  tab.click("Move it")
+}
+
+test "field staff move a bottle from its page, and it's the same bottle even after a restart" {
+  play(() => {
+    (brook, _, stray) = stray_lab()
+    wait(24h)
+    tab = brook.finn.open_tab("/bottles/{stray}")
+    move_by_form(tab, "Cold Creek")
+    for _ in 0..2 {
+      expect tab.address() == "/bottles/{stray}" and tab.count(css("dialog")) == 0
+      expect tab.texts(css("hgroup")) == ["The bottle of February 10, 2026 From Cold Creek"]
+      expect tab.texts(css(".stats dd"))
+        == ["800 mL", "of 800 mL collected", "150 mL", "650 mL", "300 m³"]
+      expect tab.texts(css(".note")) == ["Ice on the weir"]
+      expect tab.texts(css(".history li")) == [
+        "Moved from Bear Brook to Cold Creek, with a reserve of 150 mL finn, Mar 2, 2027, 9:00 AM 800 mL left",
+        "Logged with 800 mL and a flow of 300 m³ finn, Mar 1, 2027, 9:00 AM 800 mL left",
+      ]
+      expect brook.rosa.get("/bottles.csv").body.lines()[1..] == [
+        "Bear Brook,2026-02-02,100.0,1000,0,0,1000,100,",
+        "Bear Brook,2026-02-16,100.0,1000,0,0,1000,100,",
+        "Cold Creek,2026-02-02,100.0,1000,0,0,1000,150,",
+        "Cold Creek,2026-02-10,300.0,800,0,0,800,150,Ice on the weir",
+        "Cold Creek,2026-02-16,100.0,1000,0,0,1000,150,",
+      ]
+      expect brook.rosa.open_tab("/removed").is_visible("No bottle has been removed.")
+      kill()
+      start([])
+      tab.reload()
+    }
+  })
+}
+
+test "a move to each other stream is offered to field staff and managers, if the lab has any" {
+  play(() => {
+    lab = flooded_lab(weeks: 1)
+    address = "/bottles/{lab.bottle_ids[0]}"
+    expect not lab.manager.open_tab(address).is_visible("Move to another stream")
+    for name in ["Cold Creek", "Deer Run"] { _ = lab.add_stream(name, 100) }
+    expect not lab.rosa.open_tab(address).is_visible("Move to another stream")
+
+    tab = each(lab.finn, lab.manager).open_tab(address)
+    tab.click("Move to another stream")
+    expect tab.texts(css("option")) == ["Choose a stream", "Cold Creek", "Deer Run"]
+    tab.click("Move it")
+    expect tab.is_visible("Move it") and lab.record(lab.bottle_ids[0]).stream_name == "Bear Brook"
+  })
+}
+
+test "a person's own changes don't stop their next move, and a refusal is shown in the dialog" {
+  play(() => {
+    (brook, _, stray) = stray_lab()
+    tab = brook.manager.open_tab("/bottles/{stray}")
+    move_by_form(tab, "Cold Creek")
+    tab.click("Set the reserve")
+    tab.type("Reserve (mL)", "200")
+    tab.click("Save")
+    move_by_form(tab, "Bear Brook")
+    expect brook.record(stray).history.size == 4 and brook.record(stray).shelved.reserve_ml == 100
+
+    tab.visit("/bottles/{brook.bottle_ids[2]}")
+    move_by_form(tab, "Cold Creek")
+    expect tab.has_text(css("dialog"), "Cold Creek already has a bottle for that week")
+  })
+}
+
+test "of two people with a bottle's page open, the second to move it is stopped and shown why" {
+  play(() => {
+    (brook, _, stray) = stray_lab()
+    _ = brook.add_stream("Deer Run", 100)
+    (first, second) =
+      (brook.manager.open_tab("/bottles/{stray}"), brook.finn.open_tab("/bottles/{stray}"))
+    second.click("Move to another stream")
+    second.type("New stream", "Cold Creek")
+    move_by_form(first, "Deer Run")
+    wait(each(0s, 15s))
+    second.click("Move it")
+    expect second.has_text(css("dialog"), "changed")
+      and second.has_text(css("dialog"), "It's in Deer Run now.")
+    expect brook.record(stray).stream_name == "Deer Run" and brook.record(stray).history.size == 2
+  })
+}
+
+test "a move whose reply is lost is made once" {
+  play(() => {
+    (brook, _, stray) = stray_lab()
+    tab = brook.finn.open_tab("/bottles/{stray}")
+    tab.set_network(:lost_reply(1))
+    move_by_form(tab, "Cold Creek")
+    wait(1m)
+    expect tab.count(css("dialog")) == 0 and tab.count(css(".history li")) == 2
+  })
 }
 
 test "a moved bottle is in its new stream's planner, and can't go back once it's been poured from" {

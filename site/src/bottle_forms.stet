@@ -91,6 +91,30 @@ view SampleFields(edit sample: Draft<Sample>, is_fixed: Bool = false) {
   </label>
 }
 
+pub view MoveDialog(stream_name: Text, other_streams: List<ListedStream>, on.move: Text, on.close) {
+  fn send(stream_id: Text) {
+    await on.move(stream_id)
+    on.close()
+  }
+
+  <Dialog aria-label="Move this bottle" on.close={on.close()}>
+    <h2>"Move this bottle"</h2>
+    <p class="muted">
+      "It's in {stream_name} now. It will take its new stream's usual reserve, and a waiting request that uses it will have to be made again."
+    </p>
+    <form on.submit={await send(form)}>
+      <label>
+        "New stream"
+        <select name="stream_id" required autofocus>
+          <option value="">"Choose a stream"</option>
+          for stream in other_streams { <option value={stream.id}>{stream.details.name}</option> }
+        </select>
+      </label>
+      <DialogButtons accept="Move it" on.close={on.close()}/>
+    </form>
+  </Dialog>
+}
+
 pub view ReserveDialog(bottle: ShelfBottle, on.close) {
   var draft = Draft.of(bottle.reserve_ml)
 

@@ -6,8 +6,9 @@ import widgets/dialog
 import ../../src/account
 import ../../src/bottle_record { BottleRecord }
 import ../../src/bottles
+import ../../src/streams { ListedStream }
 import ./bottle_drawing { BottleDrawing, Legend }
-import ./bottle_forms { CorrectDialog, ReserveDialog, SpillDialog }
+import ./bottle_forms { CorrectDialog, MoveDialog, ReserveDialog, SpillDialog }
 import ./bottle_history { History }
 import ./layout { Shell }
 import ./words
@@ -15,7 +16,9 @@ import ./words
 view BottleScreen(id: Text) at "/bottles/{id}" in Shell {
   live me = await Server.account.me()
   live record = await Server.bottle_record.one(id)
+  live all_streams = await Server.streams.list()
   live bottle = @record.shelved
+  live other_streams = @all_streams.filter(it => it.id != @record.stream_id)
 
   <title>"{@record.stream_name}, {locale.date(@bottle.collected_on)}"</title>
   <header>
@@ -23,7 +26,7 @@ view BottleScreen(id: Text) at "/bottles/{id}" in Shell {
       <h1>"The bottle of {locale.date(@bottle.collected_on, :long)}"</h1>
       <p>"From " <a href="/?stream={@record.stream_id}">{@record.stream_name}</a></p>
     </hgroup>
-    <BottleButtons record={@record} me={@me}/>
+    <BottleButtons record={@record} me={@me} other_streams={@other_streams}/>
   </header>
   <div class="portrait">
     <div class="card stack">
@@ -51,14 +54,20 @@ view BottleScreen(id: Text) at "/bottles/{id}" in Shell {
   </div>
 }
 
-type Form = correction | reserve | spill
+type Form = correction | move | reserve | spill
 
-view BottleButtons(record: BottleRecord, me: account.Me) {
+view BottleButtons(record: BottleRecord, me: account.Me, other_streams: List<ListedStream>) {
   live decision = calls.deciding_on(record.shelved)
+  live move_decision = calls.deciding_on(record.revision)
   var open: Form? = none
 
   <div class="row">
-    if me.may.has(:log_bottles) { <button on.click={@open = :correction}>"Correct"</button> }
+    if me.may.has(:log_bottles) {
+      <button on.click={@open = :correction}>"Correct"</button>
+      if not other_streams.is_empty() {
+        <button on.click={@open = :move}>"Move to another stream"</button>
+      }
+    }
     if me.may.has(:manage_shelf) {
       <button on.click={@open = :reserve}>"Set the reserve"</button>
       if record.shelved.remaining_ml > 0 {
@@ -87,6 +96,14 @@ view BottleButtons(record: BottleRecord, me: account.Me) {
     }
   </div>
   if @open == :correction { <CorrectDialog record={record} on.close={@open = none}/> }
+  if @open == :move {
+    <MoveDialog
+      stream_name={record.stream_name}
+      other_streams={other_streams}
+      on.move={await Server.bottles.move(@move_decision.seen, value)}
+      on.close={@open = none}
+    />
+  }
   if @open == :reserve {
     <ReserveDialog bottle={record.shelved} on.close={@open = none}/>
   }
