@@ -22,7 +22,7 @@ test "a waiting request has to be updated to the new days, and a poured one keep
     lab.rosa.send(Server.requests.cancel(lab.order(canceled), "Not needed"))
     lab.redate(1, "2026-02-11")
 
-    why = "The bottle of Feb 16, 2026 was for Feb 10, 2026 to Feb 16, 2026 when these pours were worked out, and is now for Feb 12, 2026 to Feb 16, 2026, because a bottle of the week before was logged, redated or removed."
+    why = "The bottle of Feb 16, 2026 was for Feb 10, 2026 to Feb 16, 2026 when these pours were worked out, and is now for Feb 12, 2026 to Feb 16, 2026, because a bottle of the week before was logged, redated, moved or removed."
     expect lab.pour(waiting) fails e and e.message == "Nothing was recorded. {why}"
     tab = lab.manager.open_tab("/mixtures/{waiting}")
     expect tab.texts(css(".alert")) == [why] and tab.is_disabled("Record the pouring")

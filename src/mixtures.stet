@@ -30,12 +30,13 @@ pub data Summary {
   closed: Signature?,
 }
 
-// `bottles` and `obstacles` are empty unless it's waiting. `has_its_bottles` says that they're all
-// still on offer for its month or dates, so that its pours can be worked out again.
+// `bottles`, `moved_ids` and `obstacles` are empty unless it's waiting. `has_its_bottles` says that
+// they're all still on offer for its month or dates, so that its pours can be worked out again.
 pub data Sheet {
   summary: Summary,
   order: Order,
   bottles: List<ShelfBottle>,
+  moved_ids: List<Text>,  // of its bottles that are now another stream's
   has_its_bottles: Bool,
   obstacles: List<Text>,
   why_canceled: Text?,
@@ -83,6 +84,7 @@ export query sheet(user: User, db: State, id: Text) -> Sheet {
     summary: summary(db, id, mixture),
     order: Order { id, recipe: mixture.recipe },
     bottles: if has_its_bottles { offered } else { bottles },
+    moved_ids: if is_waiting { moved_from(db, mixture) } else { [] },
     has_its_bottles,
     obstacles: if is_waiting { pouring.obstacles(db, mixture) } else { [] },
     why_canceled: if mixture.status is :canceled(_, reason) { reason } else { none },
@@ -91,10 +93,17 @@ export query sheet(user: User, db: State, id: Text) -> Sheet {
   }
 }
 
+// Those of its bottles that are still on its stream's shelf.
 fn bottles_in(db: State, mixture: Mixture) -> List<ShelfBottle> {
   mixture.recipe.pours.filter_map(pour => {
-    shelf.shelved(pour.bottle_id, try db.bottles.get(pour.bottle_id))
+    bottle = try db.bottles.get(pour.bottle_id)
+    if bottle.stream_id == mixture.stream_id { shelf.shelved(pour.bottle_id, bottle) } else { none }
   })
+}
+
+fn moved_from(db: State, mixture: Mixture) -> List<Text> {
+  ids = mixture.recipe.pours.map(pour => copy pour.bottle_id)
+  ids.filter(id => db.bottles.get(id) is some(bottle) and bottle.stream_id != mixture.stream_id)
 }
 
 fn summary(db: State, id: Str, mixture: Mixture) -> Summary {
@@ -120,15 +129,14 @@ fn summary(db: State, id: Str, mixture: Mixture) -> Summary {
 pub fn missing_weeks(db: State, mixture: Mixture) -> List<Date> {
   if mixture.status is :canceled(_, _) { return [] }
   :month(month) = mixture.span else return []
-  pours = mixture.recipe.pours
-  collected = pours.filter_map(pour => db.bottles.get(pour.bottle_id)?.sample.collected_on)
+  collected = bottles_in(db, mixture).map(bottle => bottle.collected_on)
   chosen = collected.filter(day => months.is_near(month, day))
   missing = months.missing_from_mixture(month, shelf.days_in(db, mixture.stream_id, month), chosen)
   if not missing.is_empty() or not chosen.is_empty() { return missing }
 
   // Its bottles have all gone, and so have the month's others, so the shelf has no weekday to go
   // by.
-  months.due_days(month, pours[0].collected_on)
+  months.due_days(month, mixture.recipe.pours[0].collected_on)
 }
 
 // Returns its exact dates that aren't among its bottles' saved days.

@@ -80,8 +80,8 @@ pub fn recipe_for(db: State, choice: Choice) -> Recipe {
     }
 
     fail calls.invalid(match choice.span {
-      :month(_) => "One of those bottles isn't on this month's shelf. It may have been removed, or given another date."
-      :dates(_) => "One of those bottles isn't on this stream's shelf with a day inside these dates. It may have been removed, or its days may have changed."
+      :month(_) => "One of those bottles isn't on this month's shelf. It may have been moved or removed, or given another date."
+      :dates(_) => "One of those bottles isn't on this stream's shelf with a day inside these dates. It may have been moved or removed, or its days may have changed."
     })
   }
 

@@ -82,7 +82,7 @@ fn obstacle(db: State, stream_id: Text, pour: Pour) -> Text? {
   if pour.portion is some(saved) {
     days = shelf.days_of(db.bottles, bottle.stream_id, pour.collected_on)
     if days != saved.days {
-      return "{subject} was for {written(saved.days)} when these pours were worked out, and is now for {written(days)}, because a bottle of the week before was logged, redated or removed."
+      return "{subject} was for {written(saved.days)} when these pours were worked out, and is now for {written(days)}, because a bottle of the week before was logged, redated, moved or removed."
     }
   }
 

@@ -45,7 +45,7 @@ fn rows_of(pours: [Pour], bottles: [ShelfBottle]) -> List<Row> {
 const one_page = data_table.Query { page_size: mixing.max_sources }
 
 // Leave out `bottles` if the mixture won't be poured from them as they are now.
-pub view PourTable(pours: List<Pour>, bottles: List<ShelfBottle> = []) {
+pub view PourTable(pours: List<Pour>, bottles: List<ShelfBottle> = [], moved_ids: List<Text> = []) {
   live total_ml = pours.sum(pour => pour.ml)
   live rows = rows_of(pours, bottles)
   live is_month = pours.all(pour => pour.portion is none)
@@ -85,19 +85,21 @@ pub view PourTable(pours: List<Pour>, bottles: List<ShelfBottle> = []) {
           {locale.number(row.share * F64(@total_ml), decimals: 2)}
         </span>
         "ml" => <strong class="pour">{words.ml(row.ml)}</strong>
-        else => <LeftAfter row={row}/>
+        else => <LeftAfter row={row} is_moved={moved_ids.has(row.id)}/>
       }
     }
   </data_table.Table>
   <p class="total">"The pours add up to " <strong>{words.ml(@total_ml)}</strong> "."</p>
 }
 
-view LeftAfter(row: Row) {
+view LeftAfter(row: Row, is_moved: Bool) {
   <span class="left" class.danger={row.short_ml > 0}>
     if row.short_ml > 0 {
       "{words.ml(row.short_ml)} short"
     } else if row.left_ml is some(left_ml) {
       {words.ml(left_ml)}
+    } else if is_moved {
+      "Moved"
     } else {
       "Removed"
     }

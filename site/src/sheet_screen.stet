@@ -31,7 +31,7 @@ view SheetScreen(id: Text) at "/mixtures/{id}" in Shell {
       if words.partial_warning(@summary) is some(warning) { <p class="alert warning">{warning}</p> }
       for obstacle in @sheet.obstacles key obstacle { <p class="alert warning">{obstacle}</p> }
       <MixtureDrawing pours={@pours}/>
-      <PourTable pours={@pours} bottles={@sheet.bottles}/>
+      <PourTable pours={@pours} bottles={@sheet.bottles} moved_ids={@sheet.moved_ids}/>
     </div>
     <aside class="card stack">
       <Progress sheet={@sheet}/>
@@ -40,7 +40,7 @@ view SheetScreen(id: Text) at "/mixtures/{id}" in Shell {
           <LimitSummary bottles={@sheet.bottles}/>
         } else if @summary.span is :dates(_) {
           <p class="muted">
-            "One of its bottles has been removed, or has no day left inside these dates, so it has to be requested again."
+            "One of its bottles has been moved or removed, or has no day left inside these dates, so it has to be requested again."
           </p>
         } else {
           <p class="muted">
