@@ -2,7 +2,15 @@ import ./measures { Milliliters }
 
 fn bottle(day: time.Day, flow: Flow, remaining_ml: Milliliters) -> ShelfBottle {
   collected_on = time.Date { year: 2027, month: 2, day }
-  ShelfBottle { id: "{day}", collected_on, flow, volume_ml: 1_000, remaining_ml, reserve_ml: 100 }
+  ShelfBottle {
+    id: "{day}",
+    stream_id: "brook",
+    collected_on,
+    flow,
+    volume_ml: 1_000,
+    remaining_ml,
+    reserve_ml: 100,
+  }
 }
 
 fn pour(id: Str, flow: Flow, ml: Milliliters) -> Pour {

@@ -7,6 +7,7 @@ import ./periods { Portion }
 
 pub data ShelfBottle {
   key id: Text,
+  stream_id: Text,  // so that a move stops a decision that was made before it
   collected_on: time.Date,
   flow: Flow,
   volume_ml: Volume,

@@ -261,6 +261,19 @@ test "a move is refused if the bottle has been moved or changed since it was see
   })
 }
 
+// The reserves are alike, so only the stream has changed.
+test "a removal or a spill is refused if the bottle is no longer in the stream that was seen" {
+  play(() => {
+    (brook, _, stray) = stray_lab()
+    (deer, seen) = (brook.add_stream("Deer Run", 100), Seen.of(brook.record(stray).shelved))
+    brook.move(stray, deer.stream_id)
+    expect brook.finn.send(Server.bottles.remove(seen)) fails e and e.code == "changed_elsewhere"
+    expect brook.manager.send(Server.bottles.record_spill(seen, 10, "Oops")) fails e
+      and e.code == "changed_elsewhere"
+    expect deer.remaining() == [800]
+  })
+}
+
 test "of two people who move a bottle at once, one succeeds" {
   play(() => {
     (brook, creek, stray) = stray_lab()

@@ -13,6 +13,7 @@ pub fn shelved(id: Str, bottle: Bottle) -> ShelfBottle {
 
   ShelfBottle {
     id,
+    stream_id: bottle.stream_id,
     collected_on: bottle.sample.collected_on,
     flow: bottle.sample.flow,
     volume_ml: bottle.sample.volume_ml,
