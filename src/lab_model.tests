@@ -5,6 +5,11 @@ import time { Date }
 pub type Person = manager | finn | rosa | ravi
 pub type Answer = accepted | forbidden | refused
 
+pub table Site | title: Str   | usual_reserve_ml: Int {
+  brook        | "Bear Brook" | 3
+  creek        | "Cold Creek" | 5
+}
+
 // `flow` is in whole cubic meters.
 pub data Label { day: Date, volume_ml: Int, flow: Int }
 pub data Line { kind: Text, by: Person, left_ml: Int }
@@ -14,6 +19,7 @@ pub data Part { days: List<Date>, days_inside: Int, tenths: Int }
 
 pub data Jar {
   id: Text,
+  site: Site,
   label: Label,
   left_ml: Int,
   reserve_ml: Int,
@@ -30,6 +36,7 @@ pub type Progress = waiting | poured | canceled
 pub data Batch {
   id: Text,
   by: Person,
+  site: Site,
   dates: List<Date>,
   total_ml: Int,
   shares: List<Share>,
@@ -39,7 +46,6 @@ pub data Batch {
 // The jars are in order of date, and the batches in the order that they were requested. `removed`
 // has the latest removal first.
 pub data Model {
-  usual_reserve_ml: Int,
   jars: List<Jar> = [],
   batches: List<Batch> = [],
   removed: List<Jar> = [],
@@ -88,20 +94,20 @@ pub fn largest_of(jars: [Jar]) -> Int {
   largest
 }
 
-pub fn Model.jars_named(self, ids: [Text]) -> List<Jar> { @jars.filter(jar => ids.has(jar.id)) }
+pub fn Model.jars_at(self, site: Site) -> List<Jar> { @jars.filter(jar => jar.site == site) }
 
 fn Model.days_of(self, jar: Jar) -> List<Date> {
   own = jar.label.day
-  previous = @jars.first_where(it => time.days_between(it.label.day.monday(), own.monday()) == 7)
+  previous = @jars_at(jar.site).first_where(it => time.days_between(it.label.day.monday(), own.monday()) == 7)
   Date { year: 2027, month: 1, day: 1 }.through(own).filter(day => {
     if previous is some(it) { day > it.label.day } else { time.days_between(day, own) < 7 }
   })
 }
 
 // The jars that may go in a mixture, as they count in it.
-pub fn Model.offered(self, dates: [Date]) -> List<Jar> {
-  if dates.is_empty() { return @jars.filter(jar => jar.is_in_reach()) }
-  @jars.filter_map(jar => {
+pub fn Model.offered(self, site: Site, dates: [Date]) -> List<Jar> {
+  if dates.is_empty() { return @jars_at(site).filter(jar => jar.is_in_reach()) }
+  @jars_at(site).filter_map(jar => {
     days = @days_of(jar)
     days_inside = days.count(day => dates.has(day))
     if days_inside == 0 { return none }
@@ -110,8 +116,8 @@ pub fn Model.offered(self, dates: [Date]) -> List<Jar> {
   })
 }
 
-pub fn Model.chosen(self, dates: [Date], ids: [Text]) -> List<Jar> {
-  @offered(dates).filter(jar => ids.has(jar.id))
+pub fn Model.chosen(self, site: Site, dates: [Date], ids: [Text]) -> List<Jar> {
+  @offered(site, dates).filter(jar => ids.has(jar.id))
 }
 
 pub fn Batch.missing_days(self) -> List<Date> {
@@ -122,7 +128,7 @@ pub fn Batch.missing_days(self) -> List<Date> {
 pub fn Batch.jar_ids(self) -> List<Text> { @shares.map(share => copy share.jar_id) }
 
 pub fn Model.is_ready(self, batch: Batch) -> Bool {
-  batch.progress is :waiting and batch.shares.all(share => @jars.any(jar => {
+  batch.progress is :waiting and batch.shares.all(share => @jars_at(batch.site).any(jar => {
     jar.id == share.jar_id
       and jar.label.day == share.day
       and jar.label.flow == share.flow
@@ -137,8 +143,8 @@ fn Jar.is_in_reach(self) -> Bool { "2027-01-25" <= "{@label.day}" <= "2027-03-07
 // week has none.
 pub fn Model.missing_weeks(self, batch: Batch) -> List<Date> {
   if batch.progress is :canceled or not batch.dates.is_empty() { return [] }
-  used = @jars_named(batch.jar_ids()).filter(jar => jar.is_in_reach()).map(jar => jar.label.day)
-  own = @jars.map(jar => jar.label.day).filter(day => day.month == 2)
+  used = @chosen(batch.site, [], batch.jar_ids()).map(jar => jar.label.day)
+  own = @jars_at(batch.site).map(jar => jar.label.day).filter(day => day.month == 2)
   usual = own.first() else used.first() else batch.shares[0].day
   Date { year: 2027, month: 2, day: 1 }.through(Date { year: 2027, month: 2, day: 28 })
     .filter(day => {
@@ -149,14 +155,14 @@ pub fn Model.missing_weeks(self, batch: Batch) -> List<Date> {
 
 // ## Bottles
 
-fn Model.is_week_taken(self, day: Date, except_id: Str) -> Bool {
-  @jars.any(jar => jar.id != except_id and jar.label.day.monday() == day.monday())
+fn Model.is_week_taken(self, site: Site, day: Date, except_id: Str) -> Bool {
+  @jars_at(site).any(jar => jar.id != except_id and jar.label.day.monday() == day.monday())
 }
 
-pub fn Model.log(edit self, by: Person, id: Str, label: Label) -> Answer {
+pub fn Model.log(edit self, by: Person, id: Str, site: Site, label: Label) -> Answer {
   if by is :rosa | :ravi { return :forbidden }
-  if @is_week_taken(label.day, "") { return :refused }
-  var jar = Jar { id, label, left_ml: label.volume_ml, reserve_ml: @usual_reserve_ml }
+  if @is_week_taken(site, label.day, "") { return :refused }
+  var jar = Jar { id, site, label, left_ml: label.volume_ml, reserve_ml: site.usual_reserve_ml }
   jar.note("logged", by)
   @jars.push(jar)
   @jars.sort_by(it => it.label.day)
@@ -167,7 +173,7 @@ pub fn Model.correct(edit self, by: Person, at: Int, label: Label) -> Answer {
   if by is :rosa | :ravi { return :forbidden }
   var jar = copy @jars[at]
   if label == jar.label { return :accepted }
-  if @is_week_taken(label.day, jar.id) { return :refused }
+  if @is_week_taken(jar.site, label.day, jar.id) { return :refused }
   if jar.left_ml == jar.label.volume_ml {
     jar.left_ml = label.volume_ml
   } else if label.day != jar.label.day or label.volume_ml != jar.label.volume_ml {
@@ -181,10 +187,21 @@ pub fn Model.correct(edit self, by: Person, at: Int, label: Label) -> Answer {
   :accepted
 }
 
+pub fn Model.move(edit self, by: Person, at: Int, site: Site) -> Answer {
+  if by is :rosa | :ravi { return :forbidden }
+  jar = copy @jars[at]
+  if jar.left_ml != jar.label.volume_ml { return :refused }
+  if by is not :manager and jar.reserve_ml > jar.site.usual_reserve_ml { return :forbidden }
+  if site == jar.site or @is_week_taken(site, jar.label.day, jar.id) { return :refused }
+  @jars[at] = Jar { ..jar, site, reserve_ml: site.usual_reserve_ml }
+  @jars[at].note("from {jar.site.title} to {site.title}, reserve {site.usual_reserve_ml}", by)
+  :accepted
+}
+
 pub fn Model.remove(edit self, by: Person, at: Int) -> Answer {
   if by is :rosa | :ravi { return :forbidden }
   if @jars[at].left_ml != @jars[at].label.volume_ml { return :refused }
-  if by is not :manager and @jars[at].reserve_ml > @usual_reserve_ml { return :forbidden }
+  if by is not :manager and @jars[at].reserve_ml > @jars[at].site.usual_reserve_ml { return :forbidden }
   var jar = Jar { ..@jars.remove(at), left_ml: 0 }
   jar.note("removed", by)
   @removed.insert(0, jar)
@@ -222,8 +239,8 @@ pub fn Model.correct_spill(edit self, by: Person, at: Int, which: Int, ml: Int) 
 
 // ## Mixtures
 
-fn Model.plan(self, dates: [Date], ids: [Text], total_ml: Int) -> List<Share>? {
-  jars = @chosen(dates, ids)
+fn Model.plan(self, site: Site, dates: [Date], ids: [Text], total_ml: Int) -> List<Share>? {
+  jars = @chosen(site, dates, ids)
   if jars.size != ids.size or not can_make(jars, total_ml) { return none }
   shares_of(jars, total_ml)
 }
@@ -232,13 +249,14 @@ pub fn Model.request(
   edit self,
   by: Person,
   id: Str,
+  site: Site,
   dates: List<Date>,
   ids: [Text],
   total_ml: Int,
 ) -> Answer {
   if by is :finn { return :forbidden }
-  shares = @plan(dates, ids, total_ml) else return :refused
-  @batches.push(Batch { id, by, dates, total_ml, shares, progress: :waiting })
+  shares = @plan(site, dates, ids, total_ml) else return :refused
+  @batches.push(Batch { id, by, site, dates, total_ml, shares, progress: :waiting })
   :accepted
 }
 
@@ -246,7 +264,7 @@ pub fn Model.rework(edit self, by: Person, at: Int, total_ml: Int) -> Answer {
   batch = copy @batches[at]
   if batch.progress is not :waiting { return :refused }
   if by != batch.by and (by is not :manager or total_ml != batch.total_ml) { return :forbidden }
-  shares = @plan(batch.dates, batch.jar_ids(), total_ml) else return :refused
+  shares = @plan(batch.site, batch.dates, batch.jar_ids(), total_ml) else return :refused
   @batches[at] = Batch { ..batch, total_ml, shares }
   :accepted
 }

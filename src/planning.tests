@@ -292,7 +292,7 @@ test "the pours that the planner shows are on the sheet and in the question, and
       id = lab.log(sample(date, week.volume_ml, Flow.units(10 * week.flow)))
       label = Label { day: day(date), volume_ml: week.volume_ml, flow: week.flow }
       if not week.is_left_out {
-        chosen.push(Jar { id, label, left_ml: week.volume_ml, reserve_ml: 3 })
+        chosen.push(Jar { id, site: :brook, label, left_ml: week.volume_ml, reserve_ml: 3 })
       }
     }
 

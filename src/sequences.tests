@@ -9,14 +9,13 @@ import ../share/periods { DayRange, Span }
 import ./bottle_record
 import ./bottles { Sample }
 import ./lab { Lab, day, empty_lab, february }
-import ./lab_model { Answer, Label, Line, Model, Part, Person }
+import ./lab_model { Answer, Label, Line, Model, Part, Person, Site }
 import ./main { play }
 import ./mixtures { Stage }
 import ./people { invited }
 import ./planning { Choice }
 import ./pouring
 import ./requests
-import ./state { Event }
 import ./removed_bottles
 
 with scenarios
@@ -30,7 +29,7 @@ test "the server agrees with a plain version of the lab" (seed: Int) {
 test "a few sequences have each kind of step accepted, forbidden and refused" {
   set_time_limit(5m)
   var outcomes = List<(Kind, Answer)>()
-  for seed in 0..8 { play(() => outcomes.append(run_from(seed))) }
+  for seed in 0..14 { play(() => outcomes.append(run_from(seed))) }
   for kind in Kind.all {
     expect outcomes.has((kind, :accepted))
     expect outcomes.has((kind, :forbidden)) == (kind is not :restart)
@@ -41,7 +40,7 @@ test "a few sequences have each kind of step accepted, forbidden and refused" {
 // Returns how each step ended. After many more than this, the bottles are mostly empty.
 fn run_from(seed: Int) -> List<(Kind, Answer)> {
   var run = Run.new(seed), outcomes = List<(Kind, Answer)>()
-  for _ in 0..96 {
+  for _ in 0..104 {
     if run.step() is some(outcome) { outcomes.push(outcome) }
     run.compare()
   }
@@ -54,6 +53,7 @@ fn run_from(seed: Int) -> List<(Kind, Answer)> {
 table Kind      | usual: Person | weight: Int {
   log           | :finn         | 4
   correct       | :finn         | 4
+  move          | :finn         | 4
   remove        | :finn         | 1
   set_reserve   | :manager      | 2
   spill         | :manager      | 2
@@ -72,15 +72,22 @@ const days: [Str] = [
   "2027-03-01",
 ]
 
-type Run { lab: Lab, ravi: TestClient, model: Model, rng: random.Rng }
+// `lab` is at work on the brook.
+type Run { lab: Lab, creek: Lab, ravi: TestClient, model: Model, rng: random.Rng }
 
 fn Run.new(seed: Int) -> Run {
+  lab = empty_lab(usual_reserve_ml: Site.brook.usual_reserve_ml)
   Run {
-    lab: empty_lab(usual_reserve_ml: 3),
+    lab,
+    creek: lab.add_stream(Site.creek.title, Site.creek.usual_reserve_ml),
     ravi: invited("ravi").0,
-    model: Model { usual_reserve_ml: 3 },
+    model: Model {},
     rng: random.new(seed),
   }
+}
+
+fn Run.at(self, site: Site) -> Lab {
+  if site is :brook { @lab } else { @creek }
 }
 
 fn Run.client(self, person: Person) -> TestClient {
@@ -118,7 +125,7 @@ fn Run.step(edit self) -> (Kind, Answer)? {
   by = if @rng.below(4) > 0 { kind.usual } else { Person.all[@rng.below(4)] }
   (actual, expected) = match kind {
     :log => @log(by)
-    :correct | :remove | :set_reserve | :spill => try @change_bottle(kind, by)
+    :correct | :move | :remove | :set_reserve | :spill => try @change_bottle(kind, by)
     :correct_spill => try @correct_spill(by)
     :request => @request(by, :month(february))
     :request_dates => @request(by, :dates(@draw_dates()))
@@ -132,6 +139,11 @@ fn Run.step(edit self) -> (Kind, Answer)? {
 
   expect (kind, by, actual) == (kind, by, expected)
   (kind, actual)
+}
+
+// Most of the work is on the brook, so that its weeks fill up.
+fn Run.draw_site(edit self) -> Site {
+  if @rng.below(6) > 0 { :brook } else { :creek }
 }
 
 fn Run.draw_label(edit self) -> Label {
@@ -154,8 +166,8 @@ fn Run.draw_dates(edit self) -> DayRange {
 fn days_in(range: DayRange) -> List<Date> { range.first.through(range.last) }
 
 // It's often just at the limit, or just past it.
-fn Run.draw_amount(edit self, dates: [Date], ids: [Text]) -> Int {
-  largest = lab_model.largest_of(@model.chosen(dates, ids))
+fn Run.draw_amount(edit self, site: Site, dates: [Date], ids: [Text]) -> Int {
+  largest = lab_model.largest_of(@model.chosen(site, dates, ids))
   match @rng.below(8) {
     0 => largest + 1
     1 => max(1, largest)
@@ -164,19 +176,21 @@ fn Run.draw_amount(edit self, dates: [Date], ids: [Text]) -> Int {
 }
 
 fn Run.log(edit self, by: Person) -> (Answer, Answer) {
-  label = @draw_label()
+  (site, label) = (@draw_site(), @draw_label())
   var id = ""
   actual = answer_to(() => {
-    id = @client(by).send(Server.bottles.log(@lab.stream_id, sample_of(label)))
+    id = @client(by).send(Server.bottles.log(@at(site).stream_id, sample_of(label)))
   })
 
-  (actual, @model.log(by, id, label))
+  (actual, @model.log(by, id, site, label))
 }
 
 fn Run.change_bottle(edit self, kind: Kind, by: Person) -> (Answer, Answer)? {
   if @model.jars.is_empty() { return none }
   at = @rng.below(@model.jars.size)
-  (jar, client, seen) = (copy @model.jars[at], @client(by), Seen.of(@lab.shelved()[at]))
+  (jar, client) = (copy @model.jars[at], @client(by))
+  record = @lab.record(jar.id)
+  seen = Seen.of(record.shelved)
   (drawn, ml) = (@draw_label(), @rng.below(10))
   match kind {
     :correct => {
@@ -188,6 +202,12 @@ fn Run.change_bottle(edit self, kind: Kind, by: Person) -> (Answer, Answer)? {
 
       call = Server.bottles.correct(jar.id, Edit.of(sample_of(jar.label), sample_of(label)))
       (answer_to(() => { _ = client.send(call) }), @model.correct(by, at, label))
+    }
+    :move => {
+      other = if jar.site is :brook { Site.creek } else { Site.brook }
+      site = if @rng.below(8) > 0 { other } else { jar.site }
+      call = Server.bottles.move(Seen.of(record.revision), @at(site).stream_id)
+      (answer_to(() => client.send(call)), @model.move(by, at, site))
     }
     :set_reserve => {
       call = Server.bottles.set_reserve(jar.id, Edit.of(jar.reserve_ml, ml))
@@ -209,33 +229,37 @@ fn Run.correct_spill(edit self, by: Person) -> (Answer, Answer)? {
   (at, which) = (try @model.jars.find(jar), @rng.below(jar.spills.size))
   most_ml = jar.spills[which] + jar.left_ml
   ml = [0, 0, most_ml, most_ml + 1, @rng.below(10), @rng.below(10)][@rng.below(6)]
-  call = Server.bottles.correct_spill(Seen.of(@lab.spills(at)[which]), ml, "Mistyped")
+  spills = @at(jar.site).spills(try @model.jars_at(jar.site).find(jar))
+  call = Server.bottles.correct_spill(Seen.of(spills[which]), ml, "Mistyped")
   (answer_to(() => @client(by).send(call)), @model.correct_spill(by, at, which, ml))
 }
 
 // The bottles are named in any order, and now and then one is named twice.
 fn Run.request(edit self, by: Person, span: Span) -> (Answer, Answer) {
   dates: List<Date> = if span is :dates(range) { days_in(range) } else { [] }
-  offered = @model.offered(dates)
-  expect @lab.offered(span).map(it => (copy it.id, it.portion.map(part_of)))
+  site = @draw_site()
+  offered = @model.offered(site, dates)
+  expect @at(site).offered(span).map(it => (copy it.id, it.portion.map(part_of)))
     == offered.map(it => (copy it.id, copy it.part))
 
-  // Most jars are out of the reach of most exact dates, so those are drawn less often.
+  // Most jars are out of the reach of most exact dates, so those are drawn less often, and another
+  // stream's seldom are.
   var ids = List<Text>(), id = ""
   for jar in copy @model.jars {
     odds = if dates.is_empty() { 4 } else if offered.any(it => it.id == jar.id) { 6 } else { 1 }
-    if @rng.below(8) < odds { ids.push(jar.id) }
+    is_wanted = jar.site == site or @rng.below(16) == 0
+    if is_wanted and @rng.below(8) < odds { ids.push(jar.id) }
   }
 
   if @rng.below(20) == 0 and ids.first() is some(first) { ids.push(copy first) }
   @rng.shuffle(edit ids)
-  total_ml = @draw_amount(dates, ids)
-  choice = Choice { stream_id: @lab.stream_id, span, bottle_ids: ids, total_ml }
+  total_ml = @draw_amount(site, dates, ids)
+  choice = Choice { stream_id: @at(site).stream_id, span, bottle_ids: ids, total_ml }
   actual = answer_to(() => {
     id = @client(by).send(Server.planning.request(choice, "Nitrate"))
   })
 
-  (actual, @model.request(by, id, dates, ids, total_ml))
+  (actual, @model.request(by, id, site, dates, ids, total_ml))
 }
 
 fn part_of(portion: periods.Portion) -> Part {
@@ -257,7 +281,7 @@ fn Run.change_mixture(edit self, kind: Kind, by: Person) -> (Answer, Answer)? {
       total_ml = if @rng.below(2) == 0 {
         batch.total_ml
       } else {
-        @draw_amount(batch.dates, batch.jar_ids())
+        @draw_amount(batch.site, batch.dates, batch.jar_ids())
       }
 
       (
@@ -272,12 +296,21 @@ fn Run.change_mixture(edit self, kind: Kind, by: Person) -> (Answer, Answer)? {
 }
 
 fn Run.compare(self) {
-  expect @lab.shelved().map(
-    it => (copy it.id, it.collected_on, it.flow.units, Int(it.remaining_ml), Int(it.reserve_ml))
-  )
-    == @model.jars.map(
-      it => (copy it.id, it.label.day, 10 * it.label.flow, it.left_ml, it.reserve_ml)
-    )
+  for site in Site.all {
+    expect @at(site)
+        .shelved()
+        .map(
+          it => (
+            copy it.id,
+            it.collected_on,
+            it.flow.units,
+            Int(it.remaining_ml),
+            Int(it.reserve_ml),
+          )
+        )
+      == @model.jars_at(site)
+        .map(it => (copy it.id, it.label.day, 10 * it.label.flow, it.left_ml, it.reserve_ml))
+  }
 
   listed = @lab.finn.send(Server.mixtures.list())
   expect listed.map(it => (copy it.id, it.total_ml))
@@ -304,8 +337,9 @@ fn Run.compare_histories(self) {
     expect lines_of(@lab.finn.send(Server.bottle_record.one(jar.id)).history) == jar.lines
   }
 
-  expect @lab.rosa.send(Server.removed_bottles.list()).map(it => (copy it.id, copy it.sample))
-    == @model.removed.map(it => (copy it.id, sample_of(it.label)))
+  expect @lab.rosa.send(Server.removed_bottles.list())
+      .map(it => (copy it.id, copy it.stream_name, copy it.sample))
+    == @model.removed.map(it => (copy it.id, some(Text(it.site.title)), sample_of(it.label)))
   for jar in @model.removed {
     expect lines_of(@lab.rosa.send(Server.removed_bottles.one(jar.id)).history) == jar.lines
   }
@@ -314,12 +348,12 @@ fn Run.compare_histories(self) {
 fn lines_of(history: [bottle_record.Line]) -> List<Line> {
   history.reversed().map(it => {
     by = if it.person == "Lab manager" { some(Person.manager) } else { Person.from_name(it.person) }
-    Line { kind: kind_of(it.event), by: by else panic("that's nobody"), left_ml: it.remaining_ml }
+    Line { kind: kind_of(it), by: by else panic("that's nobody"), left_ml: it.remaining_ml }
   })
 }
 
-fn kind_of(event: Event) -> Text {
-  match event {
+fn kind_of(line: bottle_record.Line) -> Text {
+  match line.event {
     :logged(_) => "logged"
     :corrected(_, _) => "corrected"
     :reserve_set(ml) => "reserve {ml}"
@@ -327,6 +361,9 @@ fn kind_of(event: Event) -> Text {
     :poured(ml, mixture_id) => "poured {ml} into {mixture_id}"
     :removed | :removed_from(_) => "removed"
     :spill_corrected(_, was_ml, now_ml, _) => "spill from {was_ml} to {now_ml}"
-    :moved(from, to, reserve_ml) => "moved from {from} to {to}, reserve {reserve_ml}"
+    :moved(_, _, reserve_ml) => {
+      (from, to) = line.stream_names else panic("it's a move")
+      "from {from} to {to}, reserve {reserve_ml}"
+    }
   }
 }
