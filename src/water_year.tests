@@ -1,5 +1,5 @@
 // A mixture of a year's bottles.
-import test_tabs { css }
+import test_tabs { BrowserTab, css }
 import server/scenarios
 import ./lab { dates, year_lab }
 import ./main { play }
@@ -76,5 +76,53 @@ test "the question has a line for each pour, and opens at its warning even on a 
     // With room for them all, they're as tall as 53 lines of 20 pixels.
     tab.resize(1_000, 2_400)
     expect tab.bounding_box(css("dialog p")).height > 1_060.0
+  })
+}
+
+test "on a phone, a year's stage and buttons are in sight, and the paper still has just the pours" {
+  set_time_limit(2m)
+  play(() => {
+    lab = year_lab()
+    id = lab.request_for(dates("2025-10-01", "2026-09-30"), 3_650)
+    tab = lab.manager.open_tab("/mixtures/{id}")
+    tab.resize(390, 800)
+    expect tab.texts(css("aside .badge")) == ["Ready to pour"]
+    for target in [css("aside .badge"), "Record the pouring"] {
+      box = tab.bounding_box(target)
+      expect box.y >= 0.0 and box.y + box.height <= tab.bounding_box(css("nav")).y
+    }
+
+    expect is_above(tab, css("aside"), css(".cylinder"))
+    expect not tab.overflows_horizontally(css("html"))
+
+    tab.set_printing(true)
+    expect tab.texts(css(".pour")).size == 53 and tab.texts(css("main button")).is_empty()
+    expect is_above(tab, css(".total"), css("aside"))
+  })
+}
+
+fn is_above(tab: BrowserTab, upper: Str, lower: Str) -> Bool {
+  box = tab.bounding_box(upper)
+  box.y + box.height <= tab.bounding_box(lower).y
+}
+
+test "a sheet's buttons are below its warnings on a phone, and below or beside its pours elsewhere" {
+  set_time_limit(2m)
+  play(() => {
+    lab = year_lab()
+    id = lab.request_for(dates("2025-09-29", "2026-09-29"), 3_650)
+    lab.remove(5)
+    tab = lab.manager.open_tab("/mixtures/{id}")
+    tab.resize(390, 800)
+    expect tab.count(css(".alert")) == 2
+    for warning in ["whole period", "has been removed"] {
+      expect is_above(tab, css(".alert", showing: warning), css("aside"))
+    }
+
+    expect is_above(tab, css("aside"), css("table"))
+    tab.resize(800, 800)
+    expect is_above(tab, css(".total"), css("aside"))
+    tab.resize(1_200, 800)
+    expect tab.bounding_box(css("aside")).y == tab.bounding_boxes(css(".alert"))[0].y
   })
 }
