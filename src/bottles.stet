@@ -51,6 +51,33 @@ export mutation correct(edit db: State, edit tx: Tx, id: Text, change: Edit<Samp
 
 // For a bottle that was logged under the wrong stream.
 export mutation move(edit db: State, edit tx: Tx, seen: Seen<Revision>, stream_id: Text) {
+  spec found = (old db).bottles.row(seen.value.id)
+  claim succeeds
+    == (old tx.role >= Role.field_staff.rank()
+      and found is some(was)
+      and was.remaining_ml() == was.sample.volume_ml
+      and (old db).streams.row(was.stream_id) is some(home)
+      and (was.reserve_ml <= home.usual_reserve_ml or old tx.role >= Role.manager.rank())
+      and (old db).history.count_in(:under(seen.value.id)) == seen.value.line_count
+      and (old db).streams.row(stream_id) is not none
+      and stream_id != was.stream_id
+      and has_free_week(old db, stream_id, was.sample.collected_on))
+  claim if succeeds {
+    db.bottles.differs_only_at((old db).bottles, seen.value.id)
+      and found is some(was)
+      and db.streams.row(stream_id) is some(chosen)
+      and db.bottles.row(seen.value.id)
+        == Bottle { ..was, stream_id, reserve_ml: chosen.usual_reserve_ml }
+      and every any_id: Text {
+        db.history.count_in(:under(any_id)) - (old db).history.count_in(:under(any_id))
+          == if any_id == seen.value.id { 1 } else { 0 }
+      }
+  } else {
+    identical(db, old db)
+  }
+
+  claim identical(db, State { ..old db, bottles: db.bottles, history: db.history })
+
   id = seen.value.id
   bottle = access.bottle_to_move(db, tx, id)
   seen.check_unchanged(
@@ -70,6 +97,14 @@ export mutation move(edit db: State, edit tx: Tx, seen: Seen<Revision>, stream_i
 
   moved = Bottle { ..bottle, stream_id, reserve_ml: stream.usual_reserve_ml }
   db.put_bottle(edit tx, id, moved, :moved(bottle.stream_id, stream_id, moved.reserve_ml))
+}
+
+spec fn has_free_week(db: State, stream_id: Text, day: time.Date) -> Bool {
+  every id: Text {
+    if db.bottles.row(id) is some(other) and other.stream_id == stream_id {
+      other.sample.collected_on.monday() != day.monday()
+    }
+  }
 }
 
 // For a bottle that was logged by mistake.

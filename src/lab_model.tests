@@ -45,11 +45,7 @@ pub data Batch {
 
 // The jars are in order of date, and the batches in the order that they were requested. `removed`
 // has the latest removal first.
-pub data Model {
-  jars: List<Jar> = [],
-  batches: List<Batch> = [],
-  removed: List<Jar> = [],
-}
+pub data Model { jars: List<Jar> = [], batches: List<Batch> = [], removed: List<Jar> = [] }
 
 pub fn Jar.spare_ml(self) -> Int { max(0, @left_ml - @reserve_ml) }
 
@@ -98,7 +94,8 @@ pub fn Model.jars_at(self, site: Site) -> List<Jar> { @jars.filter(jar => jar.si
 
 fn Model.days_of(self, jar: Jar) -> List<Date> {
   own = jar.label.day
-  previous = @jars_at(jar.site).first_where(it => time.days_between(it.label.day.monday(), own.monday()) == 7)
+  previous = @jars_at(jar.site)
+    .first_where(it => time.days_between(it.label.day.monday(), own.monday()) == 7)
   Date { year: 2027, month: 1, day: 1 }.through(own).filter(day => {
     if previous is some(it) { day > it.label.day } else { time.days_between(day, own) < 7 }
   })
@@ -201,7 +198,10 @@ pub fn Model.move(edit self, by: Person, at: Int, site: Site) -> Answer {
 pub fn Model.remove(edit self, by: Person, at: Int) -> Answer {
   if by is :rosa | :ravi { return :forbidden }
   if @jars[at].left_ml != @jars[at].label.volume_ml { return :refused }
-  if by is not :manager and @jars[at].reserve_ml > @jars[at].site.usual_reserve_ml { return :forbidden }
+  if by is not :manager and @jars[at].reserve_ml > @jars[at].site.usual_reserve_ml {
+    return :forbidden
+  }
+
   var jar = Jar { ..@jars.remove(at), left_ml: 0 }
   jar.note("removed", by)
   @removed.insert(0, jar)

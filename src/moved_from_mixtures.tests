@@ -7,7 +7,6 @@ import ../share/periods { Span }
 import ./bottles
 import ./lab { Lab, dates, sample, stray_lab }
 import ./main { play }
-import ./planning
 import ./pouring
 import ./requests
 
