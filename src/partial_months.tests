@@ -1,10 +1,11 @@
 // A mixture that lacks a week has to say so, wherever it's shown.
 import calls { Edit, Seen }
 import test_tabs { BrowserTab, css, role }
+import time { YearMonth }
 import server/scenarios
 import ./bottle_record
 import ./bottles { Sample }
-import ./lab { Lab, day, flooded_lab, sample }
+import ./lab { Lab, day, empty_lab, flooded_lab, sample }
 import ./main { play }
 import ./planning
 import ./requests
@@ -100,6 +101,74 @@ test "the list keeps its mark on a phone, and with every column hidden that can 
     expect tab.count(css("thead th")) == 1 and tab.is_visible("Partial month")
     tab.resize(390, 800)
     expect tab.is_visible("Partial month")
+  })
+}
+
+// ## A month's last week
+
+// It's at work on a month of 2026, with bottles of 1,000 mL and 100 m³ from days such as "06-03".
+fn lab_with(month: time.Month, days: [Str]) -> Lab {
+  var lab = Lab { ..empty_lab(), month: YearMonth { year: 2026, month } }
+  lab.bottle_ids = days.map(it => lab.log(sample("2026-{it}", 1_000, 100.0)))
+  lab
+}
+
+test "a missed last week is named everywhere, though the month's first bottle was late" {
+  play(() => {
+    lab = lab_with(6, ["06-03", "06-08", "06-15", "06-22"])
+    tab = lab.manager.open_tab("/")
+    expect tab.texts(css(".place.muted")) == ["Jun 29 No bottle"]
+    tab.click("Plan a mixture for June 2026")
+    expect tab.texts(css(".alert"))
+      == ["This won't stand for the whole month, since it has no bottle for Jun 29."]
+
+    id = lab.request(400)
+    warning = "This doesn't stand for the whole month, since it has no bottle for Jun 29."
+    tab.visit("/mixtures")
+    expect tab.texts(css(".queue .badge")) == ["Ready to pour", "Partial month"]
+    tab.click("Nitrate")
+    expect tab.texts(css(".pour")) == ["100 mL", "100 mL", "100 mL", "100 mL"]
+    expect tab.texts(css(".alert")) == [warning]
+    expect lab.rosa.send(Server.mixtures.sheet(id)).summary.missing_weeks == [day("2026-06-29")]
+    tab.click("Record the pouring")
+    expect tab.has_text(css("dialog"), warning)
+    tab.click("Record it")
+
+    expect tab.is_visible("Poured") and tab.texts(css(".alert")) == [warning]
+    expect missing_weeks_column(lab)[1..] == List.filled(4, Text("2026-06-29"))
+    tab.visit("/mixtures")
+    expect tab.texts(css("tbody .badge")) == ["Partial month", "Poured"]
+  })
+}
+
+test "the last week is named once, and only if its day is still in the month" {
+  cases: List<(time.Month, List<Str>, Str)> = [
+    (8, ["08-04", "08-10", "08-17", "08-24"], "2026-08-31"),
+    (6, ["06-02", "06-08", "06-15", "06-22"], "2026-06-30"),
+    (6, ["06-03", "06-08", "06-15"], "2026-06-24 2026-06-29"),
+    (6, ["06-03", "06-10", "06-17", "06-24"], ""),
+  ]
+
+  (month, collected, lacked) = cases[each(0..4)]
+  play(() => {
+    lab = lab_with(month, collected)
+    lab.pour(lab.request(120))
+    expect missing_weeks_column(lab)[1] == lacked
+  })
+}
+
+test "the next month's first bottle fills the last week, once it's ticked" {
+  play(() => {
+    lab = lab_with(6, ["06-03", "06-08", "06-15", "06-22", "07-01"])
+    tab = lab.rosa.open_tab("/")
+    expect tab.count(css(`[aria-label="June 2026"] .place`)) == 4
+    tab.click("Plan a mixture for June 2026")
+    expect tab.texts(css(".alert"))
+      == ["This won't stand for the whole month, since it has no bottle for Jun 29."]
+    tab.click("Use Jul 1")
+    expect tab.count(css(".alert")) == 0
+    tab.visit("/mixtures/{lab.request(400)}")
+    expect tab.is_visible("Ready to pour") and tab.count(css(".alert")) == 0
   })
 }
 
