@@ -75,3 +75,39 @@ test "another month's bottle makes no difference until it's ticked" (
   fewer = offered.filter(it => it.year_month() == month or chosen.has(it))
   expect missing_from_mixture(month, offered, chosen) == missing_from_mixture(month, fewer, chosen)
 }
+
+// Counts the month's days whose flow is in none of the chosen bottles. A bottle is for the days
+// after that of the week before, or else for seven.
+fn days_lacked(month: YearMonth, offered: [Date], chosen: [Date]) -> Int {
+  month.first_day().through(month.last_day()).count(date => not chosen.any(own => {
+    previous = offered.first_where(it => time.days_between(it.monday(), own.monday()) == 7)
+    date <= own and if previous is some(it) { date > it } else { time.days_between(date, own) < 7 }
+  }))
+}
+
+type YearOfCycle = Int where 2026 <= it < 2054
+
+// Drawn fates seldom leave a mixture nearly whole, so this also ticks each run of the weeks.
+test "a mixture that has no bottle for seven of its days always says so" (
+  year: YearOfCycle,
+  number: MonthNumber,
+  drawn: [Week; 8],
+) {
+  month = YearMonth { year, month: number }
+  for first in 0..8 {
+    for end in first..=8 {
+      weeks = List.filled_by(8, at => {
+        if first <= at < end { Week { ..drawn[at], fate: :ticked } } else { drawn[at] }
+      })
+
+      (offered, chosen) = days_of(month, weeks)
+      if chosen.is_empty() { continue }
+      named = missing_from_mixture(month, offered, chosen)
+      if days_lacked(month, offered, chosen) >= 7 { expect not named.is_empty() }
+      for date in named {
+        expect date.year_month() == month
+        expect (named + chosen).count(it => it.monday() == date.monday()) == 1
+      }
+    }
+  }
+}
