@@ -28,6 +28,7 @@ A mixture is for a month or for exact dates. In one for exact dates, the counted
 - A mixture has water from one stream, and no week counts twice in it.
 - In a mixture for exact dates, no day counts twice, and no day outside them counts.
 - A waiting or poured mixture that lacks a week of its month, or any of its exact dates, is never shown, printed or downloaded without saying so.
+- A waiting or poured month's mixture that has no bottle for seven or more of its days always says so.
 - A request has just the bottles that were chosen for it. It's never removed, and keeps its requester, purpose, month or dates, and bottles.
 - Nobody requests, cancels or pours in another's name. So nobody can take a name that's someone else's, or be invited under it, whatever its case or spacing.
 
@@ -70,7 +71,8 @@ A mixture is for a month or for exact dates. In one for exact dates, the counted
 - The shelf leads to a list of every stream's removed bottles, latest removal first. Each has its stream, its date, volume and flow as they last stood, and who removed it and when. It opens its whole history, for reading only. If the removal didn't save the stream, as early ones didn't, that says "Not recorded".
 - A bottle holds 1 to 20,000 mL, and a week's flow is 0 to 1,000,000,000 m³. An amount can be up to 2,000,000 mL, which is more than any mixture's bottles hold.
 - A bottle can't be dated before 1900, or on a day that hasn't yet begun anywhere.
-- A week is shown as missing if it has no bottle, under the weekday of its month's first bottle. The planner warns of each such week, and of one whose bottle isn't ticked, even if that's in the next month or the last.
+- A week is shown as missing if it has no bottle, under the weekday of its month's first bottle. So is the week of the month's last day, if it has no bottle and its day on the weekday of the month's last bottle is still in the month. That day names it, unless it's named already.
+- The planner warns of each missing week, and of one whose bottle isn't ticked, even if that's in the next month or the last.
 - A month's mixture lacks the days that the planner would warn of for its bottles, with the shelf as it is now. Its sheet and the question before pouring name them, the list says "Partial month", and the pours download has them in `missing_weeks`. That stops nothing, and a canceled one has no mark.
 - So that mark can change after a pouring, as when a bottle that gave 0 mL is moved or removed. If all of a request's bottles have gone and its month has no others, the planner would name nothing, but the request lacks every week, on the weekday of its first pour.
 - Canceling a request takes a reason, which everyone can read. Someone whose role changes can still change or cancel their own requests.

@@ -19,7 +19,16 @@ pub fn is_near(month: YearMonth, collected_on: Date) -> Bool {
 pub fn uncovered_days(month: YearMonth, collected: [Date]) -> List<Date> {
   own = collected.filter(day => day.year_month() == month)
   first = own.min() else collected.min() else return []
-  due_days(month, first).filter(day => not collected.any(other => other.monday() == day.monday()))
+  var due = due_days(month, first)
+
+  // If the first was collected late, its weekday can miss the month's last week. That week's bottle
+  // is then due on the weekday of the month's last.
+  last_week = month.last_day().monday()
+  if own.max() is some(last) and not due.any(day => day.monday() == last_week) {
+    due.append(due_days(month, last).filter(day => day.monday() == last_week))
+  }
+
+  due.filter(day => not collected.any(other => other.monday() == day.monday()))
 }
 
 // Returns the month's days that are on the same weekday as that one.

@@ -137,7 +137,7 @@ pub fn Model.is_ready(self, batch: Batch) -> Bool {
 fn Jar.is_in_reach(self) -> Bool { "2027-01-25" <= "{@label.day}" <= "2027-03-07" }
 
 // The days of February that have a jar which the batch doesn't use, or that were due one and whose
-// week has none.
+// week has none. February 2027 is four whole weeks, so its last is due on any weekday.
 pub fn Model.missing_weeks(self, batch: Batch) -> List<Date> {
   if batch.progress is :canceled or not batch.dates.is_empty() { return [] }
   used = @chosen(batch.site, [], batch.jar_ids()).map(jar => jar.label.day)
