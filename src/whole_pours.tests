@@ -1,7 +1,9 @@
 // A pour that's cut off reads as a smaller one, so these measure where each is drawn.
-import test_tabs { BrowserTab, css }
+import test_tabs { BrowserTab, css, open_blank_tab }
 import server/scenarios
-import ./lab { dates, year_lab }
+import ../share/periods { Span }
+import ./account { sign_in_by_form }
+import ./lab { dates, day, empty_lab, sample, year_lab }
 import ./main { play }
 
 with scenarios, test_tabs
@@ -26,12 +28,47 @@ test "a year's pours are whole on its sheet and in its planner, from a phone to 
       for width in [360, 768, 960, 1_024, 1_100, 1_280] {
         tab.resize(width, 768)
         expect tab.texts(css(".pour"))[..2] == ["107 mL", "125 mL"]
-        expect (width, shows_whole_pours(tab)) == (width, true)
+        expect shows_whole_pours(tab)
       }
     }
 
     tab.resize(700, 900)
     tab.set_printing(true)
     expect tab.texts(css(".pour")).size == 53 and shows_whole_pours(tab)
+  })
+}
+
+// No figures are wider than these, and a Portuguese date is among the longest.
+test "the widest pours, and the figures beside them, are whole at any width and on paper" {
+  set_time_limit(5m)
+  play(() => {
+    lab = empty_lab()
+    _ = lab.log(sample("2026-11-16", 20_000, 0.0))
+    _ = lab.log(sample("2026-11-29", 20_000, 999_999_999.9))
+    (span, plan): (Span, Text) = each(
+      (Span.month(day("2026-11-01").year_month()), "/2026-11?"),
+      (dates("2026-11-01", "2026-11-30"), "?first=2026-11-01&last=2026-11-30&"),
+    )
+    id = lab.request_for(span, 19_900)
+    lab.spill(1, 19_000)
+    tab = open_blank_tab()
+    tab.set_language(each("en-US", "pt-BR"))
+    tab.visit(each("/mixtures/{id}", "/plan/{lab.stream_id}{plan}ml=2000000"))
+    sign_in_by_form(tab, "manager", "a-password")
+    expect tab.count(css(".pour")) == 2 and tab.count(css(".left.danger")) == 1
+
+    // The layout changes at whole rems, so it's tightest at one of those or just past it.
+    widths = List.filled_by(58, at => 368 + 16 * at).flat_map(it => [it, it + 1])
+    cut_at = ([360] + widths + [1_920]).filter(width => {
+      tab.resize(width, 768)
+      not shows_whole_pours(tab) or tab.overflows_horizontally(css(".pours, tbody tr > *"))
+    })
+
+    expect cut_at == []
+    tab.set_printing(true)
+    for width in [700, 1_000] {  // about a sheet of paper, upright and on its side
+      tab.resize(width, 900)
+      expect shows_whole_pours(tab)
+    }
   })
 }
