@@ -29,6 +29,7 @@ A mixture is for a month or for exact dates. In one for exact dates, the counted
 - In a mixture for exact dates, no day counts twice, and no day outside them counts.
 - A waiting or poured mixture that lacks a week of its month, or any of its exact dates, is never shown, printed or downloaded without saying so.
 - A waiting or poured month's mixture that has no bottle for seven or more of its days always says so.
+- Every pour on a sheet or in a planner can be read whole, with its unit and its bottle's date, at any width from 360 px and without scrolling sideways.
 - A request has just the bottles that were chosen for it. It's never removed, and keeps its requester, purpose, month or dates, and bottles.
 - Nobody requests, cancels or pours in another's name. So nobody can take a name that's someone else's, or be invited under it, whatever its case or spacing.
 
@@ -94,6 +95,7 @@ A mixture is for a month or for exact dates. In one for exact dates, the counted
 - A plan spans 1 to 366 days, both ends included, and they needn't be past. Anyone can start one from a stream's shelf, where its dates begin blank, or from a month's planner, with that month's.
 - It offers each of the stream's bottles that has a day inside the dates, all ticked at first, and no other can be requested. A bottle that's been unticked stays so when the dates are changed. The dates are in the address too.
 - The planner and the sheet show each bottle's flow, its days counted and its counted flow. Their dates have their years, and the question before pouring has a line for each of the sheet's pours, even one of 0 mL.
+- In a window that's too narrow for all the columns, the exact shares are left out, as they are on a phone. The paper has them.
 - Both kinds share the list, and each kind's planner warns of the other's waiting requests.
 - Each bottle's days and counted flow are saved with its pour, and a poured or canceled mixture keeps them.
 - If a bottle's days are no longer as saved, the pours have to be updated before they're recorded, even if they'd come out the same. Logging, redating, moving or removing another bottle can cause that, and the sheet says so. If one of its own is moved or removed, or has no day left inside the dates, the request has to be made again. An update never adds a bottle.

@@ -29,6 +29,11 @@ test "a year's pours are whole on its sheet and in its planner, from a phone to 
         tab.resize(width, 768)
         expect tab.texts(css(".pour"))[..2] == ["107 mL", "125 mL"]
         expect shows_whole_pours(tab)
+        if width > 768 {
+          (heading, pour) =
+            (tab.bounding_box(css("th", text: "Pour")), tab.bounding_boxes(css(".pour"))[0])
+          expect heading.x <= pour.x and pour.x + pour.width <= heading.x + heading.width
+        }
       }
     }
 
@@ -57,9 +62,10 @@ test "the widest pours, and the figures beside them, are whole at any width and 
     sign_in_by_form(tab, "manager", "a-password")
     expect tab.count(css(".pour")) == 2 and tab.count(css(".left.danger")) == 1
 
-    // The layout changes at whole rems, so it's tightest at one of those or just past it.
-    widths = List.filled_by(58, at => 368 + 16 * at).flat_map(it => [it, it + 1])
-    cut_at = ([360] + widths + [1_920]).filter(width => {
+    // The layout is tightest where it changes. That's at whole rems, and at 769 px, where the cards
+    // become rows.
+    widths = List.filled_by(58, at => 368 + 16 * at) + [360, 769, 1_920]
+    cut_at = widths.filter(width => {
       tab.resize(width, 768)
       not shows_whole_pours(tab) or tab.overflows_horizontally(css(".pours, tbody tr > *"))
     })

@@ -1,3 +1,3 @@
-.pour { font-size: 1.0625rem; color: var(--primary-text) }
+.pour { font-size: 1.0625rem; color: var(--primary-text); white-space: nowrap }
 .total { color: var(--muted-foreground) }
 .total strong { color: var(--foreground) }
