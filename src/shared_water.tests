@@ -1,0 +1,119 @@
+// Requests hold no water, so each has to say when there isn't enough for them all.
+import test_tabs { BrowserTab, css }
+import server/scenarios { wait }
+import ../share/measures { Amount }
+import ./lab { Lab, dates, flooded_lab, sample }
+import ./main { play }
+import ./requests
+
+with scenarios, test_tabs
+
+// February 2026 has four like bottles, which can spare 900 mL each.
+fn even_lab() -> Lab {
+  var lab = flooded_lab(weeks: 3)
+  lab.bottle_ids.push(lab.log(sample("2026-02-23", 1_000, 100.0)))
+  lab
+}
+
+fn change(lab: Lab, id: Str, total_ml: Amount) {
+  lab.rosa.send(Server.requests.rework(lab.order(id), total_ml))
+}
+
+fn warning_for(bottles: Str) -> Text {
+  "Other waiting requests also want water from {bottles}, and there isn't enough for them and this one."
+}
+
+fn alerts_on(tab: BrowserTab, id: Str) -> List<Text> {
+  tab.visit("/mixtures/{id}")
+  tab.texts(css(".alert"))
+}
+
+fn badges_in_list(tab: BrowserTab) -> List<Text> {
+  tab.visit("/mixtures")
+  tab.texts(css("main .badge"))
+}
+
+const both_warn: List<Text> = [
+  "Ready to pour", "Not enough for all", "Ready to pour", "Not enough for all",
+]
+
+test "two requests name just the bottles that can't spare both their pours" {
+  play(() => {
+    lab = even_lab()
+    ids = [lab.request(2_000), lab.request(400)]
+    tab = lab.manager.open_tab("/")
+    for total_ml in [400, 1_600] {
+      change(lab, ids[1], total_ml)
+      for id in ids { expect alerts_on(tab, id) == [] }
+      expect badges_in_list(tab) == ["Ready to pour", "Ready to pour"]
+    }
+
+    change(lab, ids[1], 1_601)
+    for id in ids { expect alerts_on(tab, id) == [warning_for("Feb 2")] }
+    expect badges_in_list(tab) == both_warn
+  })
+}
+
+test "the warning is above the pours, on the paper and in the question" {
+  set_time_limit(2m)
+  play(() => {
+    lab = even_lab()
+    ids = [lab.request(2_000), lab.request(400)]
+    change(lab, ids[1], 2_000)
+    warning = warning_for("Feb 2, Feb 9, Feb 16, and Feb 23")
+    tab = lab.manager.open_tab("/")
+    expect badges_in_list(tab) == both_warn
+    for id in ids {
+      expect alerts_on(tab, id) == [warning] and tab.is_visible("Ready to pour")
+      tab.click("Record the pouring")
+      expect tab.has_text(css("dialog"), warning)
+      tab.click("Cancel")
+      for is_printing in [true, false] {
+        tab.set_printing(is_printing)
+        expect tab.texts(css(".alert")) == [warning]
+        expect tab.bounding_box(css(".alert")).y < tab.bounding_box(css("table")).y
+      }
+    }
+  })
+}
+
+test "canceling one ends the warning, even on a sheet that's open" {
+  play(() => {
+    lab = even_lab()
+    (first, second) = (lab.request(2_000), lab.request(2_000))
+    tab = lab.manager.open_tab("/mixtures/{first}")
+    expect tab.count(css(".alert")) == 1
+    lab.rosa.send(Server.requests.cancel(lab.order(second), "Not needed"))
+    wait(15s)
+    expect tab.count(css(".alert")) == 0 and alerts_on(tab, second) == []
+    expect badges_in_list(tab) == ["Ready to pour", "Canceled"]
+  })
+}
+
+test "the warning stops nothing, and the first pouring that's recorded wins" {
+  play(() => {
+    lab = even_lab()
+    (first, second) = (lab.request(2_000), lab.request(2_000))
+    tab = lab.manager.open_tab("/mixtures/{first}")
+    tab.click("Record the pouring")
+    tab.click("Record it")
+    expect lab.remaining() == [500, 500, 500, 500] and tab.count(css(".alert")) == 0
+    expect alerts_on(tab, second).map(it => it.contains("below its reserve"))
+      == [true, true, true, true]
+    expect badges_in_list(tab) == ["Can't be poured", "Poured"]
+    expect lab.pour(second) fails e and e.message.starts_with("Nothing was recorded.")
+  })
+}
+
+test "the two kinds warn of each other, and a spill can start that" {
+  play(() => {
+    lab = even_lab()
+    (month, exact) = (lab.request(2_000), lab.request_for(dates("2026-02-03", "2026-02-16"), 800))
+    tab = lab.manager.open_tab("/")
+    expect badges_in_list(tab) == ["Ready to pour", "Ready to pour"]
+    lab.spill(1, 1)
+    expect alerts_on(tab, month) == [warning_for("Feb 9")]
+    expect alerts_on(tab, exact) == [warning_for("Feb 9, 2026")]
+    expect badges_in_list(tab) == both_warn
+  })
+}
