@@ -4,7 +4,9 @@ import server/scenarios { wait }
 import ../share/measures { Amount }
 import ./lab { Lab, dates, flooded_lab, sample }
 import ./main { play }
+import ./planning { Choice }
 import ./requests
+import ./pouring
 
 with scenarios, test_tabs
 
@@ -115,5 +117,41 @@ test "the two kinds warn of each other, and a spill can start that" {
     expect alerts_on(tab, month) == [warning_for("Feb 9")]
     expect alerts_on(tab, exact) == [warning_for("Feb 9, 2026")]
     expect badges_in_list(tab) == both_warn
+  })
+}
+
+// ## Drawn requests, poured in a drawn order
+
+type Position = Int where 0 <= it <= 3
+type Hundreds = Int where 1 <= it <= 9
+
+// It takes the same from each of its bottles. `turn` says when it's poured.
+data Wish { is_for_dates: Bool, from: Position, to: Position, hundreds_each: Hundreds, turn: u8 }
+
+fn request(lab: Lab, wish: Wish) -> Text {
+  bottle_ids = lab.bottle_ids[min(wish.from, wish.to)..=max(wish.from, wish.to)]
+  span = if wish.is_for_dates { dates("2026-01-27", "2026-02-23") } else { :month(lab.month) }
+  total_ml = 100 * wish.hundreds_each * bottle_ids.size
+  choice = Choice { stream_id: lab.stream_id, span, bottle_ids, total_ml }
+  lab.rosa.send(Server.planning.request(choice, "Nitrate"))
+}
+
+test "a ready request that doesn't warn can be poured, whichever others are poured first" (
+  wishes: [Wish; 4],
+  spilled: (Position, Hundreds)?,
+) {
+  set_time_limit(5m)
+  play(() => {
+    lab = even_lab()
+    requested = wishes.map(wish => (wish.turn, request(lab, wish)))
+    if spilled is some((at, hundreds)) { lab.spill(at, 100 * hundreds) }
+    tab = lab.manager.open_tab("/mixtures")
+    ids = requested.sorted().map(it => copy it.1)
+    badges = ids.map(id => tab.texts(css("a[href='/mixtures/{id}'] .badge")))
+    for at, id in ids {
+      seemed_safe = badges[at].has("Ready to pour") and not badges[at].has("Not enough for all")
+      is_poured = lab.manager.post_call(Server.pouring.record(lab.order(id))).status() == 200
+      if seemed_safe { expect is_poured }
+    }
   })
 }
