@@ -40,6 +40,7 @@ A mixture is for a month or for exact dates. In one for exact dates, the counted
 - A mixture is poured only once. One that's been poured or canceled never changes, so a pouring can't be undone, even if it was recorded by mistake.
 - Nothing is poured by a flow or a date that has since been corrected, or for exact dates, by a bottle's days that have since changed.
 - Nothing is poured while one of a mixture's bottles is in another stream, even one that gives 0 mL.
+- If no ready request warns of other requests, they can all be poured, in any order.
 - A request or a pouring that fits is accepted from anyone who may make it.
 
 ### Bottles
@@ -55,7 +56,8 @@ A mixture is for a month or for exact dates. In one for exact dates, the counted
 - In a month's mixture, a bottle counts whole, in the month that it was collected. A researcher can also tick one from the seven days before or after.
 - A bottle has no week apart from its date. One that's collected on the Sunday before its usual Monday has to be logged under that Monday, which is refused until 10:00 UTC on the Sunday.
 - The manager gives each stream a usual reserve, which each new bottle starts with, and can change any one bottle's. Field staff could get round a reserve by giving an untouched bottle a false date or volume, and that's left to its history to show.
-- A request holds no water. The planner warns when waiting requests want the same water.
+- A request holds no water, and the first pouring recorded wins. The planner warns when waiting requests want the same water.
+- A ready request warns when it takes water from a bottle that can't spare its pour and those of the stream's other waiting requests together, of either kind and even if they can't be poured now. Its sheet names those bottles above the pours, on paper too, and so does the question before pouring. The list says "Not enough for all". That follows the shelf and the requests as they are now, and stops nothing.
 - Printing doesn't lock a request. The app records the pours that are on the manager's screen, and its question lists each, to check against the paper. Water that was poured by an older sheet, or for a canceled request, can only be recorded as spills.
 - A flow is in cubic meters for the week, to one decimal place. Only the ratios matter to the pours.
 - When two bottles are equally owed a leftover milliliter, it comes from the one that would have more to spare after the rest of its pour, and then from the earlier.

@@ -134,6 +134,22 @@ pub fn Model.is_ready(self, batch: Batch) -> Bool {
   }))
 }
 
+// The jars that a ready batch takes water from, and that can't spare that and what the site's other
+// waiting batches want.
+pub fn Model.contested_ids(self, batch: Batch) -> List<Text> {
+  if not @is_ready(batch) { return [] }
+  others =
+    @batches.filter(it => it.id != batch.id and it.site == batch.site and it.progress is :waiting)
+  contested = batch.shares.filter(share => {
+    others_ml =
+      others.sum(other => other.shares.filter(it => it.jar_id == share.jar_id).sum(it => it.ml))
+    share.ml > 0
+      and @jars.any(jar => jar.id == share.jar_id and share.ml + others_ml > jar.spare_ml())
+  })
+
+  contested.map(share => copy share.jar_id)
+}
+
 fn Jar.is_in_reach(self) -> Bool { "2027-01-25" <= "{@label.day}" <= "2027-03-07" }
 
 // The days of February that have a jar which the batch doesn't use, or that were due one and whose

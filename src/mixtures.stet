@@ -3,11 +3,12 @@ import time { Date }
 import server/backend { User }
 import ../share/months
 import ../share/periods { DayRange, Span }
-import ../share/recipes { Order }
+import ../share/recipes { Order, Pour }
 import ../share/shelved { ShelfBottle }
 import ./access
 import ./account
 import ./pouring
+import ./shared_water { Wanted }
 import ./shelf
 import ./state { Mixture, Stamp, State }
 
@@ -26,6 +27,7 @@ pub data Summary {
   missing_days: List<DayRange>,  // of exact dates
   total_ml: Int,
   stage: Stage,
+  is_contested: Bool,  // It's ready, but there isn't enough for it and the other waiting requests.
   requested: Signature,
   closed: Signature?,
 }
@@ -39,6 +41,7 @@ pub data Sheet {
   moved_ids: List<Text>,  // of its bottles that are now another stream's
   has_its_bottles: Bool,
   obstacles: List<Text>,
+  contested: List<Pour>,  // those from a bottle that hasn't enough for all, if it's ready
   why_canceled: Text?,
   may_cancel: Bool,
   may_change_amount: Bool,
@@ -46,7 +49,12 @@ pub data Sheet {
 
 // Gives the oldest first.
 export query list(_user: User, db: State) -> List<Summary> {
-  db.mixtures.all().map(row => summary(db, row.key(), row.value()))
+  by_stream = Map.of(db.streams.all().keys(), id => (copy id, shared_water.wanted(db, id)))
+  db.mixtures.all().map(row => {
+    mixture = row.value()
+    wanted = by_stream.get(mixture.stream_id) else panic("no stream is ever removed")
+    summary(db, row.key(), mixture, wanted)
+  })
 }
 
 export query waiting_count(_user: User, db: State) -> Int {
@@ -80,8 +88,15 @@ export query sheet(user: User, db: State, id: Text) -> Sheet {
   bottles: List<ShelfBottle> = if is_waiting { bottles_in(db, mixture) } else { [] }
   offered = bottles.filter_map(bottle => shelf.offered(db, mixture.stream_id, mixture.span, bottle))
   has_its_bottles = offered.size == mixture.recipe.pours.size
+  wanted = if is_waiting { shared_water.wanted(db, mixture.stream_id) } else { Wanted() }
+  summarized = summary(db, id, mixture, wanted)
   Sheet {
-    summary: summary(db, id, mixture),
+    contested: if summarized.is_contested {
+      shared_water.contested(db, mixture, wanted)
+    } else {
+      []
+    },
+    summary: summarized,
     order: Order { id, recipe: mixture.recipe },
     bottles: if has_its_bottles { offered } else { bottles },
     moved_ids: if is_waiting { moved_from(db, mixture) } else { [] },
@@ -106,7 +121,8 @@ fn moved_from(db: State, mixture: Mixture) -> List<Text> {
   ids.filter(id => db.bottles.get(id) is some(bottle) and bottle.stream_id != mixture.stream_id)
 }
 
-fn summary(db: State, id: Str, mixture: Mixture) -> Summary {
+fn summary(db: State, id: Str, mixture: Mixture, wanted: Wanted) -> Summary {
+  stage = stage_of(db, mixture)
   Summary {
     id,
     purpose: mixture.purpose,
@@ -115,7 +131,8 @@ fn summary(db: State, id: Str, mixture: Mixture) -> Summary {
     missing_weeks: missing_weeks(db, mixture),
     missing_days: missing_days(mixture),
     total_ml: mixture.recipe.total_ml,
-    stage: stage_of(db, mixture),
+    stage,
+    is_contested: stage is :ready and not shared_water.contested(db, mixture, wanted).is_empty(),
     requested: signature(db, mixture.requested),
     closed: match mixture.status {
       :waiting => none

@@ -43,7 +43,11 @@ test "the list says which requests can still be poured, and keeps a record of th
     expect tab.texts(css(".queue p"))
       == ["300 mL of Bear Brook, February 2027", "200 mL of Bear Brook, February 2027"]
     expect tab.texts(css("nav .badge")) == ["2"]
-    expect tab.texts(css(".queue .badge")) == ["Can't be poured", "Ready to pour"]
+
+    // Feb 8 can spare 125 mL. The one that can't be poured still wants 143 of those, and the
+    // other 95.
+    expect tab.texts(css(".queue .badge"))
+      == ["Can't be poured", "Ready to pour", "Not enough for all"]
     expect tab.texts(css("tbody td"))
       == ["Nitrate", "Bear Brook", "February 2027", "1,000 mL", "rosa", "Poured", "Mar 1, 2027"]
   })

@@ -323,10 +323,13 @@ fn Run.compare(self) {
     }
 
     expect listed[at].stage == stage
+    expect listed[at].is_contested == not @model.contested_ids(batch).is_empty()
     expect listed[at].missing_weeks == @model.missing_weeks(batch)
     expect listed[at].missing_days.flat_map(days_in) == batch.missing_days()
     if at + 3 < listed.size { continue }
-    pours = @lab.order(batch.id).value.recipe.pours
+    sheet = @lab.manager.send(Server.mixtures.sheet(batch.id))
+    expect sheet.contested.map(it => copy it.bottle_id) == @model.contested_ids(batch)
+    pours = sheet.order.recipe.pours
     expect pours.map(it => (copy it.bottle_id, Int(it.ml), it.portion.map(part_of)))
       == batch.shares.map(it => (copy it.jar_id, it.ml, copy it.part))
   }

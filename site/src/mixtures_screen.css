@@ -17,4 +17,4 @@
 }
 .queue a:hover { border-color: var(--primary) }
 .queue h3 { margin: 0; overflow-wrap: anywhere }
-.queue p, .queue small, .queue .partial { grid-column: 1 / -1; justify-self: start; margin: 0 }
+.queue p, .queue small, .queue .partial, .queue .contested { grid-column: 1 / -1; justify-self: start; margin: 0 }

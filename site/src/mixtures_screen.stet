@@ -53,6 +53,9 @@ view WaitingCard(mixture: Summary) {
     <StageBadge stage={mixture.stage}/>
     <p>"{words.ml(mixture.total_ml)} of {mixture.stream_name}, {words.span(mixture.span)}"</p>
     if words.partial_mark(mixture) is some(mark) { <PartialBadge mark={mark}/> }
+    if mixture.is_contested {
+      <span class="badge warning contested">"Not enough for all"</span>
+    }
     <small class="muted">"Requested by {words.signature(mixture.requested)}"</small>
   </a>
 }

@@ -1,5 +1,4 @@
 // What a researcher should know about a plan, though it doesn't stop them from requesting it.
-import locale
 import ../../share/months
 import ../../share/periods
 import ../../share/recipes { Pour }
@@ -14,12 +13,14 @@ pub fn all(choices: Choices, chosen: [ShelfBottle], pours: [Pour]) -> List<Text>
   var warnings = List<Text>()
   if what_it_lacks(choices, chosen) is some(warning) { warnings.push(warning) }
   if not too_small.is_empty() {
-    warnings.push("At this amount, the share from {named(too_small)} rounds down to nothing.")
+    warnings.push(
+      "At this amount, the share from {words.bottles(too_small)} rounds down to nothing."
+    )
   }
 
   if not contested.is_empty() {
     warnings.push(
-      "Waiting requests also want water from {named(contested)}, and there isn't enough for them and this one."
+      "Waiting requests also want water from {words.bottles(contested)}, and there isn't enough for them and this one."
     )
   }
 
@@ -43,10 +44,6 @@ fn what_it_lacks(choices: Choices, chosen: [ShelfBottle]) -> Text? {
       "This won't stand for the whole period, since it has no bottle for {words.ranges(missing)}."
     }
   }
-}
-
-fn named(pours: [Pour]) -> Text {
-  locale.list(pours.map(pour => words.bottle(pour.collected_on, pour.portion)))
 }
 
 // Whether the bottle could give this pour, but not as well as those that were requested before.

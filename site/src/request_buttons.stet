@@ -50,8 +50,7 @@ view RecordButton(sheet: Sheet) {
     disabled={sheet.summary.stage is :blocked}
     on.click={
       question = "Record the pouring of {words.ml(sheet.summary.total_ml)}?"
-      var detail = what_to_check(sheet)
-      if words.partial_warning(sheet.summary) is some(warning) { detail = "{warning} {detail}" }
+      detail = (words.warnings(sheet) + [what_to_check(sheet)]).join(" ")
       if await dialog.confirm(question, detail: detail, accept: "Record it") {
         await Server.pouring.record(@decision.seen)
         toasts.show("The pouring is recorded.", kind: :success)

@@ -28,7 +28,7 @@ view SheetScreen(id: Text) at "/mixtures/{id}" in Shell {
   </header>
   <div class="with-aside">
     <div class="stack">
-      if words.partial_warning(@summary) is some(warning) { <p class="alert warning">{warning}</p> }
+      for warning in words.warnings(@sheet) key warning { <p class="alert warning">{warning}</p> }
       for obstacle in @sheet.obstacles key obstacle { <p class="alert warning">{obstacle}</p> }
       <MixtureDrawing pours={@pours}/>
       <PourTable pours={@pours} bottles={@sheet.bottles} moved_ids={@sheet.moved_ids}/>

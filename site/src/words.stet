@@ -3,7 +3,8 @@ import locale
 import time { Date, YearMonth }
 import ../../share/measures { Flow }
 import ../../share/periods { DayRange, Portion, Span }
-import ../../src/mixtures { Signature, Stage, Summary }
+import ../../share/recipes { Pour }
+import ../../src/mixtures { Sheet, Signature, Stage, Summary }
 import ../../src/roles { Role }
 
 pub fn ml(volume: Int) -> Text { "{locale.number(volume)} mL" }
@@ -33,6 +34,10 @@ pub fn bottle(collected_on: Date, portion: Portion?) -> Text {
   if portion is none { day(collected_on) } else { locale.date(collected_on) }
 }
 
+pub fn bottles(pours: [Pour]) -> Text {
+  locale.list(pours.map(pour => bottle(pour.collected_on, pour.portion)))
+}
+
 pub fn days_counted(portion: Portion) -> Text { "{portion.days_counted} of {portion.days.size()}" }
 
 pub fn days(dates: [Date]) -> Text { locale.list(dates.map(day)) }
@@ -52,8 +57,21 @@ pub fn partial_mark(mixture: Summary) -> Text? {
   if mixture.missing_weeks.is_empty() { none } else { "Partial month" }
 }
 
+// What the manager should know before pouring, though it doesn't stop them.
+pub fn warnings(sheet: Sheet) -> List<Text> {
+  var found = List<Text>()
+  if partial_warning(sheet.summary) is some(warning) { found.push(warning) }
+  if not sheet.contested.is_empty() {
+    found.push(
+      "Other waiting requests also want water from {bottles(sheet.contested)}, and there isn't enough for them and this one."
+    )
+  }
+
+  found
+}
+
 // It's none if the mixture lacks nothing.
-pub fn partial_warning(mixture: Summary) -> Text? {
+fn partial_warning(mixture: Summary) -> Text? {
   if not mixture.missing_days.is_empty() {
     return "This doesn't stand for the whole period, since it has no bottle for {ranges(mixture.missing_days)}."
   }
