@@ -76,6 +76,13 @@ pub fn flooded_lab(weeks: Size = 4) -> Lab {
   lab
 }
 
+// February 2026 has four like bottles, which can spare 900 mL each.
+pub fn even_lab() -> Lab {
+  var lab = flooded_lab(weeks: 3)
+  lab.bottle_ids.push(lab.log(sample("2026-02-23", 1_000, 100.0)))
+  lab
+}
+
 // Bottles of 1,000 mL from the Mondays of February 2026, and from March 2, which has a flood that
 // was mostly February's.
 pub fn thaw_lab() -> Lab {

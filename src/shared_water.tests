@@ -2,20 +2,13 @@
 import test_tabs { BrowserTab, css }
 import server/scenarios { wait }
 import ../share/measures { Amount }
-import ./lab { Lab, dates, flooded_lab, sample }
+import ./lab { Lab, dates, even_lab }
 import ./main { play }
 import ./planning { Choice }
 import ./requests
 import ./pouring
 
 with scenarios, test_tabs
-
-// February 2026 has four like bottles, which can spare 900 mL each.
-fn even_lab() -> Lab {
-  var lab = flooded_lab(weeks: 3)
-  lab.bottle_ids.push(lab.log(sample("2026-02-23", 1_000, 100.0)))
-  lab
-}
 
 fn change(lab: Lab, id: Str, total_ml: Amount) {
   lab.rosa.send(Server.requests.rework(lab.order(id), total_ml))
