@@ -63,7 +63,7 @@ A mixture is for a month or for exact dates. In one for exact dates, the counted
 - When two bottles are equally owed a leftover milliliter, it comes from the one that would have more to spare after the rest of its pour, and then from the earlier.
 - Rounding can ask a bottle for 1 mL more in one mixture than in a slightly larger one. So now and then an amount below the largest is refused, and the refusal names amounts that work.
 - If several bottles limit a mixture at once, the earliest is named.
-- The planner keeps its ticks and its amount in the address, so they outlast a reload or Back, and a link to it shares the plan.
+- The planner keeps its ticks and its amount in the address, so they outlast a reload, or any number of steps Back or Forward, and a link to it shares the plan.
 - A request that can't be made now is refused at once. One that later stops fitting stays in the list, marked, until it's changed or canceled.
 - A request's pours are worked out from the shelf as it is when the request arrives, so a correction in the last few seconds can make them differ from the planner's.
 - A request's pours stay as they were worked out. If one of its bottles has its flow or date corrected, the pours have to be updated before they're recorded. If one is removed, or dated out of its month's reach, the request has to be made again.

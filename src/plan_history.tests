@@ -82,24 +82,40 @@ fn make_plan(tab: BrowserTab, is_for_dates: Bool, moves: [Move]) {
   }
 }
 
-test "a plan that's come back to shows just what its address does in a new tab" (
+data Plan { address: Text, amount: Text, screen: Text }
+
+fn Plan.on(tab: BrowserTab) -> Plan {
+  Plan { address: tab.address(), amount: tab.value("Amount (mL)"), screen: tab.screen() }
+}
+
+// An address can't say that the amount is blank, so it has the last one. Stet may put the blank
+// back too, as typing that it has kept.
+fn expect_plan(tab: BrowserTab, left: Plan) {
+  if left.amount.is_empty() {
+    last_ml = left.address.cut_text("ml=").1?.cut('&').0 else "250"
+    expect tab.address() == left.address and ["", last_ml].has(tab.value("Amount (mL)"))
+  } else {
+    expect Plan.on(tab) == left
+  }
+}
+
+test "a plan that's come back to is just as it was left, whatever was done in another" (
   is_for_dates: Bool,
   earlier: [Move; 3],
   later: [Move; 3],
 ) {
   set_time_limit(5m)
   play(() => {
-    lab = even_lab()
-    tab = lab.rosa.open_tab("/")
+    tab = even_lab().rosa.open_tab("/")
     make_plan(tab, is_for_dates, earlier)
-    earlier_address = tab.address()
+    first = Plan.on(tab)
     tab.click("Bear Brook")
     make_plan(tab, is_for_dates, later)
-    later_address = tab.address()
+    second = Plan.on(tab)
 
     jump(tab, () => tab.back())
-    expect tab.screen() == lab.rosa.open_tab(earlier_address, browser: "second").screen()
+    expect_plan(tab, first)
     jump(tab, () => tab.forward())
-    expect tab.screen() == lab.rosa.open_tab(later_address, browser: "third").screen()
+    expect_plan(tab, second)
   })
 }

@@ -147,6 +147,13 @@ view Planner(
     if @total_ml is some(amount) { @ml = amount }
   }
 
+  // This view stays when Back or Forward leads straight to another plan at the same path.
+  task follow_history {
+    restart on @ml, router.url, router.arrival
+
+    if router.arrival is :back_forward { @total_ml = @ml }
+  }
+
   live limit = shelved.limit_of(chosen)
   live pours = if @total_ml is some(amount) and @limit is not none {
     recipes.pours_for(chosen, amount)
