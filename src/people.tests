@@ -1,7 +1,7 @@
 import calls { Edit }
 import tasks
 import test_tabs { open_tab }
-import server/scenarios { TestClient, anonymous, checkpoint, kill, start }
+import server/scenarios { TestClient, anonymous, checkpoint, kill, start, wait }
 import ./account { mailed_code, signed_in }
 import ./main { play }
 import ./people
@@ -68,13 +68,48 @@ const name_is_taken = "Someone in the lab already has that name. Add an initial 
 test "nobody takes another's name, or is invited under it" with scenarios {
   play(() => {
     (manager, (rosa, _)) = (signed_in("manager"), invited("rosa"))
-    name = each("Lab manager", "LAB  Manager ", "Lab\u{a0}manager", "Lab manager\u{200b}")
+    name = each(
+      "Lab manager",
+      "lab  MANAGER",
+      "LAB  Manager ",
+      "Lab\u{a0}manager",
+      "Lab manager\u{200b}",
+    )
     expect rosa.send(Server.account.rename(Edit.of("rosa", name))) fails e
       and e.message == name_is_taken
     expect manager.send(Server.people.invite(name, "bo@example.com", :researcher)) fails e
       and e.message == name_is_taken
     _ = rosa.send(Server.account.rename(Edit.of("rosa", "Rosa")))
     expect manager.send(Server.people.list()).map(it => copy it.name) == ["Lab manager", "Rosa"]
+  })
+}
+
+const name_is_odd = "A name can only have letters, their accents, digits, spaces and punctuation."
+
+test "a name that's drawn like another by a hidden character is refused, and nothing changes"
+    with scenarios {
+  play(() => {
+    (manager, (rosa, _)) = (signed_in("manager"), invited("rosa"))
+    (before, since) = (manager.send(Server.people.list()), checkpoint())
+    name = each("\u{202e}reganam baL\u{202c}", "Lab manager\u{2800}")
+    expect rosa.send(Server.account.rename(Edit.of("rosa", name))) fails e
+      and e.message.starts_with(name_is_odd)
+    expect manager.send(Server.people.invite(name, "bo@example.com", :researcher)) fails e
+      and e.message.starts_with(name_is_odd)
+    wait(1m)
+    expect manager.send(Server.people.list()) == before
+    expect since.outgoing_calls("MAIL bo@example.com").is_empty()
+  })
+}
+
+test "a name can be in any alphabet, with accents, digits and punctuation" with scenarios {
+  play(() => {
+    (manager, (rosa, _)) = (signed_in("manager"), invited("rosa"))
+    name = each("Zoë O'Brien-Núñez", "J. Smith (2)", "李明", "अनिल")
+    expect rosa.send(Server.account.rename(Edit.of("rosa", name))) == name
+    _ = rosa.send(Server.account.rename(Edit.of(name, "rosa")))
+    manager.send(Server.people.invite(name, "bo@example.com", :researcher))
+    expect manager.send(Server.people.list()).any(it => it.name == name)
   })
 }
 
