@@ -1,4 +1,4 @@
-// Comparing the names that people type.
+// Checking and comparing the names that people type.
 import unicode
 
 // Names that differ only in their case, their spacing or invisible characters have the same key.
@@ -13,3 +13,22 @@ pub fn key(name: Str) -> Text {
 
 expect key(each("bear  BROOK", "Bear\u{a0}Bro\u{ad}ok", "Ｂear\u{3000}Brook")) == key("Bear Brook")
 expect key("Zoe\u{308}") == key("ZOË") and key("Zoë") != key("Zoe")
+
+// Whether it has only letters, their accents, digits, spaces and punctuation. Other characters can
+// be blank or reverse the text, and so make a name look like another.
+pub fn is_plain(name: Str) -> Bool {
+  var is_after_letter = false
+  for char in name.chars {
+    // A few letters and marks are never drawn.
+    if unicode.is_default_ignorable(char) { return false }
+    category = unicode.category(char)
+    if is_after_letter and category is :nonspacing_mark | :spacing_mark { continue }
+    is_after_letter = unicode.is_letter(char)
+    is_punctuation = category.label.starts_with("P")
+    if not (is_after_letter or is_punctuation or category is :decimal_number | :space_separator) {
+      return false
+    }
+  }
+
+  true
+}

@@ -9,6 +9,11 @@ import ./shelf { Bottles }
 import ./spills
 import ./state { Bottle, Event, State }
 
+// Someone who already has another kind of name can keep it.
+pub fn gives_plain_names(before: State, after: State) -> Bool {
+  after.names.all_new_values(before.names, name => copy name, name => names.is_plain(name))
+}
+
 // Two people or two streams that already share a name can keep it.
 pub fn keeps_names_apart(before: State, after: State) -> Bool {
   people_differ = after.names.all_new_values(

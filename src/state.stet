@@ -178,6 +178,7 @@ pub State is saved_state.Stored {
 
     only_own_name = names.all_changes(before.names, (member_id, _, _) => member_id == tx.user_id)
     tx.guard_rule("only a manager can set someone else's name", only_own_name or is_manager)
+    tx.guard_rule("a person's new name is plain", rules.gives_plain_names(before, after))
     tx.guard_rule("no person or stream gets another's name", rules.keeps_names_apart(before, after))
 
     kept_streams = tx.keeps_rule(

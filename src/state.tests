@@ -87,6 +87,17 @@ test "no person or stream gets another's name" {
   expect broken_from(before, :manager, db => db.names.put(each("ann", "bo"), "Sam B.")) == ""
 }
 
+test "a person's new name is plain, though an old one or a stream's needn't be" {
+  var before = sample_state()
+  before.names.put("bo", "Bo 🌲")
+  expect broken_from(before, :manager, db => db.names.put(each("ann", "bo"), "Sam\u{2800}"))
+    .contains("is plain")
+  expect broken_from(before, :manager, db => db.names.put("bo", each("Bo", "Bo 🌲"))) == ""
+  expect broken_from(before, :researcher, db => db.names.put("ann", "Ann")) == ""
+  creek = Stream { name: "Creek → weir", usual_reserve_ml: 0 }
+  expect broken_from(before, :manager, db => db.streams.put("creek", creek)) == ""
+}
+
 test "only a manager adds or edits a stream, and nobody removes one" {
   (id, creek) = (each("brook", "creek"), Stream { name: "Creek", usual_reserve_ml: 0 })
   expect broken_rule(:manager, db => db.streams.put(id, creek)) == ""
