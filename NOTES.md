@@ -32,6 +32,7 @@ A mixture is for a month or for exact dates. In one for exact dates, the counted
 - Every pour on a sheet or in a planner can be read whole, with its unit and its bottle's date, at any width from 360 px and without scrolling sideways.
 - A request has just the bottles that were chosen for it. It's never removed, and keeps its requester, purpose, month or dates, and bottles.
 - Nobody requests, cancels or pours in another's name. So nobody can take a name that's someone else's, or be invited under it, whatever its case or spacing.
+- A person's new name has only letters of any alphabet, their accents, digits, spaces and punctuation.
 
 ### Pouring
 - Only a manager records a pouring.
@@ -80,6 +81,7 @@ A mixture is for a month or for exact dates. In one for exact dates, the counted
 - So that mark can change after a pouring, as when a bottle that gave 0 mL is moved or removed. If all of a request's bottles have gone and its month has no others, the planner would name nothing, but the request lacks every week, on the weekday of its first pour.
 - Canceling a request takes a reason, which everyone can read. Someone whose role changes can still change or cancel their own requests.
 - The records show each person's present name, which they can change. A disabled member's stays taken. A manager whom the settings add is "Lab manager", or "Lab manager 2" if that's taken.
+- Any other character in a new name is refused, with the reason, in an invitation too. That includes a symbol such as +, an accent that follows no letter, and a letter or a mark that's never drawn. A name that's already saved stays, and can be saved again unchanged.
 - A stream can be renamed but not removed, and no two have the same name, whatever their case or spacing.
 - On a phone, a sheet's stage and buttons are above its pours, and below any warning.
 

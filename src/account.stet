@@ -14,6 +14,7 @@ pub type UserName = state.UserName
 pub fn name_of(db: State, user_id: Str) -> UserName { db.names.get(user_id) else "Someone" }
 
 const taken_message = "Someone in the lab already has that name. Add an initial to tell them apart."
+const odd_message = "A name can only have letters, their accents, digits, spaces and punctuation. If this one seems to, type it afresh, since it has a hidden character."
 
 pub fn is_name_taken(db: State, name: Str, except_id: Str) -> Bool {
   key = names.key(name)
@@ -27,6 +28,7 @@ pub fn is_name_taken(db: State, name: Str, except_id: Str) -> Bool {
 // The records show a name and nothing else, so whoever had another's could sign for them.
 pub fn set_name(edit db: State, user_id: Str, name: UserName) {
   if is_name_taken(db, name, user_id) { fail calls.invalid(taken_message) }
+  if db.names.get(user_id) != name and not names.is_plain(name) { fail calls.invalid(odd_message) }
   db.names.put(user_id, name)
 }
 
@@ -58,6 +60,7 @@ export mutation join(
   safe to repeat
 
   if not anyone_may_join { fail calls.forbidden("You need an invitation to join.") }
+  if not names.is_plain(name) { fail calls.invalid(odd_message) }
   account_mail.check_can_send()
   backend.sign_up_with_code(edit session, email, password, code, database, (draft, user) => {
     set_name(edit draft.state, user.id, name) catch _ { fail error.bad_request(taken_message) }

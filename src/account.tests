@@ -1,5 +1,5 @@
 // Scenes get their users from `joined`, `signed_in` and `join_by_form`, and from people.tests.
-import test_tabs { BrowserTab, open_tab }
+import test_tabs { BrowserTab, css, open_tab }
 import server/scenarios {
   Checkpoint, Reply, TestClient, anonymous, as_user, becomes_true, checkpoint, last_as_reply,
 }
@@ -89,4 +89,23 @@ test "the first manager gives their own name" with scenarios, test_tabs {
     tab.click("Save name")
     expect manager.send(Server.account.me()).name == "Mara Okafor"
   })
+}
+
+test "the account's page says why a name is refused" with scenarios, test_tabs {
+  play(() => {
+    tab = joined("ann").open_tab("/account")
+    tab.type("Your name", "Lab manager\u{2800}")
+    tab.click("Save name")
+    expect tab.has_text(css("main"), odd_message) and tab.texts(css("h1")) == ["ann"]
+  })
+}
+
+// Inviting someone again saves their name again.
+test "a name that an earlier release allowed can be saved again, or changed to a plain one" {
+  var db = State {}
+  db.names.put("ann", "Ann 🌲")
+  expect set_name(edit db, "ann", "Ann 🌳") fails e and e.message == odd_message
+  name = each("Ann 🌲", "Ann")
+  set_name(edit db, "ann", name)
+  expect name_of(db, "ann") == name
 }
