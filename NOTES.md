@@ -1,8 +1,5 @@
 # Notes
 
-## Open questions
-- Should field staff be able to move a bottle that keeps more than its stream's usual reserve? The ticket lets them move any, but a move resets the reserve, so moving it away and back would undo one that only a manager may lower. For now only a manager can move such a bottle, as with removing it.
-
 ## Rules that always hold
 ### Who may do what
 Only people whom a manager has invited can sign in, and a visitor sees nothing. Everyone in the lab sees every stream, bottle and mixture.
@@ -10,7 +7,7 @@ Only people whom a manager has invited can sign in, and a visitor sees nothing. 
 | | Researcher | Field staff | Manager |
 |-|-|-|-|
 | Log a bottle, correct it, move it or remove it | | yes | yes |
-| Move or remove a bottle that keeps more than its stream's usual reserve | | | yes |
+| Move or remove a bottle that keeps more than its stream's present usual reserve | | | yes |
 | Request a mixture | yes | | yes |
 | Change a request's amount | their own | | their own |
 | Cancel a request, or update its pours | their own | | any |
