@@ -49,7 +49,16 @@ pub data Sheet {
 
 // Gives the oldest first.
 export query list(_user: User, db: State) -> List<Summary> {
+  claim succeeds and every listed in result {
+    db.mixtures.row(listed.id) is some(saved)
+      and listed.is_contested
+        == (listed.stage is :ready and any pour in saved.recipe.pours {
+          shared_water.is_contested(db, saved.stream_id, pour)
+        })
+  }
+
   by_stream = Map.of(db.streams.all().keys(), id => (copy id, shared_water.wanted(db, id)))
+  prove every id, totals in by_stream { shared_water.is_wanted(db, id, totals) }
   db.mixtures.all().map(row => {
     mixture = row.value()
     wanted = by_stream.get(mixture.stream_id) else panic("no stream is ever removed")
@@ -80,6 +89,16 @@ export query sheet(user: User, db: State, id: Text) -> Sheet {
       is_covered = any pour in saved.recipe.pours { pour.portion is some(it) and it.days.has(day) }
       periods.is_among(result.summary.missing_days, day)
         == (saved.status is not :canceled(_, _) and dates.has(day) and not is_covered)
+    }
+  }
+
+  // If it's ready, it names just the bottles that haven't enough for all the waiting requests.
+  claim if succeeds and db.mixtures.row(id) is some(saved) {
+    every pour: Pour {
+      result.contested.has(pour)
+        == (result.summary.stage is :ready
+          and saved.recipe.pours.has(pour)
+          and shared_water.is_contested(db, saved.stream_id, pour))
     }
   }
 
@@ -122,6 +141,10 @@ fn moved_from(db: State, mixture: Mixture) -> List<Text> {
 }
 
 fn summary(db: State, id: Str, mixture: Mixture, wanted: Wanted) -> Summary {
+  proved require if mixture.status is :waiting {
+    shared_water.is_wanted(db, mixture.stream_id, wanted)
+  }
+
   stage = stage_of(db, mixture)
   Summary {
     id,
