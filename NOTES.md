@@ -1,5 +1,8 @@
 # Notes
 
+## Open questions
+- Should a person's name be allowed a zero-width joiner or non-joiner between two letters? Some Persian and Sinhala names are spelled with one, but it isn't a letter, an accent, a digit, a space or punctuation. For now it's refused, and such a name has to be typed without it.
+
 ## Rules that always hold
 ### Who may do what
 Only people whom a manager has invited can sign in, and a visitor sees nothing. Everyone in the lab sees every stream, bottle and mixture.

@@ -19,8 +19,7 @@ expect key("Zoe\u{308}") == key("ZOË") and key("Zoë") != key("Zoe")
 pub fn is_plain(name: Str) -> Bool {
   var is_after_letter = false
   for char in name.chars {
-    // A few letters and marks are never drawn.
-    if unicode.is_default_ignorable(char) { return false }
+    if is_never_drawn(char) { return false }
     category = unicode.category(char)
     if is_after_letter and category is :nonspacing_mark | :spacing_mark { continue }
     is_after_letter = unicode.is_letter(char)
@@ -31,4 +30,10 @@ pub fn is_plain(name: Str) -> Bool {
   }
 
   true
+}
+
+// Unicode counts some of these as letters or marks. It doesn't list the Egyptian blanks or the
+// Khitan filler as ignorable.
+fn is_never_drawn(char: Char) -> Bool {
+  unicode.is_default_ignorable(char) or char is '\u{13441}' | '\u{13442}' | '\u{16fe4}'
 }

@@ -33,6 +33,10 @@ test "a symbol, a line break, an unseen letter or an accent with no letter isn't
   )
 }
 
+const blanks: [Char] = ['\u{13441}', '\u{13442}', '\u{16fe4}']
+
+expect blanks.all(blank => not is_plain("Lab manager{blank}"))
+
 // The ranges' ends are included.
 fn chars_with(property: Str) -> List<Char> {
   ranges = unicode.property_ranges(property) else panic("Unicode has that property")
@@ -53,6 +57,6 @@ test "no character that's hidden, turns the text, or isn't writing can be anywhe
 
 test "every letter, digit, space and mark of punctuation that's drawn can be in a plain name" {
   for char in chars_with(each("L", "Nd", "Zs", "P", "Mn", "Mc")) {
-    expect is_plain("A{char}") or unicode.is_default_ignorable(char)
+    expect is_plain("A{char}") or unicode.is_default_ignorable(char) or blanks.has(char)
   }
 }
