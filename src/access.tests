@@ -1,4 +1,4 @@
-import calls { Seen }
+import calls
 import server/access_test { Customer }
 import server/scenarios { anonymous }
 import server/two_worlds
@@ -9,7 +9,6 @@ import ./people { invited }
 import ./planning
 import ./streams { StreamDetails }
 import ./shelf
-import ./bottles
 
 // This fails if a user can see or change what's another's, or use what's only for managers. It
 // finds each export by itself, so list here whatever the whole lab is meant to share.
@@ -87,10 +86,10 @@ fn set_up_users(name: Str) -> Customer {
   _ = lab.request_for(dates("2027-02-01", "2027-02-10"), 10)
   lab.spill(0, 30)
   lab.correct_spill(0, 0, 3)
-  _ = lab.log(sample("2027-02-22", 400, 110.0))
+  lab.bottle_ids.push(lab.log(sample("2027-02-22", 400, 110.0)))
   creek = lab.add_stream("{name} creek", 150)
   lab.move(creek.log(sample("2027-03-01", 400, 110.0)), stream_id)
-  collector.send(Server.bottles.remove(Seen.of(lab.shelved()[3])))
+  lab.remove(2)
   _ = researcher.send(Server.shelf.year(lab.stream_id, february))
   Customer {
     people: [copy researcher, copy collector],

@@ -1,10 +1,8 @@
 // Which days a bottle's flow is for.
 import test_tabs { css }
 import server/scenarios
-import ./bottles
 import ./lab { Lab, sample, thaw_lab }
 import ./main { play }
-import ./streams { StreamDetails }
 
 with scenarios, test_tabs
 
@@ -30,9 +28,8 @@ test "a bottle's days follow the previous week's bottle, or else are the last se
 test "another stream's bottle makes no difference to a bottle's days" {
   play(() => {
     lab = thaw_lab()
-    creek =
-      lab.manager.send(Server.streams.add(StreamDetails { name: "Creek", usual_reserve_ml: 0 }))
-    _ = lab.finn.send(Server.bottles.log(creek, sample("2026-01-30", 500, 1.0)))
+    creek = lab.add_stream("Creek", 0)
+    _ = creek.log(sample("2026-01-30", 500, 1.0))
     expect days_shown(lab, 0) == "Its flow is for 7 days: Jan 27, 2026 to Feb 2, 2026."
   })
 }

@@ -142,7 +142,7 @@ test "whatever has been typed when a bottle locks, its new flow and note are sav
     lab.spill(0, 5)
     wait(15s)
     tab.click("Save")
-    saved = lab.finn.send(Server.bottle_record.one(lab.bottle_ids[0])).sample
+    saved = lab.record(lab.bottle_ids[0]).sample
     expect saved == Sample { ..sample("2027-02-01", 1_000, 130.0), note: "Cloudy" }
   })
 }

@@ -2,7 +2,6 @@ import tasks
 import server/scenarios { anonymous, kill, start, wait }
 import ./lab { empty_lab, sample, stocked_lab }
 import ./main { play }
-import ./streams { StreamDetails }
 
 with scenarios
 
@@ -25,9 +24,8 @@ test "a stream has one bottle for a week, from Monday to Sunday" {
       and e.message == "This stream already has a bottle for that week, collected on Feb 8, 2027."
     _ = lab.log(sample("2027-01-31", 500, 1.0))
 
-    creek =
-      lab.manager.send(Server.streams.add(StreamDetails { name: "Creek", usual_reserve_ml: 0 }))
-    _ = lab.finn.send(Server.bottles.log(creek, sample("2027-02-08", 500, 1.0)))
+    creek = lab.add_stream("Creek", 0)
+    _ = creek.log(sample("2027-02-08", 500, 1.0))
     expect lab.remaining() == [500, 1_000, 700, 950, 400]
   })
 }
@@ -70,8 +68,8 @@ test "a bottle can be dated from 1900 until the day that has just begun somewher
 test "a bottle isn't removed if it's been corrected since it was seen" {
   play(() => {
     lab = stocked_lab()
-    seen = Seen.of(lab.shelved()[0])
-    lab.correct_first_flow()
+    seen = lab.seen(0)
+    lab.correct_flow(0, 110.0)
     expect lab.manager.send(Server.bottles.remove(seen)) fails e and e.code == "changed_elsewhere"
     expect lab.shelved().size == 4
   })
@@ -107,13 +105,11 @@ test "once water has left a bottle, only its flow and its note can change" {
   play(() => {
     lab = stocked_lab()
     lab.spill(0, 10)
-    (id, was) = (lab.bottle_ids[0], sample("2027-02-01", 1_000, 120.0))
     locked = each(sample("2027-02-01", 5, 120.0), sample("2027-02-02", 1_000, 120.0))
-    expect lab.finn.send(Server.bottles.correct(id, Edit.of(was, locked))) fails e
+    expect lab.correct(0, _ => copy locked) fails e
       and e.message.contains("only its flow and its note")
-    expect lab.finn.send(Server.bottles.remove(Seen.of(lab.shelved()[0]))) fails e
-      and e.message.contains("stay on the record")
-    _ = lab.finn.send(Server.bottles.correct(id, Edit.of(was, sample("2027-02-01", 1_000, 7.5))))
+    expect lab.remove(0) fails e and e.message.contains("stay on the record")
+    lab.correct_flow(0, 7.5)
     expect lab.shelved()[0].flow == 7.5 and lab.remaining()[0] == 990
   })
 }
@@ -122,7 +118,7 @@ test "a spill can take the reserve but no more than is there, and isn't recorded
   play(() => {
     lab = stocked_lab()
     expect lab.spill(3, 401) fails e and e.message == "It has only 400 mL."
-    spilling = Server.bottles.record_spill(Seen.of(lab.shelved()[3]), 150, "Cracked")
+    spilling = Server.bottles.record_spill(lab.seen(3), 150, "Cracked")
     lab.manager.send(spilling)
     expect lab.manager.send(spilling) fails e and e.code == "changed_elsewhere"
     lab.spill(3, 250)
@@ -133,7 +129,7 @@ test "a spill can take the reserve but no more than is there, and isn't recorded
 test "each role is refused what it may not do to a bottle" {
   play(() => {
     lab = stocked_lab()
-    (id, seen) = (lab.bottle_ids[0], Seen.of(lab.shelved()[0]))
+    (id, seen) = (lab.bottle_ids[0], lab.seen(0))
     for person in [copy lab.finn, copy lab.rosa] {
       expect person.send(Server.bottles.set_reserve(id, Edit.of(100, 0))) fails e
         and e.kind is :forbidden
@@ -151,7 +147,7 @@ test "field staff can't drop a raised reserve by removing its bottle and logging
   play(() => {
     lab = stocked_lab()
     _ = lab.manager.send(Server.bottles.set_reserve(lab.bottle_ids[1], Edit.of(100, 650)))
-    removing = Server.bottles.remove(Seen.of(lab.shelved()[1]))
+    removing = Server.bottles.remove(lab.seen(1))
     expect lab.finn.send(removing) fails e
       and e.message
         == "This bottle keeps more than the usual reserve, so only the lab manager can remove it."

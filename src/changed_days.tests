@@ -19,7 +19,7 @@ test "a waiting request has to be updated to the new days, and a poured one keep
       (lab.request_for(span, 300), lab.request_for(span, 300), lab.request_for(span, 300))
     expect lab.pours(waiting) == [67, 233]
     lab.pour(poured)
-    lab.rosa.send(Server.requests.cancel(lab.order(canceled), "Not needed"))
+    lab.cancel(canceled)
     lab.redate(1, "2026-02-11")
 
     why = "The bottle of Feb 16, 2026 was for Feb 10, 2026 to Feb 16, 2026 when these pours were worked out, and is now for Feb 12, 2026 to Feb 16, 2026, because a bottle of the week before was logged, redated, moved or removed."
@@ -85,7 +85,7 @@ test "a corrected flow stops a pouring, even if its counted flow is the same" {
   play(() => {
     lab = thaw_lab()
     id = lab.request_for(dates("2026-03-01", "2026-03-01"), 100)
-    lab.redate(4, "2026-03-02", flow: 1_400.1)
+    lab.correct_flow(4, 1_400.1)
     expect lab.pour(id) fails e and e.message.contains("Mar 2, 2026 has been corrected")
   })
 }
@@ -103,7 +103,7 @@ test "a request whose bottle is removed, or has no day left inside, can only be 
         css("aside"),
         "or has no day left inside these dates, so it has to be requested again.",
       )
-    expect lab.rosa.send(Server.requests.rework(lab.order(id), 100)) fails e and e.kind is :invalid
+    expect lab.rework(id, 100) fails e and e.kind is :invalid
   })
 }
 

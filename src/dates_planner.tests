@@ -111,7 +111,7 @@ test "each kind's planner warns of the other's waiting requests" {
 test "a share that rounds to nothing is warned of, unless its counted flow is nothing too" {
   play(() => {
     lab = thaw_lab()
-    lab.redate(0, "2026-02-02", flow: 0.1)
+    lab.correct_flow(0, 0.1)
     tab = open_plan(lab, "2026-02-01", "2026-02-28")
     tab.type("Amount (mL)", "4")
     expect tab.texts(css(".alert"))

@@ -2,7 +2,6 @@ import server/scenarios { anonymous, wait }
 import ./bottles { Sample }
 import ./lab { sample, stocked_lab }
 import ./main { play }
-import ./requests
 
 with scenarios
 
@@ -29,7 +28,7 @@ test "each column is under its own heading, and a canceled request has no rows" 
     lab = stocked_lab()
     _ = lab.log(Sample { ..sample("2027-01-25", 80, 2.5), note: "Ice, thin" })
     (poured, canceled) = (lab.request(500), lab.request(100))
-    lab.rosa.send(Server.requests.cancel(lab.order(canceled), "Not needed"))
+    lab.cancel(canceled)
     wait(24h)
     lab.pour(poured)
 

@@ -1,12 +1,10 @@
 // Requesting and pouring a mixture for exact dates.
 import server/scenarios { kill, start }
 import ../share/periods { Span }
-import ./bottles
 import ./lab { Lab, dates, sample, thaw_lab }
 import ./main { play }
 import ./planning { Choice }
 import ./pouring
-import ./streams { StreamDetails }
 
 with scenarios
 
@@ -46,7 +44,7 @@ test "a true February has the part of March 2's flood that was February's" {
 test "a bottle that's a day late has eight days, and leaves the next one six" {
   play(() => {
     (lab, span) = (thaw_lab(), dates("2026-02-07", "2026-02-12"))
-    lab.redate(1, "2026-02-10", flow: 100.1)
+    lab.correct(1, _ => sample("2026-02-10", 1_000, 100.1))
     expect offers(lab, span) == ["2026-02-10: 4 of 8, 50.1", "2026-02-16: 2 of 6, 33.3"]
     expect lab.pours(lab.request_for(span, 500)) == [300, 200]
   })
@@ -79,9 +77,8 @@ test "the calendar's first and last days offer nothing" {
 test "a request can't repeat a bottle, or use one from another stream or with no day inside" {
   play(() => {
     (lab, span) = (thaw_lab(), dates("2026-02-10", "2026-02-23"))
-    creek =
-      lab.manager.send(Server.streams.add(StreamDetails { name: "Creek", usual_reserve_ml: 0 }))
-    foreign = lab.finn.send(Server.bottles.log(creek, sample("2026-02-23", 500, 1.0)))
+    creek = lab.add_stream("Creek", 0)
+    foreign = creek.log(sample("2026-02-23", 500, 1.0))
     for odd in [lab.bottle_ids[1], lab.bottle_ids[2], lab.bottle_ids[4], foreign, "nonsense"] {
       choice = Choice { ..lab.choice(10), span, bottle_ids: [lab.bottle_ids[2], odd] }
       expect lab.rosa.send(Server.planning.request(choice, "Nitrate")) fails e

@@ -13,6 +13,7 @@ import ./mixtures
 import ./people { invited }
 import ./planning { Choice }
 import ./pouring
+import ./requests
 import ./shelf
 import ./spills { Spill }
 import ./streams { StreamDetails }
@@ -131,50 +132,64 @@ pub fn Lab.add_stream(self, name: Str, usual_reserve_ml: Milliliters) -> Lab {
   Lab { ..self, stream_id, bottle_ids: [] }
 }
 
-pub fn Lab.record(self, id: Str) -> BottleRecord { @rosa.send(Server.bottle_record.one(id)) }
-
-// Has Finn move a bottle of any stream.
-pub fn Lab.move(self, id: Str, stream_id: Str) {
-  @finn.send(Server.bottles.move(Seen.of(@record(id).revision), stream_id))
-}
+// ## Bottles
+// A `position` always counts in `bottle_ids`, so it means the same bottle whatever has since been
+// logged, redated, moved or removed. An `id` can be that of any stream's bottle.
 
 pub fn Lab.log(self, logged: Sample) -> Text { @finn.send(Server.bottles.log(@stream_id, logged)) }
 
-// The stream's bottles, oldest first.
+// The stream's bottles as they are now, oldest first.
 pub fn Lab.shelved(self) -> List<ShelfBottle> {
   @rosa.send(Server.shelf.year(@stream_id, none))?.bottles else panic("there's a stream")
 }
 
 pub fn Lab.remaining(self) -> List<Int> { @shelved().map(bottle => Int(bottle.remaining_ml)) }
 
-// Gives one of `bottle_ids` a new date, and perhaps a new flow.
-pub fn Lab.redate(self, position: Int, collected_on: Str, flow: Flow? = none) {
-  id = @bottle_ids[position]
-  was = @finn.send(Server.bottle_record.one(id)).sample
-  now = Sample { ..was, collected_on: day(collected_on), flow: flow else was.flow }
-  _ = @finn.send(Server.bottles.correct(id, Edit.of(was, now)))
+pub fn Lab.record(self, id: Str) -> BottleRecord { @rosa.send(Server.bottle_record.one(id)) }
+
+// What the bottle's page would send with a removal or a spill.
+pub fn Lab.seen(self, position: Int) -> Seen<ShelfBottle> {
+  Seen.of(@record(@bottle_ids[position]).shelved)
 }
 
-// Removes one of `bottle_ids`.
-pub fn Lab.remove(self, position: Int) {
-  shelved = @finn.send(Server.bottle_record.one(@bottle_ids[position])).shelved
-  @finn.send(Server.bottles.remove(Seen.of(shelved)))
+// Has Finn correct whatever `change` does to the bottle's sample.
+pub fn Lab.correct(self, position: Int, change: fn(Sample) -> Sample) {
+  id = @bottle_ids[position]
+  was = @record(id).sample
+  _ = @finn.send(Server.bottles.correct(id, Edit.of(was, change(was))))
 }
+
+pub fn Lab.redate(self, position: Int, collected_on: Str) {
+  @correct(position, was => Sample { ..was, collected_on: day(collected_on) })
+}
+
+pub fn Lab.correct_flow(self, position: Int, flow: Flow) {
+  @correct(position, was => Sample { ..was, flow })
+}
+
+pub fn Lab.move(self, id: Str, stream_id: Str) {
+  @finn.send(Server.bottles.move(Seen.of(@record(id).revision), stream_id))
+}
+
+pub fn Lab.remove(self, position: Int) { @finn.send(Server.bottles.remove(@seen(position))) }
 
 pub fn Lab.spill(self, position: Int, lost_ml: Volume) {
-  @manager.send(Server.bottles.record_spill(Seen.of(@shelved()[position]), lost_ml, "Knocked over"))
+  @manager.send(Server.bottles.record_spill(@seen(position), lost_ml, "Knocked over"))
 }
 
 // A bottle's spills as they stand, oldest first.
-pub fn Lab.spills(self, position: Int) -> List<Spill> {
-  history = @rosa.send(Server.bottle_record.one(@shelved()[position].id)).history
-  history.reversed().filter_map(line => copy line.spill)
+pub fn spills_in(record: BottleRecord) -> List<Spill> {
+  record.history.reversed().filter_map(line => copy line.spill)
 }
+
+pub fn Lab.spills(self, position: Int) -> List<Spill> { spills_in(@record(@bottle_ids[position])) }
 
 pub fn Lab.correct_spill(self, position: Int, which: Int, lost_ml: Milliliters) {
   seen = Seen.of(@spills(position)[which])
   @manager.send(Server.bottles.correct_spill(seen, lost_ml, "Mistyped"))
 }
+
+// ## Mixtures
 
 // A mixture of all the month's bottles.
 pub fn Lab.choice(self, total_ml: Amount) -> Choice {
@@ -205,10 +220,13 @@ pub fn Lab.order(self, mixture_id: Str) -> Seen<Order> {
   Seen.of(@manager.send(Server.mixtures.sheet(mixture_id)).order)
 }
 
-pub fn Lab.pour(self, mixture_id: Str) { @manager.send(Server.pouring.record(@order(mixture_id))) }
-
-// February's flows then add up to 1,000 m³.
-pub fn Lab.correct_first_flow(self) {
-  change = Edit.of(sample("2027-02-01", 1_000, 120.0), sample("2027-02-01", 1_000, 110.0))
-  _ = @finn.send(Server.bottles.correct(@bottle_ids[0], change))
+// Has Rosa work the pours out again, for the same amount or a new one.
+pub fn Lab.rework(self, mixture_id: Str, total_ml: Amount) {
+  @rosa.send(Server.requests.rework(@order(mixture_id), total_ml))
 }
+
+pub fn Lab.cancel(self, mixture_id: Str) {
+  @rosa.send(Server.requests.cancel(@order(mixture_id), "Not needed"))
+}
+
+pub fn Lab.pour(self, mixture_id: Str) { @manager.send(Server.pouring.record(@order(mixture_id))) }

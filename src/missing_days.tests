@@ -3,7 +3,6 @@ import test_tabs { css }
 import server/scenarios
 import ./lab { Lab, dates, sample, thaw_lab }
 import ./main { play }
-import ./requests
 
 with scenarios, test_tabs
 
@@ -55,7 +54,7 @@ test "whole dates have no mark, and nor has a canceled request" {
     lab = thaw_lab()
     whole = lab.request_for(dates("2026-02-01", "2026-02-28"), 800)
     canceled = lab.request_for(dates("2026-02-01", "2026-03-31"), 100)
-    lab.rosa.send(Server.requests.cancel(lab.order(canceled), "Not needed"))
+    lab.cancel(canceled)
     tab = lab.rosa.open_tab("/mixtures/{each(whole, canceled)}")
     expect tab.count(css(".alert")) == 0
     tab.visit("/mixtures")

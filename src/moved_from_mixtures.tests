@@ -5,7 +5,7 @@ import test_tabs { css }
 import server/scenarios
 import ../share/periods { Span }
 import ./bottles
-import ./lab { Lab, dates, sample, stray_lab }
+import ./lab { dates, sample, stray_lab }
 import ./main { play }
 import ./pouring
 import ./requests
@@ -61,7 +61,7 @@ test "a move that changes another bottle's days stops a pouring in either stream
     id = lab.request_for(dates("2026-02-11", "2026-02-16"), 100)
     brook.move(stray, creek.stream_id)
     expect lab.pour(id) fails e and e.message.contains("was logged, redated, moved or removed")
-    lab.rosa.send(Server.requests.rework(lab.order(id), 100))
+    lab.rework(id, 100)
     lab.pour(id)
     expect lab.remaining().last() == 900
   })

@@ -265,7 +265,7 @@ test "a move is refused if the bottle has been moved or changed since it was see
 test "a removal or a spill is refused if the bottle is no longer in the stream that was seen" {
   play(() => {
     (brook, _, stray) = stray_lab()
-    (deer, seen) = (brook.add_stream("Deer Run", 100), Seen.of(brook.record(stray).shelved))
+    (deer, seen) = (brook.add_stream("Deer Run", 100), brook.seen(1))
     brook.move(stray, deer.stream_id)
     expect brook.finn.send(Server.bottles.remove(seen)) fails e and e.code == "changed_elsewhere"
     expect brook.manager.send(Server.bottles.record_spill(seen, 10, "Oops")) fails e

@@ -1,15 +1,12 @@
 // A mixture that lacks a week has to say so, wherever it's shown.
-import calls { Edit, Seen }
+import calls
 import test_tabs { BrowserTab, css, role }
 import time { YearMonth }
 import server/scenarios
-import ./bottle_record
 import ./bottles { Sample }
 import ./lab { Lab, day, empty_lab, flooded_lab, sample }
 import ./main { play }
 import ./planning
-import ./requests
-import ./streams { StreamDetails }
 import ./mixtures
 
 with scenarios, test_tabs
@@ -50,7 +47,7 @@ test "a whole month has no mark, and nor has a canceled request" {
     lab = flooded_lab()
     whole = lab.request(600)
     canceled = Lab { ..lab, bottle_ids: [lab.bottle_ids[1]] }.request(100)
-    lab.rosa.send(Server.requests.cancel(lab.order(canceled), "Not needed"))
+    lab.cancel(canceled)
     tab = lab.rosa.open_tab("/mixtures/{whole}")
     expect tab.texts(css(".pour")) == ["50 mL", "50 mL", "50 mL", "450 mL"]
     expect tab.count(css(".alert")) == 0
@@ -69,9 +66,8 @@ test "a whole month has no mark, and nor has a canceled request" {
 test "another stream's bottles make no difference to what a mixture lacks" {
   play(() => {
     lab = flooded_lab(weeks: 3)
-    creek =
-      lab.manager.send(Server.streams.add(StreamDetails { name: "Creek", usual_reserve_ml: 0 }))
-    _ = lab.finn.send(Server.bottles.log(creek, sample("2026-02-25", 500, 1.0)))
+    creek = lab.add_stream("Creek", 0)
+    _ = creek.log(sample("2026-02-25", 500, 1.0))
     id = lab.request(600)
     expect lab.rosa.send(Server.mixtures.sheet(id)).summary.missing_weeks == [day("2026-02-23")]
   })
@@ -81,7 +77,7 @@ test "a request lacks every week once the month's only bottle is removed" {
   play(() => {
     lab = flooded_lab(weeks: 1)
     id = lab.request(100)
-    lab.finn.send(Server.bottles.remove(Seen.of(lab.shelved()[0])))
+    lab.remove(0)
     expect days_named(lab.rosa.open_tab("/mixtures/{id}").screen())
       == ["Feb 2", "Feb 9", "Feb 16", "Feb 23"]
   })
@@ -205,17 +201,10 @@ fn named_by_planner(lab: Lab, tab: BrowserTab) -> List<Text> {
   days_named(tab.screen())
 }
 
-fn meet_fate(lab: Lab, id: Str, fate: Fate, at: Int) {
-  record = lab.finn.send(Server.bottle_record.one(id))
-  if not record.is_untouched { return }
-  if fate is :chosen_and_removed {
-    lab.finn.send(Server.bottles.remove(Seen.of(record.shelved)))
-  }
-
-  if fate is :chosen_and_redated {
-    moved = Sample { ..record.sample, collected_on: day("2025-0{at + 1}-15") }
-    _ = lab.finn.send(Server.bottles.correct(id, Edit.of(record.sample, moved)))
-  }
+fn meet_fate(lab: Lab, position: Int, fate: Fate) {
+  if not lab.record(lab.bottle_ids[position]).is_untouched { return }
+  if fate is :chosen_and_removed { lab.remove(position) }
+  if fate is :chosen_and_redated { lab.redate(position, "2025-0{position + 1}-15") }
 }
 
 test "a mixture that lacks a week says so everywhere, and names the days that the planner would" (
@@ -224,7 +213,7 @@ test "a mixture that lacks a week says so everywhere, and names the days that th
 ) {
   set_time_limit(5m)
   play(() => {
-    var lab = flooded_lab(weeks: 0), chosen = List<(Int, Text)>()
+    var lab = flooded_lab(weeks: 0), chosen = List<Week>()
     for at, week in weeks {
       logged = sample_for(at, week)
       if week.fate is :missed | :logged_later or logged.collected_on > day("2026-03-07") {
@@ -232,15 +221,16 @@ test "a mixture that lacks a week says so everywhere, and names the days that th
       }
 
       id = lab.log(logged)
-      if week.fate is not :left_out { chosen.push((at, id)) }
+      if week.fate is :left_out { continue }
+      lab.bottle_ids.push(id)
+      chosen.push(week)
     }
 
-    if chosen.all(it => weeks[it.0].is_dry) { return }
-    lab.bottle_ids = chosen.map(it => copy it.1)
+    if chosen.all(week => week.is_dry) { return }
     id = lab.request(60)
     if ending is :poured { lab.pour(id) }
-    if ending is :canceled { lab.rosa.send(Server.requests.cancel(lab.order(id), "No")) }
-    for (at, bottle_id) in chosen { meet_fate(lab, bottle_id, weeks[at].fate, at) }
+    if ending is :canceled { lab.cancel(id) }
+    for position, week in chosen { meet_fate(lab, position, week.fate) }
     for at, week in weeks {
       if week.fate is :logged_later { _ = lab.log(sample_for(at, week)) }
     }

@@ -1,11 +1,9 @@
-import calls { Edit, Seen }
+import calls
 import test_tabs { BrowserTab, css }
 import server/scenarios
 import ./lab { Lab, day, empty_lab, february, sample, stocked_lab }
 import ./lab_model { Jar, Label }
 import ./main { play }
-import ./requests
-import ./streams { StreamDetails }
 import ../share/measures { Flow }
 import ./bottles { Sample }
 
@@ -34,9 +32,8 @@ test "the largest mixture can be requested, and a milliliter more can't" {
 test "a request can't repeat a bottle, or use one from another stream or a far month" {
   play(() => {
     lab = stocked_lab()
-    creek =
-      lab.manager.send(Server.streams.add(StreamDetails { name: "Creek", usual_reserve_ml: 0 }))
-    foreign = lab.finn.send(Server.bottles.log(creek, sample("2027-02-08", 500, 1.0)))
+    creek = lab.add_stream("Creek", 0)
+    foreign = creek.log(sample("2027-02-08", 500, 1.0))
     far = lab.log(sample("2027-01-24", 500, 1.0))
     for odd in [lab.bottle_ids[0], foreign, far, "nonsense"] {
       choice = Choice { ..lab.choice(10), bottle_ids: [lab.bottle_ids[0], odd] }
@@ -188,7 +185,7 @@ test "a poured mixture is drawn as used, and no longer competes for water" with 
 test "the planner warns of a week that has no bottle" with test_tabs {
   play(() => {
     lab = stocked_lab()
-    lab.finn.send(Server.bottles.remove(Seen.of(lab.shelved()[2])))
+    lab.remove(2)
     expect open_planner(lab).texts(css(".alert"))
       == ["This won't stand for the whole month, since it has no bottle for Feb 15."]
   })
@@ -253,7 +250,7 @@ test "waiting requests compete for water together, and a canceled one doesn't" w
     (first, _) = (lab.request(600), lab.request(600))
     tab = open_planner(lab)
     expect tab.has_text(css(".alert"), "Waiting requests also want water from Feb 8, and")
-    lab.rosa.send(Server.requests.cancel(lab.order(first), "Not needed"))
+    lab.cancel(first)
     tab.reload()
     expect tab.count(css(".alert")) == 0
   })
@@ -265,8 +262,7 @@ test "there's no warning about a bottle that rightly gives nothing" with test_ta
     lab.bottle_ids.push(lab.log(sample("2027-03-01", 200, 10.0)))
     _ = lab.request(500)
     lab.spill(4, 100)
-    dried = Edit.of(sample("2027-03-01", 200, 10.0), sample("2027-03-01", 200, 0.0))
-    _ = lab.finn.send(Server.bottles.correct(lab.bottle_ids[4], dried))
+    lab.correct_flow(4, 0.0)
     tab = open_planner(lab)
     tab.click("Use Mar 1")
     expect tab.texts(css(".pour"))[4] == "0 mL" and tab.count(css(".alert")) == 0

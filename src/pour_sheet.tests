@@ -1,10 +1,9 @@
 // The manager pours by this sheet, so these read back all that's on it.
-import calls { Edit, Seen }
+import calls
 import test_tabs { BrowserTab, css }
 import server/scenarios { wait }
 import ../share/measures { Flow }
-import ./bottles { Sample }
-import ./lab { Lab, day, sample, stocked_lab }
+import ./lab { Lab, sample, stocked_lab }
 import ./main { play }
 import ./requests
 
@@ -47,10 +46,9 @@ test "a sheet that can't be poured says why, and keeps the figures that it was w
   play(() => {
     lab = stocked_lab()
     id = lab.request(500)
-    change = Edit.of(sample("2027-02-01", 1_000, 120.0), sample("2027-02-02", 1_000, 110.0))
-    _ = lab.finn.send(Server.bottles.correct(lab.bottle_ids[0], change))
+    lab.correct(0, _ => sample("2027-02-02", 1_000, 110.0))
     lab.spill(3, 330)
-    lab.finn.send(Server.bottles.remove(Seen.of(lab.shelved()[2])))
+    lab.remove(2)
 
     tab = lab.rosa.open_tab("/mixtures/{id}")
     expect tab.texts(css(".alert")) == [
@@ -73,7 +71,7 @@ test "a request that has lost a bottle can only be canceled" {
   play(() => {
     lab = stocked_lab()
     id = lab.request(500)
-    lab.finn.send(Server.bottles.remove(Seen.of(lab.shelved()[2])))
+    lab.remove(2)
     tab = lab.rosa.open_tab("/mixtures/{id}")
     expect tab.texts(css("aside button")) == ["Cancel the request"]
     expect tab.count(css(".largest")) == 0
@@ -84,8 +82,7 @@ test "a request whose bottle turns out to be another month's can only be cancele
   play(() => {
     lab = stocked_lab()
     id = lab.request(500)
-    change = Edit.of(sample("2027-02-01", 1_000, 120.0), sample("2027-01-02", 1_000, 120.0))
-    _ = lab.finn.send(Server.bottles.correct(lab.bottle_ids[0], change))
+    lab.redate(0, "2027-01-02")
     tab = lab.rosa.open_tab("/mixtures/{id}")
     expect tab.texts(css("aside button")) == ["Cancel the request"]
     expect tab.count(css(".largest")) == 0
@@ -101,7 +98,7 @@ test "updating the pours is offered when it would help, to those who may" {
     id = lab.request(500)
     tab = open_sheet(lab, id)
     expect tab.texts(css("aside button")) == ["Record the pouring", "Cancel the request"]
-    lab.correct_first_flow()
+    lab.correct_flow(0, 110.0)
     tab.reload()
     expect tab.is_visible("Update the pours")
     expect lab.finn.open_tab("/mixtures/{id}").count(css("aside button")) == 0
@@ -136,7 +133,7 @@ test "a yes to one amount doesn't record another that was requested meanwhile" {
     id = lab.request(500)
     tab = open_sheet(lab, id)
     tab.click("Record the pouring")
-    lab.rosa.send(Server.requests.rework(lab.order(id), 1_200))
+    lab.rework(id, 1_200)
     wait(15s)
     tab.click("Record it")
     expect lab.remaining() == [1_000, 700, 950, 400]
@@ -150,8 +147,8 @@ test "a manager who poured by an older printout is asked about the pours as they
     lab = stocked_lab()
     id = lab.request(500)
     expect open_sheet(lab, id).texts(css(".pour")) == ["59 mL", "238 mL", "149 mL", "54 mL"]
-    lab.correct_first_flow()
-    lab.rosa.send(Server.requests.rework(lab.order(id), 500))
+    lab.correct_flow(0, 110.0)
+    lab.rework(id, 500)
 
     tab = open_sheet(lab, id)
     tab.click("Record the pouring")
@@ -196,15 +193,12 @@ type Loss = Int where 1 <= it <= 1_000
 type Mishap = redated(DaysEarlier) | new_flow(WholeFlow) | spilled(Loss) | removed
 
 fn befall(lab: Lab, mishap: Mishap) {
-  was = sample("2027-02-01", 1_000, 120.0)
-  now = match mishap {
-    :spilled(ml) => return lab.spill(0, ml)
-    :removed => return lab.finn.send(Server.bottles.remove(Seen.of(lab.shelved()[0])))
-    :new_flow(flow) => Sample { ..was, flow: Flow.units(10 * flow) }
-    :redated(days) => Sample { ..was, collected_on: day("2027-01-{32 - days}") }
+  match mishap {
+    :redated(days) => lab.redate(0, "2027-01-{32 - days}")
+    :new_flow(flow) => lab.correct_flow(0, Flow.units(10 * flow))
+    :spilled(ml) => lab.spill(0, ml)
+    :removed => lab.remove(0)
   }
-
-  _ = lab.finn.send(Server.bottles.correct(lab.bottle_ids[0], Edit.of(was, now)))
 }
 
 test "a sheet offers just the changes that the server then accepts" (mishap: Mishap) {

@@ -64,8 +64,8 @@ test "nothing is poured by a flow that has been corrected, or from a bottle that
   play(() => {
     lab = stocked_lab()
     id = lab.request(500)
-    lab.correct_first_flow()
-    lab.finn.send(Server.bottles.remove(Seen.of(lab.shelved()[2])))
+    lab.correct_flow(0, 110.0)
+    lab.remove(2)
     expect lab.pour(id) fails e
       and e.message.contains("Feb 1, 2027 has been corrected")
       and e.message.contains("Feb 15, 2027 has been removed")
@@ -100,7 +100,7 @@ test "a pouring races a change to its request or its bottle, and just one of the
   play(() => {
     lab = stocked_lab()
     order = lab.order(lab.request(500))
-    last = Seen.of(lab.shelved()[3])
+    last = lab.seen(3)
     (rival, left_if_rival_wins) = each(
       (lab.rosa.new_call(Server.requests.rework(order, 1_200)), 400),
       (lab.rosa.new_call(Server.requests.cancel(order, "Not needed")), 400),

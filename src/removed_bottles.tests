@@ -1,5 +1,5 @@
 // A removed bottle stays in the lab's sight.
-import calls { Edit, Seen }
+import calls { Seen }
 import test_tabs { css }
 import server/scenarios { anonymous, wait }
 import ../share/measures { Flow }
@@ -8,23 +8,17 @@ import ./lab { Lab, flooded_lab, sample }
 import ./main { play }
 import ./people { invited }
 import ./state { Event }
-import ./streams { StreamDetails }
 
 with scenarios, test_tabs
-
-fn remove(lab: Lab, position: Int) {
-  lab.finn.send(Server.bottles.remove(Seen.of(lab.shelved()[position])))
-}
 
 test "a researcher finds a removed bottle as it last stood, with its whole history" {
   play(() => {
     lab = flooded_lab()
     lab.spill(0, 300)
     lab.correct_spill(0, 0, 0)
-    change = Edit.of(sample("2026-02-02", 1_000, 100.0), sample("2026-02-02", 900, 100.0))
-    _ = lab.finn.send(Server.bottles.correct(lab.bottle_ids[0], change))
+    lab.correct(0, was => Sample { ..was, volume_ml: 900 })
     wait(24h)
-    remove(lab, 0)
+    lab.remove(0)
 
     tab = lab.rosa.open_tab("/")
     tab.click("Removed bottles")
@@ -50,7 +44,7 @@ test "a removed bottle is only for reading, even to a manager" {
     lab.spill(0, 300)
     lab.correct_spill(0, 0, 0)
     seen = Seen.of(lab.spills(0)[0])
-    remove(lab, 0)
+    lab.remove(0)
     expect lab.manager.send(Server.bottles.correct_spill(seen, 30, "Mistyped")) fails e
       and e.kind is :not_found
     tab = lab.manager.open_tab("/removed/{lab.bottle_ids[0]}")
@@ -63,7 +57,7 @@ test "the latest removal is first, and a removed bottle's week is free" {
     lab = flooded_lab()
     tab = lab.finn.open_tab("/removed")
     expect tab.is_visible("No bottle has been removed.")
-    for _ in 0..2 { remove(lab, 1) }
+    for position in [1, 2] { lab.remove(position) }
     again = lab.log(sample("2026-02-09", 800, 100.0))
     tab.reload()
     expect tab.texts(css("tbody a")) == ["Feb 16, 2026", "Feb 9, 2026"]
@@ -78,7 +72,7 @@ test "the latest removal is first, and a removed bottle's week is free" {
 test "a visitor or a disabled member is refused the list and its histories" {
   play(() => {
     lab = flooded_lab()
-    remove(lab, 0)
+    lab.remove(0)
     (gone, gone_id) = invited("gone")
     lab.manager.send(Server.people.set_disabled(gone_id, true))
     for outsider in [anonymous(), gone] {
@@ -109,24 +103,18 @@ type Figure = Int where 1 <= it <= 99
 type Change = new_volume(Figure) | new_flow(Figure) | new_day | spill_and_take_back
 data Life { is_creek: Bool, changes: [Change; 2], removal_turn: Figure?, is_by_manager: Bool }
 
-fn change_bottle(lab: Lab, id: Str, change: Change) {
-  record = lab.finn.send(Server.bottle_record.one(id))
-  was = record.sample
-  now = match change {
-    :new_volume(ml) => Sample { ..was, volume_ml: ml }
-    :new_flow(flow) => Sample { ..was, flow: Flow.units(10 * flow) }
-    :new_day => Sample {
-      ..was,
-      collected_on: was.collected_on.plus_days(1) else panic("that's a date"),
-    }
+fn change_bottle(lab: Lab, position: Int, change: Change) {
+  match change {
+    :new_volume(ml) => lab.correct(position, was => Sample { ..was, volume_ml: ml })
+    :new_flow(flow) => lab.correct_flow(position, Flow.units(10 * flow))
+    :new_day => lab.correct(position, was => {
+      Sample { ..was, collected_on: was.collected_on.plus_days(1) else panic("that's a date") }
+    })
     :spill_and_take_back => {
-      lab.manager.send(Server.bottles.record_spill(Seen.of(record.shelved), 1, "Oops"))
-      spill = lab.finn.send(Server.bottle_record.one(id)).history[0].spill else panic("it spilled")
-      return lab.manager.send(Server.bottles.correct_spill(Seen.of(spill), 0, "Wrong bottle"))
+      lab.spill(position, 1)
+      lab.correct_spill(position, lab.spills(position).size - 1, 0)
     }
   }
-
-  _ = lab.finn.send(Server.bottles.correct(id, Edit.of(was, now)))
 }
 
 test "every removed bottle is listed as it last stood, and no line of its history is lost" (
@@ -134,16 +122,14 @@ test "every removed bottle is listed as it last stood, and no line of its histor
 ) {
   set_time_limit(5m)
   play(() => {
-    lab = flooded_lab(weeks: 0)
-    creek =
-      lab.manager.send(Server.streams.add(StreamDetails { name: "Creek", usual_reserve_ml: 0 }))
+    var lab = flooded_lab(weeks: 0)
+    creek = lab.add_stream("Creek", 0)
     var doomed = List<(Int, Text, Life)>()
     for at, life in lives {
       logged = sample("2026-02-{(2 + 7 * at).zero_pad(2)}", 500, 10.0)
-      id = lab.finn.send(
-        Server.bottles.log(if life.is_creek { creek } else { lab.stream_id }, logged)
-      )
-      for change in life.changes { change_bottle(lab, id, change) }
+      id = if life.is_creek { creek.log(logged) } else { lab.log(logged) }
+      lab.bottle_ids.push(id)
+      for change in life.changes { change_bottle(lab, at, change) }
       if life.removal_turn is some(turn) { doomed.push((turn, id, life)) }
     }
 
@@ -152,7 +138,7 @@ test "every removed bottle is listed as it last stood, and no line of its histor
     for (_, id, life) in doomed.sorted_by(it => it.0) {
       tab.visit("/bottles/{id}")
       histories.insert(0, tab.texts(css(".history li")))
-      last = lab.finn.send(Server.bottle_record.one(id))
+      last = lab.record(id)
       (remover, name) = if life.is_by_manager {
         (lab.manager, "Lab manager")
       } else {

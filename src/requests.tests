@@ -33,7 +33,7 @@ test "after a flow is corrected, the pours stay as printed until they're updated
   play(() => {
     lab = stocked_lab()
     id = lab.request(500)
-    lab.correct_first_flow()
+    lab.correct_flow(0, 110.0)
     tab = lab.manager.open_tab("/mixtures/{id}")
     expect tab.texts(css(".pour")) == ["59 mL", "238 mL", "149 mL", "54 mL"]
     expect tab.is_disabled("Record the pouring") and not tab.is_visible("Change the amount")

@@ -8,7 +8,7 @@ import ../share/measures { Flow }
 import ../share/periods { DayRange, Span }
 import ./bottle_record
 import ./bottles { Sample }
-import ./lab { Lab, day, empty_lab, february }
+import ./lab { Lab, day, empty_lab, february, spills_in }
 import ./lab_model { Answer, Label, Line, Model, Part, Person, Site }
 import ./main { play }
 import ./mixtures { Stage }
@@ -229,7 +229,7 @@ fn Run.correct_spill(edit self, by: Person) -> (Answer, Answer)? {
   (at, which) = (try @model.jars.find(jar), @rng.below(jar.spills.size))
   most_ml = jar.spills[which] + jar.left_ml
   ml = [0, 0, most_ml, most_ml + 1, @rng.below(10), @rng.below(10)][@rng.below(6)]
-  spills = @at(jar.site).spills(try @model.jars_at(jar.site).find(jar))
+  spills = spills_in(@lab.record(jar.id))
   call = Server.bottles.correct_spill(Seen.of(spills[which]), ml, "Mistyped")
   (answer_to(() => @client(by).send(call)), @model.correct_spill(by, at, which, ml))
 }

@@ -1,18 +1,12 @@
 // Requests hold no water, so each has to say when there isn't enough for them all.
 import test_tabs { BrowserTab, css }
 import server/scenarios { wait }
-import ../share/measures { Amount }
 import ./lab { Lab, dates, even_lab }
 import ./main { play }
 import ./planning { Choice }
-import ./requests
 import ./pouring
 
 with scenarios, test_tabs
-
-fn change(lab: Lab, id: Str, total_ml: Amount) {
-  lab.rosa.send(Server.requests.rework(lab.order(id), total_ml))
-}
 
 fn warning_for(bottles: Str) -> Text {
   "Other waiting requests also want water from {bottles}, and there isn't enough for them and this one."
@@ -38,12 +32,12 @@ test "two requests name just the bottles that can't spare both their pours" {
     ids = [lab.request(2_000), lab.request(400)]
     tab = lab.manager.open_tab("/")
     for total_ml in [400, 1_600] {
-      change(lab, ids[1], total_ml)
+      lab.rework(ids[1], total_ml)
       for id in ids { expect alerts_on(tab, id) == [] }
       expect badges_in_list(tab) == ["Ready to pour", "Ready to pour"]
     }
 
-    change(lab, ids[1], 1_601)
+    lab.rework(ids[1], 1_601)
     for id in ids { expect alerts_on(tab, id) == [warning_for("Feb 2")] }
     expect badges_in_list(tab) == both_warn
   })
@@ -54,7 +48,7 @@ test "the warning is above the pours, on the paper and in the question" {
   play(() => {
     lab = even_lab()
     ids = [lab.request(2_000), lab.request(400)]
-    change(lab, ids[1], 2_000)
+    lab.rework(ids[1], 2_000)
     warning = warning_for("Feb 2, Feb 9, Feb 16, and Feb 23")
     tab = lab.manager.open_tab("/")
     expect badges_in_list(tab) == both_warn
@@ -78,7 +72,7 @@ test "canceling one ends the warning, even on a sheet that's open" {
     (first, second) = (lab.request(2_000), lab.request(2_000))
     tab = lab.manager.open_tab("/mixtures/{first}")
     expect tab.count(css(".alert")) == 1
-    lab.rosa.send(Server.requests.cancel(lab.order(second), "Not needed"))
+    lab.cancel(second)
     wait(15s)
     expect tab.count(css(".alert")) == 0 and alerts_on(tab, second) == []
     expect badges_in_list(tab) == ["Ready to pour", "Canceled"]

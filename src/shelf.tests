@@ -3,7 +3,6 @@ import server/scenarios { becomes_true, wait }
 import ./account { sign_in_by_form, signed_in }
 import ./lab { empty_lab, february, sample, stocked_lab }
 import ./main { play }
-import ./streams { StreamDetails }
 
 with scenarios, test_tabs
 
@@ -93,7 +92,7 @@ test "older months and other streams have shelves of their own" {
   play(() => {
     lab = stocked_lab()
     _ = [lab.log(sample("2026-03-02", 300, 5.0)), lab.log(sample("2026-02-23", 200, 5.0))]
-    _ = lab.manager.send(Server.streams.add(StreamDetails { name: "Creek", usual_reserve_ml: 0 }))
+    _ = lab.add_stream("Creek", 0)
     tab = lab.rosa.open_tab("/")
     expect tab.texts(css(".month h2")) == ["February 2027", "March 2026"]
     tab.click("Earlier months")

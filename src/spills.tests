@@ -1,5 +1,5 @@
 // Correcting a spill that was mistyped.
-import calls { Edit, Seen }
+import calls { Seen }
 import tasks
 import test_tabs { BrowserTab, css }
 import server/scenarios { kill, start, wait }
@@ -7,7 +7,6 @@ import ./bottles
 import ./lab { flooded_lab, sample }
 import ./main { play }
 import ./people { invited }
-import ./bottle_record
 
 with scenarios, test_tabs
 
@@ -64,7 +63,7 @@ test "an old spill can be corrected again and again, down to an empty bottle but
     expect lab.remaining()[3] == 650
     lab.correct_spill(3, 1, 0)
     expect lab.remaining()[3] == 700
-    expect lab.manager.send(Server.bottles.remove(Seen.of(lab.shelved()[3]))) fails e
+    expect lab.manager.send(Server.bottles.remove(lab.seen(3))) fails e
       and e.message.contains("stay on the record")
   })
 }
@@ -151,7 +150,7 @@ test "a made-up correction gives back no water" {
     lab.spill(3, 30)
     lab.pour(lab.request(400))
     real = lab.spills(3)[0]
-    pour_id = lab.rosa.send(Server.bottle_record.one(lab.bottle_ids[3])).history[0].id
+    pour_id = lab.record(lab.bottle_ids[3]).history[0].id
     made_up = each(
       Spill { ..real, lost_ml: 330 },
       Spill { ..real, id: pour_id, lost_ml: 300, revision: pour_id },
@@ -184,11 +183,10 @@ test "a bottle that's full again can be redated, until one of its spills counts 
     lab = flooded_lab(weeks: 1)
     lab.spill(0, 300)
     lab.correct_spill(0, 0, 0)
-    (was, now) = (sample("2026-02-02", 1_000, 100.0), sample("2026-02-03", 200, 100.0))
-    _ = lab.finn.send(Server.bottles.correct(lab.bottle_ids[0], Edit.of(was, now)))
+    lab.correct(0, _ => sample("2026-02-03", 200, 100.0))
     expect lab.correct_spill(0, 0, 300) fails e and e.message.contains("at most 200 mL")
     lab.correct_spill(0, 0, 1)
-    expect lab.finn.send(Server.bottles.correct(lab.bottle_ids[0], Edit.of(now, was))) fails e
+    expect lab.correct(0, _ => sample("2026-02-02", 1_000, 100.0)) fails e
       and e.message.contains("only its flow and its note")
     expect lab.remaining() == [199]
   })

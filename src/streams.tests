@@ -50,7 +50,7 @@ test "nobody else can add or edit a stream" {
 test "a second stream's bottle and mixture go under its name, with its own reserve" with test_tabs {
   play(() => {
     lab = stocked_lab()
-    _ = lab.manager.send(Server.streams.add(StreamDetails { name: "Creek", usual_reserve_ml: 350 }))
+    _ = lab.add_stream("Creek", 350)
     tab = lab.manager.open_tab("/")
     tab.click("Creek")
     tab.click("Log a bottle")

@@ -47,9 +47,12 @@ test "a year's pours are whole on its sheet and in its planner, from a phone to 
 test "the widest pours, and the figures beside them, are whole at any width and on paper" {
   set_time_limit(5m)
   play(() => {
-    lab = empty_lab()
-    _ = lab.log(sample("2026-11-16", 20_000, 0.0))
-    _ = lab.log(sample("2026-11-29", 20_000, 999_999_999.9))
+    var lab = empty_lab()
+    lab.bottle_ids = [
+      lab.log(sample("2026-11-16", 20_000, 0.0)),
+      lab.log(sample("2026-11-29", 20_000, 999_999_999.9)),
+    ]
+
     (span, plan): (Span, Text) = each(
       (Span.month(day("2026-11-01").year_month()), "/2026-11?"),
       (dates("2026-11-01", "2026-11-30"), "?first=2026-11-01&last=2026-11-30&"),
