@@ -19,6 +19,7 @@ import ./spills { Spill }
 import ./streams { StreamDetails }
 
 pub const february = YearMonth { year: 2027, month: 2 }
+pub const february_2026 = YearMonth { year: 2026, month: 2 }
 
 pub fn day(text: Str) -> Date { Date.parse(text) else panic("that's a date") }
 
@@ -41,11 +42,11 @@ pub data Lab {
 }
 
 // It has one stream, and no bottles.
-pub fn empty_lab(usual_reserve_ml: Milliliters = 100) -> Lab {
+pub fn empty_lab(usual_reserve_ml: Milliliters = 100, month: YearMonth = february) -> Lab {
   manager = signed_in("manager")
   details = StreamDetails { name: "Bear Brook", usual_reserve_ml }
   stream_id = manager.send(Server.streams.add(details))
-  Lab { manager, finn: invited("finn", :field_staff).0, rosa: invited("rosa").0, stream_id }
+  Lab { manager, finn: invited("finn", :field_staff).0, rosa: invited("rosa").0, stream_id, month }
 }
 
 // February's flows add up to 1,010 m³, and each bottle keeps 100 mL in reserve. The second limits a
@@ -62,32 +63,29 @@ pub fn stocked_lab() -> Lab {
   lab
 }
 
-// February 2026 has bottles of 1,000 mL from its four Mondays, and the last has three quarters of
-// the flow. `weeks` is how many have been logged so far.
-pub fn flooded_lab(weeks: Size = 4) -> Lab {
-  var lab = Lab { ..empty_lab(), month: YearMonth { year: 2026, month: 2 } }
-  samples = [
-    sample("2026-02-02", 1_000, 100.0),
-    sample("2026-02-09", 1_000, 100.0),
-    sample("2026-02-16", 1_000, 100.0),
-    sample("2026-02-23", 1_000, 900.0),
-  ]
-
-  lab.bottle_ids = samples[..weeks].map(it => lab.log(it))
+// Bottles of 1,000 mL and 100 m³ from those days. It's at work on the month of the first.
+pub fn lab_with(days: [Str]) -> Lab {
+  var lab = empty_lab(month: day(days[0]).year_month())
+  lab.bottle_ids = days.map(it => lab.log(sample(it, 1_000, 100.0)))
   lab
 }
 
-// February 2026 has four like bottles, which can spare 900 mL each.
-pub fn even_lab() -> Lab {
-  var lab = flooded_lab(weeks: 3)
-  lab.bottle_ids.push(lab.log(sample("2026-02-23", 1_000, 100.0)))
+// Such bottles from the first Mondays of February 2026, which has four. Each can spare 900 mL.
+pub fn even_lab(weeks: Size = 4) -> Lab {
+  lab_with(["2026-02-02", "2026-02-09", "2026-02-16", "2026-02-23"][..weeks])
+}
+
+// The same four, but the last has three quarters of the flow.
+pub fn flooded_lab() -> Lab {
+  var lab = even_lab(weeks: 3)
+  lab.bottle_ids.push(lab.log(sample("2026-02-23", 1_000, 900.0)))
   lab
 }
 
 // Bottles of 1,000 mL from the Mondays of February 2026, and from March 2, which has a flood that
 // was mostly February's.
 pub fn thaw_lab() -> Lab {
-  var lab = flooded_lab(weeks: 0)
+  var lab = empty_lab(month: february_2026)
   lab.bottle_ids = [
     lab.log(sample("2026-02-02", 1_000, 700.0)),
     lab.log(sample("2026-02-09", 1_000, 100.0)),
@@ -114,7 +112,7 @@ pub fn year_lab(volume_ml: Volume = 4_000, flow: Flow = 700.0) -> Lab {
 // m³ from February 2 and 16, 2026. Bear Brook also has the stray, from February 10. Returns both
 // streams, and the stray's id.
 pub fn stray_lab() -> (Lab, Lab, Text) {
-  var brook = flooded_lab(weeks: 0)
+  var brook = empty_lab(month: february_2026)
   var creek = brook.add_stream("Cold Creek", 150)
   for collected_on in ["2026-02-02", "2026-02-16"] {
     brook.bottle_ids.push(brook.log(sample(collected_on, 1_000, 100.0)))

@@ -5,7 +5,7 @@ import test_tabs { BrowserTab, css }
 import server/scenarios { kill, start, wait }
 import ./bottle_record { BottleRecord }
 import ./bottles
-import ./lab { Lab, flooded_lab, range, sample, stray_lab }
+import ./lab { Lab, even_lab, range, sample, stray_lab }
 import ./main { play }
 import ./streams { StreamDetails }
 
@@ -55,7 +55,7 @@ test "field staff move a bottle from its page, and it's the same bottle even aft
 
 test "a move to each other stream is offered to field staff and managers, if the lab has any" {
   play(() => {
-    lab = flooded_lab(weeks: 1)
+    lab = even_lab(weeks: 1)
     address = "/bottles/{lab.bottle_ids[0]}"
     expect not lab.manager.open_tab(address).is_visible("Move to another stream")
     for name in ["Cold Creek", "Deer Run"] { _ = lab.add_stream(name, 100) }

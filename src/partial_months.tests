@@ -1,10 +1,9 @@
 // A mixture that lacks a week has to say so, wherever it's shown.
 import calls
 import test_tabs { BrowserTab, css, role }
-import time { YearMonth }
 import server/scenarios
 import ./bottles { Sample }
-import ./lab { Lab, day, empty_lab, flooded_lab, sample }
+import ./lab { Lab, day, empty_lab, even_lab, february_2026, flooded_lab, lab_with, sample }
 import ./main { play }
 import ./planning
 import ./mixtures
@@ -18,7 +17,7 @@ fn missing_weeks_column(lab: Lab) -> List<Text> {
 
 test "a mixture of three weeks names the fourth, before and after that's logged" {
   play(() => {
-    lab = flooded_lab(weeks: 3)
+    lab = even_lab(weeks: 3)
     id = lab.request(600)
     if each(false, true) { _ = lab.log(sample("2026-02-23", 1_000, 900.0)) }
     warning = "This doesn't stand for the whole month, since it has no bottle for Feb 23."
@@ -65,7 +64,7 @@ test "a whole month has no mark, and nor has a canceled request" {
 
 test "another stream's bottles make no difference to what a mixture lacks" {
   play(() => {
-    lab = flooded_lab(weeks: 3)
+    lab = even_lab(weeks: 3)
     creek = lab.add_stream("Creek", 0)
     _ = creek.log(sample("2026-02-25", 500, 1.0))
     id = lab.request(600)
@@ -75,7 +74,7 @@ test "another stream's bottles make no difference to what a mixture lacks" {
 
 test "a request lacks every week once the month's only bottle is removed" {
   play(() => {
-    lab = flooded_lab(weeks: 1)
+    lab = even_lab(weeks: 1)
     id = lab.request(100)
     lab.remove(0)
     expect days_named(lab.rosa.open_tab("/mixtures/{id}").screen())
@@ -85,7 +84,7 @@ test "a request lacks every week once the month's only bottle is removed" {
 
 test "the list keeps its mark on a phone, and with every column hidden that can be" {
   play(() => {
-    lab = flooded_lab(weeks: 3)
+    lab = even_lab(weeks: 3)
     lab.pour(lab.request(600))
     tab = lab.rosa.open_tab("/mixtures")
     tab.click("Columns")
@@ -102,16 +101,9 @@ test "the list keeps its mark on a phone, and with every column hidden that can 
 
 // ## A month's last week
 
-// It's at work on a month of 2026, with bottles of 1,000 mL and 100 m³ from days such as "06-03".
-fn lab_with(month: time.Month, days: [Str]) -> Lab {
-  var lab = Lab { ..empty_lab(), month: YearMonth { year: 2026, month } }
-  lab.bottle_ids = days.map(it => lab.log(sample("2026-{it}", 1_000, 100.0)))
-  lab
-}
-
 test "a missed last week is named everywhere, though the month's first bottle was late" {
   play(() => {
-    lab = lab_with(6, ["06-03", "06-08", "06-15", "06-22"])
+    lab = lab_with(["2026-06-03", "2026-06-08", "2026-06-15", "2026-06-22"])
     tab = lab.manager.open_tab("/")
     expect tab.texts(css(".place.muted")) == ["Jun 29 No bottle"]
     tab.click("Plan a mixture for June 2026")
@@ -138,16 +130,16 @@ test "a missed last week is named everywhere, though the month's first bottle wa
 }
 
 test "the last week is named once, and only if its day is still in the month" {
-  cases: List<(time.Month, List<Str>, Str)> = [
-    (8, ["08-04", "08-10", "08-17", "08-24"], "2026-08-31"),
-    (6, ["06-02", "06-08", "06-15", "06-22"], "2026-06-30"),
-    (6, ["06-03", "06-08", "06-15"], "2026-06-24 2026-06-29"),
-    (6, ["06-03", "06-10", "06-17", "06-24"], ""),
+  cases: List<(List<Str>, Str)> = [
+    (["2026-08-04", "2026-08-10", "2026-08-17", "2026-08-24"], "2026-08-31"),
+    (["2026-06-02", "2026-06-08", "2026-06-15", "2026-06-22"], "2026-06-30"),
+    (["2026-06-03", "2026-06-08", "2026-06-15"], "2026-06-24 2026-06-29"),
+    (["2026-06-03", "2026-06-10", "2026-06-17", "2026-06-24"], ""),
   ]
 
-  (month, collected, lacked) = cases[each(0..4)]
+  (collected, lacked) = cases[each(0..4)]
   play(() => {
-    lab = lab_with(month, collected)
+    lab = lab_with(collected)
     lab.pour(lab.request(120))
     expect missing_weeks_column(lab)[1] == lacked
   })
@@ -155,7 +147,7 @@ test "the last week is named once, and only if its day is still in the month" {
 
 test "the next month's first bottle fills the last week, once it's ticked" {
   play(() => {
-    lab = lab_with(6, ["06-03", "06-08", "06-15", "06-22", "07-01"])
+    lab = lab_with(["2026-06-03", "2026-06-08", "2026-06-15", "2026-06-22", "2026-07-01"])
     tab = lab.rosa.open_tab("/")
     expect tab.count(css(`[aria-label="June 2026"] .place`)) == 4
     tab.click("Plan a mixture for June 2026")
@@ -213,7 +205,7 @@ test "a mixture that lacks a week says so everywhere, and names the days that th
 ) {
   set_time_limit(5m)
   play(() => {
-    var lab = flooded_lab(weeks: 0), chosen = List<Week>()
+    var lab = empty_lab(month: february_2026), chosen = List<Week>()
     for at, week in weeks {
       logged = sample_for(at, week)
       if week.fate is :missed | :logged_later or logged.collected_on > day("2026-03-07") {

@@ -4,7 +4,7 @@ import test_tabs { css }
 import server/scenarios { anonymous, wait }
 import ../share/measures { Flow }
 import ./bottles
-import ./lab { Lab, flooded_lab, sample }
+import ./lab { Lab, empty_lab, february_2026, flooded_lab, sample }
 import ./main { play }
 import ./people { invited }
 import ./state { Event }
@@ -122,7 +122,7 @@ test "every removed bottle is listed as it last stood, and no line of its histor
 ) {
   set_time_limit(5m)
   play(() => {
-    var lab = flooded_lab(weeks: 0)
+    var lab = empty_lab(month: february_2026)
     creek = lab.add_stream("Creek", 0)
     var doomed = List<(Int, Text, Life)>()
     for at, life in lives {

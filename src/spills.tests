@@ -4,7 +4,7 @@ import tasks
 import test_tabs { BrowserTab, css }
 import server/scenarios { kill, start, wait }
 import ./bottles
-import ./lab { flooded_lab, sample }
+import ./lab { even_lab, flooded_lab, sample }
 import ./main { play }
 import ./people { invited }
 
@@ -133,7 +133,7 @@ test "a manager whose dialog is open is stopped by another's correction, and sho
 
 test "other changes to the bottle don't stop a correction" {
   play(() => {
-    lab = flooded_lab(weeks: 1)
+    lab = even_lab(weeks: 1)
     lab.spill(0, 300)
     seen = Seen.of(lab.spills(0)[0])
     lab.pour(lab.request(100))
@@ -180,7 +180,7 @@ test "of two managers who correct one spill at once, one succeeds" {
 
 test "a bottle that's full again can be redated, until one of its spills counts once more" {
   play(() => {
-    lab = flooded_lab(weeks: 1)
+    lab = even_lab(weeks: 1)
     lab.spill(0, 300)
     lab.correct_spill(0, 0, 0)
     lab.correct(0, _ => sample("2026-02-03", 200, 100.0))
@@ -205,7 +205,7 @@ test "what's left is what was collected, less the pours and the spills as last c
 ) {
   set_time_limit(5m)
   play(() => {
-    lab = flooded_lab(weeks: 1)
+    lab = even_lab(weeks: 1)
     lab.spill(0, 300)
     var spills: List<Int> = [300], poured_ml = 0
     tab = lab.manager.open_tab("/bottles/{lab.bottle_ids[0]}")
