@@ -1,7 +1,7 @@
 // Requesting and pouring a mixture for exact dates.
 import server/scenarios { kill, start }
 import ../share/periods { Span }
-import ./lab { Lab, dates, sample, thaw_lab }
+import ./lab { Lab, dates, sample, thaw_lab, year_lab }
 import ./main { play }
 import ./planning { Choice }
 import ./pouring
@@ -109,5 +109,18 @@ test "a month's pouring can take the water that a request for exact dates wanted
       and e.message
         == "Nothing was recorded. The bottle of Feb 2, 2026 would fall below its reserve: it can spare 60 mL, and this needs 100 mL."
     expect lab.remaining() == [160, 880, 880, 760, 1_000]
+  })
+}
+
+test "a water year's largest mixture is over 160,000 mL, and can be requested and poured" {
+  play(() => {
+    (lab, year) = (year_lab(), dates("2025-10-01", "2026-09-30"))
+    expect lab.pours(lab.request_for(year, 3_650)) == [60] + List.filled(51, 70) + [20]
+    expect lab.request_for(year, 203_359) fails e
+      and e.message
+        == "These bottles can make at most 203,358 mL. Any more would take the bottle of Oct 13, 2025 below its reserve."
+    lab.pour(lab.request_for(year, 203_358))
+    expect lab.offered(year).map(it => Int(it.remaining_ml))
+      == [657] + List.filled(51, 100) + [2_885]
   })
 }

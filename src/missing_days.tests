@@ -82,19 +82,3 @@ test "an update adds no bottle, so the days that went to another are then missin
     expect pour_rows(lab).all(row => row.ends_with(",2026-02-10/2026-02-11"))
   })
 }
-
-test "the record sorts both kinds by their first days, and finds either by its words" {
-  play(() => {
-    lab = thaw_lab()
-    lab.pour(lab.request_for(dates("2026-02-10", "2026-02-23"), 10))
-    lab.pour(lab.request_for(dates("2025-12-01", "2026-02-28"), 10))
-    lab.pour(lab.request(10))
-    tab = lab.rosa.open_tab("/mixtures")
-    tab.click("Month or dates")
-    expect tab.texts(css("tbody td:nth-child(3)"))
-      == ["Dec 1, 2025 to Feb 28, 2026", "February 2026", "Feb 10, 2026 to Feb 23, 2026"]
-    tab.type(css("input[type=search]"), "dec")
-    scenarios.wait(1s)
-    expect tab.texts(css("tbody td:nth-child(3)")) == ["Dec 1, 2025 to Feb 28, 2026"]
-  })
-}

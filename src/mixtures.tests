@@ -1,6 +1,6 @@
 import test_tabs { css }
 import server/scenarios { becomes_true, wait }
-import ./lab { stocked_lab }
+import ./lab { dates, stocked_lab, thaw_lab }
 import ./main { play }
 
 with scenarios, test_tabs
@@ -98,5 +98,21 @@ test "the record has the mixture that was poured last at its top" {
     expect tab.texts(css("tbody td:nth-child(4)")) == ["10 mL", "30 mL", "20 mL"]
     tab.click(css("tbody tr:nth-child(2) a"))
     expect tab.address() == "/mixtures/{ids[2]}"
+  })
+}
+
+test "the record sorts both kinds by their first days, and finds either by its words" {
+  play(() => {
+    lab = thaw_lab()
+    lab.pour(lab.request_for(dates("2026-02-10", "2026-02-23"), 10))
+    lab.pour(lab.request_for(dates("2025-12-01", "2026-02-28"), 10))
+    lab.pour(lab.request(10))
+    tab = lab.rosa.open_tab("/mixtures")
+    tab.click("Month or dates")
+    expect tab.texts(css("tbody td:nth-child(3)"))
+      == ["Dec 1, 2025 to Feb 28, 2026", "February 2026", "Feb 10, 2026 to Feb 23, 2026"]
+    tab.type(css("input[type=search]"), "dec")
+    wait(1s)
+    expect tab.texts(css("tbody td:nth-child(3)")) == ["Dec 1, 2025 to Feb 28, 2026"]
   })
 }

@@ -1,4 +1,5 @@
-// The manager pours by this sheet, so these read back all that's on it.
+// The manager pours by this sheet, so these read back what it says and offers. Its paper and its
+// layout are in sheet_layout.tests.
 import calls
 import test_tabs { BrowserTab, css }
 import server/scenarios { wait }
@@ -10,37 +11,6 @@ import ./requests
 with scenarios, test_tabs
 
 fn open_sheet(lab: Lab, id: Str) -> BrowserTab { lab.manager.open_tab("/mixtures/{id}") }
-
-test "the printed sheet has each bottle's pour, and no other amount to mistake for the total" {
-  play(() => {
-    lab = stocked_lab()
-    lab.spill(2, 50)
-    tab = open_sheet(lab, lab.request(500))
-    tab.resize(each(700, 1_000), 900)  // about a sheet of paper, upright and on its side
-    tab.set_printing(true)
-
-    // The first two lines are the address and the site's header.
-    expect tab.screen().lines()[2..] == [
-      "Nitrate 500 mL of Bear Brook, February 2027",
-      "Feb 1",
-      "Feb 8",
-      "Feb 15",
-      "Feb 22",
-      "Bottle Flow Share Exact (mL) Pour Left after",
-      "[Feb 1] 120 m³ 11.9% 59.41 59 mL 941 mL",
-      "[Feb 8] 480 m³ 47.5% 237.62 238 mL 462 mL",
-      "[Feb 15] 300 m³ 29.7% 148.51 149 mL 751 mL",
-      "[Feb 22] 110 m³ 10.9% 54.46 54 mL 346 mL",
-      "The pours add up to 500 mL.",
-      "Ready to pour",
-      "Requested by rosa on Mar 1, 2027",
-    ]
-    expect not tab.overflows_horizontally(css("html"))
-    tab.set_printing(false)
-    tab.click(css("tbody a", text: "Feb 15"))
-    expect tab.address() == "/bottles/{lab.bottle_ids[2]}"
-  })
-}
 
 test "a sheet that can't be poured says why, and keeps the figures that it was worked out from" {
   play(() => {
