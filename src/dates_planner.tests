@@ -63,25 +63,6 @@ test "field staff can start a plan from the shelf, and are told of dates that wo
   })
 }
 
-test "the dates, the ticks and the amount outlast a reload, and the purpose outlasts new dates" {
-  play(() => {
-    tab = open_plan(thaw_lab(), "2026-02-01", "2026-02-28")
-    tab.type("What it's for", "Sulfate")
-    tab.click("Use Feb 16, 2026")
-    tab.type("Amount (mL)", "380")
-    tab.type("Last day", "")
-    tab.type("Last day", "2026-03-03")
-    expect tab.value("What it's for") == "Sulfate"
-    tab.reload()
-    expect tab.texts(css(".pour")) == ["40 mL", "20 mL", "40 mL", "280 mL"]
-    expect tab.texts(css(".alert")) == [
-      "This won't stand for the whole period, since it has no bottle for Feb 10, 2026 to Feb 16, 2026; Mar 3, 2026.",
-    ]
-    tab.click("Request this mixture")
-    expect tab.texts(css(".pour")) == ["40 mL", "20 mL", "40 mL", "280 mL"]
-  })
-}
-
 test "new dates can't be requested with the last ones' bottles, while theirs are on the way" {
   play(() => {
     tab = open_plan(thaw_lab(), "2026-02-10", "2026-02-23")

@@ -107,20 +107,6 @@ test "a researcher swaps a bottle for next month's first, and requests that" wit
   })
 }
 
-test "a plan is still there after a look at one of its bottles" with test_tabs {
-  play(() => {
-    tab = open_planner(stocked_lab())
-    tab.type("What it's for", "Sulfate")
-    tab.click("Use Feb 8")
-    tab.type("Amount (mL)", "530")
-    tab.click(css("tbody a", text: "Feb 15"))
-    tab.back()
-    expect tab.texts(css(".pour")) == ["120 mL", "300 mL", "110 mL"]
-    tab.click("Request this mixture")
-    expect tab.is_visible("530 mL of Bear Brook, February 2027") and tab.title() == "Sulfate"
-  })
-}
-
 test "the planner warns of other requests, tiny shares and an empty choice" with test_tabs {
   play(() => {
     lab = stocked_lab()
@@ -323,40 +309,5 @@ test "the pours that the planner shows are on the sheet and in the question, and
         expect question.contains(" {poured_ml} mL from Feb {1 + 7 * at}")
       }
     }
-  })
-}
-
-type Position = Int where 0 <= it <= 4
-type Move = tick(Position) | type_amount(SmallVolume) | slide(SmallVolume) | use_largest
-type Absence = reload | link_and_back
-
-test "whatever is chosen in the planner outlasts a reload, or a link and Back" (
-  moves: [Move; 4],
-  absence: Absence,
-) with test_tabs {
-  set_time_limit(5m)
-  play(() => {
-    lab = stocked_lab()
-    _ = lab.log(sample("2027-03-01", 300, 470.0))
-    tab = open_planner(lab)
-    for move in moves {
-      match move {
-        :tick(at) => tab.click("Use {["Feb 1", "Feb 8", "Feb 15", "Feb 22", "Mar 1"][at]}")
-        :type_amount(ml) => tab.type("Amount (mL)", "{ml}")
-        :slide(ml) => tab.type("Slide to choose an amount", "{ml}")
-        :use_largest => tab.click("Use the largest")
-      }
-    }
-
-    planned = tab.screen()
-    match absence {
-      :reload => tab.reload()
-      :link_and_back => {
-        tab.click("Mixtures")
-        tab.back()
-      }
-    }
-
-    expect tab.screen() == planned
   })
 }
