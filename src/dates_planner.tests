@@ -74,21 +74,6 @@ test "new dates can't be requested with the last ones' bottles, while theirs are
   })
 }
 
-test "each kind's planner warns of the other's waiting requests" {
-  play(() => {
-    lab = thaw_lab()
-    _ = lab.request_for(dates("2026-02-01", "2026-02-28"), 800)
-    tab = lab.rosa.open_tab("/plan/{lab.stream_id}/2026-02?ml=1320")
-    expect tab.has_text(css(".alert"), "Waiting requests also want water from Feb 2, and")
-    tab.type("What it's for", "Sulfate")
-    tab.click("Request this mixture")
-
-    // The first request alone would leave enough for this.
-    tab.visit("/plan/{lab.stream_id}?first=2026-02-01&last=2026-02-02&ml=10")
-    expect tab.has_text(css(".alert"), "Waiting requests also want water from Feb 2, 2026, and")
-  })
-}
-
 test "a share that rounds to nothing is warned of, unless its counted flow is nothing too" {
   play(() => {
     lab = thaw_lab()

@@ -1,9 +1,11 @@
-// A mixture that lacks a week has to say so, wherever it's shown.
+// A month's mixture that lacks a week has to say so, from the planner to the download.
 import calls
 import test_tabs { BrowserTab, css, role }
 import server/scenarios
 import ./bottles { Sample }
-import ./lab { Lab, day, empty_lab, even_lab, february_2026, flooded_lab, lab_with, sample }
+import ./lab {
+  Lab, day, empty_lab, even_lab, february_2026, flooded_lab, lab_with, sample, stocked_lab,
+}
 import ./main { play }
 import ./planning
 import ./mixtures
@@ -13,6 +15,26 @@ with scenarios, test_tabs
 // That column of the pours download, beginning with its heading.
 fn missing_weeks_column(lab: Lab) -> List<Text> {
   lab.rosa.get("/pours.csv").body.lines().map(line => Text(line.split(',').list()[9]))
+}
+
+test "the planner warns of a week that has no bottle" {
+  play(() => {
+    lab = stocked_lab()
+    lab.remove(2)
+    expect lab.rosa.open_tab("/plan/{lab.stream_id}/2027-02").texts(css(".alert"))
+      == ["This won't stand for the whole month, since it has no bottle for Feb 15."]
+  })
+}
+
+test "the planner warns of a mixture that has none of its month's water" {
+  play(() => {
+    lab = stocked_lab()
+    tab = lab.rosa.open_tab("/plan/{lab.stream_id}/2027-03")
+    tab.click("Use Feb 22")
+    expect tab.texts(css(".alert")) == [
+      "This won't stand for the whole month, since it has no bottle for Mar 1, Mar 8, Mar 15, Mar 22, and Mar 29.",
+    ]
+  })
 }
 
 test "a mixture of three weeks names the fourth, before and after that's logged" {
@@ -147,7 +169,8 @@ test "the last week is named once, and only if its day is still in the month" {
 
 test "the next month's first bottle fills the last week, once it's ticked" {
   play(() => {
-    lab = lab_with(["2026-06-03", "2026-06-08", "2026-06-15", "2026-06-22", "2026-07-01"])
+    first = each("2026-06-01", "2026-06-03")  // on time, or late
+    lab = lab_with([first, "2026-06-08", "2026-06-15", "2026-06-22", "2026-07-01"])
     tab = lab.rosa.open_tab("/")
     expect tab.count(css(`[aria-label="June 2026"] .place`)) == 4
     tab.click("Plan a mixture for June 2026")

@@ -1,3 +1,5 @@
+// Planning a month's mixture, and requesting it. The weeks that a plan lacks are in
+// partial_months.tests, and coming back to one is in plan_history.tests.
 import calls
 import test_tabs { BrowserTab, css }
 import server/scenarios
@@ -168,42 +170,6 @@ test "a poured mixture is drawn as used, and no longer competes for water" with 
   })
 }
 
-test "the planner warns of a week that has no bottle" with test_tabs {
-  play(() => {
-    lab = stocked_lab()
-    lab.remove(2)
-    expect open_planner(lab).texts(css(".alert"))
-      == ["This won't stand for the whole month, since it has no bottle for Feb 15."]
-  })
-}
-
-test "a week that's collected late, in the next month, is missing until it's ticked"
-    with test_tabs {
-  play(() => {
-    lab = empty_lab()
-    for date in ["06-01", "06-08", "06-15", "06-22", "07-01"] {
-      _ = lab.log(sample("2026-{date}", 500, 10.0))
-    }
-
-    tab = lab.rosa.open_tab("/plan/{lab.stream_id}/2026-06")
-    expect tab.texts(css(".alert"))
-      == ["This won't stand for the whole month, since it has no bottle for Jun 29."]
-    tab.click("Use Jul 1")
-    expect tab.count(css(".alert")) == 0
-  })
-}
-
-test "the planner warns of a mixture that has none of its month's water" with test_tabs {
-  play(() => {
-    lab = stocked_lab()
-    tab = lab.rosa.open_tab("/plan/{lab.stream_id}/2027-03")
-    tab.click("Use Feb 22")
-    expect tab.texts(css(".alert")) == [
-      "This won't stand for the whole month, since it has no bottle for Mar 1, Mar 8, Mar 15, Mar 22, and Mar 29.",
-    ]
-  })
-}
-
 test "the planner names its month, and shows each bottle as it stands" with test_tabs {
   play(() => {
     lab = stocked_lab()
@@ -227,18 +193,6 @@ test "the planner names its month, and shows each bottle as it stands" with test
     expect tab.count(css(".too-much")) == 1 and tab.count(css("li:nth-child(3) .too-much")) == 1
     tab.type("Amount (mL)", "")
     expect tab.is_visible("Enter whole milliliters, from 1 to 632.")
-  })
-}
-
-test "waiting requests compete for water together, and a canceled one doesn't" with test_tabs {
-  play(() => {
-    lab = stocked_lab()
-    (first, _) = (lab.request(600), lab.request(600))
-    tab = open_planner(lab)
-    expect tab.has_text(css(".alert"), "Waiting requests also want water from Feb 8, and")
-    lab.cancel(first)
-    tab.reload()
-    expect tab.count(css(".alert")) == 0
   })
 }
 

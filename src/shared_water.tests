@@ -1,7 +1,7 @@
 // Requests hold no water, so each has to say when there isn't enough for them all.
 import test_tabs { BrowserTab, css }
 import server/scenarios { wait }
-import ./lab { Lab, dates, even_lab }
+import ./lab { Lab, dates, even_lab, stocked_lab, thaw_lab }
 import ./main { play }
 import ./planning { Choice }
 import ./pouring
@@ -104,6 +104,35 @@ test "the two kinds warn of each other, and a spill can start that" {
     expect alerts_on(tab, month) == [warning_for("Feb 9")]
     expect alerts_on(tab, exact) == [warning_for("Feb 9, 2026")]
     expect badges_in_list(tab) == both_warn
+  })
+}
+
+// ## In the planner
+
+test "waiting requests compete for water together, and a canceled one doesn't" {
+  play(() => {
+    lab = stocked_lab()
+    (first, _) = (lab.request(600), lab.request(600))
+    tab = lab.rosa.open_tab("/plan/{lab.stream_id}/2027-02")
+    expect tab.has_text(css(".alert"), "Waiting requests also want water from Feb 8, and")
+    lab.cancel(first)
+    tab.reload()
+    expect tab.count(css(".alert")) == 0
+  })
+}
+
+test "each kind's planner warns of the other's waiting requests" {
+  play(() => {
+    lab = thaw_lab()
+    _ = lab.request_for(dates("2026-02-01", "2026-02-28"), 800)
+    tab = lab.rosa.open_tab("/plan/{lab.stream_id}/2026-02?ml=1320")
+    expect tab.has_text(css(".alert"), "Waiting requests also want water from Feb 2, and")
+    tab.type("What it's for", "Sulfate")
+    tab.click("Request this mixture")
+
+    // The first request alone would leave enough for this.
+    tab.visit("/plan/{lab.stream_id}?first=2026-02-01&last=2026-02-02&ml=10")
+    expect tab.has_text(css(".alert"), "Waiting requests also want water from Feb 2, 2026, and")
   })
 }
 
