@@ -1,9 +1,50 @@
-import test_tabs { css }
+import test_tabs { css, open_tab }
 import server/scenarios { becomes_true, wait }
+import ./account { sign_in_by_form }
 import ./lab { dates, stocked_lab, thaw_lab }
 import ./main { play }
 
 with scenarios, test_tabs
+
+// This is the example in README.md, so change both together.
+test "a new lab's manager adds a stream, logs four bottles, and records a pouring" {
+  play(() => {
+    tab = open_tab("/")
+    sign_in_by_form(tab, "manager", "a-password")
+    tab.click("Set up the streams")
+    tab.click("Add a stream")
+    tab.type("Name", "Bear Brook")
+    tab.type("Usual reserve (mL)", "100")
+    tab.click("Add stream")
+    tab.click("Shelf")
+    bottles = [
+      ("2026-02-02", "1000", "100"),
+      ("2026-02-09", "1000", "200"),
+      ("2026-02-16", "500", "400"),
+      ("2026-02-23", "1000", "300"),
+    ]
+    for (collected_on, volume, flow) in bottles {
+      tab.click("Log a bottle")
+      tab.type("Collected on", collected_on)
+      tab.type("Volume (mL)", volume)
+      tab.type("The week's flow (m³)", flow)
+      tab.click("Put it on the shelf")
+    }
+
+    tab.click("Plan a mixture for February 2026")
+    expect tab.texts(css(".largest strong")) == ["1,000 mL"]
+    expect tab.has_text(css(".largest"), "Limited by the bottle of Feb 16,")
+    tab.type("Amount (mL)", "500")
+    tab.type("What it's for", "Nitrate")
+    tab.click("Request this mixture")
+    expect tab.texts(css(".pour")) == ["50 mL", "100 mL", "200 mL", "150 mL"]
+    tab.click("Record the pouring")
+    tab.click("Record it")
+    tab.click("Shelf")
+    expect tab.texts(css(".place span")) == ["950 mL", "900 mL", "300 mL", "850 mL"]
+    expect tab.texts(css(".limit")) == ["Makes up to 500 mL, limited by Feb 16"]
+  })
+}
 
 test "a request goes from the planner to the manager's bench, and the shelf goes down" {
   play(() => {

@@ -5,7 +5,7 @@ import test_tabs { BrowserTab, css }
 import server/scenarios { kill, start, wait }
 import ./bottle_record { BottleRecord }
 import ./bottles
-import ./lab { Lab, even_lab, range, sample, stray_lab }
+import ./lab { Lab, empty_lab, even_lab, range, sample, stray_lab }
 import ./main { play }
 import ./streams { StreamDetails }
 
@@ -232,6 +232,24 @@ test "only a manager moves a bottle that keeps more than its stream's usual rese
     }
 
     expect creek.shelved().map(it => Int(it.reserve_ml)) == [150, 150, 150]
+  })
+}
+
+test "once the usual reserve is lowered, only a manager moves or removes an earlier bottle" {
+  play(() => {
+    var brook = empty_lab(usual_reserve_ml: 150)
+    (id, creek) = (brook.log(sample("2026-02-02", 1_000, 100.0)), brook.add_stream("Creek", 100))
+    brook.bottle_ids = [copy id]
+    was = StreamDetails { name: "Bear Brook", usual_reserve_ml: 150 }
+    change = Edit.of(was, StreamDetails { ..was, usual_reserve_ml: 100 })
+    _ = brook.manager.send(Server.streams.update(brook.stream_id, change))
+    expect brook.record(id).shelved.reserve_ml == 150
+
+    refusal = "This bottle keeps more than the usual reserve, so only the lab manager can"
+    expect brook.move(id, creek.stream_id) fails e and e.message == "{refusal} move it."
+    expect brook.remove(0) fails e and e.message == "{refusal} remove it."
+    brook.manager.send(Server.bottles.move(Seen.of(brook.record(id).revision), creek.stream_id))
+    expect creek.shelved().map(it => Int(it.reserve_ml)) == [100]
   })
 }
 

@@ -183,6 +183,17 @@ test "the next month's first bottle fills the last week, once it's ticked" {
   })
 }
 
+test "the next year's first bottle fills December's last week" {
+  play(() => {
+    lab = lab_with(["2025-12-04", "2025-12-08", "2025-12-15", "2025-12-22", "2026-01-02"])
+    four = Lab { ..lab, bottle_ids: lab.bottle_ids[..4] }.request(400)
+    five = lab.request(400)
+    expect [four, five].map(id => lab.rosa.send(Server.mixtures.sheet(id)).summary.missing_weeks)
+      == [[day("2025-12-29")], []]
+    expect lab.pours(five) == [80, 80, 80, 80, 80]
+  })
+}
+
 // ## Drawn shelves, which change after the request
 
 type DaysLate = Int where 0 <= it <= 6

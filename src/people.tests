@@ -1,8 +1,9 @@
 import calls { Edit }
 import tasks
-import test_tabs { open_tab }
+import test_tabs
 import server/scenarios { TestClient, anonymous, checkpoint, kill, start, wait }
 import ./account { mailed_code, signed_in }
+import ./lab { even_lab }
 import ./main { play }
 import ./people
 import ./reset
@@ -99,6 +100,22 @@ test "a name that's drawn like another by a hidden character is refused, and not
     wait(1m)
     expect manager.send(Server.people.list()) == before
     expect since.outgoing_calls("MAIL bo@example.com").is_empty()
+  })
+}
+
+test "a disabled member's present name is on her requests and stays taken, but her old one is free"
+    with scenarios, test_tabs {
+  play(() => {
+    lab = even_lab()
+    id = lab.request(400)
+    _ = lab.rosa.send(Server.account.rename(Edit.of("rosa", "Rosa Diaz")))
+    lab.manager.send(Server.people.set_disabled(id_of(lab.manager, "rosa"), true))
+    expect lab.finn.send(Server.account.rename(Edit.of("finn", "Rosa Diaz"))) fails e
+      and e.message == name_is_taken
+    expect lab.finn.send(Server.account.rename(Edit.of("finn", "Fi\u{200c}nn Berg"))) fails e
+      and e.message.ends_with("it has a hidden character.")
+    expect lab.finn.send(Server.account.rename(Edit.of("finn", "rosa"))) == "rosa"
+    expect lab.finn.open_tab("/mixtures/{id}").is_visible("Requested by Rosa Diaz on Mar 1, 2027")
   })
 }
 

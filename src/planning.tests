@@ -3,7 +3,7 @@
 import calls
 import test_tabs { BrowserTab, css }
 import server/scenarios
-import ./lab { Lab, day, empty_lab, february, sample, stocked_lab }
+import ./lab { Lab, day, empty_lab, even_lab, february, sample, stocked_lab }
 import ./lab_model { Jar, Label }
 import ./main { play }
 import ../share/measures { Flow }
@@ -106,6 +106,27 @@ test "a researcher swaps a bottle for next month's first, and requests that" wit
     tab.click("Request this mixture")
     wanted = lab.rosa.send(Server.planning.choices(lab.stream_id, :month(february))).wanted
     expect wanted.map(pour => Int(pour.ml)) == [12, 30, 11, 47]
+  })
+}
+
+test "either planner shows a bottle's note until it's unticked" with test_tabs {
+  (plan, bottle, lacked) = each(
+    ("/2026-02", "Feb 9", "month, since it has no bottle for Feb 9"),
+    (
+      "?first=2026-01-27&last=2026-02-23",
+      "Feb 9, 2026",
+      "period, since it has no bottle for Feb 3, 2026 to Feb 9, 2026",
+    ),
+  )
+
+  play(() => {
+    lab = even_lab()
+    lab.correct(1, was => Sample { ..was, note: "Cloudy" })
+    tab = lab.rosa.open_tab("/plan/{lab.stream_id}{plan}")
+    expect tab.texts(css(".note")) == ["{bottle}: Cloudy"] and tab.count(css(".alert")) == 0
+    tab.click("Use {bottle}")
+    expect tab.count(css(".note")) == 0
+    expect tab.texts(css(".alert")) == ["This won't stand for the whole {lacked}."]
   })
 }
 

@@ -66,6 +66,28 @@ test "the warning is above the pours, on the paper and in the question" {
   })
 }
 
+test "the warning follows that of a missing week, on the sheet, in the question and in the list" {
+  play(() => {
+    lab = even_lab(weeks: 3)
+    ids = [lab.request(1_500), lab.request(1_500)]
+    warnings: List<Text> = [
+      "This doesn't stand for the whole month, since it has no bottle for Feb 23.",
+      warning_for("Feb 2, Feb 9, and Feb 16"),
+    ]
+    tab = lab.manager.open_tab("/")
+    for id in ids {
+      expect alerts_on(tab, id) == warnings
+      tab.click("Record the pouring")
+      expect tab.texts(css("dialog p"))[0]
+        .starts_with("{warnings.join(" ")} Check that you poured 500 mL from Feb 2,")
+      tab.click("Cancel")
+    }
+
+    marks: List<Text> = ["Ready to pour", "Partial month", "Not enough for all"]
+    expect badges_in_list(tab) == marks + marks
+  })
+}
+
 test "canceling one ends the warning, even on a sheet that's open" {
   play(() => {
     lab = even_lab()
@@ -108,6 +130,22 @@ test "the two kinds warn of each other, and a spill can start that" {
 }
 
 // ## In the planner
+
+test "the planner names just the bottles that could give their pours, but for the other requests" {
+  play(() => {
+    lab = even_lab()
+    _ = lab.request(2_000)
+    tab = lab.rosa.open_tab("/plan/{lab.stream_id}/2026-02?ml=1601")
+    expect tab.texts(css(".alert")) == [
+      "Waiting requests also want water from Feb 2, and there isn't enough for them and this one.",
+    ]
+    tab.type("Amount (mL)", "3601")
+    expect tab.texts(css(".alert")) == [
+      "These bottles can make at most 3,600 mL. Any more would take the bottle of Feb 2, 2026 below its reserve.",
+      "Waiting requests also want water from Feb 9, Feb 16, and Feb 23, and there isn't enough for them and this one.",
+    ]
+  })
+}
 
 test "waiting requests compete for water together, and a canceled one doesn't" {
   play(() => {

@@ -4,7 +4,7 @@ import test_tabs { BrowserTab, css, open_blank_tab }
 import server/scenarios
 import ../share/periods { Span }
 import ./account { sign_in_by_form }
-import ./lab { dates, day, empty_lab, sample, stocked_lab, year_lab }
+import ./lab { dates, day, empty_lab, even_lab, sample, stocked_lab, year_lab }
 import ./main { play }
 
 with scenarios, test_tabs
@@ -225,6 +225,35 @@ test "the widest pours, and the figures beside them, are whole at any width and 
     for width in [700, 1_000] {  // about a sheet of paper, upright and on its side
       tab.resize(width, 900)
       expect shows_whole_pours(tab)
+    }
+  })
+}
+
+test "a narrow window leaves out the exact shares and no other column, and the paper has them" {
+  set_time_limit(2m)
+  play(() => {
+    lab = even_lab()
+    tab = lab.manager.open_tab(
+      "/mixtures/{lab.request_for(dates("2026-01-27", "2026-02-23"), 400)}"
+    )
+    for (width, has_exact) in [(800, false), (900, true), (1_024, false), (1_280, true)] {
+      tab.resize(width, 900)
+      (heading, cell) = if has_exact { (" Exact (mL)", " 100.00") } else { ("", "") }
+      expect tab.texts(css("th")).join(" ")
+        == "Bottle Flow Days counted Counted flow Share{heading} Pour Left after"
+      expect tab.texts(css("tbody tr:first-child td")).join(" ")
+        == "Feb 2, 2026 100 m³ 7 of 7 100 m³ 25.0%{cell} 100 mL 900 mL"
+      tab.set_printing(true)
+      expect tab.texts(css(".exact")) == List.filled(4, Text("100.00"))
+      tab.set_printing(false)
+    }
+
+    tab.resize(360, 900)
+    expect tab.texts(css(".exact")).is_empty() and tab.texts(css(".pour")).size == 4
+    tab.visit("/mixtures/{lab.request(400)}")
+    for width in [360, 800, 900, 1_024, 1_280] {
+      tab.resize(width, 900)
+      expect tab.texts(css(".exact")).size == if width == 360 { 0 } else { 4 }
     }
   })
 }
