@@ -32,7 +32,7 @@ pub fn uncovered_days(month: YearMonth, collected: [Date]) -> List<Date> {
 }
 
 // Returns the month's days that are on the same weekday as that one.
-pub fn due_days(month: YearMonth, usual: Date) -> List<Date> {
+fn due_days(month: YearMonth, usual: Date) -> List<Date> {
   month.first_day().through(month.last_day()).filter(day => day.weekday() == usual.weekday())
 }
 
@@ -40,6 +40,23 @@ pub fn due_days(month: YearMonth, usual: Date) -> List<Date> {
 pub fn missing_from_mixture(month: YearMonth, offered: [Date], chosen: [Date]) -> List<Date> {
   left_out = offered.filter(day => day.year_month() == month and not chosen.has(day))
   (uncovered_days(month, left_out + chosen) + left_out).sorted()
+}
+
+// The same for a mixture that has been requested, whose bottles may since have gone or been
+// redated. `own` has the days of the month's bottles, and `kept` has those of the mixture's that
+// are left.
+pub fn missing_from_request(
+  month: YearMonth,
+  own: [Date],
+  kept: [Date],
+  first_pour: Date,
+) -> List<Date> {
+  chosen = kept.filter(day => is_near(month, day))
+  if own.is_empty() and chosen.is_empty() {
+    due_days(month, first_pour)  // The shelf has no weekday to go by.
+  } else {
+    missing_from_mixture(month, own, chosen)
+  }
 }
 
 // A date for a refusal's message, such as "Mar 1, 2027". The server doesn't know the reader's

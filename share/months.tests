@@ -25,6 +25,18 @@ test "a week is uncovered unless it has a bottle, even a late one or next month'
   expect uncovered_days(march, []).is_empty()
 }
 
+test "a request goes by its first pour's weekday only when the shelf has no bottle to go by" {
+  (monday, tuesday, far) = (day("2027-03-01"), day("2027-03-02"), day("2026-03-04"))
+  lacked = [
+    missing_from_request(march, [], [], monday),
+    missing_from_request(march, [], [far], monday),
+    missing_from_request(march, [tuesday], [], monday),
+    missing_from_request(march, [], [day("2027-04-01")], monday),
+  ]
+  expect lacked.map(days => days.map(it => "{it.day}").join(" "))
+    == ["1 8 15 22 29", "1 8 15 22 29", "2 9 16 23 30", "4 11 18 25"]
+}
+
 expect written(day("2027-12-06")) == "Dec 6, 2027"
 
 // ## What a mixture lacks, for drawn months, collecting days and ticks

@@ -164,19 +164,16 @@ fn summary(db: State, id: Str, mixture: Mixture, wanted: Wanted) -> Summary {
   }
 }
 
-// Returns the days that a month's planner would warn of for its bottles, with the shelf as it is
-// now.
+// Returns the days whose bottles a month's mixture lacks, with the shelf as it is now.
 pub fn missing_weeks(db: State, mixture: Mixture) -> List<Date> {
   if mixture.status is :canceled(_, _) { return [] }
   :month(month) = mixture.span else return []
-  collected = bottles_in(db, mixture).map(bottle => bottle.collected_on)
-  chosen = collected.filter(day => months.is_near(month, day))
-  missing = months.missing_from_mixture(month, shelf.days_in(db, mixture.stream_id, month), chosen)
-  if not missing.is_empty() or not chosen.is_empty() { return missing }
-
-  // Its bottles have all gone, and so have the month's others, so the shelf has no weekday to go
-  // by.
-  months.due_days(month, mixture.recipe.pours[0].collected_on)
+  months.missing_from_request(
+    month,
+    shelf.days_in(db, mixture.stream_id, month),
+    bottles_in(db, mixture).map(bottle => bottle.collected_on),
+    mixture.recipe.pours[0].collected_on,
+  )
 }
 
 // Returns its exact dates that aren't among its bottles' saved days.
