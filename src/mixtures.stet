@@ -32,8 +32,9 @@ pub data Summary {
   closed: Signature?,
 }
 
-// `bottles`, `moved_ids` and `obstacles` are empty unless it's waiting. `has_its_bottles` says that
-// they're all still on offer for its month or dates, so that its pours can be worked out again.
+// `bottles`, `moved_ids` and `obstacles` are empty unless it's waiting. `bottles` are those that
+// are still on its stream's shelf. `has_its_bottles` says that they're all still on offer, so that
+// its pours can be worked out again from them, and only then do they have portions for exact dates.
 pub data Sheet {
   summary: Summary,
   order: Order,
@@ -62,7 +63,7 @@ export query list(_user: User, db: State) -> List<Summary> {
   db.mixtures.all().map(row => {
     mixture = row.value()
     wanted = by_stream.get(mixture.stream_id) else panic("no stream is ever removed")
-    summary(db, row.key(), mixture, wanted)
+    summary(db, row.key(), mixture, standing_of(db, mixture, wanted))
   })
 }
 
@@ -103,28 +104,63 @@ export query sheet(user: User, db: State, id: Text) -> Sheet {
   }
 
   mixture = access.mixture(db, id)
-  is_waiting = mixture.status is :waiting
-  bottles: List<ShelfBottle> = if is_waiting { bottles_in(db, mixture) } else { [] }
-  offered = bottles.filter_map(bottle => shelf.offered(db, mixture.stream_id, mixture.span, bottle))
-  has_its_bottles = offered.size == mixture.recipe.pours.size
-  wanted = if is_waiting { shared_water.wanted(db, mixture.stream_id) } else { Wanted() }
-  summarized = summary(db, id, mixture, wanted)
+  (stock, wanted) = if mixture.status is :waiting {
+    (stock_of(db, mixture), shared_water.wanted(db, mixture.stream_id))
+  } else {
+    (Stock {}, Wanted())
+  }
+
+  standing = standing_of(db, mixture, wanted)
   Sheet {
-    contested: if summarized.is_contested {
-      shared_water.contested(db, mixture, wanted)
-    } else {
-      []
-    },
-    summary: summarized,
+    summary: summary(db, id, mixture, standing),
     order: Order { id, recipe: mixture.recipe },
-    bottles: if has_its_bottles { offered } else { bottles },
-    moved_ids: if is_waiting { moved_from(db, mixture) } else { [] },
-    has_its_bottles,
-    obstacles: if is_waiting { pouring.obstacles(db, mixture) } else { [] },
+    has_its_bottles: stock.offered is not none,
+    bottles: stock.offered else stock.shelved,
+    moved_ids: stock.moved_ids,
+    obstacles: standing.obstacles,
+    contested: standing.contested,
     why_canceled: if mixture.status is :canceled(_, reason) { reason } else { none },
     may_cancel: access.may_cancel(user.id, user.role, mixture),
     may_change_amount: access.may_change_amount(user.id, mixture),
   }
+}
+
+// A mixture's stage, with the obstacles of one that's blocked, or the contested pours of one that's
+// ready.
+data Standing { stage: Stage, obstacles: List<Text> = [], contested: List<Pour> = [] }
+
+fn standing_of(db: State, mixture: Mixture, wanted: Wanted) -> Standing {
+  proved require if mixture.status is :waiting {
+    shared_water.is_wanted(db, mixture.stream_id, wanted)
+  }
+
+  match mixture.status {
+    :poured(_) => Standing { stage: :poured }
+    :canceled(_, _) => Standing { stage: :canceled }
+    :waiting => {
+      obstacles = pouring.obstacles(db, mixture)
+      if not obstacles.is_empty() { return Standing { stage: :blocked, obstacles } }
+      Standing { stage: :ready, contested: shared_water.contested(db, mixture, wanted) }
+    }
+  }
+}
+
+// What has become of a waiting request's bottles.
+data Stock {
+  shelved: List<ShelfBottle> = [],
+  offered: List<ShelfBottle>? = none,  // as they would count now, unless one is no longer on offer
+  moved_ids: List<Text> = [],
+}
+
+fn stock_of(db: State, mixture: Mixture) -> Stock {
+  Mixture { stream_id, span, recipe, .. } = mixture
+  shelved = bottles_in(db, mixture)
+  offered = shelved.filter_map(bottle => shelf.offered(db, stream_id, span, bottle))
+  if offered.size == recipe.pours.size { return Stock { shelved, offered } }
+
+  ids = recipe.pours.map(pour => copy pour.bottle_id)
+  moved_ids = ids.filter(id => db.bottles.get(id) is some(bottle) and bottle.stream_id != stream_id)
+  Stock { shelved, moved_ids }
 }
 
 // Those of its bottles that are still on its stream's shelf.
@@ -135,17 +171,7 @@ fn bottles_in(db: State, mixture: Mixture) -> List<ShelfBottle> {
   })
 }
 
-fn moved_from(db: State, mixture: Mixture) -> List<Text> {
-  ids = mixture.recipe.pours.map(pour => copy pour.bottle_id)
-  ids.filter(id => db.bottles.get(id) is some(bottle) and bottle.stream_id != mixture.stream_id)
-}
-
-fn summary(db: State, id: Str, mixture: Mixture, wanted: Wanted) -> Summary {
-  proved require if mixture.status is :waiting {
-    shared_water.is_wanted(db, mixture.stream_id, wanted)
-  }
-
-  stage = stage_of(db, mixture)
+fn summary(db: State, id: Str, mixture: Mixture, standing: Standing) -> Summary {
   Summary {
     id,
     purpose: mixture.purpose,
@@ -154,8 +180,8 @@ fn summary(db: State, id: Str, mixture: Mixture, wanted: Wanted) -> Summary {
     missing_weeks: missing_weeks(db, mixture),
     missing_days: missing_days(mixture),
     total_ml: mixture.recipe.total_ml,
-    stage,
-    is_contested: stage is :ready and not shared_water.contested(db, mixture, wanted).is_empty(),
+    stage: standing.stage,
+    is_contested: not standing.contested.is_empty(),
     requested: signature(db, mixture.requested),
     closed: match mixture.status {
       :waiting => none
@@ -181,14 +207,6 @@ pub fn missing_days(mixture: Mixture) -> List<DayRange> {
   if mixture.status is :canceled(_, _) { return [] }
   :dates(dates) = mixture.span else return []
   periods.missing(dates, mixture.recipe.pours.filter_map(pour => pour.portion?.days))
-}
-
-fn stage_of(db: State, mixture: Mixture) -> Stage {
-  match mixture.status {
-    :waiting => if pouring.obstacles(db, mixture).is_empty() { :ready } else { :blocked }
-    :poured(_) => :poured
-    :canceled(_, _) => :canceled
-  }
 }
 
 fn signature(db: State, stamp: Stamp) -> Signature {
