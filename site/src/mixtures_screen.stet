@@ -5,6 +5,7 @@ import time
 import extra/data_table { DataTable }
 import ../../src/mixtures { Stage, Summary }
 import ./layout { DownloadLink, Shell }
+import ./warnings
 import ./words
 
 view MixturesScreen() at "/mixtures" in Shell {
@@ -52,7 +53,7 @@ view WaitingCard(mixture: Summary) {
     <h3>{mixture.purpose}</h3>
     <StageBadge stage={mixture.stage}/>
     <p>"{words.ml(mixture.total_ml)} of {mixture.stream_name}, {words.span(mixture.span)}"</p>
-    if words.partial_mark(mixture) is some(mark) { <PartialBadge mark={mark}/> }
+    if warnings.partial_mark(mixture) is some(mark) { <PartialBadge mark={mark}/> }
     if mixture.is_contested {
       <span class="badge warning contested">"Not enough for all"</span>
     }
@@ -86,7 +87,7 @@ fn row_of(mixture: Summary) -> Row {
       :dates(dates) => dates.first
     },
     span: words.span(mixture.span),
-    partial_mark: words.partial_mark(mixture),
+    partial_mark: warnings.partial_mark(mixture),
     total_ml: mixture.total_ml,
     requester: mixture.requested.person,
     status: words.stage(mixture.stage),

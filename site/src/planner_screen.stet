@@ -12,8 +12,8 @@ import ./bottle_picker { BottlePicker }
 import ./bottle_tiles { BottleTiles }
 import ./layout { Field, Shell }
 import ./limit_summary { LimitSummary }
-import ./plan_warnings
 import ./pour_table { PourTable }
+import ./warnings
 import ./words
 
 // The plan is in the address, so that it outlasts a reload or a look at a bottle. `ticked` and
@@ -161,7 +161,7 @@ view Planner(
     []
   }
 
-  live warnings = plan_warnings.all(choices, chosen, @pours)
+  live plan_warnings = warnings.for_plan(choices, chosen, @pours)
   live is_month = choices.span is some(:month(_))
   live limiting_id = @limit.map(it => copy chosen[it.bottle].id)
 
@@ -189,7 +189,7 @@ view Planner(
         <p class="alert danger" role="status">{reason}</p>
       }
       // Below a year's bottles, these would be out of sight.
-      if not @is_month { <Warnings warnings={@warnings}/> }
+      if not @is_month { <Warnings texts={@plan_warnings}/> }
       if may_request {
         <RequestForm
           stream_id={stream_id}
@@ -202,14 +202,14 @@ view Planner(
       }
     </aside>
     <div class="stack">
-      if @is_month { <Warnings warnings={@warnings}/> }
+      if @is_month { <Warnings texts={@plan_warnings}/> }
       if not @pours.is_empty() { <PourTable pours={@pours} bottles={chosen}/> }
     </div>
   </div>
 }
 
-view Warnings(warnings: List<Text>) {
-  for warning in warnings key warning { <p class="alert warning">{warning}</p> }
+view Warnings(texts: List<Text>) {
+  for warning in texts key warning { <p class="alert warning">{warning}</p> }
 }
 
 fn why_refused(chosen: [ShelfBottle], total_ml: Amount) -> Text? {

@@ -9,6 +9,7 @@ import ../../src/mixtures { Sheet }
 import ../../src/pouring
 import ../../src/requests
 import ./layout { DialogButtons, Field }
+import ./warnings
 import ./words
 
 pub view RequestButtons(sheet: Sheet, may_pour: Bool) {
@@ -50,7 +51,7 @@ view RecordButton(sheet: Sheet) {
     disabled={sheet.summary.stage is :blocked}
     on.click={
       question = "Record the pouring of {words.ml(sheet.summary.total_ml)}?"
-      detail = (words.warnings(sheet) + [what_to_check(sheet)]).join(" ")
+      detail = (warnings.for_sheet(sheet) + [what_to_check(sheet)]).join(" ")
       if await dialog.confirm(question, detail: detail, accept: "Record it") {
         await Server.pouring.record(@decision.seen)
         toasts.show("The pouring is recorded.", kind: :success)

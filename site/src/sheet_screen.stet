@@ -8,6 +8,7 @@ import ./mixture_drawing { MixtureDrawing }
 import ./mixtures_screen { StageBadge }
 import ./pour_table { PourTable }
 import ./request_buttons { RequestButtons }
+import ./warnings
 import ./words
 
 view SheetScreen(id: Text) at "/mixtures/{id}" in Shell {
@@ -28,7 +29,9 @@ view SheetScreen(id: Text) at "/mixtures/{id}" in Shell {
   </header>
   <div class="with-aside">
     <div class="stack">
-      for warning in words.warnings(@sheet) key warning { <p class="alert warning">{warning}</p> }
+      for warning in warnings.for_sheet(@sheet) key warning {
+        <p class="alert warning">{warning}</p>
+      }
       for obstacle in @sheet.obstacles key obstacle { <p class="alert warning">{obstacle}</p> }
       <MixtureDrawing pours={@pours}/>
       <PourTable pours={@pours} bottles={@sheet.bottles} moved_ids={@sheet.moved_ids}/>

@@ -4,7 +4,7 @@ import time { Date, YearMonth }
 import ../../share/measures { Flow }
 import ../../share/periods { DayRange, Portion, Span }
 import ../../share/recipes { Pour }
-import ../../src/mixtures { Sheet, Signature, Stage, Summary }
+import ../../src/mixtures { Signature, Stage }
 import ../../src/roles { Role }
 
 pub fn ml(volume: Int) -> Text { "{locale.number(volume)} mL" }
@@ -50,35 +50,6 @@ pub fn range(of: DayRange) -> Text {
 
 // Each date has a comma of its own.
 pub fn ranges(of: [DayRange]) -> Text { of.map(range).join("; ") }
-
-// It's none if the mixture lacks nothing.
-pub fn partial_mark(mixture: Summary) -> Text? {
-  if not mixture.missing_days.is_empty() { return "Partial period" }
-  if mixture.missing_weeks.is_empty() { none } else { "Partial month" }
-}
-
-// What the manager should know before pouring, though it doesn't stop them.
-pub fn warnings(sheet: Sheet) -> List<Text> {
-  var found = List<Text>()
-  if partial_warning(sheet.summary) is some(warning) { found.push(warning) }
-  if not sheet.contested.is_empty() {
-    found.push(
-      "Other waiting requests also want water from {bottles(sheet.contested)}, and there isn't enough for them and this one."
-    )
-  }
-
-  found
-}
-
-// It's none if the mixture lacks nothing.
-fn partial_warning(mixture: Summary) -> Text? {
-  if not mixture.missing_days.is_empty() {
-    return "This doesn't stand for the whole period, since it has no bottle for {ranges(mixture.missing_days)}."
-  }
-
-  if mixture.missing_weeks.is_empty() { return none }
-  "This doesn't stand for the whole month, since it has no bottle for {days(mixture.missing_weeks)}."
-}
 
 pub fn month(of: YearMonth) -> Text { locale.date(of.first_day(), :month_and_year) }
 
