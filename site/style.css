@@ -82,7 +82,7 @@ label.place { cursor: pointer }
 .place strong { display: flex; align-items: center; gap: 0.375rem }
 @media (width >= 48rem) { .plank.large { --drawing: 8.5rem } }
 @media (width < 48rem) { .place strong { flex-direction: column; gap: 0.125rem } }
-.place .badge { margin-top: 0.25rem; font-style: normal }
+.place .badge { margin-top: 0.25rem }
 .left-out { color: var(--muted-foreground) }
 .left-out svg { opacity: 0.35; filter: grayscale(0.7) }
 

@@ -2,6 +2,7 @@
 import ../../share/recipes { Pour }
 import ../../share/shelved { ShelfBottle }
 import ./bottle_drawing { BottleDrawing, Legend }
+import ./picker_parts { LimitBadge, Notes, TickBox }
 import ./words
 
 // `on.tick` gives a bottle's id, and whether it's now chosen.
@@ -26,25 +27,15 @@ pub view BottlePicker(
               full_ml={bottle_drawing.scale_for(bottles)}
               pour_ml={pours.first_where(it => it.bottle_id == bottle.id)?.ml else 0}
             />
-            <strong>
-              <input
-                type="checkbox"
-                aria-label="Use {words.day(bottle.collected_on)}"
-                checked={is_chosen}
-                on.change={on.tick((bottle.id, checked))}
-              />
-              {words.day(bottle.collected_on)}
-            </strong>
+            <TickBox bottle={bottle} is_chosen={is_chosen} on.tick={on.tick(value)}/>
             <span>{words.ml(bottle.remaining_ml)}</span>
             <small>{words.flow(bottle.flow)}</small>
-            if limiting_id == bottle.id { <em class="badge warning">"Limit"</em> }
+            if limiting_id == bottle.id { <LimitBadge/> }
           </label>
         </li>
       }
     </ul>
     <Legend has_pours/>
-    for bottle in chosen if not bottle.note.is_blank() {
-      <p class="note"><strong>"{words.day(bottle.collected_on)}: "</strong>{bottle.note}</p>
-    }
+    <Notes bottles={chosen}/>
   </div>
 }

@@ -22,6 +22,5 @@
   cursor: pointer;
 }
 .tile.left-out { border-color: var(--border); background: none }
-.tile strong { display: flex; align-items: center; gap: 0.375rem; white-space: nowrap }
+.tile :global(strong) { display: flex; align-items: center; gap: 0.375rem; white-space: nowrap }
 .tile small { font-size: 0.75rem }
-.tile .badge { font-style: normal }

@@ -1,7 +1,7 @@
 // The bottles that may go in a mixture for exact dates. A year's are too many for one plank, so
 // each is a tile to tap, and the tiles wrap.
-import locale
 import ../../share/shelved { ShelfBottle }
+import ./picker_parts { LimitBadge, Notes, TickBox }
 import ./words
 
 // `on.tick` gives a bottle's id, and whether it's now chosen.
@@ -30,18 +30,10 @@ pub view BottleTiles(
         is_chosen = chosen.has(bottle)
         <li>
           <label class="tile" class.left-out={not is_chosen}>
-            <strong>
-              <input
-                type="checkbox"
-                aria-label="Use {locale.date(bottle.collected_on)}"
-                checked={is_chosen}
-                on.change={on.tick((bottle.id, checked))}
-              />
-              {locale.date(bottle.collected_on)}
-            </strong>
+            <TickBox bottle={bottle} is_chosen={is_chosen} on.tick={on.tick(value)}/>
             <span>
               {words.ml(bottle.remaining_ml)}
-              if limiting_id == bottle.id { " " <em class="badge warning">"Limit"</em> }
+              if limiting_id == bottle.id { " " <LimitBadge/> }
             </span>
             if bottle.portion is some(portion) {
               <small>"{words.flow(bottle.flow)}, {words.days_counted(portion)} days"</small>
@@ -51,8 +43,6 @@ pub view BottleTiles(
         </li>
       }
     </ul>
-    for bottle in chosen if not bottle.note.is_blank() {
-      <p class="note"><strong>"{locale.date(bottle.collected_on)}: "</strong>{bottle.note}</p>
-    }
+    <Notes bottles={chosen}/>
   </div>
 }

@@ -1,0 +1,1 @@
+.badge { font-style: normal }
