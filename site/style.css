@@ -28,25 +28,6 @@ h2 { font-family: var(--font-heading); font-size: 1.25rem }
 dialog.confirm p { white-space: pre-line }
 @media screen { dialog.confirm p { max-height: 60dvh; overflow-y: auto } }
 
-/* A pour that's cut off reads as a smaller one, so its table has to fit. The other cells wrap, and
-   where even that isn't enough, the column of exact shares is left out, as it is on a phone. */
-@media screen and (width > 48rem) {
-  .pours :is(th, td), .pours th * { white-space: normal }
-  .pours :is(th, td):not(:first-child) { padding-inline-start: 0 }
-}
-@media screen and (width < 52rem), screen and (60rem <= width < 72rem) {
-  .exact-dates tr > :nth-child(6) { display: none }
-}
-
-/* On paper, a year's pours have two more columns to fit in, and a box to tick off each. */
-@media print {
-  .with-aside:has(.exact-dates) { grid-template-columns: minmax(0, 1fr) }
-  .exact-dates :is(th, td) { font-size: 0.6875rem; white-space: nowrap }
-  .exact-dates .left { white-space: normal }
-  .exact-dates :is(a, .pour) { font-size: 0.875rem }
-  .exact-dates .pour::after { content: ""; display: inline-block; width: 0.7em; height: 0.7em; margin-inline-start: 0.4em; border: 1px solid }
-}
-
 /* A main column, and a card beside it that drops below on a narrow screen. */
 .with-aside { display: grid; grid-template-columns: minmax(0, 1fr) var(--aside-width); gap: 2rem; align-items: start }
 @media (width < 60rem) { .with-aside { grid-template-columns: minmax(0, 1fr) } }
