@@ -39,41 +39,31 @@ pub fn bottle(db: State, id: Str) -> Bottle {
     else fail calls.not_found("That bottle isn't on the shelf. It may have been removed.")
 }
 
-// Logging it again would give it the usual reserve, and only a manager may lower one.
-pub fn may_remove(db: State, rank: Int, found: Bottle) -> Bool {
+// The ways that a bottle leaves its stream's shelf, and the words for refusing each.
+pub table Departure | verb: Str | stays: Str {
+  move              | "move"    | "with its stream"
+  removal           | "remove"  | "on the record"
+}
+
+// A move gives a bottle a usual reserve, as logging it again after a removal would, and only a
+// manager may lower one.
+pub fn may_move_or_remove(db: State, rank: Int, found: Bottle) -> Bool {
   role = roles.with_rank(rank)
   usual_ml = stream(db, found.stream_id).usual_reserve_ml
   may(role, :log_bottles) and (found.reserve_ml <= usual_ml or may(role, :manage_shelf))
 }
 
-// Returns a bottle that the user may remove.
-pub fn bottle_to_remove(db: State, tx: Tx, id: Str) -> Bottle {
+// Returns a bottle that the user may take off its stream's shelf.
+pub fn bottle_for(db: State, tx: Tx, id: Str, departure: Departure) -> Bottle {
   permit(tx, :log_bottles)
   found = bottle(db, id)
   if not found.is_untouched() {
-    fail calls.invalid("Water has left this bottle, so it has to stay on the record.")
+    fail calls.invalid("Water has left this bottle, so it has to stay {departure.stays}.")
   }
 
-  if not may_remove(db, tx.role, found) {
+  if not may_move_or_remove(db, tx.role, found) {
     fail calls.forbidden(
-      "This bottle keeps more than the usual reserve, so only the lab manager can remove it."
-    )
-  }
-
-  found
-}
-
-// Returns a bottle that the user may move. A move resets its reserve, as logging it again would.
-pub fn bottle_to_move(db: State, tx: Tx, id: Str) -> Bottle {
-  permit(tx, :log_bottles)
-  found = bottle(db, id)
-  if not found.is_untouched() {
-    fail calls.invalid("Water has left this bottle, so it has to stay with its stream.")
-  }
-
-  if not may_remove(db, tx.role, found) {
-    fail calls.forbidden(
-      "This bottle keeps more than the usual reserve, so only the lab manager can move it."
+      "This bottle keeps more than the usual reserve, so only the lab manager can {departure.verb} it."
     )
   }
 
@@ -97,8 +87,8 @@ pub fn waiting_mixture(db: State, id: Str) -> Mixture {
   }
 }
 
-// Whoever may cancel a request may also update its pours.
-pub fn may_cancel(user_id: Str, rank: Int, request: Mixture) -> Bool {
+// An update works its pours out again, for the same amount.
+pub fn may_cancel_or_update(user_id: Str, rank: Int, request: Mixture) -> Bool {
   request.requested.user_id == user_id or may(roles.with_rank(rank), :record_pouring)
 }
 
@@ -106,10 +96,10 @@ pub fn may_change_amount(user_id: Str, request: Mixture) -> Bool {
   request.requested.user_id == user_id
 }
 
-// Returns a waiting mixture that the user may cancel.
+// Returns a waiting mixture that the user may cancel or update.
 pub fn request_to_change(db: State, tx: Tx, id: Str) -> Mixture {
   request = waiting_mixture(db, id)
-  if not may_cancel(tx.user_id, tx.role, request) {
+  if not may_cancel_or_update(tx.user_id, tx.role, request) {
     fail calls.forbidden(
       "Only the person who requested a mixture, or the lab manager, can do that."
     )

@@ -50,7 +50,7 @@ export query one(user: User, db: State, id: Text) -> BottleRecord {
     sample: bottle.sample,
     days: shelf.days_of(db.bottles, bottle.stream_id, bottle.sample.collected_on),
     is_untouched: bottle.is_untouched(),
-    may_remove: access.may_remove(db, user.role, bottle),
+    may_remove: access.may_move_or_remove(db, user.role, bottle),
     history: history_of(db, id),
   }
 }

@@ -79,7 +79,7 @@ export mutation move(edit db: State, edit tx: Tx, seen: Seen<Revision>, stream_i
   claim identical(db, State { ..old db, bottles: db.bottles, history: db.history })
 
   id = seen.value.id
-  bottle = access.bottle_to_move(db, tx, id)
+  bottle = access.bottle_for(db, tx, id, :move)
   seen.check_unchanged(
     bottle_record.revision_of(db, id),
     message: "This bottle has been moved or changed since you saw it. Look again before you move it.",
@@ -87,12 +87,8 @@ export mutation move(edit db: State, edit tx: Tx, seen: Seen<Revision>, stream_i
   stream = access.stream(db, stream_id)
   if stream_id == bottle.stream_id { fail calls.invalid("It's already in {stream.name}.") }
 
-  week = bottle.sample.collected_on.monday()
-  if db.bottles.find(it => it.week, (stream_id, week)) is some((_, other)) {
-    other_day = months.written(other.sample.collected_on)
-    fail calls.invalid(
-      "{stream.name} already has a bottle for that week, collected on {other_day}."
-    )
+  if week_taken(db, stream_id, id, bottle.sample.collected_on) is some(reason) {
+    fail calls.invalid("{stream.name} {reason}")
   }
 
   moved = Bottle { ..bottle, stream_id, reserve_ml: stream.usual_reserve_ml }
@@ -110,7 +106,7 @@ spec fn has_free_week(db: State, stream_id: Text, day: time.Date) -> Bool {
 // For a bottle that was logged by mistake.
 export mutation remove(edit db: State, edit tx: Tx, seen: Seen<ShelfBottle>) {
   id = seen.value.id
-  bottle = access.bottle_to_remove(db, tx, id)
+  bottle = access.bottle_for(db, tx, id, :removal)
   seen.check_unchanged(shelf.shelved(id, bottle))
   db.remove_bottle(edit tx, id, bottle)
 }
@@ -210,10 +206,15 @@ fn check_date(db: State, now: Moment, stream_id: Str, bottle_id: Str, day: time.
 
   if day.year < 1900 { fail calls.invalid("Check the year.", field: "collected_on") }
 
-  (other_id, other) = db.bottles.find(it => it.week, (stream_id, day.monday())) else return
-  if other_id != bottle_id {
-    other_day = months.written(other.sample.collected_on)
-    message = "This stream already has a bottle for that week, collected on {other_day}."
-    fail calls.invalid(message, field: "collected_on")
+  if week_taken(db, stream_id, bottle_id, day) is some(reason) {
+    fail calls.invalid("This stream {reason}", field: "collected_on")
   }
+}
+
+// If another of the stream's bottles has that day's week, this returns the end of a sentence about
+// the stream that says so.
+fn week_taken(db: State, stream_id: Str, bottle_id: Str, day: time.Date) -> Text? {
+  (other_id, other) = try db.bottles.find(it => it.week, (stream_id, day.monday()))
+  if other_id == bottle_id { return none }
+  "already has a bottle for that week, collected on {months.written(other.sample.collected_on)}."
 }

@@ -44,7 +44,7 @@ pub data Sheet {
   obstacles: List<Text>,
   contested: List<Pour>,  // those from a bottle that hasn't enough for all, if it's ready
   why_canceled: Text?,
-  may_cancel: Bool,
+  may_cancel: Bool,  // or update its pours
   may_change_amount: Bool,
 }
 
@@ -120,7 +120,7 @@ export query sheet(user: User, db: State, id: Text) -> Sheet {
     obstacles: standing.obstacles,
     contested: standing.contested,
     why_canceled: if mixture.status is :canceled(_, reason) { reason } else { none },
-    may_cancel: access.may_cancel(user.id, user.role, mixture),
+    may_cancel: access.may_cancel_or_update(user.id, user.role, mixture),
     may_change_amount: access.may_change_amount(user.id, mixture),
   }
 }
